@@ -1,4 +1,5 @@
 // Helpers for the tests that run the real server on a simulated network, disk and clock.
+import json
 import server/scenarios { TestClient, anonymous, as_user }
 import ./main
 
@@ -9,4 +10,11 @@ pub fn with_server(scene: fn()) {
 pub fn log_in(name: Str) -> TestClient {
   as_user(name)
     .with_login(anonymous().post("/login", "name={name}&password={name}+password", :form))
+}
+
+// Has the admin add a member, and logs them in.
+pub fn hire(name: Str, role: Str) -> TestClient {
+  member = json.object().put("name", name).put("password", "{name} password").put("role", role)
+  expect log_in("root").post("/members", member.finish()).status() == 201
+  log_in(name)
 }
