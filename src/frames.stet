@@ -1,0 +1,74 @@
+// A file's frames: what each looks like, and where its bytes are.
+import codec
+import json { Json }
+import server/store
+
+// Frames or bytes, counted from 0, from `start` up to but not including `end`.
+pub data Span { start: Size, end: Size } where start < end
+pub Span is Json
+
+pub fn Span.size(self) -> Size { @end - @start }
+
+// Two frames show the same picture if their fingerprints are equal. It's written as 16 hex digits.
+pub data Fingerprint { bits: u64 }
+
+pub Fingerprint is Shown {
+  fn text(self) -> Text { @bits.hex(16) }
+}
+
+pub Fingerprint is FromText {
+  misfit = "must be 16 hex digits"
+
+  fn read(text: Str) -> Fingerprint? {
+    if text.size != 16 { return none }
+    Fingerprint { bits: try (try codec.from_hex(text)).be64(0) }
+  }
+}
+
+// A frame as it's uploaded. Its bytes run from `offset` to the next frame's.
+pub data Frame is Json { fingerprint: Fingerprint, offset: Size }
+
+// `offsets` has one more item than `fingerprints`, which is where the last frame ends.
+pub type Frames { pub readonly fingerprints: List<u64>, pub readonly offsets: List<Size> }
+  claim @fingerprints.size >= 1 and @offsets.size == @fingerprints.size + 1
+  claim every i in 1..@offsets.size { @offsets[i - 1] < @offsets[i] }
+
+pub Frames is store.Row
+
+pub type BadFrames = empty | has_no_bytes(frame: Size) | past_the_video
+
+// `end` is where the last frame ends, in a video of `video_size` bytes.
+pub fn Frames.new(listed: [Frame], end: Size, video_size: Size) -> Frames {
+  claim succeeds
+    == (listed.size >= 1
+      and (every i in 1..listed.size { listed[i - 1].offset < listed[i].offset })
+      and listed[listed.size - 1].offset < end <= video_size)
+  claim if succeeds {
+    result.fingerprints == listed.map(frame => frame.fingerprint.bits)
+      and result.offsets == listed.map(frame => frame.offset) + [end]
+  }
+
+  last = listed.last() else fail BadFrames.empty
+  if end > video_size or last.offset >= video_size { fail BadFrames.past_the_video }
+  for i in 1..listed.size {
+    if listed[i - 1].offset >= listed[i].offset { fail BadFrames.has_no_bytes(i - 1) }
+  }
+
+  if last.offset >= end { fail BadFrames.has_no_bytes(listed.size - 1) }
+  var offsets: List<Size> = listed.map(frame => frame.offset)
+  offsets.push(end)
+  Frames { fingerprints: listed.map(frame => frame.fingerprint.bits), offsets }
+}
+
+pub fn Frames.count(self) -> Size { @fingerprints.size }
+
+// Some frames of a file, and the bytes that they take up.
+pub data Extent is Json { frames: Span, bytes: Span }
+
+pub fn Frames.extent(self, frames: Span) -> Extent {
+  require frames.end <= @count()
+  claim result.frames == frames
+  claim result.bytes.start == @offsets[frames.start] and result.bytes.end == @offsets[frames.end]
+
+  Extent { frames, bytes: Span { start: @offsets[frames.start], end: @offsets[frames.end] } }
+}
