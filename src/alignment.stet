@@ -101,6 +101,7 @@ pub data Scan { matches: List<Match>, end: Size }
 // out, the matches overlap, and each keeps within the allowance.
 pub fn Alignment.scan(self, rule: MatchRule, seed: Size) -> Scan {
   proved require @agrees(seed)
+  claim seed < result.end
   claim every found in result.matches { @confirms(rule, found) }
   claim every start: Int, end: Int {
     if seed <= start < result.end and @is_match(rule, start, end) {
