@@ -13,6 +13,7 @@ import ./access { Role }
 import ./accounts
 import ./catalog
 import ./state { database }
+import ./videos
 
 fn add_routes(edit router: http.Router<Text>) {
   accounts.add_routes(edit router)
@@ -38,6 +39,7 @@ fn main() {
   http_config.validate(host)
   with saved_state.Store = database.open() {
     members.add_admin_from_env("ADMIN_NAME", "ADMIN_PASSWORD", database, role: Role.admin.level)
+    videos.prepare()
     cores.each(config.core_count(port), _ => {
       http.serve(
         host,

@@ -1,8 +1,13 @@
 // These tests break each rule in `State.rules` on purpose. The routes never do, so nothing else
 // would notice if a rule were weakened or removed.
 
-fn new_file() -> File {
-  File { kind: :source, title: "Harbor", uploaded_at: Moment.epoch() }
+fn new_file(size: Size = 9) -> File {
+  File {
+    kind: :source,
+    title: "Harbor",
+    video: Video { size, sha256: "" },
+    uploaded_at: Moment.epoch(),
+  }
 }
 
 // Returns whether the rules let this role make the edit, starting with one file, whose id is "a".
@@ -20,4 +25,16 @@ test "only archivists change the archive" {
   may_change = role is not :producer
   expect is_allowed(role, state => state.files.insert("b", new_file())) == may_change
   expect is_allowed(role, state => state.files.remove("a")) == may_change
+}
+
+test "a file's video never changes" {
+  expect not is_allowed(:admin, state => state.files.put("a", new_file(size: 8)))
+}
+
+test "a file's video can't be deleted" {
+  expect not is_allowed(:admin, state => state.loose_videos.insert("a", Moment.epoch()))
+  expect not is_allowed(:admin, state => {
+    state.loose_videos.insert("b", Moment.epoch())
+    state.files.insert("b", new_file())
+  })
 }

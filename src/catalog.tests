@@ -1,0 +1,80 @@
+import tasks
+import server/scenarios { TestClient, anonymous, kill, power_loss, read_file, start }
+import ./scenes { hire, with_server }
+
+with scenarios
+
+fn upload_video(client: TestClient, video: Str) -> scenarios.Reply {
+  client.call_with_bytes("POST", "/files?kind=source&title=Harbor", video)
+}
+
+test "a video survives a power failure, and can be read whole or in part" {
+  with_server(() => {
+    (ann, pat) = (hire("ann", "archivist"), hire("pat", "producer"))
+    id = upload_video(ann, "abc").text_at("id")
+    power_loss()
+    start([])
+
+    expect pat.get("/files/{id}").text_at("sha256")
+      == "ba7816bf8f01cfea414140de5dae2223b00361a396177a9cb410ff61f20015ad"
+    expect pat.get("/files/{id}/video").body == "abc"
+    part = pat.with_header("range", "bytes=1-1").get("/files/{id}/video")
+    expect part.status() == 206 and part.body == "b"
+    expect anonymous().get("/files/{id}/video").status() == 401
+  })
+}
+
+test "an upload needs an archivist, a kind, a title and some bytes" {
+  with_server(() => {
+    ann = hire("ann", "archivist")
+    expect upload_video(hire("pat", "producer"), "abc").status() == 403
+    expect upload_video(ann, "").text_at("error") == "empty_video"
+    expect ann.call_with_bytes("POST", "/files?kind=reel&title=Harbor", "abc").status() == 400
+    expect ann.call_with_bytes("POST", "/files?kind=source&title=", "abc").status() == 400
+    expect ann.get("/files").int_at("files.size") == 0
+  })
+}
+
+test "when two archivists upload the same video at once, it's kept once" {
+  with_server(() => {
+    archivists = [
+      hire("ann", "archivist"),
+      hire("bo", "archivist").with_header("idempotency-key", "k"),
+    ]
+    replies = simulate(only: [], () => tasks.map_index(2, i => upload_video(archivists[i], "abc")))
+    expect replies.map(reply => reply.status()).sorted() == [200, 201]
+    expect replies[0].body == replies[1].body
+  })
+}
+
+test "when two archivists remove a file at once, one succeeds and the video is deleted" {
+  with_server(() => {
+    archivists = [hire("ann", "archivist"), hire("bo", "archivist")]
+    id = upload_video(archivists[0], "abc").text_at("id")
+    expect read_file("data/videos/{id}") == some("abc")
+    statuses = simulate(
+      only: [],
+      () => tasks.map_index(2, i => archivists[i].delete("/files/{id}").status()),
+    )
+    expect statuses.has(204) and statuses.has(404)
+    expect read_file("data/videos/{id}") is none
+  })
+}
+
+// This runs many times, with a crash, a power loss or a disk fault at each write and sync in turn.
+test "whatever fails, an acknowledged video is kept, and a retry doesn't save it twice" {
+  with_server(() => {
+    ann = hire("ann", "archivist")
+    replies = simulate(() => tasks.map_index(2, i => upload_video(ann, "video {i}")))
+    for i, reply in replies {
+      if reply.end is :status(201) {
+        expect ann.get("/files/{reply.text_at("id")}/video").body == "video {i}"
+      }
+
+      id = upload_video(ann, "video {i}").text_at("id")
+      expect ann.get("/files/{id}/video").body == "video {i}"
+    }
+
+    expect ann.get("/files").int_at("files.size") == 2
+  })
+}
