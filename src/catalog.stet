@@ -5,8 +5,12 @@ import server/http { Created, Reply, Request, Response, SignedIn, Stream }
 import server/rules
 import server/verbs { Verbs }
 import ./access { Archivist }
-import ./state { File, Kind, Title, database }
+import ./frames { BadFrames, Frame, Frames }
+import ./state { File, Kind, State, Title, database }
 import ./videos
+
+// This is 11 hours at 25 frames a second.
+const max_frames = 1_000_000
 
 pub fn add_routes(edit router: http.Router<Text>) {
   router.read("GET /files", list)
@@ -17,20 +21,29 @@ pub fn add_routes(edit router: http.Router<Text>) {
     http.Options { max_body: videos.max_bytes, stream_body: true, time_limit: 48h },
     group => { group.write_stream("POST /files", upload) },
   )
+
+  router.with(
+    http.Options { max_body: 128 << 20, memory: 1 << 30, cpu: 10s, time_limit: 30m },
+    group => { group.write("PUT /files/:id/frames", set_frames) },
+  )
 }
 
-data FileView is Json {
+data FileView {
   id: Text,
   kind: Kind,
   title: Text,
   size: Size,
   sha256: Text,
   uploaded_at: Moment,
+  frame_count: Size?,
 }
 
-fn view(id: Str, file: File) -> FileView {
+FileView is Json { writes_null = true }
+
+fn view(state: State, id: Str, file: File) -> FileView {
   File { kind, title, video, uploaded_at } = file
-  FileView { id, kind, title, size: video.size, sha256: video.sha256, uploaded_at }
+  frame_count = state.frames.read(id, frames => frames.count())
+  FileView { id, kind, title, size: video.size, sha256: video.sha256, uploaded_at, frame_count }
 }
 
 pub type PageSize = Int where 1 <= it <= 200
@@ -41,13 +54,13 @@ FilePage is Json { writes_null = true }
 
 fn list(_: SignedIn<Text>, request: Request, paging: Paging) -> FilePage {
   database.read(request, state => {
-    page = state.files.all().page(paging.from, paging.limit, (id, file) => view(id, file))
+    page = state.files.all().page(paging.from, paging.limit, (id, file) => view(state, id, file))
     FilePage { files: page.items, next: page.next }
   })
 }
 
 fn show(_: SignedIn<Text>, request: Request, id: Str) -> FileView {
-  database.read(request, state => view(id, error.found(state.files.get(id))))
+  database.read(request, state => view(state, id, error.found(state.files.get(id))))
 }
 
 data NewFile is http.Query { kind: Kind, title: Title }
@@ -59,13 +72,13 @@ fn upload(archivist: Archivist, edit out: Stream, request: Request, new: NewFile
   uploader = rules.caller(archivist.caller).ignore_idempotency_key()
   response = database.write(request, uploader, (state, tx) => {
     if state.files.find(it => it.sha256, video.sha256) is some((first_id, first)) {
-      return http.json_of(200, view(first_id, first))
+      return http.json_of(200, view(state, first_id, first))
     }
 
     file = File { kind: new.kind, title: new.title, video, uploaded_at: tx.now }
     state.loose_videos.remove(id)
     state.files.insert(id, file)
-    Created(view(id, file)).respond()
+    Created(view(state, id, file)).respond()
   }) catch e {
     // If the change may have been saved, only the next start can tell whether the video is loose.
     if e.had_no_effect() { videos.delete_if_loose(id) }
@@ -75,6 +88,31 @@ fn upload(archivist: Archivist, edit out: Stream, request: Request, new: NewFile
   // It's still loose if the archive already had it.
   videos.delete_if_loose(id)
   out.send(response)
+}
+
+type ListedFrames = List<Frame> where it.size <= max_frames
+
+// `end` is where the last frame ends, if something follows it in the video.
+data FrameList is Json { frames: ListedFrames, end: Size? }
+
+fn set_frames(archivist: Archivist, request: Request, id: Str, listed: FrameList) -> Response {
+  size = error.found(database.state().files.get(id)).video.size
+  frames = Frozen.of(Frames(listed.frames, listed.end else size, size)) catch e { fail refusal(e) }
+  database.write(request, archivist.caller, (state, _) => {
+    file = error.found(state.files.get(id))
+    state.frames.put(id, frames)
+    http.json_of(200, view(state, id, file))
+  })
+}
+
+fn refusal(problem: BadFrames) -> error.Error {
+  reason: error.Sentence = match problem {
+    :empty => "A file has at least one frame."
+    :has_no_bytes(frame) => "Frame {frame} has to end after it starts."
+    :past_the_video => "The frames run past the end of the video."
+  }
+
+  error.bad_request(reason, code: "bad_frames")
 }
 
 // A video never changes, so this serves any range that's asked for, as a player needs.
@@ -91,6 +129,7 @@ fn remove(archivist: Archivist, request: Request, id: Str) -> Response {
   response = database.write(request, archivist.caller, (state, tx) => {
     if not state.files.has(id) { fail error.not_found() }
     state.files.remove(id)
+    state.frames.remove(id)
     state.loose_videos.insert(id, tx.now)
     http.empty(204)
   })

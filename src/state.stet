@@ -3,6 +3,7 @@ import json { Json }
 import server/saved_state { Tx }
 import server/store
 import ./access { Role }
+import ./frames { Frames }
 
 // A source is a camera recording, and a program is a finished edit.
 pub type Kind = source | program
@@ -22,6 +23,10 @@ pub FileIndexes is store.Indexes<Text, File> {
 pub type State {
   pub files: store.Table<Text, File, store.InMemory, FileIndexes> = store.Table(),
 
+  // By file. A file takes no part in matching until it has a row here. An index by fingerprint
+  // would take four times the memory, and hold up every other write for seconds at each upload.
+  pub frames: store.Table<Text, Frozen<Frames>> = store.Table(),
+
   // The videos that may be deleted, and since when (see videos.stet).
   pub loose_videos: store.Table<Text, Moment> = store.Table(),
 }
@@ -30,14 +35,20 @@ pub State is store.Tables
 
 pub const database = saved_state.Database<State>.new()
 
+fn State.holds_its_frames(self, id: Str) -> Bool {
+  frames = @frames.get(id) else return true
+  @files.get(id) is some(file) and frames.offsets[frames.count()] <= file.video.size
+}
+
 pub State is saved_state.Stored {
   keeps_members = true
 
   fn rules(before: State, after: State, edit tx: Tx) {
     // A new table won't compile until it's listed here.
-    State { files, loose_videos } = after
+    State { files, frames, loose_videos } = after
 
     is_untouched = files.all_changes(before.files, (_, _, _) => false)
+      and frames.all_changes(before.frames, (_, _, _) => false)
     tx.guard_rule(
       "only archivists change the archive",
       is_untouched or tx.role >= Role.archivist.level,
@@ -59,5 +70,10 @@ pub State is saved_state.Stored {
       )
 
     tx.guard_rule("a file's video can't be deleted", none_loose)
+
+    frames_fit = files.all_changes(before.files, (id, _, _) => after.holds_its_frames(id))
+      and frames.all_changes(before.frames, (id, _, _) => after.holds_its_frames(id))
+
+    tx.guard_rule("a file's frames lie within its video", frames_fit)
   }
 }

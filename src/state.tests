@@ -1,11 +1,17 @@
 // These tests break each rule in `State.rules` on purpose. The routes never do, so nothing else
 // would notice if a rule were weakened or removed.
 
+import ./frames { Fingerprint, Frame }
+
+fn one_frame(end: Size) -> Frozen<Frames> {
+  Frozen.of(Frames([Frame { fingerprint: Fingerprint { bits: 1 }, offset: 0 }], end, end))
+}
+
 fn new_file(size: Size = 9) -> File {
   File {
     kind: :source,
     title: "Harbor",
-    video: Video { size, sha256: "" },
+    video: Video { size, sha256: "{size}" },
     uploaded_at: Moment.epoch(),
   }
 }
@@ -23,8 +29,9 @@ fn is_allowed(role: Role, make_edit: fn(edit State)) -> Bool {
 test "only archivists change the archive" {
   role = each(Role.all)
   may_change = role is not :producer
-  expect is_allowed(role, state => state.files.insert("b", new_file())) == may_change
+  expect is_allowed(role, state => state.files.insert("b", new_file(size: 8))) == may_change
   expect is_allowed(role, state => state.files.remove("a")) == may_change
+  expect is_allowed(role, state => state.frames.put("a", one_frame(9))) == may_change
 }
 
 test "a file's video never changes" {
@@ -35,6 +42,11 @@ test "a file's video can't be deleted" {
   expect not is_allowed(:admin, state => state.loose_videos.insert("a", Moment.epoch()))
   expect not is_allowed(:admin, state => {
     state.loose_videos.insert("b", Moment.epoch())
-    state.files.insert("b", new_file())
+    state.files.insert("b", new_file(size: 8))
   })
+}
+
+test "a file's frames lie within its video" {
+  expect not is_allowed(:admin, state => state.frames.put("a", one_frame(10)))
+  expect not is_allowed(:admin, state => state.frames.put("b", one_frame(9)))
 }
