@@ -6,6 +6,7 @@ import server/rules
 import server/verbs { Verbs }
 import ./access { Archivist }
 import ./frames { BadFrames, Frame, Frames }
+import ./inputs { Paging }
 import ./state { File, Kind, State, Title, database }
 import ./videos
 
@@ -45,9 +46,6 @@ fn view(state: State, id: Str, file: File) -> FileView {
   frame_count = state.frames.read(id, frames => frames.count())
   FileView { id, kind, title, size: video.size, sha256: video.sha256, uploaded_at, frame_count }
 }
-
-pub type PageSize = Int where 1 <= it <= 200
-pub data Paging is http.Query { from: Text = "", limit: PageSize = 50 }
 
 data FilePage { files: List<FileView>, next: Text? }
 FilePage is Json { writes_null = true }

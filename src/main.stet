@@ -12,12 +12,14 @@ import server/saved_state
 import ./access { Role }
 import ./accounts
 import ./catalog
+import ./curation
 import ./state { database }
 import ./videos
 
 fn add_routes(edit router: http.Router<Text>) {
   accounts.add_routes(edit router)
   catalog.add_routes(edit router)
+  curation.add_routes(edit router)
   router.health("/healthz", () => true)
 }
 

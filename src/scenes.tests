@@ -1,7 +1,9 @@
 // Helpers for the tests that run the real server on a simulated network, disk and clock.
 import json
 import server/scenarios { TestClient, anonymous, as_user }
+import ./frames { Fingerprint, Frame }
 import ./main
+import ./sketches
 
 pub fn with_server(scene: fn()) {
   scenarios.run(main.main, settings: ["ADMIN_NAME=root", "ADMIN_PASSWORD=root password"], scene)
@@ -17,4 +19,34 @@ pub fn hire(name: Str, role: Str) -> TestClient {
   member = json.object().put("name", name).put("password", "{name} password").put("role", role)
   expect log_in("root").post("/members", member.finish()).status() == 201
   log_in(name)
+}
+
+// Uploads a sketch with its frames, and returns its id. The video is the title, and then each of
+// the sketch's letters `width` times.
+pub fn upload(archivist: TestClient, kind: Str, title: Str, sketch: Str, width: Size = 1) -> Text {
+  video = title + sketch.char_list().map(letter => "{letter}".repeat(width)).join("")
+  id = archivist.call_with_bytes("POST", "/files?kind={kind}&title={title}", video).text_at("id")
+  fingerprints = sketches.fingerprints(sketch)
+  frames = List.filled_by(sketch.size, i => Frame {
+    fingerprint: Fingerprint { bits: fingerprints[i] },
+    offset: title.size + i * width,
+  })
+
+  expect archivist.put("/files/{id}/frames", json.object().put("frames", frames).finish()).status()
+    == 200
+  id
+}
+
+pub fn mark(
+  archivist: TestClient,
+  treat_as: Str,
+  file: Str,
+  start: Int,
+  end: Int,
+) -> scenarios.Reply {
+  body = json.object().put("label", "Titles").put("treat_as", treat_as).put("file", file)
+  archivist.post(
+    "/marks",
+    body.object("frames", json.object().put("start", start).put("end", end)).finish(),
+  )
 }

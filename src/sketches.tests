@@ -1,8 +1,16 @@
-// Tests write a file as text, with a letter for each frame. A dot or a # is filler.
+// Tests write a file as text, with a letter for each frame. A dot is black, and is filler, as is
+// a # where a test has no archive to say so.
 import ./alignment { Picture }
 
-pub fn fingerprints(sketch: Str) -> List<u64> { sketch.bytes.map(letter => u64(letter)) }
+fn fingerprint(letter: u8) -> u64 {
+  if letter == '.' { 0 } else { letter }
+}
+
+pub fn fingerprints(sketch: Str) -> List<u64> { sketch.bytes.map(letter => fingerprint(letter)) }
 
 pub fn pictures(sketch: Str) -> List<Picture> {
-  sketch.bytes.map(letter => Picture { fingerprint: letter, is_filler: letter is '.' | '#' })
+  sketch.bytes.map(letter => Picture {
+    fingerprint: fingerprint(letter),
+    is_filler: letter is '.' | '#',
+  })
 }

@@ -1,8 +1,10 @@
 // The stored data, and the rules that every change to it follows.
+import error
 import json { Json }
 import server/saved_state { Tx }
 import server/store
 import ./access { Role }
+import ./filler { Mark, Policy, first_policy }
 import ./frames { Frames }
 
 // A source is a camera recording, and a program is a finished edit.
@@ -27,6 +29,9 @@ pub type State {
   // would take four times the memory, and hold up every other write for seconds at each upload.
   pub frames: store.Table<Text, Frozen<Frames>> = store.Table(),
 
+  pub marks: store.Table<Text, Mark> = store.Table(),
+  pub policy: Policy = first_policy,
+
   // The videos that may be deleted, and since when (see videos.stet).
   pub loose_videos: store.Table<Text, Moment> = store.Table(),
 }
@@ -34,6 +39,11 @@ pub type State {
 pub State is store.Tables
 
 pub const database = saved_state.Database<State>.new()
+
+pub fn State.frames_of(self, id: Str) -> Frozen<Frames> {
+  if not @files.has(id) { fail error.not_found() }
+  @frames.get(id) else fail error.conflict("The file has no list of frames yet.", code: "no_frames")
+}
 
 fn State.holds_its_frames(self, id: Str) -> Bool {
   frames = @frames.get(id) else return true
@@ -45,10 +55,12 @@ pub State is saved_state.Stored {
 
   fn rules(before: State, after: State, edit tx: Tx) {
     // A new table won't compile until it's listed here.
-    State { files, frames, loose_videos } = after
+    State { files, frames, marks, policy, loose_videos } = after
 
     is_untouched = files.all_changes(before.files, (_, _, _) => false)
       and frames.all_changes(before.frames, (_, _, _) => false)
+      and marks.all_changes(before.marks, (_, _, _) => false)
+      and policy == before.policy
     tx.guard_rule(
       "only archivists change the archive",
       is_untouched or tx.role >= Role.archivist.level,

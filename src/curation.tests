@@ -1,0 +1,34 @@
+import server/scenarios { kill, start }
+import ./scenes { hire, mark, upload, with_server }
+
+with scenarios
+
+test "the policy is checked and kept" {
+  with_server(() => {
+    ann = hire("ann", "archivist")
+    expect ann.get("/policy").body == `{"min_run":25,"max_mismatches":5,"common_in_files":10}`
+    strict = `{"min_run":50,"max_mismatches":0,"common_in_files":3}`
+    expect ann.put("/policy", strict).status() == 200
+    expect ann.put("/policy", strict.replace("50", "0")).text_at("field") == "min_run"
+    expect ann.put("/policy", strict.replace("3", "2")).text_at("field") == "common_in_files"
+    kill()
+    start([])
+    expect ann.get("/policy").body == strict
+  })
+}
+
+test "a mark is taken from a file's frames, and outlasts the file" {
+  with_server(() => {
+    ann = hire("ann", "archivist")
+    file = upload(ann, "program", "News", "TUUVabcd")
+    id = mark(ann, "filler", file, 0, 4).text_at("id")
+    expect mark(ann, "filler", file, 0, 9).text_at("error") == "bad_span"
+    expect mark(ann, "filler", file, 4, 4).status() == 400
+
+    expect ann.delete("/files/{file}").status() == 204
+    expect mark(ann, "filler", file, 0, 4).status() == 404
+    expect ann.get("/marks").int_at("marks.0.fingerprint_count") == 3
+    expect ann.delete("/marks/{id}").status() == 204
+    expect ann.delete("/marks/{id}").status() == 404
+  })
+}
