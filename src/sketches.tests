@@ -1,6 +1,9 @@
 // Tests write a file as text, with a letter for each frame. A dot is black, and is filler, as is
 // a # where a test has no archive to say so.
-import ./alignment { Picture }
+import ./alignment { MaxMismatches, MinRun, Picture }
+import ./filler { CommonInFiles, Policy }
+import ./frames { Fingerprint, Frame, Frames }
+import ./state { File, Kind, State, Video }
 
 fn fingerprint(letter: u8) -> u64 {
   if letter == '.' { 0 } else { letter }
@@ -13,4 +16,30 @@ pub fn pictures(sketch: Str) -> List<Picture> {
     fingerprint: fingerprint(letter),
     is_filler: letter is '.' | '#',
   })
+}
+
+// Frame i takes up bytes 10i to 10i + 10, or as many as `width` says.
+pub fn add(edit state: State, id: Str, kind: Kind, sketch: Str, width: Size = 10) {
+  size = sketch.size * width
+  listed = List.filled_by(sketch.size, i => Frame {
+    fingerprint: Fingerprint { bits: fingerprint(sketch[i]) },
+    offset: i * width,
+  })
+
+  state.files.insert(id, File {
+    kind,
+    title: id,
+    video: Video { size, sha256: id },
+    uploaded_at: Moment.epoch(),
+  })
+
+  state.frames.insert(id, Frozen.of(Frames(listed, size, size)))
+}
+
+pub fn new_archive(
+  min_run: MinRun = 4,
+  max_mismatches: MaxMismatches = 1,
+  common_in_files: CommonInFiles = 10,
+) -> State {
+  State { policy: Policy { min_run, max_mismatches, common_in_files } }
 }

@@ -1,0 +1,89 @@
+// Compares one file with the rest of the archive. Nothing is cached, so every answer follows the
+// files, marks and policy as they are.
+import error
+import ./alignment { Match, MatchRule, Picture }
+import ./filler { Usage, is_filler }
+import ./frames { Frames }
+import ./search { Budget, Subject, TooRepetitive }
+import ./sieve { Sieve }
+import ./state { Kind, State }
+
+// Another file, and its matches with the subject.
+pub data Related { id: Text, frames: Frozen<Frames>, matches: List<Match> }
+
+// `related` is in the order that the files were uploaded, and has only those with a match.
+pub data Comparison { frames: Frozen<Frames>, pictures: List<Picture>, related: List<Related> }
+
+// This is a few seconds' work, and enough for a still that's held for ten minutes in two files.
+const steps_per_comparison = 500_000_000
+
+// Finds the matches between the file `id` and each other file of the given kinds.
+pub fn compare(
+  state: State,
+  id: Str,
+  kinds: [Kind],
+  steps: Size = steps_per_comparison,
+) -> Comparison {
+  frames = state.frames_of(id)
+  census = take_census(state, frames.fingerprints)
+  subject = Subject(frames.fingerprints.map(fingerprint => {
+    usage = census.usages.get(fingerprint) else panic("the census has counted the file itself")
+    Picture { fingerprint, is_filler: is_filler(fingerprint, usage, state.policy) }
+  }))
+
+  rule = state.policy.match_rule()
+  var related = List<Related>(), budget = Budget { steps }
+  for other_id, shared in census.shared_by_file {
+    file = state.files.get(other_id) else panic("frames belong to a file")
+    if other_id == id or not kinds.has(file.kind) or not could_match(subject, shared, rule) {
+      continue
+    }
+
+    theirs = state.frames_of(other_id)
+    matches = subject.matches(theirs.fingerprints, rule, edit budget) catch e { fail refusal(e) }
+    if not matches.is_empty() {
+      related.push(Related { id: other_id, frames: theirs, matches })
+    }
+  }
+
+  Comparison { frames, pictures: subject.pictures, related }
+}
+
+// Where some fingerprints appear in the archive.
+data Census { usages: Map<u64, Usage>, shared_by_file: Map<Text, List<u64>> }
+
+fn take_census(state: State, fingerprints: [u64]) -> Census {
+  sieve = Sieve(fingerprints)
+  var usages = Map<u64, Usage>(), shared_by_file = Map<Text, List<u64>>()
+  for row in state.frames.all() {
+    shared = sieve.shared_with(row.value().fingerprints)
+    for fingerprint in shared { usages.get_or_insert(fingerprint, Usage {}).files += 1 }
+    if not shared.is_empty() { shared_by_file[row.key()] = shared }
+  }
+
+  for row in state.marks.all() {
+    mark = row.value()
+    for fingerprint in sieve.shared_with(mark.fingerprints) {
+      edit usage = usages.get_or_insert(fingerprint, Usage {})
+      match mark.treat_as {
+        :filler => usage.is_marked_filler = true
+        :footage => usage.is_marked_footage = true
+      }
+    }
+  }
+
+  Census { usages, shared_by_file }
+}
+
+// Most files share only filler or a stray frame with the subject, and needn't be searched.
+fn could_match(subject: Subject, shared: [u64], rule: MatchRule) -> Bool {
+  shared.sum(fingerprint => subject.places.get(fingerprint)?.size else 0) >= rule.min_run
+}
+
+fn refusal(problem: TooRepetitive) -> error.Error {
+  error.new(
+    422,
+    "The picture at frame {problem.frame} repeats too often to compare. An archivist can mark it as filler.",
+    code: "too_repetitive",
+  )
+}
