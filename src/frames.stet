@@ -9,6 +9,8 @@ pub Span is Json
 
 pub fn Span.size(self) -> Size { @end - @start }
 
+pub fn Span.has(self, at: Int) -> Bool { @start <= at < @end }
+
 // Two frames show the same picture if their fingerprints are equal. It's written as 16 hex digits.
 pub data Fingerprint { bits: u64 }
 
@@ -71,4 +73,36 @@ pub fn Frames.extent(self, frames: Span) -> Extent {
   claim result.bytes.start == @offsets[frames.start] and result.bytes.end == @offsets[frames.end]
 
   Extent { frames, bytes: Span { start: @offsets[frames.start], end: @offsets[frames.end] } }
+}
+
+// Whether the spans follow one another from 0 to `size`, with no gap and no overlap.
+pub spec fn tiles(spans: [Span], size: Int) -> Bool {
+  (every i, span in spans {
+    span.start == (if i == 0 { 0 } else { spans[i - 1].end }) and span.end <= size
+  }) and size == (if spans.size == 0 { 0 } else { spans[spans.size - 1].end })
+}
+
+// Splits a list that has an item for each frame, wherever one item differs from the next.
+pub fn stretches<T: Equal>(items: [T]) -> List<Span> {
+  claim tiles(result, items.size)
+  claim every span in result, frame in span.start..span.end { items[frame] == items[span.start] }
+
+  var spans = List<Span>(), start = 0
+  for end in 1..items.size + 1 {
+    invariant start <= end - 1
+      and tiles(spans, start)
+      and (start == items.size or end <= items.size)
+    invariant every span in spans, frame in span.start..span.end {
+      items[frame] == items[span.start]
+    }
+
+    invariant every frame in start..min(end, items.size) { items[frame] == items[start] }
+
+    if end == items.size or items[end] != items[start] {
+      spans.push(Span { start, end })
+      start = end
+    }
+  }
+
+  spans
 }

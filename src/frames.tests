@@ -26,3 +26,5 @@ test "a fingerprint is 16 hex digits, in either case" {
   bad = each("", "ff", "00000000000000001", "+000000000000001", "000000000000000g")
   expect json.try_decode<Fingerprint>(json.quote(bad)) is none
 }
+
+expect stretches("aabccc".bytes).map(span => (span.start, span.end)) == [(0, 2), (2, 3), (3, 6)]

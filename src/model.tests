@@ -50,3 +50,10 @@ pub fn longest_matches(ours: Str, theirs: Str, limits: Limits) -> List<Run> {
     other != run and other.shift == run.shift and other.start <= run.start and run.end <= other.end
   }))
 }
+
+// Returns the frames of `source` that frame `at` of `program` may be, by its longest matches.
+pub fn places(program: Str, at: Int, source: Str, limits: Limits) -> List<Int> {
+  covering = all_matches(program, source, limits).filter(run => run.start <= at < run.end)
+  best = covering.filter(run => covering.all(other => other.agreeing <= run.agreeing))
+  Set.of(best.map(run => at + run.shift)).keys().sorted()
+}
