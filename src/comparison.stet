@@ -49,6 +49,14 @@ pub fn compare(
   Comparison { frames, pictures: subject.pictures, related }
 }
 
+pub fn compare_with_sources(state: State, program_id: Str) -> Comparison {
+  if error.found(state.files.get(program_id)).kind is not :program {
+    fail error.conflict("Only a program can be traced.", code: "not_a_program")
+  }
+
+  compare(state, program_id, [:source])
+}
+
 // Where some fingerprints appear in the archive.
 data Census { usages: Map<u64, Usage>, shared_by_file: Map<Text, List<u64>> }
 

@@ -11,6 +11,8 @@ pub fn Span.size(self) -> Size { @end - @start }
 
 pub fn Span.has(self, at: Int) -> Bool { @start <= at < @end }
 
+pub fn Span.shifted(self, by: Int) -> Span { Span { start: @start + by, end: @end + by } }
+
 // Two frames show the same picture if their fingerprints are equal. It's written as 16 hex digits.
 pub data Fingerprint { bits: u64 }
 
@@ -73,6 +75,16 @@ pub fn Frames.extent(self, frames: Span) -> Extent {
   claim result.bytes.start == @offsets[frames.start] and result.bytes.end == @offsets[frames.end]
 
   Extent { frames, bytes: Span { start: @offsets[frames.start], end: @offsets[frames.end] } }
+}
+
+// Counts those of `frames` that aren't the same as the other file's, `shift` frames on.
+pub fn Frames.differences(self, frames: Span, other: Frames, shift: Int) -> Size {
+  var count = 0
+  for frame in frames.start..frames.end {
+    if @fingerprints[frame] != other.fingerprints[frame + shift] { count += 1 }
+  }
+
+  count
 }
 
 // Whether the spans follow one another from 0 to `size`, with no gap and no overlap.

@@ -13,6 +13,7 @@ import ./access { Role }
 import ./accounts
 import ./catalog
 import ./curation
+import ./reports
 import ./state { database }
 import ./videos
 
@@ -20,6 +21,12 @@ fn add_routes(edit router: http.Router<Text>) {
   accounts.add_routes(edit router)
   catalog.add_routes(edit router)
   curation.add_routes(edit router)
+
+  // Each of these compares a file with the whole archive.
+  router.with(http.Options { memory: 2 << 30, cpu: 60s, time_limit: 10m }, group => {
+    reports.add_routes(edit group)
+  })
+
   router.health("/healthz", () => true)
 }
 

@@ -50,3 +50,17 @@ pub fn mark(
     body.object("frames", json.object().put("start", start).put("end", end)).finish(),
   )
 }
+
+// Hires an archivist, who sets a policy that suits short sketches.
+pub fn open_archive() -> TestClient {
+  ann = hire("ann", "archivist")
+  expect ann.put("/policy", `{"min_run":4,"max_mismatches":1,"common_in_files":4}`).status() == 200
+  ann
+}
+
+// Returns the frames and the bytes at `path` in a reply, as in "2..7 at 8..13".
+pub fn extent_at(reply: scenarios.Reply, path: Str) -> Text {
+  ["frames", "bytes"]
+    .map(unit => "{reply.int_at("{path}.{unit}.start")}..{reply.int_at("{path}.{unit}.end")}")
+    .join(" at ")
+}
