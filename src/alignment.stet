@@ -14,6 +14,11 @@ pub data Picture { fingerprint: u64, is_filler: Bool }
 // Our `frames` are the other file's from `frames.start + shift` on.
 pub data Match { frames: Span, shift: Int, agreeing: Size, mismatches: Size }
 
+// Returns the same match, as the other file sees it.
+pub fn Match.reversed(self) -> Match {
+  Match { ..self, frames: @frames.shifted(@shift), shift: -@shift }
+}
+
 // Two files, lined up so that our frame 0 is opposite their frame `shift`, which may be negative.
 pub data Alignment { ours: [Picture], theirs: [u64], shift: Int }
 

@@ -2,14 +2,18 @@
 import json { Json }
 import server/http { Request, SignedIn }
 import server/verbs { Verbs }
-import ./comparison { Comparison, compare_with_sources }
-import ./frames { Span }
+import ./comparison { Comparison, compare, compare_with_sources }
+import ./frames { Extent, Span, stretches }
 import ./state { State, database }
-import ./tracing { Origin, Status, trace_frames }
+import ./tracing { Origin, Status, origins_by_frame, trace_frames }
 
 pub fn add_routes(edit router: http.Router<Text>) {
   router.read("GET /files/:id/trace", (_: SignedIn<Text>, request: Request, id: Str) => {
     database.read(request, state => trace_report(state, id))
+  })
+
+  router.read("GET /files/:id/uses", (_: SignedIn<Text>, request: Request, id: Str) => {
+    database.read(request, state => use_report(state, id))
   })
 }
 
@@ -66,4 +70,37 @@ fn candidate(found: Comparison, frames: Span, origin: Origin) -> Candidate {
     differing_frames: found.frames.differences(frames, source.frames, origin.shift),
     is_repeated: origin.is_repeated,
   }
+}
+
+// `frames` and `bytes` are in the file that was asked about.
+data Use is Json {
+  program: Text,
+  frames: Span,
+  bytes: Span,
+  in_program: Extent,
+  differing_frames: Size,
+}
+
+data UseReport is Json { uses: List<Use> }
+
+// Traces each program against this one file, so a shot that a program uses twice is listed twice.
+fn use_report(state: State, id: Str) -> UseReport {
+  found = compare(state, id, [:program])
+  var uses = List<Use>()
+  for program in found.related {
+    origins = origins_by_frame(program.frames.count(), [program.matches.map(it => it.reversed())])
+    for frames in stretches(origins) {
+      origin = origins[frames.start].first() else continue
+      ours = found.frames.extent(frames.shifted(origin.shift))
+      uses.push(Use {
+        program: program.id,
+        frames: ours.frames,
+        bytes: ours.bytes,
+        in_program: program.frames.extent(frames),
+        differing_frames: program.frames.differences(frames, found.frames, origin.shift),
+      })
+    }
+  }
+
+  UseReport { uses }
 }

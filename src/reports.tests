@@ -55,3 +55,30 @@ test "only a program that has its frames can be traced" {
     expect ann.get("/files/unknown/trace").status() == 404
   })
 }
+
+test "a source lists each use of its footage" {
+  with_server(() => {
+    ann = open_archive()
+    harbor = upload(ann, "source", "Harbor", "abcdefghij", width: 10)
+    _ = upload(ann, "source", "Dub", "ghij")
+    news = upload(ann, "program", "News", "bcde..abcXef")
+    review = upload(ann, "program", "Review", "QQghij")
+
+    report = hire("pat", "producer").get("/files/{harbor}/uses")
+    expect List.filled_by(
+      report.int_at("uses.size"),
+      i => (
+        report.text_at("uses.{i}.program"),
+        extent_at(report, "uses.{i}"),
+        extent_at(report, "uses.{i}.in_program"),
+      ),
+    )
+      == [
+        (news, "1..5 at 16..56", "0..4 at 4..8"),
+        (news, "0..6 at 6..66", "6..12 at 10..16"),
+        (review, "6..10 at 66..106", "2..6 at 8..12"),
+      ]
+
+    expect report.int_at("uses.1.differing_frames") == 1
+  })
+}
