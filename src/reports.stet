@@ -1,7 +1,9 @@
 // The routes that say where footage came from, and where it went.
+import format
 import json { Json }
 import server/http { Request, SignedIn }
 import server/verbs { Verbs }
+import ./candidates { Candidate }
 import ./comparison { Comparison, compare, compare_with_sources }
 import ./frames { Extent, Span, stretches }
 import ./state { State, database }
@@ -17,20 +19,14 @@ pub fn add_routes(edit router: http.Router<Text>) {
   })
 }
 
-data Candidate is Json {
-  file: Text,
-  frames: Span,
-  bytes: Span,
-  differing_frames: Size,
-  is_repeated: Bool,
-}
+data OriginView is Json { candidate: format.Flat<Candidate>, is_repeated: Bool }
 
 data SegmentView is Json {
   frames: Span,
   bytes: Span,
   status: Status,
   is_filler: Bool,
-  sources: List<Candidate>,
+  sources: List<OriginView>,
 }
 
 data Totals is Json { traced: Size, ambiguous: Size, untraced: Size }
@@ -44,7 +40,7 @@ fn trace_report(state: State, id: Str) -> TraceReport {
       bytes: found.frames.extent(segment.frames).bytes,
       status: segment.status(),
       is_filler: segment.is_filler,
-      sources: segment.origins.map(origin => candidate(found, segment.frames, origin)),
+      sources: segment.origins.map(origin => origin_view(found, segment.frames, origin)),
     })
 
   totals = Totals {
@@ -60,16 +56,9 @@ fn total(segments: [SegmentView], status: Status) -> Size {
   segments.sum(segment => if segment.status == status { segment.frames.size() } else { 0 })
 }
 
-fn candidate(found: Comparison, frames: Span, origin: Origin) -> Candidate {
-  source = found.related[origin.source]
-  theirs = source.frames.extent(frames.shifted(origin.shift))
-  Candidate {
-    file: source.id,
-    frames: theirs.frames,
-    bytes: theirs.bytes,
-    differing_frames: found.frames.differences(frames, source.frames, origin.shift),
-    is_repeated: origin.is_repeated,
-  }
+fn origin_view(found: Comparison, frames: Span, origin: Origin) -> OriginView {
+  candidate = Candidate(found.frames, frames, found.related[origin.source], origin.shift)
+  OriginView { candidate: format.Flat { value: candidate }, is_repeated: origin.is_repeated }
 }
 
 // `frames` and `bytes` are in the file that was asked about.
