@@ -13,18 +13,22 @@ import ./access { Role }
 import ./accounts
 import ./catalog
 import ./curation
+import ./passages
 import ./reports
 import ./state { database }
 import ./videos
+
+// For routes that compare a file with the whole archive. The time limit includes a download.
+const comparing = http.Options { memory: 2 << 30, cpu: 60s, time_limit: 48h }
 
 fn add_routes(edit router: http.Router<Text>) {
   accounts.add_routes(edit router)
   catalog.add_routes(edit router)
   curation.add_routes(edit router)
 
-  // Each of these compares a file with the whole archive.
-  router.with(http.Options { memory: 2 << 30, cpu: 60s, time_limit: 10m }, group => {
+  router.with(comparing, group => {
     reports.add_routes(edit group)
+    passages.add_routes(edit group)
   })
 
   router.health("/healthz", () => true)

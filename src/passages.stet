@@ -1,0 +1,62 @@
+// The routes by which a producer gets a passage of a program from its best source.
+import error
+import json { Json }
+import server/http { Request, SignedIn, Stream }
+import server/verbs { Verbs }
+import ./candidates { Candidate }
+import ./comparison { compare_with_sources }
+import ./frames { Span }
+import ./inputs { check_within }
+import ./state { State, database }
+import ./videos
+
+pub fn add_routes(edit router: http.Router<Text>) {
+  router.read("GET /files/:id/passage", show)
+  router.stream("GET /files/:id/passage/video", download)
+}
+
+data Selection is http.Query { start: Size, end: Size }
+
+// `frames` and `bytes` are the program's, and the best source comes first.
+data Passage is Json { frames: Span, bytes: Span, sources: List<Candidate> }
+
+fn find_passage(state: State, id: Str, selection: Selection) -> Passage {
+  error.check(
+    selection.start < selection.end,
+    "A passage has to end after it starts.",
+    code: "bad_span",
+  )
+  frames = Span { start: selection.start, end: selection.end }
+  check_within(state.frames_of(id), frames)
+  found = compare_with_sources(state, id)
+  Passage {
+    frames,
+    bytes: found.frames.extent(frames).bytes,
+    sources: candidates.ranked(found.frames, frames, found.related),
+  }
+}
+
+fn show(_: SignedIn<Text>, request: Request, id: Str, selection: Selection) -> Passage {
+  database.read(request, state => find_passage(state, id, selection))
+}
+
+// The best source can change between requests, so this never serves part of a passage. To resume,
+// ask the source's own video for the rest of the range that the headers name.
+fn download(_: SignedIn<Text>, edit out: Stream, request: Request, id: Str, selection: Selection) {
+  passage = database.read(request, state => find_passage(state, id, selection))
+  best = passage.sources.first() else fail error.conflict(
+    "No source holds all of this passage. The program's trace shows where its cuts are.",
+    code: "no_source",
+  )
+
+  video = videos.open(best.file)
+  head = http.download("{best.file}-{best.frames.start}-{best.frames.end}", [])
+    .header("x-source-file", best.file)
+    .header("x-source-frames", "{best.frames.start}..{best.frames.end}")
+    .header("x-source-bytes", "{best.bytes.start}..{best.bytes.end}")
+
+  out.send_with(head, to => {
+    to.set_length(best.bytes.size())
+    video.read_with(at: best.bytes.start, max_bytes: best.bytes.size(), chunk => to.add(chunk))
+  })
+}
