@@ -97,6 +97,10 @@ pub spec fn tiles(spans: [Span], size: Int) -> Bool {
 // Splits a list that has an item for each frame, wherever one item differs from the next.
 pub fn stretches<T: Equal>(items: [T]) -> List<Span> {
   claim tiles(result, items.size)
+  claim every frame in 0..items.size {
+    any span in result { span.has(frame) }
+  }
+
   claim every span in result, frame in span.start..span.end { items[frame] == items[span.start] }
 
   var spans = List<Span>(), start = 0
@@ -106,6 +110,10 @@ pub fn stretches<T: Equal>(items: [T]) -> List<Span> {
       and (start == items.size or end <= items.size)
     invariant every span in spans, frame in span.start..span.end {
       items[frame] == items[span.start]
+    }
+
+    invariant every frame in 0..start {
+      any span in spans { span.has(frame) }
     }
 
     invariant every frame in start..min(end, items.size) { items[frame] == items[start] }

@@ -14,6 +14,7 @@ import ./accounts
 import ./catalog
 import ./curation
 import ./passages
+import ./preservation
 import ./reports
 import ./state { database }
 import ./videos
@@ -29,6 +30,7 @@ fn add_routes(edit router: http.Router<Text>) {
   router.with(comparing, group => {
     reports.add_routes(edit group)
     passages.add_routes(edit group)
+    preservation.add_routes(edit group)
   })
 
   router.health("/healthz", () => true)

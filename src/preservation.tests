@@ -1,0 +1,39 @@
+import server/scenarios
+import ./scenes { extent_at, hire, open_archive, upload, with_server }
+
+with scenarios
+
+test "a program's passage becomes unique when its source is removed" {
+  with_server(() => {
+    ann = open_archive()
+    harbor = upload(ann, "source", "Harbor", "abcdef")
+    path = "/files/{upload(ann, "program", "News", "..abcdQR", width: 2)}/unique"
+    before = ann.get(path)
+    expect before.int_at("unique_frames") == 2
+      and extent_at(before, "passages.0") == "6..8 at 16..20"
+    expect extent_at(ann.get("/files/{harbor}/unique"), "passages.0") == "4..6 at 10..12"
+
+    expect ann.delete("/files/{harbor}").status() == 204
+    expect extent_at(ann.get(path), "passages.0") == "2..8 at 8..20"
+    expect hire("pat", "producer").get(path).status() == 403
+  })
+}
+
+test "the archive's list has every file, even one that can't be compared" {
+  with_server(() => {
+    ann = open_archive()
+    _ = ann.call_with_bytes("POST", "/files?kind=source&title=Bare", "abcd")
+    _ = upload(ann, "source", "Harbor", "abcdef")
+    _ = upload(ann, "program", "News", "abcd")
+
+    first = ann.get("/unique?limit=2")
+    expect first.int_at("files.size") == 2
+    expect first.text_at("files.0.problem") == "no_frames"
+    expect first.int_at("files.1.unique.unique_frames") == 2
+
+    second = ann.get("/unique?limit=2&from={first.text_at("next")}")
+    expect second.text_at("files.0.title") == "News"
+      and second.json_at("files.0.unique.passages") == "[]"
+    expect second.json_at("next") == "null"
+  })
+}
