@@ -14,7 +14,7 @@ pub data Related { id: Text, frames: Frozen<Frames>, matches: List<Match> }
 // `related` is in the order that the files were uploaded, and has only those with a match.
 pub data Comparison { frames: Frozen<Frames>, pictures: List<Picture>, related: List<Related> }
 
-// This is a few seconds' work, and enough for a still that's held for ten minutes in two files.
+// This is a few seconds' work, and enough for a still that's held for eight minutes in two files.
 const steps_per_comparison = 500_000_000
 
 // Finds the matches between the file `id` and each other file of the given kinds.
@@ -91,7 +91,7 @@ fn could_match(subject: Subject, shared: [u64], rule: MatchRule) -> Bool {
 fn refusal(problem: TooRepetitive) -> error.Error {
   error.new(
     422,
-    "The picture at frame {problem.frame} repeats too often to compare. An archivist can mark it as filler.",
+    "There are too many ways to line up the frames near {problem.frame}. If they show a still or a loop, an archivist can mark it as filler.",
     code: "too_repetitive",
   )
 }

@@ -1,13 +1,38 @@
-// Runs the built server, for what a simulation can't show: real sockets and files.
+// Runs the built server, for what a simulation can't show: real sockets and files, and the longest
+// files that it takes.
 //
 // It starts in an empty folder, with the program's path in PROGRAM and its address in URL.
 import exec
+import io
 import json { Json }
 import settings
 import web
 
 data Login is Json { name: Text, password: Text }
 data Session is Json { token: Text }
+data Uploaded is Json { id: Text }
+data Totals is Json { traced: Int, ambiguous: Int, untraced: Int }
+data Trace is Json { totals: Totals }
+data Uses is Json { uses: List<json.RawJson> }
+data Survivors is Json { unique_frames: Int }
+
+const max_frames = 1_000_000
+const shot_frames = 1_000
+
+// The source's frame i is 200 bytes of text that name it, so a download shows where it's from.
+fn source_bytes(start: Int, end: Int) -> Text {
+  List.filled_by(end - start, i => (start + i).zero_pad(200)).join("")
+}
+
+fn source_fingerprint(frame: Int) -> u64 { u64(frame + 1) *% 0x2545_f491_4f6c_dd1d }
+
+// The program has the source's shots in reverse order, each with a caption over three frames. Its
+// first shot, in place of the source's last, is found nowhere else.
+fn program_fingerprint(frame: Int) -> u64 {
+  (shot, at) = (frame / shot_frames, frame % shot_frames)
+  if shot == 0 or 100 <= at < 103 { return source_fingerprint(max_frames + frame) }
+  source_fingerprint(max_frames - (shot + 1) * shot_frames + at)
+}
 
 const admin = Login { name: "root", password: "a long password" }
 
@@ -29,11 +54,67 @@ fn start() -> exec.Child {
   server
 }
 
+fn check(holds: Bool, what: Literal) {
+  if not holds { panic(what) }
+}
+
+fn upload(api: web.Client, kind: Str, video: Str) -> Text {
+  api.post("/files?kind={kind}&title=Longest", :bytes("video/mp4", video)).parse_json<Uploaded>().id
+}
+
+fn put_frames(
+  api: web.Client,
+  id: Str,
+  count: Int,
+  width: Int,
+  fingerprint: fn(Int) -> u64,
+) -> u16? {
+  frames = List.filled_by(
+    count,
+    i => "\{\"fingerprint\":\"{fingerprint(i).hex(16)}\",\"offset\":{i * width}}",
+  )
+  body = "\{\"frames\":[{frames.join(",")}]}"
+  api.send("/files/{id}/frames", web.Request {
+    method: "PUT",
+    body: :bytes("application/json", body),
+  }).status()
+}
+
 fn main() {
   url = settings.url("URL") else panic("URL isn't set")
-  var api = web.Client { site: web.site(url) }, server = start()
+  var api = web.Client { site: web.site(url), timeout: 5m }, server = start()
   token = api.post_json<Session>("/login", json.encode(admin)).token
   api.auth = web.bearer_from_secret(copy token, url)
-  _ = api.get("/files")
-  if exec.stop(server, :term, 10s) is not :exited(0) { panic("the server didn't stop cleanly") }
+
+  source = upload(api, "source", source_bytes(0, max_frames))
+  program = upload(api, "program", "p".repeat(max_frames + 1))
+  check(upload(api, "program", "p".repeat(max_frames + 1)) == program, "a repeat made a new file")
+  check(
+    put_frames(api, source, max_frames, 200, source_fingerprint) == some(200),
+    "source's frames",
+  )
+  check(
+    put_frames(api, program, max_frames, 1, program_fingerprint) == some(200),
+    "program's frames",
+  )
+  check(
+    put_frames(api, program, max_frames + 1, 1, source_fingerprint) == some(400),
+    "too many frames",
+  )
+  check(io.list_names("data/videos").size == 2, "a loose video was left behind")
+
+  // It's all really on the disk.
+  _ = exec.stop(server, :kill, 0s)
+  server = start()
+
+  totals = api.get_json<Trace>("/files/{program}/trace").totals
+  check(totals == Totals { traced: 999_000, ambiguous: 0, untraced: 1_000 }, "wrong trace")
+  check(api.get_json<Uses>("/files/{source}/uses").uses.size == 999, "wrong uses")
+  for id in [source, program] {
+    check(api.get_json<Survivors>("/files/{id}/unique").unique_frames == 1_000, "wrong survivors")
+  }
+
+  passage = api.get("/files/{program}/passage/video?start=1050&end=2000").text()
+  check(passage == source_bytes(998_050, 999_000), "wrong passage")
+  check(exec.stop(server, :term, 10s) is :exited(0), "the server didn't stop cleanly")
 }
