@@ -76,6 +76,21 @@ test "whatever fails, an acknowledged video is kept, and a retry doesn't save it
     }
 
     expect ann.get("/files").int_at("files.size") == 2
+
+    // The next start deletes whatever the failed uploads left.
+    kill()
+    start([])
+    expect scenarios.stored_rows("loose_videos").is_empty()
+    for i in 0..2 { expect scenarios.count_files_containing("video {i}") == 1 }
+  })
+}
+
+test "a video that the store doesn't know of is left alone" {
+  with_server(() => {
+    kill()
+    scenarios.write_file("data/videos/newer-than-the-backup", "abc")
+    start([])
+    expect read_file("data/videos/newer-than-the-backup") == some("abc")
   })
 }
 
