@@ -26,6 +26,16 @@ pub fn Candidate.new(program: Frames, passage: Span, source: Related, shift: Int
 // Returns a candidate for each source that holds all of the passage, with the best first. More
 // bytes for the same frames is the only sign of quality that an opaque file gives.
 pub fn ranked(program: Frames, passage: Span, sources: [Related]) -> List<Candidate> {
+  claim every candidate in result {
+    any source in sources { is_held_by(source, passage, candidate) }
+  }
+
+  claim every other in result {
+    result[0].differing_frames < other.differing_frames
+      or (result[0].differing_frames == other.differing_frames
+        and result[0].bytes.size() >= other.bytes.size())
+  }
+
   sources
     .filter_map(
       source => Candidate(program, passage, source, try best_shift(source.matches, passage))
@@ -37,6 +47,16 @@ spec fn covers(matches: [Match], shift: Int, start: Int, end: Int) -> Bool {
   every frame in start..end {
     any found in matches { found.shift == shift and found.frames.has(frame) }
   }
+}
+
+// Whether the candidate is just the source's bytes for frames that match all of the passage.
+spec fn is_held_by(source: Related, passage: Span, candidate: Candidate) -> Bool {
+  Candidate { file, frames, bytes, .. } = candidate
+  file == source.id
+    and frames.end - frames.start == passage.end - passage.start
+    and covers(source.matches, frames.start - passage.start, passage.start, passage.end)
+    and source.frames.offsets.get(frames.start) == some(bytes.start)
+    and source.frames.offsets.get(frames.end) == some(bytes.end)
 }
 
 // How far from the passage's start the matches at one shift reach, and the longest of them.

@@ -1,7 +1,7 @@
 // Compares one file with the rest of the archive. Nothing is cached, so every answer follows the
 // files, marks and policy as they are.
 import error
-import ./alignment { Match, MatchRule, Picture }
+import ./alignment { Alignment, Match, MatchRule, Picture }
 import ./filler { Usage, is_filler }
 import ./frames { Frames }
 import ./search { Budget, Subject, TooRepetitive }
@@ -17,6 +17,15 @@ pub data Comparison { frames: Frozen<Frames>, pictures: List<Picture>, related: 
 // This is a few seconds' work, and enough for a still that's held for eight minutes in two files.
 const steps_per_comparison = 500_000_000
 
+// Whether each match with `other` meets the rule.
+spec fn is_confirmed(other: Related, pictures: [Picture], rule: MatchRule) -> Bool {
+  every found in other.matches {
+    Alignment { ours: pictures, theirs: other.frames.fingerprints, shift: found.shift }.confirms(
+      rule, found,
+    )
+  }
+}
+
 // Finds the matches between the file `id` and each other file of the given kinds.
 pub fn compare(
   state: State,
@@ -24,6 +33,26 @@ pub fn compare(
   kinds: [Kind],
   steps: Size = steps_per_comparison,
 ) -> Comparison {
+  claim if succeeds {
+    every other in result.related {
+      other.id != id
+        and state.frames.get(other.id) == some(other.frames)
+        and is_confirmed(other, result.pictures, MatchRule {
+          min_run: state.policy.min_run,
+          max_mismatches: state.policy.max_mismatches,
+        })
+    }
+  }
+
+  claim if succeeds {
+    state.frames.get(id) == some(result.frames)
+      and result.pictures.size == result.frames.fingerprints.size
+      and every frame, picture in result.pictures {
+        picture.fingerprint == result.frames.fingerprints[frame]
+          and (picture.fingerprint != 0 or picture.is_filler)
+      }
+  }
+
   frames = state.frames_of(id)
   census = take_census(state, frames.fingerprints)
   subject = Subject(frames.fingerprints.map(fingerprint => {
@@ -34,6 +63,12 @@ pub fn compare(
   rule = state.policy.match_rule()
   var related = List<Related>(), budget = Budget { steps }
   for other_id, shared in census.shared_by_file {
+    invariant every other in related {
+      other.id != id
+        and state.frames.get(other.id) == some(other.frames)
+        and is_confirmed(other, subject.pictures, rule)
+    }
+
     file = state.files.get(other_id) else panic("frames belong to a file")
     if other_id == id or not kinds.has(file.kind) or not could_match(subject, shared, rule) {
       continue

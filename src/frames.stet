@@ -79,6 +79,9 @@ pub fn Frames.extent(self, frames: Span) -> Extent {
 
 // Counts those of `frames` that aren't the same as the other file's, `shift` frames on.
 pub fn Frames.differences(self, frames: Span, other: Frames, shift: Int) -> Size {
+  claim result == range_list(frames.start, frames.end)
+    .count(frame => @fingerprints.get(frame) != other.fingerprints.get(frame + shift))
+
   var count = 0
   for frame in frames.start..frames.end {
     if @fingerprints[frame] != other.fingerprints[frame + shift] { count += 1 }
