@@ -63,12 +63,6 @@ pub fn compare(
   rule = state.policy.match_rule()
   var related = List<Related>(), budget = Budget { steps }
   for other_id, shared in census.shared_by_file {
-    invariant every other in related {
-      other.id != id
-        and state.frames.get(other.id) == some(other.frames)
-        and is_confirmed(other, subject.pictures, rule)
-    }
-
     file = state.files.get(other_id) else panic("frames belong to a file")
     if other_id == id or not kinds.has(file.kind) or not could_match(subject, shared, rule) {
       continue

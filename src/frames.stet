@@ -115,12 +115,6 @@ pub fn stretches<T: Equal>(items: [T]) -> List<Span> {
       items[frame] == items[span.start]
     }
 
-    invariant every frame in 0..start {
-      any span in spans { span.has(frame) }
-    }
-
-    invariant every frame in start..min(end, items.size) { items[frame] == items[start] }
-
     if end == items.size or items[end] != items[start] {
       spans.push(Span { start, end })
       start = end

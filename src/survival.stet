@@ -14,20 +14,11 @@ pub fn unique_passages(pictures: [Picture], matches: [Match]) -> List<Span> {
 
   var is_unique = pictures.map(picture => not picture.is_filler)
   for done, found in matches {
-    invariant is_unique.size == pictures.size
     invariant every at, picture in pictures {
       is_unique[at] == is_alone(picture, at, matches[..done])
     }
 
-    for frame in found.frames.start..found.frames.end {
-      invariant is_unique.size == pictures.size
-      invariant every at, picture in pictures {
-        is_unique[at]
-          == (is_alone(picture, at, matches[..done]) and not (found.frames.start <= at < frame))
-      }
-
-      is_unique[frame] = false
-    }
+    for frame in found.frames.start..found.frames.end { is_unique[frame] = false }
   }
 
   stretches(is_unique).filter(passage => is_unique[passage.start])

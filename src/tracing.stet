@@ -74,21 +74,9 @@ pub fn origins_by_frame(frame_count: Size, sources: [List<Match>]) -> List<List<
 
   var origins = List.filled(frame_count, List<Origin>()), longest = List.filled(frame_count, 0)
   for source, matches in sources {
-    invariant origins.size == frame_count
-    invariant every at, listed in origins { are_backed(listed, at, sources) }
-    invariant every done in 0..source { are_credited(sources[done], done, origins) }
-
-    for tried, found in matches {
-      invariant origins.size == frame_count
-      invariant every at, listed in origins { are_backed(listed, at, sources) }
-      invariant every done in 0..source { are_credited(sources[done], done, origins) }
-      invariant are_credited(matches[..tried], source, origins)
-
+    for found in matches {
       for frame in found.frames.start..found.frames.end {
-        invariant origins.size == frame_count
-        invariant every at, listed in origins { are_backed(listed, at, sources) }
         invariant every done in 0..source { are_credited(sources[done], done, origins) }
-        invariant are_credited(matches[..tried], source, origins)
         invariant every at in found.frames.start..frame {
           at < frame_count and names(origins[at], source)
         }
