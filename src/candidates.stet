@@ -2,7 +2,7 @@
 import json { Json }
 import ./alignment { Match }
 import ./comparison { Related }
-import ./frames { Frames, Span }
+import ./frames { Frames, Span, differing }
 
 // A passage of a program, as a source holds it. `differing_frames` counts the frames that the
 // program shows differently, as under a caption.
@@ -27,13 +27,17 @@ pub fn Candidate.new(program: Frames, passage: Span, source: Related, shift: Int
 // bytes for the same frames is the only sign of quality that an opaque file gives.
 pub fn ranked(program: Frames, passage: Span, sources: [Related]) -> List<Candidate> {
   claim every candidate in result {
-    any source in sources { is_held_by(source, passage, candidate) }
+    any source in sources {
+      is_held_by(source, passage, candidate)
+        and candidate.differing_frames
+          == differing(program, passage, source.frames, candidate.frames.start - passage.start)
+    }
   }
 
   claim every other in result {
     result[0].differing_frames < other.differing_frames
       or (result[0].differing_frames == other.differing_frames
-        and result[0].bytes.size() >= other.bytes.size())
+        and result[0].bytes.end - result[0].bytes.start >= other.bytes.end - other.bytes.start)
   }
 
   sources

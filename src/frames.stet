@@ -77,10 +77,14 @@ pub fn Frames.extent(self, frames: Span) -> Extent {
   Extent { frames, bytes: Span { start: @offsets[frames.start], end: @offsets[frames.end] } }
 }
 
+pub spec fn differing(ours: Frames, frames: Span, theirs: Frames, shift: Int) -> Int {
+  range_list(frames.start, frames.end)
+    .count(frame => ours.fingerprints.get(frame) != theirs.fingerprints.get(frame + shift))
+}
+
 // Counts those of `frames` that aren't the same as the other file's, `shift` frames on.
 pub fn Frames.differences(self, frames: Span, other: Frames, shift: Int) -> Size {
-  claim result == range_list(frames.start, frames.end)
-    .count(frame => @fingerprints.get(frame) != other.fingerprints.get(frame + shift))
+  claim result == differing(self, frames, other, shift)
 
   var count = 0
   for frame in frames.start..frames.end {
