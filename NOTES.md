@@ -24,3 +24,23 @@
 5. Footage that no other file matches is never left off the list of what survives in only one file.
 6. A video that the archive has accepted is kept, unchanged, until an archivist removes it.
 7. Only archivists change the archive, and nobody sees it without signing in.
+
+## Other rules
+- There's one archive, which every member sees. Nobody signs up by themselves, and an admin can't
+  remove another admin or themselves.
+- Uploading bytes that the archive already has returns 200 and the existing file, with its own kind
+  and title. To correct either, remove the file and upload it again. An empty video is refused.
+- A file takes no part in matching until it has its frames, and reports on it get 409 `no_frames`.
+  Sending frames again replaces them. Without `end`, the last frame runs to the end of the video.
+- Only a program can be traced, and only to sources. Uses and unique passages work on any file, and
+  a match with a file of either kind keeps a passage from being unique.
+- Filler inside a match is traced along with it. Other filler is untraced, and has `is_filler`.
+- If a source has a frame in equally good places, the trace gives the first, with `is_repeated`.
+- A segment's `differing_frames` adds up all of its overlays, so it can exceed `max_mismatches`.
+- A passage that spans a cut, or has an untraced frame, has no source, and its download gets 409
+  `no_source`. A download is the source's bytes as they are, with no container around them.
+- A mark outlasts the file that it was taken from. A filler mark beats a footage mark.
+- Removing a file isn't refused when it holds unique footage.
+- A still that's held for nine minutes or so in two files, or a very loose policy, makes a report
+  get 422 `too_repetitive`. No report is ever partial. `GET /unique` lists such a file, or one
+  without frames, with its `problem`.
