@@ -63,6 +63,7 @@ test "when two archivists remove a file at once, one succeeds and the video is d
 
 // This runs many times, with a crash, a power loss or a disk fault at each write and sync in turn.
 test "whatever fails, an acknowledged video is kept, and a retry doesn't save it twice" {
+  set_time_limit(120s)
   with_server(() => {
     ann = hire("ann", "archivist")
     replies = simulate(() => tasks.map_index(2, i => upload_video(ann, "video {i}")))

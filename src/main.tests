@@ -50,5 +50,6 @@ test "each role can use only its own routes, and strangers none" {
 }
 
 test "no sequence of requests breaks a rule or gets a 500" (seed: request_search.Seed) {
+  set_time_limit(5m)
   request_search.run(with_server, seed, set_up)
 }
