@@ -14,6 +14,9 @@
   equally long.
 - **Which source is "best"?** Of those that hold the whole passage, the one that differs from it in
   the fewest frames. Then the one that spends the most bytes on it, and then the first uploaded.
+- **Should the archive look for damaged videos by itself?** It doesn't. A video's size is checked when
+  it's opened, and its hash never is, so damage that keeps the size goes unnoticed. Until it's
+  restored or removed, a damaged file still counts as a source, and as a second copy of its footage.
 
 ## Rules that must always hold
 1. Two files are said to share footage only if a long enough run of frames agrees, with no more than
@@ -30,6 +33,9 @@
   remove another admin or themselves.
 - Uploading bytes that the archive already has returns 200 and the existing file, with its own kind
   and title. To correct either, remove the file and upload it again. An empty video is refused.
+- A video that's missing from the disk, or isn't the size that was uploaded, gets 500
+  `damaged_video` for any download from it, and the log names it. Uploading its bytes again gets 409
+  `damaged_video`, until its file is removed.
 - A file takes no part in matching until it has its frames, and reports on it get 409 `no_frames`.
   Sending frames again replaces them. Without `end`, the last frame runs to the end of the video.
 - Only a program can be traced, and only to sources. Uses and unique passages work on any file, and

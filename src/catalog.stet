@@ -85,6 +85,17 @@ fn upload(archivist: Archivist, edit out: Stream, request: Request, new: NewFile
 
   // It's still loose if the archive already had it.
   videos.delete_if_loose(id)
+
+  // An archivist who is told that the archive has a video may throw their own copy away.
+  if database.state().files.find(it => it.sha256, video.sha256) is some((kept, _))
+      and kept != id
+      and videos.is_damaged(kept) {
+    fail error.conflict(
+      "The archive has a damaged copy of this video. Remove its file, and then upload it again.",
+      code: "damaged_video",
+    )
+  }
+
   out.send(response)
 }
 

@@ -67,9 +67,33 @@ pub fn delete_if_loose(id: Str) {
 }
 
 pub fn open(id: Str) -> io.File {
-  io.open(path_of(id)) catch e {
-    // The file may have been removed since the caller looked it up.
-    if e.reason is :missing and not database.state().files.has(id) { fail error.not_found() }
-    fail e
+  open_if_intact(id) else fail error.with_client_message(
+    error.new(500, code: "damaged_video"),
+    "The archive's copy of this video is damaged, and has to be restored.",
+  )
+}
+
+// A file that has been removed isn't damaged.
+pub fn is_damaged(id: Str) -> Bool {
+  (open_if_intact(id) is none) catch error.Error { status: 404, .. } { false }
+}
+
+// Returns none if the video is missing, or isn't the size that was uploaded. Its hash isn't
+// checked, since that would read up to a terabyte for each request.
+fn open_if_intact(id: Str) -> io.File? {
+  size = error.found(database.state().files.get(id)).video.size
+  video = io.open(path_of(id)) catch io.Error { reason: :missing, .. } {
+    // The file may have been removed since it was looked up.
+    if not database.state().files.has(id) { fail error.not_found() }
+    Log.line("damaged video: {id} is missing")
+    return none
   }
+
+  on_disk = video.size()
+  if on_disk != size {
+    Log.line("damaged video: {id} has {on_disk} bytes, and should have {size}")
+    return none
+  }
+
+  video
 }

@@ -1,0 +1,54 @@
+import server/scenarios { checkpoint, read_file, remove_file, write_file }
+import ./scenes { open_archive, upload, with_server }
+
+with scenarios
+
+type Damage = cut_short | lengthened | missing
+
+fn damage(id: Str, how: Damage) {
+  path = "data/videos/{id}"
+  video = read_file(path) else panic("it was uploaded")
+  match how {
+    :cut_short => write_file(path, video[..video.size - 1])
+    :lengthened => write_file(path, video + "!")
+    :missing => remove_file(path)
+  }
+}
+
+test "no part of a video is sent while its size is wrong" {
+  with_server(() => {
+    ann = open_archive()
+    (tape, news) = (upload(ann, "source", "Tape", "abcd"), upload(ann, "program", "News", "abcd"))
+    damage(tape, each(Damage.all))
+
+    since = checkpoint()
+    replies = [
+      ann.get("/files/{tape}/video"),
+      ann.with_header("range", "bytes=0-1").get("/files/{tape}/video"),
+      ann.get("/files/{news}/passage/video?start=0&end=1"),
+      ann.get("/files/{news}/passage/video?start=3&end=4"),
+    ]
+    for reply in replies {
+      expect reply.status() == 500 and reply.text_at("error") == "damaged_video"
+    }
+
+    expect since.log_lines().any(line => line.contains("damaged video") and line.contains(tape))
+
+    write_file("data/videos/{tape}", "Tapeabcd")
+    expect ann.get("/files/{news}/passage/video?start=3&end=4").body == "d"
+  })
+}
+
+test "an archivist isn't told that the archive already has a video that's damaged" {
+  with_server(() => {
+    ann = open_archive()
+    tape = upload(ann, "source", "Tape", "abcd")
+    damage(tape, each(Damage.all))
+    again = ann.call_with_bytes("POST", "/files?kind=source&title=Tape", "Tapeabcd")
+    expect again.status() == 409 and again.text_at("error") == "damaged_video"
+
+    expect ann.delete("/files/{tape}").status() == 204
+    expect ann.get("/files/{upload(ann, "source", "Tape", "abcd")}/video").body == "Tapeabcd"
+    expect scenarios.stored_rows("loose_videos").is_empty()
+  })
+}
