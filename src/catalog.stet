@@ -4,7 +4,7 @@ import json { Json }
 import server/http { Created, Reply, Request, Response, SignedIn, Stream }
 import server/rules
 import server/verbs { Verbs }
-import ./access { Archivist }
+import ./access { Archivist, check_archivist }
 import ./frames { BadFrames, Frame, Frames }
 import ./inputs { Paging }
 import ./state { File, Kind, State, Title, database }
@@ -69,6 +69,7 @@ fn upload(archivist: Archivist, edit out: Stream, request: Request, new: NewFile
   (id, video) = videos.receive(request, edit out)
   uploader = rules.caller(archivist.caller).ignore_idempotency_key()
   response = database.write(request, uploader, (state, tx) => {
+    check_archivist(tx)
     if state.files.find(it => it.sha256, video.sha256) is some((first_id, first)) {
       return http.json_of(200, view(state, first_id, first))
     }
@@ -107,8 +108,10 @@ data FrameList is Json { frames: ListedFrames, end: Size? }
 fn set_frames(archivist: Archivist, request: Request, id: Str, listed: FrameList) -> Response {
   size = error.found(database.state().files.get(id)).video.size
   frames = Frozen.of(Frames(listed.frames, listed.end else size, size)) catch e { fail refusal(e) }
-  database.write(request, archivist.caller, (state, _) => {
+  database.write(request, archivist.caller, (state, tx) => {
+    check_archivist(tx)
     file = error.found(state.files.get(id))
+    if frames.offsets[frames.count()] > file.video.size { fail refusal(:past_the_video) }
     state.frames.put(id, frames)
     http.json_of(200, view(state, id, file))
   })
@@ -136,6 +139,7 @@ fn download(_: SignedIn<Text>, edit out: Stream, request: Request, id: Str) {
 
 fn remove(archivist: Archivist, request: Request, id: Str) -> Response {
   response = database.write(request, archivist.caller, (state, tx) => {
+    check_archivist(tx)
     if not state.files.has(id) { fail error.not_found() }
     state.files.remove(id)
     state.frames.remove(id)

@@ -3,7 +3,7 @@ import error
 import json { Json }
 import server/http { Created, Reply, Request, Response, SignedIn }
 import server/verbs { Verbs }
-import ./access { Archivist }
+import ./access { Archivist, check_archivist }
 import ./filler { Mark, Policy, Treatment }
 import ./frames { Span }
 import ./inputs { Paging, check_within }
@@ -20,7 +20,8 @@ pub fn add_routes(edit router: http.Router<Text>) {
 }
 
 fn set_policy(archivist: Archivist, request: Request, policy: Policy) -> Response {
-  database.write(request, archivist.caller, (state, _) => {
+  database.write(request, archivist.caller, (state, tx) => {
+    check_archivist(tx)
     state.policy = policy
     http.json_of(200, policy)
   })
@@ -52,6 +53,7 @@ data NewMark is Json { label: Title, treat_as: Treatment, file: Text, frames: Sp
 
 fn add_mark(archivist: Archivist, request: Request, new: NewMark) -> Response {
   database.write(request, archivist.caller, (state, tx) => {
+    check_archivist(tx)
     frames = state.frames_of(new.file)
     check_within(frames, new.frames)
     fingerprints = Set.of(frames.fingerprints[new.frames.start..new.frames.end]).keys()
@@ -62,7 +64,8 @@ fn add_mark(archivist: Archivist, request: Request, new: NewMark) -> Response {
 }
 
 fn remove_mark(archivist: Archivist, request: Request, id: Str) -> Response {
-  database.write(request, archivist.caller, (state, _) => {
+  database.write(request, archivist.caller, (state, tx) => {
+    check_archivist(tx)
     if not state.marks.has(id) { fail error.not_found() }
     state.marks.remove(id)
     http.empty(204)

@@ -50,6 +50,13 @@ fn State.holds_its_frames(self, id: Str) -> Bool {
   @files.get(id) is some(file) and frames.offsets[frames.count()] <= file.video.size
 }
 
+// Each list of frames belongs to a file.
+spec fn State.is_valid(self) -> Bool {
+  every id: Text { @frames.row(id) is none or @files.row(id) is not none }
+}
+
+pub proof fn new_state_is_valid() { claim State {}.is_valid() }
+
 pub State is saved_state.Stored {
   keeps_members = true
 
@@ -61,16 +68,18 @@ pub State is saved_state.Stored {
       and frames.all_changes(before.frames, (_, _, _) => false)
       and marks.all_changes(before.marks, (_, _, _) => false)
       and policy == before.policy
-    tx.guard_rule(
+    kept_only_archivists = tx.keeps_rule(
       "only archivists change the archive",
       is_untouched or tx.role >= Role.archivist.level,
     )
+    proved require kept_only_archivists
 
     same_video = files.all_changes(before.files, (_, was, now) => {
       was is none or now is none or was?.video == now?.video
     })
 
-    tx.guard_rule("a file's video never changes", same_video)
+    kept_same_video = tx.keeps_rule("a file's video never changes", same_video)
+    proved require kept_same_video
 
     none_loose = files.all_changes(
       before.files,
@@ -81,11 +90,18 @@ pub State is saved_state.Stored {
         (id, _, now) => now is none or not files.has(id),
       )
 
-    tx.guard_rule("a file's video can't be deleted", none_loose)
+    kept_none_loose = tx.keeps_rule("a file's video can't be deleted", none_loose)
+    proved require kept_none_loose
 
     frames_fit = files.all_changes(before.files, (id, _, _) => after.holds_its_frames(id))
       and frames.all_changes(before.frames, (id, _, _) => after.holds_its_frames(id))
 
     tx.guard_rule("a file's frames lie within its video", frames_fit)
+
+    // That one's proof needs to know that no frames were left behind under a new file's id.
+    if not tx.skips_proof {
+      proved require if before.is_valid() { after.is_valid() }
+      proved require if before.is_valid() { frames_fit }
+    }
   }
 }

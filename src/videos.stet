@@ -28,6 +28,7 @@ pub fn prepare() {
 pub fn receive(request: Request, edit out: Stream) -> (Text, Video) {
   id = database.change(rules.no_caller(), (state, tx) => {
     new_id = tx.new_id()
+    if state.files.has(new_id) { panic("a new id is unused") }
     state.loose_videos.insert(new_id, tx.now)
     new_id
   })
