@@ -23,6 +23,13 @@ import ./videos
 const comparing = http.Options { memory: 2 << 30, cpu: 60s, time_limit: 48h }
 
 fn add_routes(edit router: http.Router<Text>) {
+  // Every route needs a sign-in, but for these two.
+  claim before http.Router.adds(_, route, _) {
+    route.entry is :credential | :staff
+      or route.text == "POST /login"
+      or route.text == "GET /healthz"
+  }
+
   accounts.add_routes(edit router)
   catalog.add_routes(edit router)
   curation.add_routes(edit router)

@@ -10,7 +10,8 @@ import io
 import sha256
 import server/http { Request, Stream }
 import server/rules
-import ./state { Video, database }
+import server/saved_state
+import ./state { State, Video, database }
 
 pub const max_bytes = 1 << 40
 
@@ -42,6 +43,15 @@ pub fn receive(request: Request, edit out: Stream) -> (Text, Video) {
 }
 
 fn write_body(id: Str, request: Request, edit out: Stream) -> Video {
+  // It never opens a video that's already there.
+  claim never uses files except [
+    files.read,
+    io.create_new,
+    io.File.add,
+    io.File.sync,
+    io.sync_parent,
+  ]
+
   file = io.create_new(path_of(id), none)
   var hash = sha256.Sha256.new()
   out.each_chunk(request, chunk => {
@@ -58,6 +68,17 @@ fn write_body(id: Str, request: Request, edit out: Stream) -> Video {
 
 // A failure is only logged, since the video stays loose and the next start tries again.
 pub fn delete_if_loose(id: Str) {
+  // It deletes only this video, and only if the store has just listed it as loose.
+  claim before io.remove(path, _) {
+    last saved_state.Database<State>.state returned state
+      and state.loose_videos.has(id)
+      and last path_of(named) returned made
+      and named == id
+      and made == path
+  }
+
+  claim never uses files except [io.remove, saved_state.Store]
+
   if not database.state().loose_videos.has(id) { return }
   as_cleanup(() => {
     io.remove(path_of(id))
