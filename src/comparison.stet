@@ -2,10 +2,9 @@
 // files, marks and policy as they are.
 import error
 import ./alignment { Alignment, Match, MatchRule, Picture }
-import ./filler { Usage, is_filler }
+import ./census { Census, are_pictures_of }
 import ./frames { Frames }
 import ./search { Budget, Subject, TooRepetitive }
-import ./sieve { Sieve }
 import ./state { Kind, State }
 
 // Another file, and its matches with the subject.
@@ -46,32 +45,25 @@ pub fn compare(
 
   claim if succeeds {
     state.frames.get(id) == some(result.frames)
-      and result.pictures.size == result.frames.fingerprints.size
-      and every frame, picture in result.pictures {
-        picture.fingerprint == result.frames.fingerprints[frame]
-          and (picture.fingerprint != 0 or picture.is_filler)
-      }
+      and are_pictures_of(result.pictures, result.frames.fingerprints, state)
   }
 
   frames = state.frames_of(id)
-  census = take_census(state, frames.fingerprints)
-  subject = Subject(frames.fingerprints.map(fingerprint => {
-    usage = census.usages.get(fingerprint) else panic("the census has counted the file itself")
-    Picture { fingerprint, is_filler: is_filler(fingerprint, usage, state.policy) }
-  }))
-
+  Census { pictures, overlaps } = Census(state, frames.fingerprints)
+  subject = Subject(pictures)
   rule = state.policy.match_rule()
   var related = List<Related>(), budget = Budget { steps }
-  for other_id, shared in census.shared_by_file {
-    file = state.files.get(other_id) else panic("frames belong to a file")
-    if other_id == id or not kinds.has(file.kind) or not could_match(subject, shared, rule) {
-      continue
+  for other in overlaps {
+    if other.id == id or not could_match(subject, other.shared, rule) { continue }
+    file = state.files.get(other.id) else panic("frames belong to a file")
+    if not kinds.has(file.kind) { continue }
+
+    matches = subject.matches(other.frames.fingerprints, rule, edit budget) catch e {
+      fail refusal(e)
     }
 
-    theirs = state.frames_of(other_id)
-    matches = subject.matches(theirs.fingerprints, rule, edit budget) catch e { fail refusal(e) }
     if not matches.is_empty() {
-      related.push(Related { id: other_id, frames: theirs, matches })
+      related.push(Related { id: other.id, frames: other.frames, matches })
     }
   }
 
@@ -84,32 +76,6 @@ pub fn compare_with_sources(state: State, program_id: Str) -> Comparison {
   }
 
   compare(state, program_id, [:source])
-}
-
-// Where some fingerprints appear in the archive.
-data Census { usages: Map<u64, Usage>, shared_by_file: Map<Text, List<u64>> }
-
-fn take_census(state: State, fingerprints: [u64]) -> Census {
-  sieve = Sieve(fingerprints)
-  var usages = Map<u64, Usage>(), shared_by_file = Map<Text, List<u64>>()
-  for row in state.frames.all() {
-    shared = sieve.shared_with(row.value().fingerprints)
-    for fingerprint in shared { usages.get_or_insert(fingerprint, Usage {}).files += 1 }
-    if not shared.is_empty() { shared_by_file[row.key()] = shared }
-  }
-
-  for row in state.marks.all() {
-    mark = row.value()
-    for fingerprint in sieve.shared_with(mark.fingerprints) {
-      edit usage = usages.get_or_insert(fingerprint, Usage {})
-      match mark.treat_as {
-        :filler => usage.is_marked_filler = true
-        :footage => usage.is_marked_footage = true
-      }
-    }
-  }
-
-  Census { usages, shared_by_file }
 }
 
 // Most files share only filler or a stray frame with the subject, and needn't be searched.
