@@ -2,9 +2,9 @@
 // files, marks and policy as they are.
 import error
 import ./alignment { Alignment, Match, MatchRule, Picture }
-import ./census { Census, are_pictures_of }
+import ./census { Census, Overlap, are_pictures_of, counts_as_filler }
 import ./frames { Frames }
-import ./search { Budget, Subject, TooRepetitive }
+import ./search { Budget, Subject, TooRepetitive, is_reported }
 import ./state { Kind, State }
 
 // Another file, and its matches with the subject.
@@ -25,6 +25,39 @@ spec fn is_confirmed(other: Related, pictures: [Picture], rule: MatchRule) -> Bo
   }
 }
 
+// Whether the rule allows any match at all between the two files.
+spec fn have_a_match(ours: [Picture], theirs: [u64], rule: MatchRule) -> Bool {
+  any shift: Int, start: Int, end: Int {
+    Alignment { ours, theirs, shift }.is_match(rule, start, end)
+  }
+}
+
+// Whether each match that the rule allows with `other` lies within one that's listed.
+spec fn is_complete(other: Related, ours: [Picture], rule: MatchRule) -> Bool {
+  every shift: Int, start: Int, end: Int {
+    if Alignment { ours, theirs: other.frames.fingerprints, shift }.is_match(rule, start, end) {
+      is_reported(shift, start, end, other.matches)
+    }
+  }
+}
+
+spec fn rule_of(state: State) -> MatchRule {
+  MatchRule { min_run: state.policy.min_run, max_mismatches: state.policy.max_mismatches }
+}
+
+spec fn is_wanted(state: State, other: Str, id: Str, kinds: [Kind]) -> Bool {
+  other != id and state.files.row(other) is some(file) and kinds.has(file.kind)
+}
+
+spec fn lists(related: [Related], id: Str) -> Bool {
+  any other in related { other.id == id }
+}
+
+// An upload that began later has a greater id.
+pub spec fn is_in_upload_order(related: [Related]) -> Bool {
+  every later in 0..related.size, earlier in 0..later { related[earlier].id < related[later].id }
+}
+
 // Finds the matches between the file `id` and each other file of the given kinds.
 pub fn compare(
   state: State,
@@ -33,28 +66,69 @@ pub fn compare(
   steps: Size = steps_per_comparison,
 ) -> Comparison {
   claim if succeeds {
-    every other in result.related {
-      other.id != id
-        and state.frames.get(other.id) == some(other.frames)
-        and is_confirmed(other, result.pictures, MatchRule {
-          min_run: state.policy.min_run,
-          max_mismatches: state.policy.max_mismatches,
-        })
-    }
-  }
-
-  claim if succeeds {
     state.frames.get(id) == some(result.frames)
       and are_pictures_of(result.pictures, result.frames.fingerprints, state)
   }
+
+  // Each file that's listed has all of its matches, and no false one.
+  claim if succeeds {
+    every other in result.related {
+      is_wanted(state, other.id, id, kinds)
+        and state.frames.get(other.id) == some(other.frames)
+        and other.matches.size > 0
+        and is_confirmed(other, result.pictures, rule_of(state))
+        and is_complete(other, result.pictures, rule_of(state))
+    }
+  }
+
+  // No file that has a match is left out.
+  claim if succeeds {
+    every (other, theirs) in state.frames.entries() {
+      if is_wanted(state, other, id, kinds)
+          and have_a_match(result.pictures, theirs.fingerprints, rule_of(state)) {
+        lists(result.related, other)
+      }
+    }
+  }
+
+  // Two files aren't related if filler is all that they have in common.
+  claim if succeeds {
+    every other in result.related {
+      any fingerprint in result.frames.fingerprints {
+        other.frames.fingerprints.has(fingerprint) and not counts_as_filler(state, fingerprint)
+      }
+    }
+  }
+
+  claim if succeeds { is_in_upload_order(result.related) }
 
   frames = state.frames_of(id)
   Census { pictures, overlaps } = Census(state, frames.fingerprints)
   subject = Subject(pictures)
   rule = state.policy.match_rule()
   var related = List<Related>(), budget = Budget { steps }
-  for other in overlaps {
-    if other.id == id or not could_match(subject, other.shared, rule) { continue }
+  for done, other in overlaps {
+    invariant every listed in related {
+      is_wanted(state, listed.id, id, kinds)
+        and state.frames.get(listed.id) == some(listed.frames)
+        and listed.matches.size > 0
+        and is_confirmed(listed, subject.pictures, rule)
+        and is_complete(listed, subject.pictures, rule)
+    }
+
+    invariant every earlier in overlaps[..done] {
+      if is_wanted(state, earlier.id, id, kinds)
+          and have_a_match(subject.pictures, earlier.frames.fingerprints, rule) {
+        lists(related, earlier.id)
+      }
+    }
+
+    invariant is_in_upload_order(related)
+    invariant every listed in related, later in done..overlaps.size {
+      listed.id < overlaps[later].id
+    }
+
+    if other.id == id or not could_match(subject, other, rule) { continue }
     file = state.files.get(other.id) else panic("frames belong to a file")
     if not kinds.has(file.kind) { continue }
 
@@ -79,8 +153,54 @@ pub fn compare_with_sources(state: State, program_id: Str) -> Comparison {
 }
 
 // Most files share only filler or a stray frame with the subject, and needn't be searched.
-fn could_match(subject: Subject, shared: [u64], rule: MatchRule) -> Bool {
-  shared.sum(fingerprint => subject.places.get(fingerprint)?.size else 0) >= rule.min_run
+fn could_match(subject: Subject, other: Overlap, rule: MatchRule) -> Bool {
+  proved require has_all_shared(other, subject)
+  claim result or not have_a_match(subject.pictures, other.frames.fingerprints, rule)
+
+  prove every shift: Int, start: Int, end: Int {
+    subject.lined_up(other.frames.fingerprints, shift).agreeing(start, end)
+      <= frames_with(subject, other.shared).size
+  } by {
+    agreeing_frames_are_shared(subject, other, shift, start, end)
+  }
+
+  other.shared.sum(fingerprint => subject.places.get(fingerprint)?.size else 0) >= rule.min_run
+}
+
+spec fn has_all_shared(other: Overlap, subject: Subject) -> Bool {
+  every picture in subject.pictures {
+    if other.frames.fingerprints.has(picture.fingerprint) { other.shared.has(picture.fingerprint) }
+  }
+}
+
+// The subject's frames that have one of these fingerprints, and aren't filler.
+spec fn frames_with(subject: Subject, fingerprints: [u64]) -> [Size] {
+  claim result.size == fingerprints.sum(fingerprint => subject.places.get(fingerprint)?.size else 0)
+  claim every fingerprint in fingerprints {
+    if subject.places.get(fingerprint) is some(frames) {
+      every frame in frames { result.has(frame) }
+    }
+  }
+
+  last = fingerprints.last() else return []
+  frames_with(subject, fingerprints[..fingerprints.size - 1]) + (subject.places.get(last) else [])
+}
+
+proof fn agreeing_frames_are_shared(
+  subject: Subject,
+  other: Overlap,
+  shift: Int,
+  start: Int,
+  end: Int,
+) {
+  require has_all_shared(other, subject)
+  claim subject.lined_up(other.frames.fingerprints, shift).agreeing(start, end)
+    <= frames_with(subject, other.shared).size
+
+  alignment = subject.lined_up(other.frames.fingerprints, shift)
+  agreeing = range_list(start, end).filter(frame => alignment.agrees(frame))
+  shared = frames_with(subject, other.shared).map(frame => Int(frame))
+  pigeonhole(agreeing, frame => frame, shared)
 }
 
 fn refusal(problem: TooRepetitive) -> error.Error {
