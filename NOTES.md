@@ -42,6 +42,8 @@
   a match with a file of either kind keeps a passage from being unique.
 - Filler inside a match is traced along with it. Other filler is untraced, and has `is_filler`.
 - If a source has a frame in equally good places, the trace gives the first, with `is_repeated`.
+- A use runs for as long as the program follows the file. If the file has those frames in equally
+  good places, only the first is listed.
 - A segment's `differing_frames` adds up all of its overlays, so it can exceed `max_mismatches`.
 - A passage that spans a cut, or has an untraced frame, has no source, and its download gets 409
   `no_source`. A download is the source's bytes as they are, with no container around them.

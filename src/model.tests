@@ -1,5 +1,6 @@
 // A slow, plain model of the rules in README.md, on files that are written as text. It calls none
 // of the program's code.
+import random
 
 // Few letters, so that random files share runs, repeat themselves and have filler.
 pub type Letter = a | b | c | black
@@ -14,16 +15,84 @@ pub fn sketch(reel: Reel) -> Text {
   reel.map(letter => if letter is :black { "." } else { letter.name }).join("")
 }
 
+// Each of its frames takes up `width` bytes.
+pub data Upload { reel: Text, is_program: Bool, width: Size }
+pub data Ruling { letters: Text, is_filler: Bool }
+
+// File i has the id "i".
+pub data Archive { files: List<Upload>, marks: List<Ruling>, limits: Limits, common_in_files: Int }
+
+// Draws files that are cut from one recording, with a letter changed here and there. Tests take a
+// seed, since a generated Archive hardly ever has two files of more than three frames.
+pub fn Archive.new(seed: u64) -> Archive {
+  var rng = random.new(seed), files = List<Upload>(), marks = List<Ruling>()
+  alphabet = ".abcdefghijk"[..3 + rng.below(10)]
+  recording = draw_letters(edit rng, alphabet, 20)
+  for _ in 0..2 + rng.below(4) {
+    var reel = ""
+    for _ in 0..1 + rng.below(3) {
+      start = rng.below(12)
+      reel.add(recording[start..start + 1 + rng.below(8)])
+    }
+
+    for _ in 0..rng.below(3) {
+      at = rng.below(reel.size)
+      reel = reel[..at] + draw_letters(edit rng, alphabet, 1) + reel[at + 1..]
+    }
+
+    files.push(Upload { reel, is_program: rng.below(2) == 0, width: 1 + rng.below(3) })
+  }
+
+  for _ in 0..rng.below(4) {
+    is_filler = rng.below(3) == 0
+    letters = draw_letters(edit rng, alphabet, if is_filler { 2 } else { 5 })
+    marks.push(Ruling { letters, is_filler })
+  }
+
+  limits = Limits { min_run: 1 + rng.below(4), max_mismatches: rng.below(3) }
+  Archive { files, marks, limits, common_in_files: 3 + rng.below(4) }
+}
+
+fn draw_letters(edit rng: random.Rng, alphabet: Str, count: Size) -> Text {
+  var letters = ""
+  for _ in 0..count { letters.push(alphabet[rng.below(alphabet.size)]) }
+  letters
+}
+
+pub fn Archive.is_filler(self, letter: u8) -> Bool {
+  rulings = @marks.filter(mark => mark.letters.bytes.has(letter))
+  if letter == '.' or rulings.any(mark => mark.is_filler) { return true }
+  rulings.is_empty() and @files.count(file => file.reel.bytes.has(letter)) >= @common_in_files
+}
+
+pub fn Archive.programs(self) -> List<Int> { @ids().filter(id => @files[id].is_program) }
+
+pub fn Archive.sources(self) -> List<Int> { @ids().filter(id => not @files[id].is_program) }
+
+pub fn Archive.ids(self) -> List<Int> { List.filled_by(@files.size, id => Int(id)) }
+
+pub fn Archive.matches(self, ours: Int, theirs: Int) -> List<Run> {
+  filler = @files[ours].reel.bytes.filter(letter => @is_filler(letter))
+  all_matches(@files[ours].reel, @files[theirs].reel, @limits, filler)
+}
+
+// Counts our frames from `start` to `end` that aren't the same as theirs, `shift` frames on.
+pub fn Archive.differing(self, ours: Int, start: Int, end: Int, theirs: Int, shift: Int) -> Int {
+  List
+    .filled_by(end - start, i => start + i)
+    .count(at => @files[ours].reel[at] != @files[theirs].reel[at + shift])
+}
+
 pub data Run { start: Int, end: Int, shift: Int, agreeing: Int, mismatches: Int }
 
 // Tries every pair of equally long stretches.
-pub fn all_matches(ours: Str, theirs: Str, limits: Limits) -> List<Run> {
+pub fn all_matches(ours: Str, theirs: Str, limits: Limits, filler: [u8] = ".") -> List<Run> {
   var runs = List<Run>()
   for start in 0..ours.size {
     for their_start in 0..theirs.size {
       for size in 1..=min(ours.size - start, theirs.size - their_start) {
         pairs = List.filled_by(size, i => (ours[start + i], theirs[their_start + i]))
-        agrees = pairs.map(((a, b)) => a == b and a != '.')
+        agrees = pairs.map(((a, b)) => a == b and not filler.has(a))
         (agreeing, mismatches) = (agrees.count(it => it), pairs.count(((a, b)) => a != b))
         if agrees[0]
             and agrees[size - 1]
@@ -53,7 +122,30 @@ pub fn longest_matches(ours: Str, theirs: Str, limits: Limits) -> List<Run> {
 
 // Returns the frames of `source` that frame `at` of `program` may be, by its longest matches.
 pub fn places(program: Str, at: Int, source: Str, limits: Limits) -> List<Int> {
-  covering = all_matches(program, source, limits).filter(run => run.start <= at < run.end)
+  best_places(all_matches(program, source, limits), at)
+}
+
+pub fn best_places(runs: [Run], at: Int) -> List<Int> {
+  covering = runs.filter(run => run.start <= at < run.end)
   best = covering.filter(run => covering.all(other => other.agreeing <= run.agreeing))
   Set.of(best.map(run => at + run.shift)).keys().sorted()
+}
+
+test "in many drawn archives, what matches depends on the marks, and on what's common" {
+  archives = List.filled_by(200, seed => Archive(u64(seed)))
+  expect archives.count(archive => archive.matches(0, 1).size > 0) >= 60
+
+  left_out = each("filler marks", "footage marks", "common")
+  affected = archives.count(archive => {
+    var changed = copy archive
+    match left_out {
+      "filler marks" => changed.marks.retain(mark => not mark.is_filler)
+      "footage marks" => changed.marks.retain(mark => mark.is_filler)
+      else => changed.common_in_files = 9
+    }
+
+    changed.matches(0, 1) != archive.matches(0, 1)
+  })
+
+  expect affected >= 10
 }

@@ -1,6 +1,8 @@
 import tasks
 import server/scenarios
 import ./scenes { extent_at, hire, open_archive, upload, with_server }
+import ./model { Archive }
+import ./sketches { bytes_of, stored }
 
 with scenarios
 
@@ -57,4 +59,35 @@ test "a download that races with its source's removal is whole, or is refused" {
       expect replies[0].status() is 404 | 409
     }
   })
+}
+
+test "a passage's sources are the model's, in its order" (seed: u64, from: u8, length: u8) {
+  archive = Archive(seed)
+  state = stored(archive)
+  for id in archive.programs() {
+    size = archive.files[id].reel.size
+    start = Int(from) % size
+    end = start + 1 + Int(length) % (size - start)
+    passage = find_passage(state, "{id}", Selection { start, end })
+    expect passage.frames == Span { start, end }
+    expect passage.bytes == bytes_of(archive.files[id], passage.frames)
+
+    var ranks = List<(Int, Int, Int)>()
+    for source in archive.sources() {
+      runs = archive.matches(id, source)
+      shifts = runs.map(run => run.shift).filter(shift => every frame in start..end {
+        runs.any(run => run.shift == shift and run.start <= frame < run.end)
+      })
+
+      if shifts.is_empty() { continue }
+      offered = passage.sources.first_where(it => it.file == "{source}") else panic("it's left out")
+      shift = offered.frames.start - start
+      expect shifts.has(shift) and offered.frames.end == end + shift
+      expect offered.bytes == bytes_of(archive.files[source], offered.frames)
+      expect offered.differing_frames == archive.differing(id, start, end, source, shift)
+      ranks.push((offered.differing_frames, -archive.files[source].width, source))
+    }
+
+    expect passage.sources.map(it => it.file) == ranks.sorted().map(rank => "{rank.2}")
+  }
 }

@@ -1,5 +1,7 @@
 import server/scenarios
 import ./scenes { extent_at, hire, open_archive, upload, with_server }
+import ./model { Archive }
+import ./sketches { bytes_of, stored }
 
 with scenarios
 
@@ -36,4 +38,24 @@ test "the archive's list has every file, even one that can't be compared" {
       and second.json_at("files.0.unique.passages") == "[]"
     expect second.json_at("next") == "null"
   })
+}
+
+test "each file's unique passages are the model's" (seed: u64) {
+  archive = Archive(seed)
+  state = stored(archive)
+  for id, file in archive.files {
+    runs = archive.ids().filter(other => other != id).flat_map(other => archive.matches(id, other))
+    is_unique = List.filled_by(file.reel.size, at => {
+      not archive.is_filler(file.reel[at]) and not runs.any(run => run.start <= at < run.end)
+    })
+
+    listed = survivors(state, "{id}")
+    expect listed.frame_count == file.reel.size
+      and listed.unique_frames == is_unique.count(it => it)
+    for at, expected in is_unique {
+      expect listed.passages.count(passage => passage.frames.has(at)) == Int(expected)
+    }
+
+    for passage in listed.passages { expect passage.bytes == bytes_of(file, passage.frames) }
+  }
 }

@@ -78,15 +78,16 @@ fn use_report(state: State, id: Str) -> UseReport {
   var uses = List<Use>()
   for program in found.related {
     origins = origins_by_frame(program.frames.count(), [program.matches.map(it => it.reversed())])
-    for frames in stretches(origins) {
-      origin = origins[frames.start].first() else continue
-      ours = found.frames.extent(frames.shifted(origin.shift))
+    shifts = origins.map(listed => listed.first()?.shift)
+    for frames in stretches(shifts) {
+      shift = shifts[frames.start] else continue
+      ours = found.frames.extent(frames.shifted(shift))
       uses.push(Use {
         program: program.id,
         frames: ours.frames,
         bytes: ours.bytes,
         in_program: program.frames.extent(frames),
-        differing_frames: program.frames.differences(frames, found.frames, origin.shift),
+        differing_frames: program.frames.differences(frames, found.frames, shift),
       })
     }
   }

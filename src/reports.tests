@@ -1,5 +1,7 @@
 import server/scenarios
 import ./scenes { extent_at, hire, mark, open_archive, upload, with_server }
+import ./model { Archive }
+import ./sketches { bytes_of, stored }
 
 with scenarios
 
@@ -81,4 +83,84 @@ test "a source lists each use of its footage" {
 
     expect report.int_at("uses.1.differing_frames") == 1
   })
+}
+
+test "a shot is one use, even if the source has part of it twice" {
+  var state = sketches.new_archive()
+  sketches.add(edit state, "news", :program, "abcdef")
+  sketches.add(edit state, "tape", :source, "abcdXYZcdef")
+  expect use_report(state, "tape").uses.map(use => (use.frames.start, use.frames.end))
+    == [(0, 4), (9, 11)]
+}
+
+test "each program's trace is the model's" (seed: u64) {
+  archive = Archive(seed)
+  state = stored(archive)
+  for id in archive.programs() {
+    report = trace_report(state, "{id}")
+    runs = archive.sources().map(source => (source, archive.matches(id, source)))
+    var statuses = List<Status>()
+    for segment in report.segments {
+      Span { start, end } = segment.frames
+      expect start == statuses.size and segment.bytes == bytes_of(archive.files[id], segment.frames)
+      for frame in start..end {
+        places = runs.map(((source, its)) => (source, model.best_places(its, frame)))
+        expect segment.sources.map(it => (it.candidate.value, it.is_repeated))
+          == places.filter_map(((source, its)) => {
+            shift = (try its.first()) - frame
+            frames = Span { start: start + shift, end: end + shift }
+            bytes = bytes_of(archive.files[source], frames)
+            differing_frames = archive.differing(id, start, end, source, shift)
+            (Candidate { file: "{source}", frames, bytes, differing_frames }, its.size > 1)
+          })
+
+        status: Status = match places.sum(((_, its)) => its.size) {
+          0 => :untraced
+          1 => :traced
+          else => :ambiguous
+        }
+
+        is_filler = archive.is_filler(archive.files[id].reel[frame])
+        expect segment.status == status and segment.is_filler == (status is :untraced and is_filler)
+        statuses.push(status)
+      }
+    }
+
+    expect report.frame_count == statuses.size and statuses.size == archive.files[id].reel.size
+    expect [report.totals.traced, report.totals.ambiguous, report.totals.untraced][..]
+      == Status.all.map(status => statuses.count(it => it == status))
+  }
+}
+
+test "each file's uses are the model's" (seed: u64) {
+  archive = Archive(seed)
+  state = stored(archive)
+  for id in archive.ids() {
+    var expected = List<Use>()
+    for program in archive.programs().filter(other => other != id) {
+      (file, runs) = (archive.files[program], archive.matches(program, id))
+      shifts = List.filled_by(
+        file.reel.size,
+        at => model.best_places(runs, at).first().map(place => place - at),
+      )
+      var start = 0
+      for shot in shifts.chunks_by(shift => shift) {
+        end = start + shot.size
+        if shot[0] is some(shift) {
+          (theirs, ours) = (Span { start, end }, Span { start: start + shift, end: end + shift })
+          expected.push(Use {
+            program: "{program}",
+            frames: ours,
+            bytes: bytes_of(archive.files[id], ours),
+            in_program: Extent { frames: theirs, bytes: bytes_of(file, theirs) },
+            differing_frames: archive.differing(program, start, end, id, shift),
+          })
+        }
+
+        start = end
+      }
+    }
+
+    expect use_report(state, "{id}").uses == expected
+  }
 }

@@ -1,8 +1,9 @@
 // Tests write a file as text, with a letter for each frame. A dot is black, and is filler, as is
 // a # where a test has no archive to say so.
 import ./alignment { MaxMismatches, MinRun, Picture }
-import ./filler { CommonInFiles, Policy }
-import ./frames { Fingerprint, Frame, Frames }
+import ./filler { CommonInFiles, Mark, Policy }
+import ./frames { Fingerprint, Frame, Frames, Span }
+import ./model { Archive, Upload }
 import ./state { File, Kind, State, Video }
 
 fn fingerprint(letter: u8) -> u64 {
@@ -42,4 +43,27 @@ pub fn new_archive(
   common_in_files: CommonInFiles = 10,
 ) -> State {
   State { policy: Policy { min_run, max_mismatches, common_in_files } }
+}
+
+pub fn stored(archive: Archive) -> State {
+  var state =
+    new_archive(archive.limits.min_run, archive.limits.max_mismatches, archive.common_in_files)
+  for id, file in archive.files {
+    kind: Kind = if file.is_program { :program } else { :source }
+    add(edit state, "{id}", kind, file.reel, file.width)
+  }
+
+  for id, mark in archive.marks {
+    state.marks.insert("{id}", Mark {
+      label: "Drawn",
+      treat_as: if mark.is_filler { :filler } else { :footage },
+      fingerprints: fingerprints(mark.letters),
+    })
+  }
+
+  state
+}
+
+pub fn bytes_of(file: Upload, frames: Span) -> Span {
+  Span { start: frames.start * file.width, end: frames.end * file.width }
 }
