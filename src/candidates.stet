@@ -1,18 +1,30 @@
 // The places where a passage of a program can be had, and which of them is best.
 import json { Json }
 import ./alignment { Match }
-import ./comparison { Related }
+import ./comparison { Related, is_in_upload_order }
 import ./frames { Frames, Span, differing }
 
 // A passage of a program, as a source holds it. `differing_frames` counts the frames that the
 // program shows differently, as under a caption.
 pub data Candidate is Json { file: Text, frames: Span, bytes: Span, differing_frames: Size }
 
+// Whether it has the source's own offsets for the frames that are `shift` on from the passage.
+pub spec fn Candidate.is_exactly(
+  self,
+  program: Frames,
+  passage: Span,
+  source: Related,
+  shift: Int,
+) -> Bool {
+  @file == source.id
+    and @frames.start == passage.start + shift
+    and @frames.end == passage.end + shift
+    and source.frames.are_at(@frames, @bytes)
+    and @differing_frames == differing(program, passage, source.frames, shift)
+}
+
 pub fn Candidate.new(program: Frames, passage: Span, source: Related, shift: Int) -> Candidate {
-  claim result.file == source.id
-  claim result.frames.start == passage.start + shift and result.frames.end == passage.end + shift
-  claim result.bytes.start == source.frames.offsets[result.frames.start]
-  claim result.bytes.end == source.frames.offsets[result.frames.end]
+  claim result.is_exactly(program, passage, source, shift)
 
   theirs = source.frames.extent(passage.shifted(shift))
   Candidate {
@@ -26,25 +38,74 @@ pub fn Candidate.new(program: Frames, passage: Span, source: Related, shift: Int
 // Returns a candidate for each source that holds all of the passage, with the best first. More
 // bytes for the same frames is the only sign of quality that an opaque file gives.
 pub fn ranked(program: Frames, passage: Span, sources: [Related]) -> List<Candidate> {
-  claim every candidate in result {
+  proved require is_in_upload_order(sources)
+  claim is_ranking(result, program, passage, sources)
+
+  var offered = List<Candidate>()
+  for done, source in sources {
+    invariant are_all_held(offered, program, passage, sources)
+    invariant offers_each_holder(offered, passage, sources[..done])
+    invariant every later in 0..offered.size, earlier in 0..later {
+      offered[earlier].file < offered[later].file
+    }
+
+    invariant every candidate in offered, later in done..sources.size {
+      candidate.file < sources[later].id
+    }
+
+    shift = best_shift(source.matches, passage) else continue
+    offered.push(Candidate(program, passage, source, shift))
+  }
+
+  offered.sorted_by(candidate => (candidate.differing_frames, -candidate.bytes.size()))
+}
+
+// Whether these are just the sources that hold the passage, each once, from the best to the worst.
+pub spec fn is_ranking(
+  offered: [Candidate],
+  program: Frames,
+  passage: Span,
+  sources: [Related],
+) -> Bool {
+  are_all_held(offered, program, passage, sources)
+    and offers_each_holder(offered, passage, sources)
+    and every later in 0..offered.size, earlier in 0..later {
+      is_better(offered[earlier], offered[later])
+    }
+}
+
+spec fn is_better(one: Candidate, other: Candidate) -> Bool {
+  (size, other_size) = (one.bytes.end - one.bytes.start, other.bytes.end - other.bytes.start)
+  if one.differing_frames != other.differing_frames {
+    one.differing_frames < other.differing_frames
+  } else if size != other_size {
+    size > other_size
+  } else {
+    one.file < other.file
+  }
+}
+
+spec fn are_all_held(
+  offered: [Candidate],
+  program: Frames,
+  passage: Span,
+  sources: [Related],
+) -> Bool {
+  every candidate in offered {
     any source in sources {
-      is_held_by(source, passage, candidate)
-        and candidate.differing_frames
-          == differing(program, passage, source.frames, candidate.frames.start - passage.start)
+      shift = candidate.frames.start - passage.start
+      candidate.is_exactly(program, passage, source, shift)
+        and covers(source.matches, shift, passage.start, passage.end)
     }
   }
+}
 
-  claim every other in result {
-    result[0].differing_frames < other.differing_frames
-      or (result[0].differing_frames == other.differing_frames
-        and result[0].bytes.end - result[0].bytes.start >= other.bytes.end - other.bytes.start)
+spec fn offers_each_holder(offered: [Candidate], passage: Span, sources: [Related]) -> Bool {
+  every source in sources, shift: Int {
+    if covers(source.matches, shift, passage.start, passage.end) {
+      any candidate in offered { candidate.file == source.id }
+    }
   }
-
-  sources
-    .filter_map(
-      source => Candidate(program, passage, source, try best_shift(source.matches, passage))
-    )
-    .sorted_by(candidate => (candidate.differing_frames, -candidate.bytes.size()))
 }
 
 spec fn covers(matches: [Match], shift: Int, start: Int, end: Int) -> Bool {
@@ -53,29 +114,34 @@ spec fn covers(matches: [Match], shift: Int, start: Int, end: Int) -> Bool {
   }
 }
 
-// Whether the candidate is just the source's bytes for frames that match all of the passage.
-spec fn is_held_by(source: Related, passage: Span, candidate: Candidate) -> Bool {
-  Candidate { file, frames, bytes, .. } = candidate
-  file == source.id
-    and frames.end - frames.start == passage.end - passage.start
-    and covers(source.matches, frames.start - passage.start, passage.start, passage.end)
-    and source.frames.offsets.get(frames.start) == some(bytes.start)
-    and source.frames.offsets.get(frames.end) == some(bytes.end)
-}
-
 // How far from the passage's start the matches at one shift reach, and the longest of them.
 data Chain { end: Size, longest: Size }
+
+spec fn reach(chains: Map<Int, Chain>, shift: Int, passage: Span) -> Int {
+  chains.get(shift)?.end else passage.start
+}
 
 // Returns a shift at which the matches cover the whole passage. If there are several, it chooses
 // as a trace does, by the longest match and then the earliest place.
 fn best_shift(matches: [Match], passage: Span) -> Int? {
   claim if result is some(shift) { covers(matches, shift, passage.start, passage.end) }
+  claim if result is none {
+    every shift: Int { not covers(matches, shift, passage.start, passage.end) }
+  }
 
-  overlapping =
-    matches.filter(found => found.frames.start < passage.end and passage.start < found.frames.end)
+  overlapping = matches
+    .filter(found => found.frames.start < passage.end and passage.start < found.frames.end)
+    .sorted_by(found => found.frames.start)
   var chains = Map<Int, Chain>()
-  for found in overlapping.sorted_by(it => it.frames.start) {
-    invariant every shift, chain in chains { covers(matches, shift, passage.start, chain.end) }
+  for done, found in overlapping {
+    invariant every shift, chain in chains {
+      passage.start <= chain.end and covers(matches, shift, passage.start, chain.end)
+    }
+
+    // Each chain stops at a frame that none of its shift's matches so far has.
+    invariant every earlier in overlapping[..done] {
+      not earlier.frames.has(reach(chains, earlier.shift, passage))
+    }
 
     chain = chains.get(found.shift) else Chain { end: passage.start, longest: 0 }
     if found.frames.start <= chain.end {
@@ -83,6 +149,17 @@ fn best_shift(matches: [Match], passage: Span) -> Int? {
         end: max(chain.end, found.frames.end),
         longest: max(chain.longest, found.agreeing),
       }
+    }
+  }
+
+  prove every found in matches {
+    reach(chains, found.shift, passage) >= passage.end
+      or not found.frames.has(reach(chains, found.shift, passage))
+  }
+
+  prove every shift: Int {
+    if covers(matches, shift, passage.start, passage.end) {
+      reach(chains, shift, passage) >= passage.end
     }
   }
 

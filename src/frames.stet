@@ -69,10 +69,14 @@ pub fn Frames.count(self) -> Size { @fingerprints.size }
 // Some frames of a file, and the bytes that they take up.
 pub data Extent is Json { frames: Span, bytes: Span }
 
+// Whether `bytes` runs between the offsets that were uploaded for `frames`.
+pub spec fn Frames.are_at(self, frames: Span, bytes: Span) -> Bool {
+  @offsets.get(frames.start) == some(bytes.start) and @offsets.get(frames.end) == some(bytes.end)
+}
+
 pub fn Frames.extent(self, frames: Span) -> Extent {
   require frames.end <= @count()
-  claim result.frames == frames
-  claim result.bytes.start == @offsets[frames.start] and result.bytes.end == @offsets[frames.end]
+  claim result.frames == frames and @are_at(frames, result.bytes)
 
   Extent { frames, bytes: Span { start: @offsets[frames.start], end: @offsets[frames.end] } }
 }
