@@ -16,7 +16,7 @@ pub data Segment { frames: Span, origins: List<Origin>, is_filler: Bool }
 
 pub fn Segment.status(self) -> Status {
   claim (result is :untraced) == (@origins.size == 0)
-  claim if result is :traced { @origins.size == 1 }
+  claim (result is :traced) == (@origins.size == 1 and not @origins[0].is_repeated)
 
   match @origins {
     [] => :untraced
@@ -25,34 +25,57 @@ pub fn Segment.status(self) -> Status {
   }
 }
 
-// Whether a match puts the frame where each of `origins` says.
-spec fn are_backed(origins: [Origin], frame: Int, sources: [List<Match>]) -> Bool {
-  every origin in origins {
+spec fn is_covered(frame: Int, matches: [Match]) -> Bool {
+  any found in matches { found.frames.has(frame) }
+}
+
+// Whether `longest` is the length of the longest matches that cover the frame, and `origin` is
+// where they put it.
+pub spec fn is_best_place(origin: Origin, longest: Int, frame: Int, matches: [Match]) -> Bool {
+  is_backed = any found in matches {
+    found.frames.has(frame) and found.agreeing == longest and found.shift == origin.shift
+  }
+
+  is_beaten = any found in matches {
+    found.frames.has(frame)
+      and (found.agreeing > longest or (found.agreeing == longest and found.shift < origin.shift))
+  }
+
+  is_tied = any found in matches {
+    found.frames.has(frame) and found.agreeing == longest and found.shift != origin.shift
+  }
+
+  is_backed and not is_beaten and origin.is_repeated == is_tied
+}
+
+// Whether these are the frame's best place in each source that covers it, in the sources' order.
+pub spec fn are_origins_of(origins: [Origin], frame: Int, sources: [List<Match>]) -> Bool {
+  are_best = every origin in origins {
     origin.source < sources.size and any found in sources[origin.source] {
-      found.shift == origin.shift and found.frames.has(frame)
+      is_best_place(origin, found.agreeing, frame, sources[origin.source])
     }
   }
-}
 
-spec fn names(origins: [Origin], source: Int) -> Bool {
-  any origin in origins { origin.source == source }
-}
-
-// Whether each frame of these matches has `source` among its origins.
-spec fn are_credited(matches: [Match], source: Int, origins: [List<Origin>]) -> Bool {
-  every found in matches, frame, listed in origins {
-    if found.frames.has(frame) { names(listed, source) }
+  are_all = every source, matches in sources {
+    if is_covered(frame, matches) {
+      any origin in origins { origin.source == source }
+    }
   }
+
+  are_in_order = every later in 0..origins.size, earlier in 0..later {
+    origins[earlier].source < origins[later].source
+  }
+
+  are_best and are_all and are_in_order
 }
 
 // `sources` has each source's matches with the program.
 pub fn trace_frames(pictures: [Picture], sources: [List<Match>]) -> List<Segment> {
   claim tiles(result.map(segment => segment.frames), pictures.size)
   claim every segment in result, frame in segment.frames.start..segment.frames.end {
-    are_backed(segment.origins, frame, sources)
-      and every source, matches in sources, found in matches {
-        if found.frames.has(frame) { names(segment.origins, source) }
-      }
+    frame < pictures.size
+      and are_origins_of(segment.origins, frame, sources)
+      and segment.is_filler == (segment.origins.size == 0 and pictures[frame].is_filler)
   }
 
   origins = origins_by_frame(pictures.size, sources)
@@ -69,36 +92,68 @@ pub fn trace_frames(pictures: [Picture], sources: [List<Match>]) -> List<Segment
 // Returns each frame's origins, in the order of the sources.
 pub fn origins_by_frame(frame_count: Size, sources: [List<Match>]) -> List<List<Origin>> {
   claim result.size == frame_count
-  claim every frame, listed in result { are_backed(listed, frame, sources) }
-  claim every source, matches in sources { are_credited(matches, source, result) }
+  claim every frame, listed in result { are_origins_of(listed, frame, sources) }
 
   var origins = List.filled(frame_count, List<Origin>()), longest = List.filled(frame_count, 0)
   for source, matches in sources {
-    for found in matches {
-      for frame in found.frames.start..found.frames.end {
-        invariant every done in 0..source { are_credited(sources[done], done, origins) }
-        invariant every at in found.frames.start..frame {
-          at < frame_count and names(origins[at], source)
-        }
+    invariant origins.size == frame_count and longest.size == frame_count
+    invariant every frame, listed in origins { are_origins_of(listed, frame, sources[..source]) }
 
-        offer(edit origins[frame], edit longest[frame], source, found)
-      }
-    }
+    offer_source(edit origins, edit longest, source, matches)
   }
 
   origins
 }
 
+// Whether `now` is `was`, and then the frame's best place in this source if it has one.
+spec fn gains_origin(
+  was: [Origin],
+  now: [Origin],
+  longest: Int,
+  frame: Int,
+  source: Int,
+  matches: [Match],
+) -> Bool {
+  opaque
+  if not is_covered(frame, matches) { return now == was }
+  now.last() is some(added)
+    and now == was + [added]
+    and added.source == source
+    and is_best_place(added, longest, frame, matches)
+}
+
+fn offer_source(
+  edit origins: List<List<Origin>>,
+  edit longest: List<Int>,
+  source: Size,
+  matches: [Match],
+) {
+  proved require origins.size == longest.size
+  proved require every listed in origins, origin in listed { origin.source < source }
+  claim origins.size == old origins.size and longest.size == origins.size
+  claim every frame, listed in origins {
+    gains_origin((old origins)[frame], listed, longest[frame], frame, source, matches)
+  }
+
+  for done, found in matches {
+    invariant every at, listed in origins {
+      gains_origin((old origins)[at], listed, longest[at], at, source, matches[..done])
+    }
+
+    for frame in found.frames.start..found.frames.end {
+      invariant every at, listed in origins {
+        weighed = if at < frame { done + 1 } else { done }
+        gains_origin((old origins)[at], listed, longest[at], at, source, matches[..weighed])
+      }
+
+      offer(edit origins[frame], edit longest[frame], source, found)
+    }
+  }
+}
+
 // Weighs one more match that covers a frame. `longest` is the length of the match behind the last
 // of its `origins`.
 fn offer(edit origins: List<Origin>, edit longest: Int, source: Size, found: Match) {
-  claim names(origins, source)
-  claim every origin in old origins { names(origins, origin.source) }
-  claim every origin in origins {
-    (origin.source == source and origin.shift == found.shift)
-      or any was in old origins { was.source == origin.source and was.shift == origin.shift }
-  }
-
   offered = Origin { source, shift: found.shift, is_repeated: false }
   if origins.last()?.source != some(source) {
     origins.push(offered)
