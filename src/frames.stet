@@ -105,6 +105,15 @@ pub spec fn tiles(spans: [Span], size: Int) -> Bool {
   }) and size == (if spans.size == 0 { 0 } else { spans[spans.size - 1].end })
 }
 
+// Whether the spans are in order, and any two that touch begin with different items.
+pub spec fn are_apart<T: Exact + Equal>(spans: [Span], items: [T]) -> Bool {
+  every later in 0..spans.size, earlier in 0..later {
+    (one, other) = (spans[earlier], spans[later])
+    one.end < other.start
+      or (one.end == other.start and items.get(one.start) != items.get(other.start))
+  }
+}
+
 // Splits a list that has an item for each frame, wherever one item differs from the next.
 pub fn stretches<T: Equal>(items: [T]) -> List<Span> {
   claim tiles(result, items.size)
@@ -113,6 +122,7 @@ pub fn stretches<T: Equal>(items: [T]) -> List<Span> {
   }
 
   claim every span in result, frame in span.start..span.end { items[frame] == items[span.start] }
+  claim are_apart(result, items)
 
   var spans = List<Span>(), start = 0
   for end in 1..items.size + 1 {
@@ -121,6 +131,11 @@ pub fn stretches<T: Equal>(items: [T]) -> List<Span> {
       and (start == items.size or end <= items.size)
     invariant every span in spans, frame in span.start..span.end {
       items[frame] == items[span.start]
+    }
+
+    invariant are_apart(spans, items)
+    invariant every span in spans {
+      span.end < start or items.get(span.start) != items.get(start)
     }
 
     if end == items.size or items[end] != items[start] {

@@ -5,9 +5,10 @@ import server/http { Request, SignedIn }
 import server/verbs { Verbs }
 import ./candidates { Candidate }
 import ./comparison { Comparison, compare, compare_with_sources }
-import ./frames { Extent, Span, stretches }
+import ./frames { Span }
 import ./state { State, database }
-import ./tracing { Origin, Status, origins_by_frame, trace_frames }
+import ./tracing { Origin, Status, trace_frames }
+import ./uses { Use, uses_in }
 
 pub fn add_routes(edit router: http.Router<Text>) {
   router.read("GET /files/:id/trace", (_: SignedIn<Text>, request: Request, id: Str) => {
@@ -61,36 +62,14 @@ fn origin_view(found: Comparison, frames: Span, origin: Origin) -> OriginView {
   OriginView { candidate: format.Flat { value: candidate }, is_repeated: origin.is_repeated }
 }
 
-// `frames` and `bytes` are in the file that was asked about.
-data Use is Json {
-  program: Text,
-  frames: Span,
-  bytes: Span,
-  in_program: Extent,
-  differing_frames: Size,
-}
-
 data UseReport is Json { uses: List<Use> }
 
-// Traces each program against this one file, so a shot that a program uses twice is listed twice.
 fn use_report(state: State, id: Str) -> UseReport {
-  found = compare(state, id, [:program])
-  var uses = List<Use>()
-  for program in found.related {
-    origins = origins_by_frame(program.frames.count(), [program.matches.map(it => it.reversed())])
-    shifts = origins.map(listed => listed.first()?.shift)
-    for frames in stretches(shifts) {
-      shift = shifts[frames.start] else continue
-      ours = found.frames.extent(frames.shifted(shift))
-      uses.push(Use {
-        program: program.id,
-        frames: ours.frames,
-        bytes: ours.bytes,
-        in_program: program.frames.extent(frames),
-        differing_frames: program.frames.differences(frames, found.frames, shift),
-      })
-    }
+  claim if succeeds {
+    compare(state, id, [:program]) returns found
+      and result.uses == found.related.flat_map(program => uses_in(found.frames, program))
   }
 
-  UseReport { uses }
+  found = compare(state, id, [:program])
+  UseReport { uses: found.related.flat_map(program => uses_in(found.frames, program)) }
 }

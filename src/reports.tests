@@ -1,5 +1,6 @@
 import server/scenarios
 import ./scenes { extent_at, hire, mark, open_archive, upload, with_server }
+import ./frames { Extent }
 import ./model { Archive }
 import ./sketches { bytes_of, stored }
 

@@ -31,7 +31,7 @@ spec fn is_covered(frame: Int, matches: [Match]) -> Bool {
 
 // Whether `longest` is the length of the longest matches that cover the frame, and `origin` is
 // where they put it.
-pub spec fn is_best_place(origin: Origin, longest: Int, frame: Int, matches: [Match]) -> Bool {
+spec fn is_best_place(origin: Origin, longest: Int, frame: Int, matches: [Match]) -> Bool {
   is_backed = any found in matches {
     found.frames.has(frame) and found.agreeing == longest and found.shift == origin.shift
   }
