@@ -71,6 +71,10 @@ pub spec fn is_within_any(start: Int, end: Int, matches: [Match]) -> Bool {
   any found in matches { found.frames.start <= start and end <= found.frames.end }
 }
 
+pub spec fn is_covered(frame: Int, matches: [Match]) -> Bool {
+  any found in matches { found.frames.has(frame) }
+}
+
 type Verdict = agrees | differs | same_filler
 
 fn Alignment.verdict(self, frame: Size) -> Verdict {

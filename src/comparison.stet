@@ -41,7 +41,7 @@ spec fn is_complete(other: Related, ours: [Picture], rule: MatchRule) -> Bool {
   }
 }
 
-spec fn rule_of(state: State) -> MatchRule {
+pub spec fn rule_of(state: State) -> MatchRule {
   MatchRule { min_run: state.policy.min_run, max_mismatches: state.policy.max_mismatches }
 }
 
@@ -51,6 +51,39 @@ spec fn is_wanted(state: State, other: Str, id: Str, kinds: [Kind]) -> Bool {
 
 spec fn lists(related: [Related], id: Str) -> Bool {
   any other in related { other.id == id }
+}
+
+// Whether each file was asked for, and has all of its matches and no false one.
+pub spec fn are_exact(
+  related: [Related],
+  ours: [Picture],
+  state: State,
+  id: Str,
+  kinds: [Kind],
+) -> Bool {
+  every other in related {
+    is_wanted(state, other.id, id, kinds)
+      and state.frames.get(other.id) == some(other.frames)
+      and other.matches.size > 0
+      and is_confirmed(other, ours, rule_of(state))
+      and is_complete(other, ours, rule_of(state))
+  }
+}
+
+// Whether they include each file that was asked for and has a match.
+pub spec fn miss_no_file(
+  related: [Related],
+  ours: [Picture],
+  state: State,
+  id: Str,
+  kinds: [Kind],
+) -> Bool {
+  every (other, theirs) in state.frames.entries() {
+    if is_wanted(state, other, id, kinds)
+        and have_a_match(ours, theirs.fingerprints, rule_of(state)) {
+      lists(related, other)
+    }
+  }
 }
 
 // An upload that began later has a greater id.
@@ -70,25 +103,9 @@ pub fn compare(
       and are_pictures_of(result.pictures, result.frames.fingerprints, state)
   }
 
-  // Each file that's listed has all of its matches, and no false one.
+  claim if succeeds { are_exact(result.related, result.pictures, state, id, kinds) }
   claim if succeeds {
-    every other in result.related {
-      is_wanted(state, other.id, id, kinds)
-        and state.frames.get(other.id) == some(other.frames)
-        and other.matches.size > 0
-        and is_confirmed(other, result.pictures, rule_of(state))
-        and is_complete(other, result.pictures, rule_of(state))
-    }
-  }
-
-  // No file that has a match is left out.
-  claim if succeeds {
-    every (other, theirs) in state.frames.entries() {
-      if is_wanted(state, other, id, kinds)
-          and have_a_match(result.pictures, theirs.fingerprints, rule_of(state)) {
-        lists(result.related, other)
-      }
-    }
+    miss_no_file(result.related, result.pictures, state, id, kinds)
   }
 
   // Two files aren't related if filler is all that they have in common.
@@ -108,14 +125,7 @@ pub fn compare(
   rule = state.policy.match_rule()
   var related = List<Related>(), budget = Budget { steps }
   for done, other in overlaps {
-    invariant every listed in related {
-      is_wanted(state, listed.id, id, kinds)
-        and state.frames.get(listed.id) == some(listed.frames)
-        and listed.matches.size > 0
-        and is_confirmed(listed, subject.pictures, rule)
-        and is_complete(listed, subject.pictures, rule)
-    }
-
+    invariant are_exact(related, subject.pictures, state, id, kinds)
     invariant every earlier in overlaps[..done] {
       if is_wanted(state, earlier.id, id, kinds)
           and have_a_match(subject.pictures, earlier.frames.fingerprints, rule) {

@@ -3,8 +3,8 @@ import error
 import json { Json }
 import server/http { Request, SignedIn, Stream }
 import server/verbs { Verbs }
-import ./candidates { Candidate }
-import ./comparison { compare_with_sources }
+import ./candidates { Candidate, is_ranking }
+import ./comparison { compare, compare_with_sources }
 import ./frames { Span }
 import ./inputs { check_within }
 import ./state { State, database }
@@ -21,6 +21,14 @@ data Selection is http.Query { start: Size, end: Size }
 data Passage is Json { frames: Span, bytes: Span, sources: List<Candidate> }
 
 fn find_passage(state: State, id: Str, selection: Selection) -> Passage {
+  claim if succeeds {
+    result.frames.start == selection.start
+      and result.frames.end == selection.end
+      and compare(state, id, [:source]) returns found
+      and found.frames.are_at(result.frames, result.bytes)
+      and is_ranking(result.sources, found.frames, result.frames, found.related)
+  }
+
   error.check(
     selection.start < selection.end,
     "A passage has to end after it starts.",

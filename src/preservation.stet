@@ -3,7 +3,8 @@ import json { Json }
 import server/http { Request }
 import server/verbs { Verbs }
 import ./access { Archivist }
-import ./comparison { compare }
+import ./alignment { Alignment, MatchRule, Picture, is_covered }
+import ./comparison { Related, are_exact, compare, miss_no_file, rule_of }
 import ./frames { Extent }
 import ./state { Kind, State, database }
 import ./survival { unique_passages }
@@ -15,9 +16,81 @@ pub fn add_routes(edit router: http.Router<Text>) {
 
 data Survivors is Json { frame_count: Size, unique_frames: Size, passages: List<Extent> }
 
+spec fn is_matched(frame: Int, ours: [Picture], theirs: [u64], rule: MatchRule) -> Bool {
+  opaque
+  any shift: Int, start: Int, end: Int {
+    start <= frame < end and Alignment { ours, theirs, shift }.is_match(rule, start, end)
+  }
+}
+
+// Whether the policy allows a match with any other file that covers this frame.
+spec fn survives_elsewhere(state: State, id: Str, ours: [Picture], frame: Int) -> Bool {
+  opaque
+  any (other, theirs) in state.frames.entries() {
+    other != id
+      and state.files.row(other) is not none
+      and is_matched(frame, ours, theirs.fingerprints, rule_of(state))
+  }
+}
+
+proof fn matches_show_what_survives(
+  related: [Related],
+  ours: [Picture],
+  state: State,
+  id: Str,
+  frame: Int,
+) {
+  require are_exact(related, ours, state, id, Kind.all),
+    miss_no_file(related, ours, state, id, Kind.all)
+  claim survives_elsewhere(state, id, ours, frame)
+    == any other in related { is_covered(frame, other.matches) }
+
+  prove every other in related {
+    is_covered(frame, other.matches)
+      == is_matched(frame, ours, other.frames.fingerprints, rule_of(state))
+  }
+
+  prove every other in related {
+    any (key, theirs) in state.frames.entries() {
+      key == other.id and theirs.fingerprints == other.frames.fingerprints
+    }
+  }
+
+  prove every kind: Kind { Kind.all.has(kind) }
+  prove every (key, theirs) in state.frames.entries() {
+    if key != id
+        and state.files.row(key) is not none
+        and is_matched(frame, ours, theirs.fingerprints, rule_of(state)) {
+      any other in related {
+        other.id == key and other.frames.fingerprints == theirs.fingerprints
+      }
+    }
+  }
+}
+
 fn survivors(state: State, id: Str) -> Survivors {
+  // A frame is listed just when it's footage that survives nowhere else.
+  claim if succeeds {
+    compare(state, id, Kind.all) returns found and every frame, picture in found.pictures {
+      result.passages.any(passage => passage.frames.has(frame))
+        == (not picture.is_filler and not survives_elsewhere(state, id, found.pictures, frame))
+    }
+  }
+
+  claim if succeeds {
+    state.frames.get(id) is some(ours)
+      and every passage in result.passages { ours.are_at(passage.frames, passage.bytes) }
+  }
+
   found = compare(state, id, Kind.all)
   passages = unique_passages(found.pictures, found.related.flat_map(other => other.matches))
+  prove every frame in 0..found.pictures.size {
+    survives_elsewhere(state, id, found.pictures, frame)
+      == any other in found.related { is_covered(frame, other.matches) }
+  } by {
+    matches_show_what_survives(found.related, found.pictures, state, id, frame)
+  }
+
   Survivors {
     frame_count: found.frames.count(),
     unique_frames: passages.sum(passage => passage.size()),

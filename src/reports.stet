@@ -5,9 +5,9 @@ import server/http { Request, SignedIn }
 import server/verbs { Verbs }
 import ./candidates { Candidate }
 import ./comparison { Comparison, compare, compare_with_sources }
-import ./frames { Span }
+import ./frames { Span, tiles }
 import ./state { State, database }
-import ./tracing { Origin, Status, trace_frames }
+import ./tracing { Origin, Segment, Status, trace_frames }
 import ./uses { Use, uses_in }
 
 pub fn add_routes(edit router: http.Router<Text>) {
@@ -33,7 +33,36 @@ data SegmentView is Json {
 data Totals is Json { traced: Size, ambiguous: Size, untraced: Size }
 data TraceReport is Json { frame_count: Size, totals: Totals, segments: List<SegmentView> }
 
+// Whether it shows the segment, with each file's own offsets.
+spec fn SegmentView.shows(self, segment: Segment, found: Comparison) -> Bool {
+  @frames == segment.frames
+    and found.frames.are_at(@frames, @bytes)
+    and @status == segment.status()
+    and @is_filler == segment.is_filler
+    and @sources.size == segment.origins.size
+    and every i, origin in segment.origins {
+      found.related.get(origin.source) is some(source)
+        and @sources[i].candidate.value.is_exactly(found.frames, @frames, source, origin.shift)
+        and @sources[i].is_repeated == origin.is_repeated
+    }
+}
+
 fn trace_report(state: State, id: Str) -> TraceReport {
+  claim if succeeds {
+    found = compare(state, id, [:source])
+    traced = trace_frames(found.pictures, found.related.map(source => source.matches))
+    result.segments.size == traced.size
+      and every i, segment in traced { result.segments[i].shows(segment, found) }
+  }
+
+  // Each of the program's frames is reported once, and counted once.
+  claim if succeeds {
+    state.frames.get(id)?.count() == some(result.frame_count)
+      and tiles(result.segments.map(segment => segment.frames), result.frame_count)
+      and result.totals.traced + result.totals.ambiguous + result.totals.untraced
+        == result.frame_count
+  }
+
   found = compare_with_sources(state, id)
   segments = trace_frames(found.pictures, found.related.map(source => source.matches))
     .map(segment => SegmentView {
@@ -50,10 +79,33 @@ fn trace_report(state: State, id: Str) -> TraceReport {
     untraced: total(segments, :untraced),
   }
 
+  proof totals_add_up(segments, found.frames.count())
   TraceReport { frame_count: found.frames.count(), totals, segments }
 }
 
+spec fn frames_that_are(status: Status, segments: [SegmentView]) -> Int {
+  segments.sum(segment => if segment.status == status {
+    segment.frames.end - segment.frames.start
+  } else {
+    0
+  })
+}
+
+proof fn totals_add_up(segments: [SegmentView], frame_count: Int) {
+  require tiles(segments.map(segment => segment.frames), frame_count)
+  claim frames_that_are(:traced, segments)
+      + frames_that_are(:ambiguous, segments)
+      + frames_that_are(:untraced, segments)
+    == frame_count
+
+  if segments.last() is some(last) {
+    totals_add_up(segments[..segments.size - 1], last.frames.start)
+  }
+}
+
 fn total(segments: [SegmentView], status: Status) -> Size {
+  claim result == frames_that_are(status, segments)
+
   segments.sum(segment => if segment.status == status { segment.frames.size() } else { 0 })
 }
 

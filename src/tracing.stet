@@ -1,6 +1,6 @@
 // Says where each frame of a program came from.
 import json { Json }
-import ./alignment { Match, Picture }
+import ./alignment { Match, Picture, is_covered }
 import ./frames { Span, stretches, tiles }
 
 // A source that has a frame, at `frame + shift`. It's a position in the list of sources. If it has
@@ -23,10 +23,6 @@ pub fn Segment.status(self) -> Status {
     [only] if not only.is_repeated => :traced
     else => :ambiguous
   }
-}
-
-spec fn is_covered(frame: Int, matches: [Match]) -> Bool {
-  any found in matches { found.frames.has(frame) }
 }
 
 // Whether `longest` is the length of the longest matches that cover the frame, and `origin` is
