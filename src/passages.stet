@@ -1,5 +1,6 @@
 // The routes by which a producer gets a passage of a program from its best source.
 import error
+import io
 import json { Json }
 import server/http { Request, SignedIn, Stream }
 import server/verbs { Verbs }
@@ -56,6 +57,16 @@ fn download(_: SignedIn<Text>, edit out: Stream, request: Request, id: Str, sele
     "No source holds all of this passage. The program's trace shows where its cuts are.",
     code: "no_source",
   )
+
+  send(edit out, best)
+}
+
+fn send(edit out: Stream, best: Candidate) {
+  // It asks the disk for just the candidate's bytes.
+  claim before videos.open(file) { file == best.file }
+  claim before io.File.read_with(_, at, max_bytes, _) {
+    at == best.bytes.start and at + max_bytes == best.bytes.end
+  }
 
   video = videos.open(best.file)
   head = http.download("{best.file}-{best.frames.start}-{best.frames.end}", [])

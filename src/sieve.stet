@@ -5,7 +5,8 @@
 pub type Sieve { pub readonly members: Set<u64>, bits: List<u64>, unused_hash_bits: UnusedHashBits }
   claim every member in @members { is_set(@bits, hash(member, @unused_hash_bits)) }
 
-type UnusedHashBits = Int where 1 <= it <= 58
+// With at least 8, a hash fits in a Size.
+type UnusedHashBits = Int where 8 <= it <= 58
 
 const bits_per_member = 64
 
