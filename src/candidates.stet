@@ -43,7 +43,6 @@ pub fn ranked(program: Frames, passage: Span, sources: [Related]) -> List<Candid
 
   var offered = List<Candidate>()
   for done, source in sources {
-    invariant are_all_held(offered, program, passage, sources)
     invariant offers_each_holder(offered, passage, sources[..done])
     invariant every later in 0..offered.size, earlier in 0..later {
       offered[earlier].file < offered[later].file

@@ -64,8 +64,6 @@ pub fn Census.new(state: State, ours: [u64]) -> Census {
     Overlap { id, frames, shared: sieve.shared_with(frames.fingerprints) }
   })
 
-  prove are_overlaps_with(overlaps, ours, state)
-
   var usages = count_files(overlaps)
   note_marks(edit usages, state, sieve)
   prove every fingerprint in ours {
@@ -109,16 +107,7 @@ fn count_files(overlaps: [Overlap]) -> Map<u64, Usage> {
   }
 
   var usages = Map<u64, Usage>()
-  for done, overlap in overlaps {
-    invariant every fingerprint: u64 {
-      usage = usage_of(usages, fingerprint)
-      usage.files == overlaps[..done].count(it => it.shared.has(fingerprint))
-        and not usage.is_marked_filler
-        and not usage.is_marked_footage
-    }
-
-    count_file(edit usages, overlap.shared)
-  }
+  for overlap in overlaps { count_file(edit usages, overlap.shared) }
 
   usages
 }

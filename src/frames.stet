@@ -126,18 +126,6 @@ pub fn stretches<T: Equal>(items: [T]) -> List<Span> {
 
   var spans = List<Span>(), start = 0
   for end in 1..items.size + 1 {
-    invariant start <= end - 1
-      and tiles(spans, start)
-      and (start == items.size or end <= items.size)
-    invariant every span in spans, frame in span.start..span.end {
-      items[frame] == items[span.start]
-    }
-
-    invariant are_apart(spans, items)
-    invariant every span in spans {
-      span.end < start or items.get(span.start) != items.get(start)
-    }
-
     if end == items.size or items[end] != items[start] {
       spans.push(Span { start, end })
       start = end

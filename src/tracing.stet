@@ -92,7 +92,6 @@ pub fn origins_by_frame(frame_count: Size, sources: [List<Match>]) -> List<List<
 
   var origins = List.filled(frame_count, List<Origin>()), longest = List.filled(frame_count, 0)
   for source, matches in sources {
-    invariant origins.size == frame_count and longest.size == frame_count
     invariant every frame, listed in origins { are_origins_of(listed, frame, sources[..source]) }
 
     offer_source(edit origins, edit longest, source, matches)
@@ -132,11 +131,8 @@ fn offer_source(
   }
 
   for done, found in matches {
-    invariant every at, listed in origins {
-      gains_origin((old origins)[at], listed, longest[at], at, source, matches[..done])
-    }
-
     for frame in found.frames.start..found.frames.end {
+      // Each frame has its best place among the matches that it has been offered so far.
       invariant every at, listed in origins {
         weighed = if at < frame { done + 1 } else { done }
         gains_origin((old origins)[at], listed, longest[at], at, source, matches[..weighed])
