@@ -1,5 +1,5 @@
 import server/scenarios { kill, start }
-import ./scenes { hire, mark, upload, with_server }
+import ./scenes { hire, mark, open_archive, upload, with_server }
 
 with scenarios
 
@@ -30,5 +30,23 @@ test "a mark is taken from a file's frames, and outlasts the file" {
     expect ann.get("/marks").int_at("marks.0.fingerprint_count") == 3
     expect ann.delete("/marks/{id}").status() == 204
     expect ann.delete("/marks/{id}").status() == 404
+  })
+}
+
+test "a footage mark has just its frames traced again, until it's removed" {
+  with_server(() => {
+    ann = open_archive()
+    _ = upload(ann, "source", "Moon", "abcdefgh")
+    programs = ["News", "Review", "Special"].map(title => upload(ann, "program", title, "abcdefgh"))
+    path = "/files/{programs[0]}/trace"
+    expect ann.get(path).int_at("totals.traced") == 0
+
+    id = mark(ann, "footage", programs[1], 2, 7).text_at("id")
+    report = ann.get(path)
+    expect report.int_at("totals.traced") == 5
+    expect scenes.extent_at(report, "segments.1.sources.0") == "2..7 at 6..11"
+
+    expect ann.delete("/marks/{id}").status() == 204
+    expect ann.get(path).int_at("totals.traced") == 0
   })
 }

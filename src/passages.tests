@@ -1,5 +1,7 @@
+import json
 import tasks
 import server/scenarios
+import ./frames { Fingerprint, Frame }
 import ./scenes { extent_at, hire, open_archive, upload, with_server }
 import ./model { Archive }
 import ./sketches { bytes_of, stored }
@@ -23,6 +25,37 @@ test "a producer downloads exactly the passage's bytes, from the best source" {
     expect video.header("x-source-file") == camera
     expect video.header("x-source-frames") == "4..7" and video.header("x-source-bytes") == "18..27"
     expect pat.get("{path}/video?start=7&end=8").body == "hhh"
+  })
+}
+
+test "a download follows uneven offsets, and stops where the last frame ends" {
+  with_server(() => {
+    ann = open_archive()
+    tape =
+      ann.call_with_bytes("POST", "/files?kind=source&title=Tape", "<abbbccdddd>").text_at("id")
+    frames = List.filled_by(4, i => Frame {
+      fingerprint: Fingerprint { bits: sketches.fingerprints("abcd")[i] },
+      offset: [1, 2, 5, 7][i],
+    })
+
+    listed = json.object().put("frames", frames).put("end", 11).finish()
+    expect ann.put("/files/{tape}/frames", listed).status() == 200
+    path = "/files/{upload(ann, "program", "News", "abcd")}/passage/video"
+    expect ann.get("{path}?start=0&end=2").body == "abbb"
+    expect ann.get("{path}?start=2&end=4").body == "ccdddd"
+  })
+}
+
+test "equally good sources are offered in the order of their uploads, even if the clock goes back" {
+  with_server(() => {
+    ann = open_archive()
+    expect ann.put("/policy", `{"min_run":4,"max_mismatches":1,"common_in_files":9}`).status()
+      == 200
+    first = upload(ann, "source", "Z", "abcd")
+    scenarios.move_clock(-10m)
+    sources = [first, upload(ann, "source", "A", "abcd"), upload(ann, "source", "M", "abcd")]
+    listed = ann.get("/files/{upload(ann, "program", "News", "abcd")}/passage?start=0&end=4")
+    for i, source in sources { expect listed.text_at("sources.{i}.file") == source }
   })
 }
 
