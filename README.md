@@ -77,29 +77,48 @@ of 15 million frames, a report on a file of a million takes 2 to 4 seconds.
 
 ## What's proved and what's tested
 
-**Proved,** for every input on which the code returns:
-- Each match that's found has the policy's run length, not counting filler, and no more than its
-  allowed mismatches. A search of two files misses no match.
-- A black frame is always filler. So is one that's known to be marked as filler, or to be common
-  and not marked as footage. One that's known to be in just one or two files isn't, unless it's
-  black or marked.
-- A trace's segments cover every frame exactly once. A frame is untraced just when no source's match
-  covers it, it isn't traced if two sources' do, and each place given for it comes from a match.
-- A list of frames is accepted just when its offsets rise and stay inside the video. The byte range
-  that's worked out for some frames is exactly their uploaded offsets.
-- A source is offered for a passage only if its matches cover all of it. None of the others that are
-  offered differs in fewer frames than the first, or in as few with more bytes.
-- Given a file's matches, its unique passages are exactly the frames that are neither filler nor
-  matched.
+The proofs assume that Stet's store and server libraries work as they say. Those about reports cover
+every archive, but only the reports that are returned. That a valid request gets one is only tested.
 
-**Checked on every change:** only archivists change files, frames, marks and the policy. A file's
-size and hash never change, its video is never listed for deletion, and its frames lie within it.
+**Proved of matching:**
+- A frame is filler just when it's black, a stored mark says so, or it's in at least
+  `common_in_files` files and no mark calls it footage. Files that share only filler never match.
+- Each match that's found has the policy's run length, not counting filler, and no more than its
+  allowed mismatches. No match is missed, in any file of the kinds that a report is about.
+- A list of frames is taken just when its offsets rise and stay inside the video's size.
+
+**Proved of each report,** up to the record that's then written as JSON:
+- Every byte range is exactly the stored offsets of its frames, in the file that it's for, and every
+  `differing_frames` is the true count.
+- A trace has every frame once, and its totals add up. A frame has each source whose matches cover
+  it, at the place that the longest one gives. It's traced, ambiguous or untraced as defined above.
+- A file's uses have each frame of a program that a match covers, once, at the place that the
+  longest match gives. They have no other frames, and a use is only split at a cut or a gap.
+- A passage is offered from each source whose matches cover all of it at one place, and from no
+  other. They're in order of fewest differing frames, then most bytes, and then lowest id.
+- A file's unique passages are exactly the frames that aren't filler, and that no match with any
+  other file covers.
+
+**Proved of the routes:**
+- All of them need a sign-in, except `POST /login` and `GET /healthz`.
+- Only archivists and admins change files, frames, marks and the policy. A file's recorded size and
+  hash never change, its video is never listed for deletion, and its frames lie within it. These
+  are also checked on every change. That a new id is unused is only checked, at each upload.
+- Cleaning up deletes a video only if the store has just listed it for deletion. The compiler checks
+  that an upload writes only to a new file, and that only videos.stet and main.stet, which opens
+  the store, write to the disk.
+- Once a download has its source, it asks the disk for just that source's range of bytes.
+
+**Checked at run time:** that a video has its recorded size, whenever it's opened. Its hash isn't
+checked again, so damage that keeps the size isn't noticed.
 
 **Only tested:**
-- Against a brute-force model: choosing which files to search, whether a frame that just one source
-  has is traced or ambiguous, and to where, and offering every source that holds a passage.
-- By examples: counting the files that have a fingerprint, finding its marks, the list of uses,
-  putting results into replies, and sending a passage's bytes.
+- Against a brute-force model: which place is offered if a source holds a passage in several, which
+  of a trace's totals is which, and the count of `unique_frames`. The model also checks all four
+  reports, on drawn archives that have marks and common filler.
+- By examples: reading requests and writing replies, saving the frames, marks and policy that were
+  sent, that lower ids are earlier uploads, that a download takes the first source and sends its
+  bytes, the pages of `GET /unique`, and refusing a damaged video.
 - On a simulated machine: that videos outlast crashes, power cuts and disk faults, that callers can
-  act at the same time, and who may call each route. test/run.stet runs the built server on files
-  of a million frames. The largest video that it tries is 200 MB.
+  act at the same time, and which roles may call each route. test/run.stet runs the built server on
+  files of a million frames. The largest video that it tries is 200 MB.
