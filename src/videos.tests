@@ -1,4 +1,5 @@
-import server/scenarios { checkpoint, read_file, remove_file, write_file }
+import tasks
+import server/scenarios { checkpoint, kill, read_file, remove_file, start, wait, write_file }
 import ./scenes { open_archive, upload, with_server }
 
 with scenarios
@@ -50,5 +51,33 @@ test "an archivist isn't told that the archive already has a video that's damage
     expect ann.delete("/files/{tape}").status() == 204
     expect ann.get("/files/{upload(ann, "source", "Tape", "abcd")}/video").body == "Tapeabcd"
     expect scenarios.stored_rows("loose_videos").is_empty()
+  })
+}
+
+// Returns the path and the contents of each of the store's files.
+fn back_up_store() -> List<(Text, List<u8>)> {
+  io.list_names("data").filter(name => name != "videos").map(name => {
+    ("data/{name}", scenarios.read_file_bytes("data/{name}") else panic("it was just listed"))
+  })
+}
+
+test "a video outlasts a restore of the store, from a backup that was made as it arrived" {
+  with_server(() => {
+    ann = open_archive()
+    slow = ann.with_slow_body(20s)
+    (uploaded, backup) = tasks.all(
+      () => slow.call_with_bytes("POST", "/files?kind=source&title=Tape", "the only copy"),
+      () => {
+        wait(10s)
+        back_up_store()
+      },
+    )
+
+    id = uploaded.text_at("id")
+    kill()
+    for (path, contents) in backup { write_file(path, contents) }
+    start([])
+    expect ann.get("/files/{id}").status() == 404
+    expect read_file("data/videos/{id}") == some("the only copy")
   })
 }
