@@ -93,6 +93,16 @@ pub State is saved_state.Stored {
     kept_none_loose = tx.keeps_rule("a file's video can't be deleted", none_loose)
     proved require kept_none_loose
 
+    // A backup may keep this list as it is at any moment, so a video that's on it has to be one
+    // that will never be wanted again.
+    only_removed = loose_videos.all_changes(
+      before.loose_videos,
+      (id, _, now) => now is none or before.files.has(id),
+    )
+
+    kept_only_removed = tx.keeps_rule("only a removed file's video is deleted", only_removed)
+    proved require kept_only_removed
+
     frames_fit = files.all_changes(before.files, (id, _, _) => after.holds_its_frames(id))
       and frames.all_changes(before.frames, (id, _, _) => after.holds_its_frames(id))
 

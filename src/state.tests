@@ -49,6 +49,14 @@ test "a file's video can't be deleted" {
   })
 }
 
+test "only a removed file's video is deleted" {
+  expect not is_allowed(:admin, state => state.loose_videos.insert("b", Moment.epoch()))
+  expect is_allowed(:admin, state => {
+    state.files.remove("a")
+    state.loose_videos.insert("a", Moment.epoch())
+  })
+}
+
 test "a file's frames lie within its video" {
   expect not is_allowed(:admin, state => state.frames.put("a", one_frame(10)))
   expect not is_allowed(:admin, state => state.frames.put("b", one_frame(9)))
