@@ -12,7 +12,8 @@ in only one file. The server never decodes a video.
 
 It listens on `HOST` and `PORT` (127.0.0.1:8080), and keeps its data in `DATA` (data/). The two
 admin settings create the first account. Videos are plain files in `DATA/videos`, outside the
-store, so **back up that folder as well as the store.**
+store, so **back up that folder as well as the store.** A video whose name ends in `.part` is
+still arriving.
 
 This session uploads two toy files, whose frames are one letter each. The program has a black
 frame, then frames 2 to 7 of the source with a caption over one, and then a frame of its own.
@@ -104,9 +105,10 @@ every archive, but only the reports that are returned. That a valid request gets
 - Only archivists and admins change files, frames, marks and the policy. A file's recorded size and
   hash never change, its video is never listed for deletion, and its frames lie within it. These
   are also checked on every change. That a new id is unused is only checked, at each upload.
-- Cleaning up deletes a video only if the store has just listed it for deletion. The compiler checks
-  that an upload writes only to a new file, and that only videos.stet and main.stet, which opens
-  the store, write to the disk.
+- A video is listed for deletion only as an archivist removes its file, and cleaning up after that
+  deletes only what's listed. Cleaning up after an upload deletes only a `.part` file, or the video
+  of a file that's gone. The compiler checks that an upload's bytes go to a new file, and that only
+  videos.stet and main.stet, which opens the store, write to the disk.
 - Once a download has its source, it asks the disk for just that source's range of bytes.
 
 **Checked at run time:** that a video has its recorded size, whenever it's opened. Its hash isn't

@@ -74,18 +74,17 @@ fn upload(archivist: Archivist, edit out: Stream, request: Request, new: NewFile
       return http.json_of(200, view(state, first_id, first))
     }
 
+    if state.loose_videos.has(id) { panic("a new id is unused") }
     file = File { kind: new.kind, title: new.title, video, uploaded_at: tx.now }
-    state.loose_videos.remove(id)
     state.files.insert(id, file)
     Created(view(state, id, file)).respond()
   }) catch e {
-    // If the change may have been saved, only the next start can tell whether the video is loose.
-    if e.had_no_effect() { videos.delete_if_loose(id) }
+    // If the change may have been saved, only the next start can tell whether to keep the video.
+    if e.had_no_effect() { videos.discard(id) }
     fail e
   }
 
-  // It's still loose if the archive already had it.
-  videos.delete_if_loose(id)
+  if database.state().files.has(id) { videos.keep(id) } else { videos.discard(id) }
 
   // An archivist who is told that the archive has a video may throw their own copy away.
   if database.state().files.find(it => it.sha256, video.sha256) is some((kept, _))

@@ -32,7 +32,7 @@ pub type State {
   pub marks: store.Table<Text, Mark> = store.Table(),
   pub policy: Policy = first_policy,
 
-  // The videos that may be deleted, and since when (see videos.stet).
+  // The files that were removed, and when, until their videos have been deleted.
   pub loose_videos: store.Table<Text, Moment> = store.Table(),
 }
 

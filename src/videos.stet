@@ -1,9 +1,9 @@
 // Keeps each file's video in DATA/videos, under the file's id. server/attachments isn't used, since
 // a passage is a range of bytes that the server chooses, and `attachments.send` can't send one.
 //
-// A video that no file holds, because it's still arriving or has been removed, is listed in the
-// store as loose. Only a loose video is ever deleted, so a store that's empty or restored from an
-// old backup can't take the videos with it.
+// A video arrives as ID.part, and loses the suffix once the store has its file. After that, it's
+// only deleted if an archivist removes the file, which lists it in the store as loose. So a store
+// that's empty, or restored from any backup, can't take an accepted video with it.
 import codec
 import error
 import io
@@ -19,23 +19,30 @@ fn folder() -> Path { "{database.upload_folder().path}/videos" }
 
 fn path_of(id: Str) -> Path { "{folder()}/{id}" }
 
-// Call this before serving, when no video can still be arriving.
+fn part_path_of(id: Str) -> Path { "{folder()}/{id}.part" }
+
+// Finishes what the last run left undone. Call this before serving, when no video can be arriving.
 pub fn prepare() {
   io.make_private_folders(folder())
   for id in database.state().loose_videos.all().keys() { delete_if_loose(id) }
+  for name in io.list_names(folder()) {
+    id = name.strip_suffix(".part") else continue
+
+    // A folder that was restored from backups may have an early part beside the finished video.
+    if database.state().files.has(id) and not io.exists(path_of(id)) {
+      keep(id) catch e { Log.line("couldn't put video {id} in its place: {e}") }
+    } else {
+      discard(id)
+    }
+  }
 }
 
-// Saves the request's body as a loose video, and returns its id once it's safely on disk.
+// Saves the request's body under a new id, and returns once it's safely on disk. Follow it with
+// `keep` or `discard`.
 pub fn receive(request: Request, edit out: Stream) -> (Text, Video) {
-  id = database.change(rules.no_caller(), (state, tx) => {
-    new_id = tx.new_id()
-    if state.files.has(new_id) { panic("a new id is unused") }
-    state.loose_videos.insert(new_id, tx.now)
-    new_id
-  })
-
+  id = database.change(rules.no_caller(), (_, tx) => tx.new_id())
   video = write_body(id, request, edit out) catch e {
-    delete_if_loose(id)
+    discard(id)
     fail e
   }
 
@@ -52,7 +59,7 @@ fn write_body(id: Str, request: Request, edit out: Stream) -> Video {
     io.sync_parent,
   ]
 
-  file = io.create_new(path_of(id), none)
+  file = io.create_new(part_path_of(id), none)
   var hash = sha256.Sha256.new()
   out.each_chunk(request, chunk => {
     hash.add(chunk)
@@ -62,8 +69,40 @@ fn write_body(id: Str, request: Request, edit out: Stream) -> Video {
   size = file.size()
   error.check(size > 0, "The video is empty.", code: "empty_video")
   file.sync()
-  io.sync_parent(path_of(id))
+  io.sync_parent(part_path_of(id))
   Video { size, sha256: codec.hex(hash.digest()) }
+}
+
+// Puts a video that has arrived in its place. Call this once the store has its file.
+pub fn keep(id: Str) {
+  // It only deletes the video of a file that's gone.
+  claim before io.remove(path, _) {
+    last saved_state.Database<State>.state returned state
+      and not state.files.has(id)
+      and last path_of(named) returned made
+      and named == id
+      and made == path
+  }
+
+  claim never uses files except [io.rename, io.remove, saved_state.Store]
+
+  as_cleanup(() => {
+    io.rename(part_path_of(id), path_of(id))
+
+    // An archivist who removed the file just before that found nothing to delete.
+    if not database.state().files.has(id) { io.remove(path_of(id)) }
+  })
+}
+
+// Deletes an upload that wasn't accepted. A failure is only logged, since the next start tries
+// again.
+pub fn discard(id: Str) {
+  claim before io.remove(path, _) { last part_path_of(_) returned made and made == path }
+  claim never uses files except [io.remove, saved_state.Store]
+
+  as_cleanup(() => io.remove(part_path_of(id))) catch e {
+    Log.line("couldn't delete an upload that wasn't accepted: {e}")
+  }
 }
 
 // A failure is only logged, since the video stays loose and the next start tries again.
@@ -104,7 +143,10 @@ pub fn is_damaged(id: Str) -> Bool {
 // checked, since that would read up to a terabyte for each request.
 fn open_if_intact(id: Str) -> io.File? {
   size = error.found(database.state().files.get(id)).video.size
-  video = io.open(path_of(id)) catch io.Error { reason: :missing, .. } {
+
+  // It's still a part if `keep` hasn't finished, and may be moved between the first two tries.
+  path = path_of(id)
+  video = open_if_there(path) else open_if_there(part_path_of(id)) else open_if_there(path) else {
     // The file may have been removed since it was looked up.
     if not database.state().files.has(id) { fail error.not_found() }
     Log.line("damaged video: {id} is missing")
@@ -118,4 +160,8 @@ fn open_if_intact(id: Str) -> io.File? {
   }
 
   video
+}
+
+fn open_if_there(path: Path) -> io.File? {
+  io.open(path) catch io.Error { reason: :missing, .. } { return none }
 }

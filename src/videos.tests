@@ -81,3 +81,33 @@ test "a video outlasts a restore of the store, from a backup that was made as it
     expect read_file("data/videos/{id}") == some("the only copy")
   })
 }
+
+test "a video that a crash kept from its place is served, and is put there at the next start" {
+  with_server(() => {
+    ann = open_archive()
+    tape = upload(ann, "source", "Tape", "abcd")
+    remove_file("data/videos/{tape}")
+    write_file("data/videos/{tape}.part", "Tapeabcd")
+    write_file("data/videos/unfinished.part", "Ta")
+    expect ann.get("/files/{tape}/video").body == "Tapeabcd"
+
+    kill()
+    start([])
+    expect io.list_names("data/videos") == [tape]
+    expect ann.get("/files/{tape}/video").body == "Tapeabcd"
+  })
+}
+
+test "an early part from a backup doesn't replace the finished video" {
+  with_server(() => {
+    ann = open_archive()
+    tape = upload(ann, "source", "Tape", "abcd")
+    write_file("data/videos/{tape}.part", "Ta")
+    expect ann.get("/files/{tape}/video").body == "Tapeabcd"
+
+    kill()
+    start([])
+    expect io.list_names("data/videos") == [tape]
+    expect ann.get("/files/{tape}/video").body == "Tapeabcd"
+  })
+}
