@@ -111,3 +111,13 @@ test "an early part from a backup doesn't replace the finished video" {
     expect ann.get("/files/{tape}/video").body == "Tapeabcd"
   })
 }
+
+test "an archivist isn't told that the archive has a video whose bytes were overwritten" {
+  with_server(() => {
+    ann = open_archive()
+    tape = upload(ann, "source", "Tape", "abcd")
+    write_file("data/videos/{tape}", "Tape????")
+    again = ann.call_with_bytes("POST", "/files?kind=source&title=Tape", "Tapeabcd")
+    expect again.status() == 200 and ann.get("/files/{tape}/video").body == "Tapeabcd"
+  })
+}
