@@ -66,6 +66,14 @@ data NewFile is http.Query { kind: Kind, title: Title }
 // A video that's already here gets 200 and the file that has it. So an upload is safe to repeat
 // without an idempotency key, and a repeat can't pass for a second copy of the footage.
 fn upload(archivist: Archivist, edit out: Stream, request: Request, new: NewFile) {
+  // An archivist who is told that the archive has a video may throw their own copy away. So they're
+  // only told once the bytes that they sent are in place, whatever was there before.
+  claim before Stream.send(_, _) {
+    last videos.receive returned received
+      and last videos.keep(part) returned _
+      and part == received.0
+  }
+
   (id, video) = videos.receive(request, edit out)
   uploader = rules.caller(archivist.caller).ignore_idempotency_key()
   response = database.write(request, uploader, (state, tx) => {
