@@ -34,8 +34,8 @@
 - Uploading bytes that the archive already has returns 200 and the existing file, with its own kind
   and title. To correct either, remove the file and upload it again. An empty video is refused.
 - A video that's missing from the disk, or isn't the size that was uploaded, gets 500
-  `damaged_video` for any download from it, and the log names it. Uploading its bytes again gets 409
-  `damaged_video`, until its file is removed.
+  `damaged_video` for any download from it, and the log names it. Uploading its bytes again mends it,
+  and any other damage too, since they replace the archive's copy.
 - A file takes no part in matching until it has its frames, and reports on it get 409 `no_frames`.
   Sending frames again replaces them. Without `end`, the last frame runs to the end of the video.
 - Only a program can be traced, and only to sources. Uses and unique passages work on any file, and

@@ -105,6 +105,8 @@ every archive, but only the reports that are returned. That a valid request gets
 - Only archivists and admins change files, frames, marks and the policy. A file's recorded size and
   hash never change, its video is never listed for deletion, and its frames lie within it. These
   are also checked on every change. That a new id is unused is only checked, at each upload.
+- An upload is only acknowledged once its own bytes have been put in place, even if the archive
+  already had them. That it's the right file's place is only tested.
 - A video is listed for deletion only as an archivist removes its file, and cleaning up after that
   deletes only what's listed. Cleaning up after an upload deletes only a `.part` file, or the video
   of a file that's gone. The compiler checks that an upload's bytes go to a new file, and that only
@@ -120,7 +122,7 @@ checked again, so damage that keeps the size isn't noticed.
   reports, on drawn archives that have marks and common filler.
 - By examples: reading requests and writing replies, saving the frames, marks and policy that were
   sent, that lower ids are earlier uploads, that a download takes the first source and sends its
-  bytes, the pages of `GET /unique`, and refusing a damaged video.
+  bytes, the pages of `GET /unique`, and refusing or mending a damaged video.
 - On a simulated machine: that videos outlast crashes, power cuts and disk faults, that callers can
   act at the same time, and which roles may call each route. test/run.stet runs the built server on
   files of a million frames. The largest video that it tries is 200 MB.

@@ -64,13 +64,14 @@ fn show(_: SignedIn<Text>, request: Request, id: Str) -> FileView {
 data NewFile is http.Query { kind: Kind, title: Title }
 
 // A video that's already here gets 200 and the file that has it. So an upload is safe to repeat
-// without an idempotency key, and a repeat can't pass for a second copy of the footage.
+// without an idempotency key, and a repeat can't pass for a second copy of the footage. The new
+// bytes replace the old, which mends any damage without reading up to a terabyte to look for it.
 fn upload(archivist: Archivist, edit out: Stream, request: Request, new: NewFile) {
   // An archivist who is told that the archive has a video may throw their own copy away. So they're
   // only told once the bytes that they sent are in place, whatever was there before.
   claim before Stream.send(_, _) {
     last videos.receive returned received
-      and last videos.keep(part) returned _
+      and last videos.keep(part, _) returned _
       and part == received.0
   }
 
@@ -92,18 +93,8 @@ fn upload(archivist: Archivist, edit out: Stream, request: Request, new: NewFile
     fail e
   }
 
-  if database.state().files.has(id) { videos.keep(id) } else { videos.discard(id) }
-
-  // An archivist who is told that the archive has a video may throw their own copy away.
-  if database.state().files.find(it => it.sha256, video.sha256) is some((kept, _))
-      and kept != id
-      and videos.is_damaged(kept) {
-    fail error.conflict(
-      "The archive has a damaged copy of this video. Remove its file, and then upload it again.",
-      code: "damaged_video",
-    )
-  }
-
+  holder = database.state().files.find(it => it.sha256, video.sha256)?.0 else id
+  videos.keep(id, holder)
   out.send(response)
 }
 

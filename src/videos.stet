@@ -30,7 +30,7 @@ pub fn prepare() {
 
     // A folder that was restored from backups may have an early part beside the finished video.
     if database.state().files.has(id) and not io.exists(path_of(id)) {
-      keep(id) catch e { Log.line("couldn't put video {id} in its place: {e}") }
+      keep(id, id) catch e { Log.line("couldn't put video {id} in its place: {e}") }
     } else {
       discard(id)
     }
@@ -73,8 +73,9 @@ fn write_body(id: Str, request: Request, edit out: Stream) -> Video {
   Video { size, sha256: codec.hex(hash.digest()) }
 }
 
-// Puts a video that has arrived in its place. Call this once the store has its file.
-pub fn keep(id: Str) {
+// Makes the upload `part` the video of the file `id`. Call this once the store has that file, with
+// the upload's hash.
+pub fn keep(part: Str, id: Str) {
   // It only deletes the video of a file that's gone.
   claim before io.remove(path, _) {
     last saved_state.Database<State>.state returned state
@@ -87,7 +88,7 @@ pub fn keep(id: Str) {
   claim never uses files except [io.rename, io.remove, saved_state.Store]
 
   as_cleanup(() => {
-    io.rename(part_path_of(id), path_of(id))
+    io.rename(part_path_of(part), path_of(id))
 
     // An archivist who removed the file just before that found nothing to delete.
     if not database.state().files.has(id) { io.remove(path_of(id)) }
@@ -127,21 +128,9 @@ pub fn delete_if_loose(id: Str) {
   }
 }
 
+// Fails if the video is missing, or isn't the size that was uploaded. Its hash isn't checked, since
+// that would read up to a terabyte for each request.
 pub fn open(id: Str) -> io.File {
-  open_if_intact(id) else fail error.with_client_message(
-    error.new(500, code: "damaged_video"),
-    "The archive's copy of this video is damaged, and has to be restored.",
-  )
-}
-
-// A file that has been removed isn't damaged.
-pub fn is_damaged(id: Str) -> Bool {
-  (open_if_intact(id) is none) catch error.Error { status: 404, .. } { false }
-}
-
-// Returns none if the video is missing, or isn't the size that was uploaded. Its hash isn't
-// checked, since that would read up to a terabyte for each request.
-fn open_if_intact(id: Str) -> io.File? {
   size = error.found(database.state().files.get(id)).video.size
 
   // It's still a part if `keep` hasn't finished, and may be moved between the first two tries.
@@ -150,13 +139,13 @@ fn open_if_intact(id: Str) -> io.File? {
     // The file may have been removed since it was looked up.
     if not database.state().files.has(id) { fail error.not_found() }
     Log.line("damaged video: {id} is missing")
-    return none
+    fail damaged()
   }
 
   on_disk = video.size()
   if on_disk != size {
     Log.line("damaged video: {id} has {on_disk} bytes, and should have {size}")
-    return none
+    fail damaged()
   }
 
   video
@@ -164,4 +153,11 @@ fn open_if_intact(id: Str) -> io.File? {
 
 fn open_if_there(path: Path) -> io.File? {
   io.open(path) catch io.Error { reason: :missing, .. } { return none }
+}
+
+fn damaged() -> error.Error {
+  error.with_client_message(
+    error.new(500, code: "damaged_video"),
+    "The archive's copy of this video is damaged, and has to be restored or uploaded again.",
+  )
 }

@@ -4,7 +4,7 @@ import ./scenes { open_archive, upload, with_server }
 
 with scenarios
 
-type Damage = cut_short | lengthened | missing
+type Damage = cut_short | lengthened | missing | overwritten
 
 fn damage(id: Str, how: Damage) {
   path = "data/videos/{id}"
@@ -13,6 +13,7 @@ fn damage(id: Str, how: Damage) {
     :cut_short => write_file(path, video[..video.size - 1])
     :lengthened => write_file(path, video + "!")
     :missing => remove_file(path)
+    :overwritten => write_file(path, "?".repeat(video.size))
   }
 }
 
@@ -20,7 +21,7 @@ test "no part of a video is sent while its size is wrong" {
   with_server(() => {
     ann = open_archive()
     (tape, news) = (upload(ann, "source", "Tape", "abcd"), upload(ann, "program", "News", "abcd"))
-    damage(tape, each(Damage.all))
+    damage(tape, each(:cut_short, :lengthened, :missing))
 
     since = checkpoint()
     replies = [
@@ -40,17 +41,47 @@ test "no part of a video is sent while its size is wrong" {
   })
 }
 
-test "an archivist isn't told that the archive already has a video that's damaged" {
+test "uploading a video again mends it, and its file stays as it was" {
   with_server(() => {
     ann = open_archive()
     tape = upload(ann, "source", "Tape", "abcd")
+    file = ann.get("/files/{tape}").body
     damage(tape, each(Damage.all))
-    again = ann.call_with_bytes("POST", "/files?kind=source&title=Tape", "Tapeabcd")
-    expect again.status() == 409 and again.text_at("error") == "damaged_video"
+    again = ann.call_with_bytes("POST", "/files?kind=program&title=Copy", "Tapeabcd")
+    expect again.status() == 200 and again.body == file
+    expect ann.get("/files/{tape}/video").body == "Tapeabcd"
+    expect io.list_names("data/videos") == [tape]
+  })
+}
 
-    expect ann.delete("/files/{tape}").status() == 204
-    expect ann.get("/files/{upload(ann, "source", "Tape", "abcd")}/video").body == "Tapeabcd"
-    expect scenarios.stored_rows("loose_videos").is_empty()
+test "whatever fails, uploading a video again doesn't harm the archive's copy" {
+  set_time_limit(120s)
+  with_server(() => {
+    ann = open_archive()
+    tape = upload(ann, "source", "Tape", "abcd")
+    _ = simulate(() => ann.call_with_bytes("POST", "/files?kind=source&title=Tape", "Tapeabcd"))
+    expect ann.get("/files/{tape}/video").body == "Tapeabcd"
+  })
+}
+
+test "an upload that races with the same video's removal leaves a video just if it leaves a file" {
+  with_server(() => {
+    ann = open_archive()
+    tape = upload(ann, "source", "Tape", "abcd")
+    (again, removed) = simulate(
+      only: [],
+      () => tasks.all(
+        () => ann.call_with_bytes("POST", "/files?kind=source&title=Tape", "Tapeabcd"),
+        () => ann.delete("/files/{tape}"),
+      ),
+    )
+
+    expect removed.status() == 204
+    if again.status() == 201 {
+      expect io.list_names("data/videos") == [again.text_at("id")]
+    } else {
+      expect again.status() == 200 and io.list_names("data/videos").is_empty()
+    }
   })
 }
 
@@ -109,15 +140,5 @@ test "an early part from a backup doesn't replace the finished video" {
     start([])
     expect io.list_names("data/videos") == [tape]
     expect ann.get("/files/{tape}/video").body == "Tapeabcd"
-  })
-}
-
-test "an archivist isn't told that the archive has a video whose bytes were overwritten" {
-  with_server(() => {
-    ann = open_archive()
-    tape = upload(ann, "source", "Tape", "abcd")
-    write_file("data/videos/{tape}", "Tape????")
-    again = ann.call_with_bytes("POST", "/files?kind=source&title=Tape", "Tapeabcd")
-    expect again.status() == 200 and ann.get("/files/{tape}/video").body == "Tapeabcd"
   })
 }
