@@ -124,3 +124,16 @@ test "a passage's sources are the model's, in its order" (seed: u64, from: u8, l
     expect passage.sources.map(it => it.file) == ranks.sorted().map(rank => "{rank.2}")
   }
 }
+
+test "a download is the passage itself if the source has it, and not what a longer match has there" {
+  with_server(() => {
+    ann = open_archive()
+    expect ann.put("/policy", `{"min_run":4,"max_mismatches":4,"common_in_files":4}`).status()
+      == 200
+
+    // An interview goes on under a cutaway, which was shot later on the same tape.
+    _ = upload(ann, "source", "Tape", "abcdefghijkl..WXYZ")
+    news = upload(ann, "program", "News", "abcdWXYZijkl")
+    expect ann.get("/files/{news}/passage/video?start=4&end=8").body == "WXYZ"
+  })
+}
