@@ -43,7 +43,7 @@ pub fn ranked(program: Frames, passage: Span, sources: [Related]) -> List<Candid
 
   var offered = List<Candidate>()
   for done, source in sources {
-    invariant offers_each_holder(offered, passage, sources[..done])
+    invariant offers_each_holder(offered, program, passage, sources[..done])
     invariant every later in 0..offered.size, earlier in 0..later {
       offered[earlier].file < offered[later].file
     }
@@ -67,7 +67,7 @@ pub spec fn is_ranking(
   sources: [Related],
 ) -> Bool {
   are_all_held(offered, program, passage, sources)
-    and offers_each_holder(offered, passage, sources)
+    and offers_each_holder(offered, program, passage, sources)
     and every later in 0..offered.size, earlier in 0..later {
       is_better(offered[earlier], offered[later])
     }
@@ -99,10 +99,19 @@ spec fn are_all_held(
   }
 }
 
-spec fn offers_each_holder(offered: [Candidate], passage: Span, sources: [Related]) -> Bool {
+// Whether each source that holds the passage is offered, and has no place that's closer to it.
+spec fn offers_each_holder(
+  offered: [Candidate],
+  program: Frames,
+  passage: Span,
+  sources: [Related],
+) -> Bool {
   every source in sources, shift: Int {
     if covers(source.matches, shift, passage.start, passage.end) {
-      any candidate in offered { candidate.file == source.id }
+      any candidate in offered {
+        candidate.file == source.id
+          and candidate.differing_frames <= differing(program, passage, source.frames, shift)
+      }
     }
   }
 }
