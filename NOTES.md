@@ -44,6 +44,8 @@
 - If a source has a frame in equally good places, the trace gives the first, with `is_repeated`.
 - A use runs for as long as the program follows the file. If the file has those frames in equally
   good places, only the first is listed.
+- If a source holds a passage in several places, it's offered from the one that differs least, even
+  if the trace gives another. A tie goes to the longest match, and then to the first place.
 - A segment's `differing_frames` adds up all of its overlays, so it can exceed `max_mismatches`.
 - A passage that spans a cut, or has an untraced frame, has no source, and its download gets 409
   `no_source`. A download is the source's bytes as they are, with no container around them.

@@ -96,7 +96,8 @@ every archive, but only the reports that are returned. That a valid request gets
 - A file's uses have each frame of a program that a match covers, once, at the place that the
   longest match gives. They have no other frames, and a use is only split at a cut or a gap.
 - A passage is offered from each source whose matches cover all of it at one place, and from no
-  other. They're in order of fewest differing frames, then most bytes, and then lowest id.
+  other. Of several such places, it's one with the fewest differing frames. The sources are in order
+  of fewest differing frames, then most bytes, and then lowest id.
 - A file's unique passages are exactly the frames that aren't filler, and that no match with any
   other file covers.
 
@@ -117,9 +118,9 @@ every archive, but only the reports that are returned. That a valid request gets
 checked again, so damage that keeps the size isn't noticed.
 
 **Only tested:**
-- Against a brute-force model: which place is offered if a source holds a passage in several, which
-  of a trace's totals is which, and the count of `unique_frames`. The model also checks all four
-  reports, on drawn archives that have marks and common filler.
+- Against a brute-force model: which of a source's equally close places is offered, which of a
+  trace's totals is which, and the count of `unique_frames`. The model also checks all four reports,
+  on drawn archives that have marks and common filler.
 - By examples: reading requests and writing replies, saving the frames, marks and policy that were
   sent, that lower ids are earlier uploads, that a download takes the first source and sends its
   bytes, the pages of `GET /unique`, and refusing or mending a damaged video.

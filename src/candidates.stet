@@ -52,7 +52,7 @@ pub fn ranked(program: Frames, passage: Span, sources: [Related]) -> List<Candid
       candidate.file < sources[later].id
     }
 
-    shift = best_shift(source.matches, passage) else continue
+    shift = best_shift(program, passage, source) else continue
     offered.push(Candidate(program, passage, source, shift))
   }
 
@@ -129,12 +129,27 @@ spec fn reach(chains: Map<Int, Chain>, shift: Int, passage: Span) -> Int {
   chains.get(shift)?.end else passage.start
 }
 
-// Returns a shift at which the matches cover the whole passage. If there are several, it chooses
-// as a trace does, by the longest match and then the earliest place.
-fn best_shift(matches: [Match], passage: Span) -> Int? {
-  claim if result is some(shift) { covers(matches, shift, passage.start, passage.end) }
-  claim if result is none {
-    every shift: Int { not covers(matches, shift, passage.start, passage.end) }
+// Returns the shift at which the source holds the passage with the fewest differing frames. A
+// longer match may only bridge those frames, as it would an overlay.
+fn best_shift(program: Frames, passage: Span, source: Related) -> Int? {
+  claim if result is some(best) { covers(source.matches, best, passage.start, passage.end) }
+  claim every shift: Int {
+    if covers(source.matches, shift, passage.start, passage.end) {
+      result is some(best)
+        and differing(program, passage, source.frames, best)
+          <= differing(program, passage, source.frames, shift)
+    }
+  }
+
+  covering_shifts(source.matches, passage)
+    .min_by(shift => program.differences(passage, source.frames, shift))
+}
+
+// Returns the shifts at which the matches cover the whole passage. They're in the order that a
+// trace prefers, by the longest match and then the earliest place.
+fn covering_shifts(matches: [Match], passage: Span) -> List<Int> {
+  claim every shift: Int {
+    result.has(shift) == covers(matches, shift, passage.start, passage.end)
   }
 
   overlapping = matches
@@ -172,5 +187,5 @@ fn best_shift(matches: [Match], passage: Span) -> Int? {
   }
 
   whole = chains.entry_list().filter(entry => entry.value.end >= passage.end)
-  whole.min_by(entry => (-entry.value.longest, entry.key))?.key
+  whole.sorted_by(entry => (-entry.value.longest, entry.key)).map(entry => entry.key)
 }

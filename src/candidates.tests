@@ -31,7 +31,7 @@ test "a passage may span several overlays, but not a cut" {
   expect ranking(state, 10, 12) == []
 }
 
-test "a passage is offered just when the model covers it, and from where it's traced" (
+test "a passage is offered from the model's closest place, and where it's traced if that's as close" (
   program: Reel,
   source: Reel,
   limits: Limits,
@@ -48,13 +48,19 @@ test "a passage is offered just when the model covers it, and from where it's tr
         runs.any(other => other.shift == run.shift and other.start <= frame < other.end)
       })
 
+      ranks = covering
+        .filter(run => run.start < end and start < run.end)
+        .map(run => {
+          frames = List.filled_by(end - start, i => start + i)
+          (frames.count(at => ours[at] != theirs[at + run.shift]), -run.agreeing, run.shift)
+        })
+        .sorted()
+
       offered = ranking(state, start, end).map(((_, first)) => first - start)
-      expect offered.size == min(covering.size, 1)
-      for shift in offered { expect covering.any(run => run.shift == shift) }
-      for run in covering {
-        if every frame in start..end { places[frame] == [frame + run.shift] } {
-          expect offered == [run.shift]
-        }
+      expect offered == ranks.first_items(1).map(rank => rank.2)
+      for (differing_frames, _, shift) in ranks {
+        is_traced = every frame in start..end { places[frame] == [frame + shift] }
+        if is_traced and differing_frames == ranks[0].0 { expect offered == [shift] }
       }
     }
   }

@@ -118,6 +118,10 @@ test "a passage's sources are the model's, in its order" (seed: u64, from: u8, l
       expect shifts.has(shift) and offered.frames.end == end + shift
       expect offered.bytes == bytes_of(archive.files[source], offered.frames)
       expect offered.differing_frames == archive.differing(id, start, end, source, shift)
+      expect shifts.all(other => {
+        offered.differing_frames <= archive.differing(id, start, end, source, other)
+      })
+
       ranks.push((offered.differing_frames, -archive.files[source].width, source))
     }
 
