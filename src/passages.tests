@@ -94,6 +94,24 @@ test "a download that races with its source's removal is whole, or is refused" {
   })
 }
 
+test "a download that races with its best source's removal is sent from that or the next best" {
+  with_server(() => {
+    (ann, pat) = (open_archive(), hire("pat", "producer"))
+    camera = upload(ann, "source", "Camera", "abcd", width: 2)
+    _ = upload(ann, "source", "Proxy", "abcd")
+    news = upload(ann, "program", "News", "abcd")
+    (video, _) = simulate(
+      only: [],
+      () => tasks.all(
+        () => pat.get("/files/{news}/passage/video?start=1&end=3"),
+        () => ann.delete("/files/{camera}"),
+      ),
+    )
+
+    expect video.body is "bbcc" | "bc"
+  })
+}
+
 test "a passage's sources are the model's, in its order" (seed: u64, from: u8, length: u8) {
   archive = Archive(seed)
   state = stored(archive)
