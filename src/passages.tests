@@ -72,25 +72,39 @@ test "a passage that no source holds whole is refused, and never cut short" {
   })
 }
 
-test "a download that races with its source's removal is whole, or is refused" {
+type Change = remove_best | remove_program | add_better | mark_as_filler | upload_best_again
+
+test "a download that races with a change gets the reply from before it, or the one from after" {
+  set_time_limit(120s)
   with_server(() => {
     (ann, pat) = (open_archive(), hire("pat", "producer"))
     camera = upload(ann, "source", "Camera", "abcd", width: 2)
+    if each(false, true) { _ = upload(ann, "source", "Proxy", "abcd") }
     news = upload(ann, "program", "News", "abcd")
-    replies = simulate(only: [], () => tasks.map_index(2, i => {
-      if i == 0 {
-        pat.get("/files/{news}/passage/video?start=1&end=3")
-      } else {
-        ann.delete("/files/{camera}")
-      }
-    }))
+    path = "/files/{news}/passage/video?start=1&end=3"
+    change = each(Change.all)
 
-    expect replies[1].status() == 204
-    if replies[0].status() == 200 {
-      expect replies[0].body == "bbcc"
-    } else {
-      expect replies[0].status() is 404 | 409
-    }
+    before = pat.get(path)
+    expect before.body == "bbcc"
+    (during, _) = simulate(
+      only: [],
+      () => tasks.all(
+        () => pat.get(path),
+        () => match change {
+          :remove_best => { expect ann.delete("/files/{camera}").status() == 204 }
+          :remove_program => { expect ann.delete("/files/{news}").status() == 204 }
+          :add_better => { _ = upload(ann, "source", "Master", "abcd", width: 3) }
+          :mark_as_filler => {
+            expect scenes.mark(ann, "filler", news, 0, 4).status() == 201
+          }
+          :upload_best_again => { _ = upload(ann, "source", "Camera", "abcd", width: 2) }
+        },
+      ),
+    )
+
+    expect [before, pat.get(path)].any(
+      it => it.status() == during.status() and it.body == during.body
+    )
   })
 }
 
