@@ -130,7 +130,7 @@ fn download(_: SignedIn<Text>, edit out: Stream, request: Request, id: Str) {
   file = error.found(database.state().files.get(id))
   out.send_file(
     request,
-    videos.open(id),
+    videos.open(id) else fail error.not_found(),
     http.download(file.title, []).header("etag", "\"{file.video.sha256}\""),
   )
 }

@@ -52,23 +52,27 @@ fn show(_: SignedIn<Text>, request: Request, id: Str, selection: Selection) -> P
 // The best source can change between requests, so this never serves part of a passage. To resume,
 // ask the source's own video for the rest of the range that the headers name.
 fn download(_: SignedIn<Text>, edit out: Stream, request: Request, id: Str, selection: Selection) {
-  passage = database.read(request, state => find_passage(state, id, selection))
-  best = passage.sources.first() else fail error.conflict(
-    "No source holds all of this passage. The program's trace shows where its cuts are.",
-    code: "no_source",
-  )
+  loop {
+    passage = database.read(request, state => find_passage(state, id, selection))
+    best = passage.sources.first() else fail error.conflict(
+      "No source holds all of this passage. The program's trace shows where its cuts are.",
+      code: "no_source",
+    )
 
-  send(edit out, best)
+    // If that source was removed during the comparison, choose again from those that are left.
+    if send(edit out, best) { return }
+  }
 }
 
-fn send(edit out: Stream, best: Candidate) {
+// Returns false, with nothing sent, if the candidate's file has been removed.
+fn send(edit out: Stream, best: Candidate) -> Bool {
   // It asks the disk for just the candidate's bytes.
   claim before videos.open(file) { file == best.file }
   claim before io.File.read_with(_, at, max_bytes, _) {
     at == best.bytes.start and at + max_bytes == best.bytes.end
   }
 
-  video = videos.open(best.file)
+  video = videos.open(best.file) else return false
   head = http.download("{best.file}-{best.frames.start}-{best.frames.end}", [])
     .header("x-source-file", best.file)
     .header("x-source-frames", "{best.frames.start}..{best.frames.end}")
@@ -78,4 +82,6 @@ fn send(edit out: Stream, best: Candidate) {
     to.set_length(best.bytes.size())
     video.read_with(at: best.bytes.start, max_bytes: best.bytes.size(), chunk => to.add(chunk))
   })
+
+  true
 }

@@ -128,16 +128,17 @@ pub fn delete_if_loose(id: Str) {
   }
 }
 
-// Fails if the video is missing, or isn't the size that was uploaded. Its hash isn't checked, since
-// that would read up to a terabyte for each request.
-pub fn open(id: Str) -> io.File {
-  size = error.found(database.state().files.get(id)).video.size
+// Returns none if the archive has no such file. Fails if its video is missing, or isn't the size
+// that was uploaded. The hash isn't checked, since that would read up to a terabyte for each
+// request.
+pub fn open(id: Str) -> io.File? {
+  size = (try database.state().files.get(id)).video.size
 
   // It's still a part if `keep` hasn't finished, and may be moved between the first two tries.
   path = path_of(id)
   video = open_if_there(path) else open_if_there(part_path_of(id)) else open_if_there(path) else {
     // The file may have been removed since it was looked up.
-    if not database.state().files.has(id) { fail error.not_found() }
+    if not database.state().files.has(id) { return none }
     Log.line("damaged video: {id} is missing")
     fail damaged()
   }
