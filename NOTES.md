@@ -4,19 +4,36 @@
 - **How is black recognized, when fingerprints are opaque?** The all-zero fingerprint is black, as
   most perceptual hashes have it. Archivists mark any other black as filler.
 - **What makes a title sequence "common"?** Being in 10 or more files, a number that archivists can
-  change. Famous footage can be in as many, so they can mark it as footage, and it's traced again.
+  change. So a source that nine programs use shows no uses, with no warning, until it's marked as
+  footage. Titles that are in fewer files match like footage, until they're marked as filler.
 - **What are the run length and the allowed mismatches?** 25 frames and 5, until archivists change
   them. Only frames that agree and aren't filler count toward the length.
 - **Is a frame under an overlay traced, and does it survive elsewhere?** Yes to both. A fingerprint
   can't tell a caption from a cutaway, so a cutaway no longer than the allowed mismatches is taken
-  for an overlay. With no mismatches allowed, every such frame is listed as surviving only there.
+  for an overlay. Neither it nor the footage under it is listed as unique, even if no other file has
+  them, and a download of it has the pictures under it unless some source matches it. Raising
+  `max_mismatches` for long captions hides cutaways that are as long. The alternative is to list
+  every differing frame as unique, captions included, as happens with no mismatches allowed.
+- **Should a trace show a cutaway that comes from the same tape as the shot around it?** It doesn't,
+  if the cutaway is within `max_mismatches`, even where it's long enough to match by itself. The
+  longer match wins, so the frames are traced to the footage under them, with `differing_frames`,
+  and the tape's uses leave the cutaway out. A download of just those frames does find it. The
+  alternative is to prefer a place where the frame agrees, which would also split slow shots.
 - **What is "ambiguous"?** Two sources have the frame, or one has it in two places whose matches are
   equally long.
 - **Which source is "best"?** Of those that hold the whole passage, the one that differs from it in
   the fewest frames. Then the one that spends the most bytes on it, and then the first uploaded.
-- **Should the archive look for damaged videos by itself?** It doesn't. A video's size is checked when
-  it's opened, and its hash never is, so damage that keeps the size goes unnoticed. Until it's
-  restored or removed, a damaged file still counts as a source, and as a second copy of its footage.
+- **Should the archive look for damaged videos by itself?** It doesn't. A video's size is checked
+  when it's opened, and its hash never is, so damage that keeps the size goes unnoticed. Until it's
+  mended or removed, a damaged file still counts as a source, so a download gets 500 even if a worse
+  source is whole. It also counts as a second copy, so **the last good copy isn't listed as
+  unique.** The alternative is a job that reads every video now and then, and leaves the bad ones
+  out.
+- **Is it all right that a long still stops a file's reports?** Every report on the file gets 422,
+  even for a passage elsewhere in it. It takes nine minutes of one fingerprint in two files, 90
+  seconds cut from an hour, or three or four minutes of bars in nine tapes. Marking it as filler
+  cures that, but a locked-off shot is then neither traced nor listed as unique. The alternative is
+  to match a held picture as one run, which needs a new search.
 
 ## Rules that must always hold
 1. Two files are said to share footage only if a long enough run of frames agrees, with no more than
@@ -34,8 +51,8 @@
 - Uploading bytes that the archive already has returns 200 and the existing file, with its own kind
   and title. To correct either, remove the file and upload it again. An empty video is refused.
 - A video that's missing from the disk, or isn't the size that was uploaded, gets 500
-  `damaged_video` for any download from it, and the log names it. Uploading its bytes again mends it,
-  and any other damage too, since they replace the archive's copy.
+  `damaged_video` for any download from it, and the log names it. Uploading its bytes again mends
+  it, and any other damage too, since they replace the archive's copy.
 - A file takes no part in matching until it has its frames, and reports on it get 409 `no_frames`.
   Sending frames again replaces them. Without `end`, the last frame runs to the end of the video.
 - Only a program can be traced, and only to sources. Uses and unique passages work on any file, and
@@ -51,6 +68,7 @@
   `no_source`. A download is the source's bytes as they are, with no container around them.
 - A mark outlasts the file that it was taken from. A filler mark beats a footage mark.
 - Removing a file isn't refused when it holds unique footage.
-- A still that's held for nine minutes or so in two files, or a very loose policy, makes a report
-  get 422 `too_repetitive`. No report is ever partial. `GET /unique` lists such a file, or one
-  without frames, with its `problem`.
+- A long still that files share, or a very loose policy, makes a report get 422 `too_repetitive`. No
+  report is ever partial. `GET /unique` lists such a file, or one without frames, with its
+  `problem`.
+- Restoring an old store leaves the videos that were accepted since in `DATA/videos`, without files.

@@ -46,7 +46,8 @@ api /files/$TAPE/unique                         # frames 0 to 2, and 8 to 10
   `max_mismatches` that differ. Matches can overlap, so a long shot may have many brief overlays.
 - A program's frame is **traced** if matches give it one place in one source, **ambiguous** if they
   give it several, and otherwise **untraced**. Within one source, only its longest matches count.
-- A passage is **unique** if it isn't filler and no match with another file covers it.
+- A passage is **unique** if it isn't filler and no match with another file covers it. A match covers
+  its mismatches too, and that other file's video isn't checked for damage.
 
 ## Routes
 
@@ -124,6 +125,6 @@ checked again, so damage that keeps the size isn't noticed.
 - By examples: reading requests and writing replies, saving the frames, marks and policy that were
   sent, that lower ids are earlier uploads, that a download takes the first source and sends its
   bytes, the pages of `GET /unique`, and refusing or mending a damaged video.
-- On a simulated machine: that videos outlast crashes, power cuts and disk faults, that callers can
-  act at the same time, and which roles may call each route. test/run.stet runs the built server on
-  files of a million frames. The largest video that it tries is 200 MB.
+- On a simulated machine: that videos outlast crashes, power cuts, disk faults and a restore of the
+  store, that callers can act at the same time, and which roles may call each route. test/run.stet
+  runs the built server on files of a million frames. The largest video that it tries is 200 MB.

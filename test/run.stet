@@ -101,7 +101,7 @@ fn main() {
     put_frames(api, program, max_frames + 1, 1, source_fingerprint) == some(400),
     "too many frames",
   )
-  check(io.list_names("data/videos").size == 2, "a loose video was left behind")
+  check(io.list_names("data/videos").size == 2, "a repeat's video was left behind")
 
   // It's all really on the disk.
   _ = exec.stop(server, :kill, 0s)
