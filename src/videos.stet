@@ -76,6 +76,13 @@ fn write_body(id: Str, request: Request, edit out: Stream) -> Video {
 // Makes the upload `part` the video of the file `id`. Call this once the store has that file, with
 // the upload's hash.
 pub fn keep(part: Str, id: Str) {
+  claim if succeeds { io.rename returned _ }
+  claim before io.rename(from, to, _) {
+    last part_path_of(moved) returned source
+      and last path_of(named) returned target
+      and (moved, named, source, target) == (part, id, from, to)
+  }
+
   // It only deletes the video of a file that's gone.
   claim before io.remove(path, _) {
     last saved_state.Database<State>.state returned state
