@@ -29,7 +29,7 @@
   source is whole. It also counts as a second copy, so **the last good copy isn't listed as
   unique.** The alternative is a job that reads every video now and then, and leaves the bad ones
   out.
-- **Is it all right that a long still stops a file's reports?** Every report on the file gets 422,
+- **Is it all right that a long still stops a file's reports?** A report that meets it gets 422,
   even for a passage elsewhere in it. It takes nine minutes of one fingerprint in two files, 90
   seconds cut from an hour, or three or four minutes of bars in nine tapes. Marking it as filler
   cures that, but a locked-off shot is then neither traced nor listed as unique. The alternative is
