@@ -1,39 +1,12 @@
 # Notes
 
 ## Open questions about the spec
-- **How is black recognized, when fingerprints are opaque?** The all-zero fingerprint is black, as
-  most perceptual hashes have it. Archivists mark any other black as filler.
-- **What makes a title sequence "common"?** Being in 10 or more files, a number that archivists can
-  change. So a source that nine programs use shows no uses, with no warning, until it's marked as
-  footage. Titles that are in fewer files match like footage, until they're marked as filler.
-- **What are the run length and the allowed mismatches?** 25 frames and 5, until archivists change
-  them. Only frames that agree and aren't filler count toward the length.
-- **Is a frame under an overlay traced, and does it survive elsewhere?** Yes to both. A fingerprint
-  can't tell a caption from a cutaway, so a cutaway no longer than the allowed mismatches is taken
-  for an overlay. Neither it nor the footage under it is listed as unique, even if no other file has
-  them, and a download of it has the pictures under it unless some source matches it. Raising
-  `max_mismatches` for long captions hides cutaways that are as long. The alternative is to list
-  every differing frame as unique, captions included, as happens with no mismatches allowed.
-- **Should a trace show a cutaway that comes from the same tape as the shot around it?** It doesn't,
-  if the cutaway is within `max_mismatches`, even where it's long enough to match by itself. The
-  longer match wins, so the frames are traced to the footage under them, with `differing_frames`,
-  and the tape's uses leave the cutaway out. A download of just those frames does find it. The
-  alternative is to prefer a place where the frame agrees, which would also split slow shots.
-- **What is "ambiguous"?** Two sources have the frame, or one has it in two places whose matches are
-  equally long.
-- **Which source is "best"?** Of those that hold the whole passage, the one that differs from it in
-  the fewest frames. Then the one that spends the most bytes on it, and then the first uploaded.
 - **Should the archive look for damaged videos by itself?** It doesn't. A video's size is checked
   when it's opened, and its hash never is, so damage that keeps the size goes unnoticed. Until it's
   mended or removed, a damaged file still counts as a source, so a download gets 500 even if a worse
   source is whole. It also counts as a second copy, so **the last good copy isn't listed as
   unique.** The alternative is a job that reads every video now and then, and leaves the bad ones
   out.
-- **Is it all right that a long still stops a file's reports?** A report that meets it gets 422,
-  even for a passage elsewhere in it. It takes nine minutes of one fingerprint in two files, 90
-  seconds cut from an hour, or three or four minutes of bars in nine tapes. Marking it as filler
-  cures that, but a locked-off shot is then neither traced nor listed as unique. The alternative is
-  to match a held picture as one run, which needs a new search.
 
 ## Rules that must always hold
 1. Two files are said to share footage only if a long enough run of frames agrees, with no more than
@@ -44,6 +17,26 @@
 5. Footage that no other file matches is never left off the list of what survives in only one file.
 6. A video that the archive has accepted is kept, unchanged, until an archivist removes it.
 7. Only archivists change the archive, and nobody sees it without signing in.
+
+## Rules that the owner has settled
+- **Black** is the all-zero fingerprint. Archivists mark any other black as filler.
+- **Common** means being in 10 or more files, a number that archivists can change. Titles that are
+  in fewer files match like footage, until they're marked as filler.
+- **A match** needs 25 frames and allows 5 mismatches, until archivists change those numbers. Only
+  frames that agree and aren't filler count toward its length.
+- **A frame under an overlay** is traced, and survives elsewhere. A cutaway that's no longer than
+  the allowed mismatches is taken for an overlay. Neither it nor the footage under it is listed as
+  unique, and a download of it has the pictures under it unless some source matches it.
+- **A cutaway from the same tape** as the shot around it isn't shown if it's within the allowed
+  mismatches, even where it's long enough to match by itself. Its frames are traced to the footage
+  under them, with `differing_frames`, and the tape's uses leave it out. A download of just those
+  frames does find it.
+- **Ambiguous** means that two sources have the frame, or that one has it in two places whose
+  matches are equally long.
+- **The best source,** of those that hold the whole passage, differs from it in the fewest frames.
+  Next it's the one that spends the most bytes on it, and then the first uploaded.
+- **A long still** that files share, or a very loose policy, makes a report that meets it get 422
+  `too_repetitive`, even for a passage elsewhere in the file. No report is ever partial.
 
 ## Other rules
 - There's one archive, which every member sees. Nobody signs up by themselves, and an admin can't
@@ -68,7 +61,5 @@
   `no_source`. A download is the source's bytes as they are, with no container around them.
 - A mark outlasts the file that it was taken from. A filler mark beats a footage mark.
 - Removing a file isn't refused when it holds unique footage.
-- A long still that files share, or a very loose policy, makes a report get 422 `too_repetitive`. No
-  report is ever partial. `GET /unique` lists such a file, or one without frames, with its
-  `problem`.
+- `GET /unique` lists a file whose report gets 422, or that has no frames, with its `problem`.
 - Restoring an old store leaves the videos that were accepted since in `DATA/videos`, without files.

@@ -49,6 +49,18 @@ api /files/$TAPE/unique                         # frames 0 to 2, and 8 to 10
 - A passage is **unique** if it isn't filler and no match with another file covers it. A match covers
   its mismatches too, and that other file's video isn't checked for damage.
 
+## Limits
+
+- **A high `max_mismatches` hides cutaways.** A fingerprint can't tell a caption from a cutaway, so
+  one of up to that many frames is traced to the footage under it. Neither is listed as unique, even
+  if no other file has them, and a cutaway from the same tape is missing from that tape's uses. Keep
+  the number as low as your captions allow. At 0, every frame that differs counts, captions too.
+- **A long still gets 422 `too_repetitive`,** from every report that meets it. It takes nine minutes
+  of one fingerprint in two files, 90 seconds cut from an hour, or three or four minutes of bars in
+  nine tapes. Mark the still as filler, at the frame that the message names. It's then neither traced
+  nor listed as unique, so keep your own note of a locked-off shot. If there's no still there, the
+  policy is too loose, so raise `min_run` or lower `max_mismatches`.
+
 ## Routes
 
 Frames and bytes count from 0, and a range runs from `start` up to but not including `end`. Lists
