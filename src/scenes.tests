@@ -25,16 +25,33 @@ pub fn hire(name: Str, role: Str) -> TestClient {
 // the sketch's letters `width` times.
 pub fn upload(archivist: TestClient, kind: Str, title: Str, sketch: Str, width: Size = 1) -> Text {
   video = title + sketch.char_list().map(letter => "{letter}".repeat(width)).join("")
+  upload_frames(archivist, kind, title, video, sketches.fingerprints(sketch), width, title.size)
+}
+
+// Uploads a video whose frames take `width` bytes each from byte `first`, and returns its id.
+pub fn upload_frames(
+  archivist: TestClient,
+  kind: Str,
+  title: Str,
+  video: [u8],
+  fingerprints: [u64],
+  width: Size = 1,
+  first: Size = 0,
+) -> Text {
   id = archivist.call_with_bytes("POST", "/files?kind={kind}&title={title}", video).text_at("id")
-  fingerprints = sketches.fingerprints(sketch)
-  frames = List.filled_by(sketch.size, i => Frame {
+  frames = List.filled_by(fingerprints.size, i => Frame {
     fingerprint: Fingerprint { bits: fingerprints[i] },
-    offset: title.size + i * width,
+    offset: first + i * width,
   })
 
   expect archivist.put("/files/{id}/frames", json.object().put("frames", frames).finish()).status()
     == 200
   id
+}
+
+// Returns different fingerprints for the frames from `start` to `end` of a recording.
+pub fn footage(start: Int, end: Int) -> List<u64> {
+  List.filled_by(end - start, i => u64(1 + start + i))
 }
 
 pub fn mark(
@@ -63,4 +80,9 @@ pub fn extent_at(reply: scenarios.Reply, path: Str) -> Text {
   ["frames", "bytes"]
     .map(unit => "{reply.int_at("{path}.{unit}.start")}..{reply.int_at("{path}.{unit}.end")}")
     .join(" at ")
+}
+
+// The same, for each item of the list at `path`.
+pub fn extents_at(reply: scenarios.Reply, path: Str) -> List<Text> {
+  List.filled_by(reply.int_at("{path}.size"), i => extent_at(reply, "{path}.{i}"))
 }
