@@ -1,6 +1,9 @@
 // What the archive says and sends while some of its videos are damaged.
+import json
+import random
 import server/scenarios { TestClient, remove_file, write_file }
-import ./scenes { extents_at, footage, hire, upload_frames, with_server }
+import ./model { Archive }
+import ./scenes { extents_at, footage, hire, upload, upload_frames, with_server }
 
 with scenarios
 
@@ -52,5 +55,76 @@ test "a program is the only copy once its sources' videos are gone" {
     expect shelf.unique(shelf.news) == ["0..80 at 0..80"]
     expect shelf.unique(shelf.tape) == ["0..10 at 0..20", "90..100 at 180..200"]
     expect shelf.unique(shelf.dub) == ["0..10 at 0..10", "90..100 at 90..100"]
+  })
+}
+
+type Event = cut_short | lengthened | deleted | put_back
+
+// A file on the server, and what has become of its video.
+data Held { id: Text, video: Text, fits: Bool = true }
+
+// A drawn archive, without its marks, as the model has it and as the server does.
+data Mirror { ann: TestClient, archive: Archive, held: List<Held> }
+
+fn Mirror.new(seed: u64) -> Mirror {
+  (ann, archive) = (hire("ann", "archivist"), Archive { ..Archive(seed), marks: [] })
+  policy = json.object()
+    .put("min_run", archive.limits.min_run)
+    .put("max_mismatches", archive.limits.max_mismatches)
+    .put("common_in_files", archive.common_in_files)
+  expect ann.put("/policy", policy.finish()).status() == 200
+
+  held = archive.ids().map(i => {
+    file = archive.files[i]
+    id = upload(
+      ann,
+      if file.is_program { "program" } else { "source" },
+      "{i}",
+      file.reel,
+      file.width,
+    )
+    Held { id, video: ann.get("/files/{id}/video").body }
+  })
+
+  Mirror { ann, archive, held }
+}
+
+fn Mirror.apply(edit self, event: Event, i: Int) {
+  edit it = @held[i]
+  match event {
+    :cut_short => write_file(path_of(it.id), it.video[..it.video.size - 1])
+    :lengthened => write_file(path_of(it.id), it.video + "!")
+    :deleted => if scenarios.read_file(path_of(it.id)) is not none { remove_file(path_of(it.id)) }
+    :put_back => write_file(path_of(it.id), it.video)
+  }
+
+  it.fits = event is :put_back
+  @archive.files[i].is_damaged = not it.fits
+}
+
+fn Mirror.expect_unique_passages(self) {
+  listed = @ann.get("/unique")
+  for i, file in @archive.files {
+    var is_listed = List.filled(file.reel.size, false)
+    path = "files.{i}.unique.passages"
+    for passage in 0..listed.int_at("{path}.size") {
+      frames = "{path}.{passage}.frames"
+      for at in listed.int_at("{frames}.start")..listed.int_at("{frames}.end") {
+        is_listed[at] = true
+      }
+    }
+
+    expect is_listed == @archive.unique_frames(i)
+  }
+}
+
+test "whatever happens to the videos, the server says what the model does" (seed: u64) {
+  set_time_limit(120s)
+  with_server(() => {
+    var mirror = Mirror(seed), rng = random.new(~seed)
+    for _ in 0..10 {
+      mirror.apply(Event.all[rng.below(Event.all.size)], rng.below(mirror.held.size))
+      mirror.expect_unique_passages()
+    }
   })
 }

@@ -16,7 +16,7 @@ pub fn sketch(reel: Reel) -> Text {
 }
 
 // Each of its frames takes up `width` bytes.
-pub data Upload { reel: Text, is_program: Bool, width: Size }
+pub data Upload { reel: Text, is_program: Bool, width: Size, is_damaged: Bool = false }
 pub data Ruling { letters: Text, is_filler: Bool }
 
 // File i has the id "i".
@@ -74,6 +74,15 @@ pub fn Archive.ids(self) -> List<Int> { List.filled_by(@files.size, id => Int(id
 pub fn Archive.matches(self, ours: Int, theirs: Int) -> List<Run> {
   filler = @files[ours].reel.bytes.filter(letter => @is_filler(letter))
   all_matches(@files[ours].reel, @files[theirs].reel, @limits, filler)
+}
+
+// Returns whether each of the file's frames is footage that no other sound file matches.
+pub fn Archive.unique_frames(self, id: Int) -> List<Bool> {
+  copies = @ids().filter(other => other != id and not @files[other].is_damaged)
+  (reel, runs) = (@files[id].reel, copies.flat_map(other => @matches(id, other)))
+  List.filled_by(reel.size, at => {
+    not @is_filler(reel[at]) and not runs.any(run => run.start <= at < run.end)
+  })
 }
 
 // Counts our frames from `start` to `end` that aren't the same as theirs, `shift` frames on.

@@ -44,11 +44,7 @@ test "each file's unique passages are the model's" (seed: u64) {
   archive = Archive(seed)
   state = stored(archive)
   for id, file in archive.files {
-    runs = archive.ids().filter(other => other != id).flat_map(other => archive.matches(id, other))
-    is_unique = List.filled_by(file.reel.size, at => {
-      not archive.is_filler(file.reel[at]) and not runs.any(run => run.start <= at < run.end)
-    })
-
+    is_unique = archive.unique_frames(id)
     listed = survivors(state, "{id}")
     expect listed.frame_count == file.reel.size
       and listed.unique_frames == is_unique.count(it => it)
