@@ -14,7 +14,8 @@
 2. Black frames and title sequences never make a match.
 3. Every frame of a program is reported once, as traced, ambiguous or untraced.
 4. The offsets that I'm given are exact, and a passage that I download is exactly those bytes.
-5. Footage that no other file matches is never left off the list of what survives in only one file.
+5. Footage that no other sound file matches is never left off the list of what survives in only one
+   file.
 6. A video that the archive has accepted is kept, unchanged, until an archivist removes it.
 7. Only archivists change the archive, and nobody sees it without signing in.
 
@@ -49,7 +50,8 @@
 - A file takes no part in matching until it has its frames, and reports on it get 409 `no_frames`.
   Sending frames again replaces them. Without `end`, the last frame runs to the end of the video.
 - Only a program can be traced, and only to sources. Uses and unique passages work on any file, and
-  a match with a file of either kind keeps a passage from being unique.
+  a match with a sound file of either kind keeps a passage from being unique. A damaged file's own
+  list follows the same rule, and so shows what may be lost.
 - Filler inside a match is traced along with it. Other filler is untraced, and has `is_filler`.
 - If a source has a frame in equally good places, the trace gives the first, with `is_repeated`.
 - A use runs for as long as the program follows the file. If the file has those frames in equally

@@ -67,7 +67,9 @@ data Held { id: Text, video: Text, fits: Bool = true }
 data Mirror { ann: TestClient, archive: Archive, held: List<Held> }
 
 fn Mirror.new(seed: u64) -> Mirror {
-  (ann, archive) = (hire("ann", "archivist"), Archive { ..Archive(seed), marks: [] })
+  ann = hire("ann", "archivist")
+  var archive = Archive { ..Archive(seed), marks: [] }
+  for edit file in archive.files { file.is_damaged = false }
   policy = json.object()
     .put("min_run", archive.limits.min_run)
     .put("max_mismatches", archive.limits.max_mismatches)
@@ -115,6 +117,7 @@ fn Mirror.expect_unique_passages(self) {
     }
 
     expect is_listed == @archive.unique_frames(i)
+    expect listed.json_at("files.{i}.is_damaged") == "{file.is_damaged}"
   }
 }
 

@@ -50,7 +50,9 @@ pub fn Archive.new(seed: u64) -> Archive {
   }
 
   limits = Limits { min_run: 1 + rng.below(4), max_mismatches: rng.below(3) }
-  Archive { files, marks, limits, common_in_files: 3 + rng.below(4) }
+  common_in_files = 3 + rng.below(4)
+  for edit file in files { file.is_damaged = rng.below(4) == 0 }
+  Archive { files, marks, limits, common_in_files }
 }
 
 fn draw_letters(edit rng: random.Rng, alphabet: Str, count: Size) -> Text {

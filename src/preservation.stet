@@ -8,6 +8,7 @@ import ./comparison { Related, are_exact, compare, miss_no_file, rule_of }
 import ./frames { Extent }
 import ./state { Kind, State, database }
 import ./survival { unique_passages }
+import ./videos
 
 pub fn add_routes(edit router: http.Router<Text>) {
   router.read("GET /files/:id/unique", show)
@@ -23,11 +24,18 @@ spec fn is_matched(frame: Int, ours: [Picture], theirs: [u64], rule: MatchRule) 
   }
 }
 
-// Whether the policy allows a match with any other file that covers this frame.
-spec fn survives_elsewhere(state: State, id: Str, ours: [Picture], frame: Int) -> Bool {
+// Whether the policy allows a match with any other sound file that covers this frame.
+spec fn survives_elsewhere(
+  state: State,
+  damaged: Set<Text>,
+  id: Str,
+  ours: [Picture],
+  frame: Int,
+) -> Bool {
   opaque
   any (other, theirs) in state.frames.entries() {
     other != id
+      and not damaged.has(other)
       and state.files.row(other) is not none
       and is_matched(frame, ours, theirs.fingerprints, rule_of(state))
   }
@@ -37,13 +45,15 @@ proof fn matches_show_what_survives(
   related: [Related],
   ours: [Picture],
   state: State,
+  damaged: Set<Text>,
   id: Str,
   frame: Int,
 ) {
   require are_exact(related, ours, state, id, Kind.all),
     miss_no_file(related, ours, state, id, Kind.all)
-  claim survives_elsewhere(state, id, ours, frame)
-    == any other in related { is_covered(frame, other.matches) }
+  claim survives_elsewhere(state, damaged, id, ours, frame) == any other in related {
+    not damaged.has(other.id) and is_covered(frame, other.matches)
+  }
 
   prove every other in related {
     is_covered(frame, other.matches)
@@ -68,12 +78,14 @@ proof fn matches_show_what_survives(
   }
 }
 
-fn survivors(state: State, id: Str) -> Survivors {
+// `damaged` has the ids of the files that can't be counted on as a second copy.
+fn survivors(state: State, damaged: Set<Text>, id: Str) -> Survivors {
   // A frame is listed just when it's footage that survives nowhere else.
   claim if succeeds {
     compare(state, id, Kind.all) returns found and every frame, picture in found.pictures {
       result.passages.any(passage => passage.frames.has(frame))
-        == (not picture.is_filler and not survives_elsewhere(state, id, found.pictures, frame))
+        == (not picture.is_filler
+          and not survives_elsewhere(state, damaged, id, found.pictures, frame))
     }
   }
 
@@ -83,12 +95,14 @@ fn survivors(state: State, id: Str) -> Survivors {
   }
 
   found = compare(state, id, Kind.all)
-  passages = unique_passages(found.pictures, found.related.flat_map(other => other.matches))
+  sound = found.related.filter(other => not damaged.has(other.id))
+  passages = unique_passages(found.pictures, sound.flat_map(other => other.matches))
   prove every frame in 0..found.pictures.size {
-    survives_elsewhere(state, id, found.pictures, frame)
-      == any other in found.related { is_covered(frame, other.matches) }
+    survives_elsewhere(state, damaged, id, found.pictures, frame) == any other in found.related {
+      not damaged.has(other.id) and is_covered(frame, other.matches)
+    }
   } by {
-    matches_show_what_survives(found.related, found.pictures, state, id, frame)
+    matches_show_what_survives(found.related, found.pictures, state, damaged, id, frame)
   }
 
   Survivors {
@@ -99,7 +113,8 @@ fn survivors(state: State, id: Str) -> Survivors {
 }
 
 fn show(_: Archivist, request: Request, id: Str) -> Survivors {
-  database.read(request, state => survivors(state, id))
+  damaged = videos.damaged_files()
+  database.read(request, state => survivors(state, damaged, id))
 }
 
 // Each file on a page is compared with the whole archive, so pages are short.
@@ -112,6 +127,7 @@ data Entry is Json {
   file: Text,
   kind: Kind,
   title: Text,
+  is_damaged: Bool,
   unique: Survivors? = none,
   problem: Text? = none,
 }
@@ -120,16 +136,18 @@ data EntryPage { files: List<Entry>, next: Text? }
 EntryPage is Json { writes_null = true }
 
 fn list(_: Archivist, request: Request, paging: Paging) -> EntryPage {
+  damaged = videos.damaged_files()
   database.read(request, state => {
     page = state.files.all().page(paging.from, paging.limit, (id, file) => Entry {
       file: id,
       kind: file.kind,
       title: file.title,
+      is_damaged: damaged.has(id),
     })
 
     var files = page.items
     for edit entry in files {
-      entry.unique = survivors(state, entry.file) catch e {
+      entry.unique = survivors(state, damaged, entry.file) catch e {
         entry.problem = e.client_code()
         continue
       }

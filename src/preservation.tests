@@ -43,9 +43,10 @@ test "the archive's list has every file, even one that can't be compared" {
 test "each file's unique passages are the model's" (seed: u64) {
   archive = Archive(seed)
   state = stored(archive)
+  damaged = Set.of(archive.ids().filter(id => archive.files[id].is_damaged).map(id => "{id}"))
   for id, file in archive.files {
     is_unique = archive.unique_frames(id)
-    listed = survivors(state, "{id}")
+    listed = survivors(state, damaged, "{id}")
     expect listed.frame_count == file.reel.size
       and listed.unique_frames == is_unique.count(it => it)
     for at, expected in is_unique {

@@ -8,6 +8,7 @@ import codec
 import error
 import io
 import sha256
+import tasks
 import server/http { Request, Stream }
 import server/rules
 import server/saved_state
@@ -135,32 +136,75 @@ pub fn delete_if_loose(id: Str) {
   }
 }
 
+// Whether the file's video is missing, or isn't the size that was uploaded. Returns none if the
+// archive has no such file.
+pub fn is_damaged(id: Str) -> Bool? {
+  file = try database.state().files.get(id)
+  if find(id, path => look_up(path)) is some(found) and fits(found, file.video) { return false }
+
+  // The file may have been removed since it was looked up.
+  if database.state().files.has(id) { true } else { none }
+}
+
+// Looks at every file's video, and returns the ids of those that are damaged.
+pub fn damaged_files() -> Set<Text> {
+  var ids = Set<Text>()
+  for id in database.state().files.all().keys() {
+    take_turns()
+    if is_damaged(id) == some(true) { ids.add(id) }
+  }
+
+  ids
+}
+
+// Lets other requests run during long work, and fails if this one has been canceled.
+fn take_turns() {
+  if not tasks.yield_now() { fail error.stopped("The request was stopped.") }
+}
+
 // Returns none if the archive has no such file. Fails if its video is missing, or isn't the size
 // that was uploaded. The hash isn't checked, since that would read up to a terabyte for each
 // request.
 pub fn open(id: Str) -> io.File? {
-  size = (try database.state().files.get(id)).video.size
-
-  // It's still a part if `keep` hasn't finished, and may be moved between the first two tries.
-  path = path_of(id)
-  video = open_if_there(path) else open_if_there(part_path_of(id)) else open_if_there(path) else {
+  file = try database.state().files.get(id)
+  video = find(id, path => open_if_there(path)) else {
     // The file may have been removed since it was looked up.
     if not database.state().files.has(id) { return none }
     Log.line("damaged video: {id} is missing")
     fail damaged()
   }
 
-  on_disk = video.size()
-  if on_disk != size {
-    Log.line("damaged video: {id} has {on_disk} bytes, and should have {size}")
+  found = video.stat()
+  if not fits(found, file.video) {
+    Log.line("damaged video: {id} has {found.size} bytes, and should have {file.video.size}")
     fail damaged()
   }
 
   video
 }
 
+// A video is still a part if `keep` hasn't finished, and may be moved between the first two tries.
+fn find<T: Owned, E>(id: Str, try_at: fn(Path) -> T? fails E) -> T? fails E {
+  path = path_of(id)
+  try_at(path) else try_at(part_path_of(id)) else try_at(path)
+}
+
+fn fits(found: io.Stat, video: Video) -> Bool { found.kind is :file and found.size == video.size }
+
+// A video that the disk can't even look up is as good as missing. To fail here would let it stop
+// the very lists that should show it.
+fn look_up(path: Path) -> io.Stat? {
+  io.stat(path) catch e {
+    Log.line("couldn't look up a video: {e}")
+    none
+  }
+}
+
 fn open_if_there(path: Path) -> io.File? {
-  io.open(path) catch io.Error { reason: :missing, .. } { return none }
+  io.open(path) catch e {
+    if e.reason is :missing or look_up(path) is none { return none }
+    fail e
+  }
 }
 
 fn damaged() -> error.Error {
