@@ -7,6 +7,9 @@
   source is whole. It also counts as a second copy, so **the last good copy isn't listed as
   unique.** The alternative is a job that reads every video now and then, and leaves the bad ones
   out.
+- **Is a video damaged if the disk can't even look it up,** as with a broken folder or a loop of
+  links? It's taken for missing, and the log says why. The alternative is to fail each report and
+  list that asks about it.
 
 ## Rules that must always hold
 1. Two files are said to share footage only if a long enough run of frames agrees, with no more than

@@ -37,29 +37,45 @@ data FileView {
   sha256: Text,
   uploaded_at: Moment,
   frame_count: Size?,
+  is_damaged: Bool,
 }
 
 FileView is Json { writes_null = true }
 
-fn view(state: State, id: Str, file: File) -> FileView {
+fn view(state: State, id: Str, file: File, is_damaged: Bool) -> FileView {
   File { kind, title, video, uploaded_at } = file
   frame_count = state.frames.read(id, frames => frames.count())
-  FileView { id, kind, title, size: video.size, sha256: video.sha256, uploaded_at, frame_count }
+  FileView {
+    id,
+    kind,
+    title,
+    size: video.size,
+    sha256: video.sha256,
+    uploaded_at,
+    frame_count,
+    is_damaged,
+  }
+}
+
+// Returns none if the archive has no such file.
+fn describe(id: Str) -> FileView? {
+  is_damaged = try videos.is_damaged(id)
+  state = database.state()
+  view(state, id, try state.files.get(id), is_damaged)
 }
 
 data FilePage { files: List<FileView>, next: Text? }
 FilePage is Json { writes_null = true }
 
 fn list(_: SignedIn<Text>, request: Request, paging: Paging) -> FilePage {
-  database.read(request, state => {
-    page = state.files.all().page(paging.from, paging.limit, (id, file) => view(state, id, file))
-    FilePage { files: page.items, next: page.next }
+  page = database.read(request, state => {
+    state.files.all().page(paging.from, paging.limit, (id, _) => copy id)
   })
+
+  FilePage { files: page.items.filter_map(id => describe(id)), next: page.next }
 }
 
-fn show(_: SignedIn<Text>, request: Request, id: Str) -> FileView {
-  database.read(request, state => view(state, id, error.found(state.files.get(id))))
-}
+fn show(_: SignedIn<Text>, id: Str) -> FileView { error.found(describe(id)) }
 
 data NewFile is http.Query { kind: Kind, title: Title }
 
@@ -80,13 +96,13 @@ fn upload(archivist: Archivist, edit out: Stream, request: Request, new: NewFile
   response = database.write(request, uploader, (state, tx) => {
     check_archivist(tx)
     if state.files.find(it => it.sha256, video.sha256) is some((first_id, first)) {
-      return http.json_of(200, view(state, first_id, first))
+      return http.json_of(200, view(state, first_id, first, is_damaged: false))
     }
 
     if state.loose_videos.has(id) { panic("a new id is unused") }
     file = File { kind: new.kind, title: new.title, video, uploaded_at: tx.now }
     state.files.insert(id, file)
-    Created(view(state, id, file)).respond()
+    Created(view(state, id, file, is_damaged: false)).respond()
   }) catch e {
     // If the change may have been saved, only the next start can tell whether to keep the video.
     if e.had_no_effect() { videos.discard(id) }
@@ -106,12 +122,13 @@ data FrameList is Json { frames: ListedFrames, end: Size? }
 fn set_frames(archivist: Archivist, request: Request, id: Str, listed: FrameList) -> Response {
   size = error.found(database.state().files.get(id)).video.size
   frames = Frozen.of(Frames(listed.frames, listed.end else size, size)) catch e { fail refusal(e) }
+  is_damaged = error.found(videos.is_damaged(id))
   database.write(request, archivist.caller, (state, tx) => {
     check_archivist(tx)
     file = error.found(state.files.get(id))
     if frames.offsets[frames.count()] > file.video.size { fail refusal(:past_the_video) }
     state.frames.put(id, frames)
-    http.json_of(200, view(state, id, file))
+    http.json_of(200, view(state, id, file, is_damaged))
   })
 }
 

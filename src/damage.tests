@@ -1,4 +1,5 @@
 // What the archive says and sends while some of its videos are damaged.
+import file_details
 import json
 import random
 import server/scenarios { TestClient, remove_file, write_file }
@@ -27,11 +28,17 @@ fn Shelf.unique(self, id: Str) -> List<Text> {
   extents_at(@ann.get("/files/{id}/unique"), "passages")
 }
 
+fn Shelf.damaged_ids(self) -> List<Text> {
+  [@tape, @dub, @news].filter(id => @ann.get("/files/{id}").json_at("is_damaged") == "true")
+}
+
 fn Shelf.expect_all_sound(self) {
+  expect @damaged_ids() == []
   for id in [@tape, @dub, @news] { expect @unique(id) == [] }
 }
 
 fn Shelf.expect_tape_damaged(self) {
+  expect @damaged_ids() == [@tape]
   expect @unique(@dub) == ["0..10 at 0..10", "90..100 at 90..100"]
   expect @unique(@tape) == [] and @unique(@news) == []
   expect @ann.get("/files/{@news}/trace").int_at("totals.ambiguous") == 80
@@ -55,6 +62,28 @@ test "a program is the only copy once its sources' videos are gone" {
     expect shelf.unique(shelf.news) == ["0..80 at 0..80"]
     expect shelf.unique(shelf.tape) == ["0..10 at 0..20", "90..100 at 180..200"]
     expect shelf.unique(shelf.dub) == ["0..10 at 0..10", "90..100 at 90..100"]
+  })
+}
+
+test "a damaged file can be given frames, and the reply says that it's damaged" {
+  with_server(() => {
+    shelf = Shelf()
+    remove_file(path_of(shelf.tape))
+    frames = `{"frames":[{"fingerprint":"0000000000000001","offset":0}]}`
+    expect shelf.ann.put("/files/{shelf.tape}/frames", frames).json_at("is_damaged") == "true"
+    expect shelf.ann.put("/files/{shelf.dub}/frames", frames).json_at("is_damaged") == "false"
+  })
+}
+
+test "a video that the disk can't look up is damaged, and stops no report" {
+  with_server(() => {
+    shelf = Shelf()
+    remove_file(path_of(shelf.tape))
+    file_details.make_symlink("loop", "data/videos/loop")
+    file_details.make_symlink("loop", "data/videos/{shelf.tape}")
+    since = scenarios.checkpoint()
+    shelf.expect_tape_damaged()
+    expect since.was_logged("couldn't look up a video")
   })
 }
 
@@ -104,6 +133,13 @@ fn Mirror.apply(edit self, event: Event, i: Int) {
   @archive.files[i].is_damaged = not it.fits
 }
 
+fn Mirror.expect_descriptions(self) {
+  listed = @ann.get("/files")
+  for i, file in @archive.files {
+    expect listed.json_at("files.{i}.is_damaged") == "{file.is_damaged}"
+  }
+}
+
 fn Mirror.expect_unique_passages(self) {
   listed = @ann.get("/unique")
   for i, file in @archive.files {
@@ -127,6 +163,7 @@ test "whatever happens to the videos, the server says what the model does" (seed
     var mirror = Mirror(seed), rng = random.new(~seed)
     for _ in 0..10 {
       mirror.apply(Event.all[rng.below(Event.all.size)], rng.below(mirror.held.size))
+      mirror.expect_descriptions()
       mirror.expect_unique_passages()
     }
   })
