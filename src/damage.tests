@@ -24,6 +24,10 @@ fn Shelf.new() -> Shelf {
 
 fn path_of(id: Str) -> Text { "data/videos/{id}" }
 
+fn is_refused_as_damaged(reply: scenarios.Reply) -> Bool {
+  reply.status() == 500 and reply.text_at("error") == "damaged_video"
+}
+
 fn Shelf.unique(self, id: Str) -> List<Text> {
   extents_at(@ann.get("/files/{id}/unique"), "passages")
 }
@@ -32,12 +36,19 @@ fn Shelf.damaged_ids(self) -> List<Text> {
   [@tape, @dub, @news].filter(id => @ann.get("/files/{id}").json_at("is_damaged") == "true")
 }
 
+// Downloads the program's first 40 frames.
+fn Shelf.download(self) -> scenarios.Reply {
+  @ann.get("/files/{@news}/passage/video?start=0&end=40")
+}
+
 fn Shelf.expect_all_sound(self) {
+  expect @download().bytes() == tape_video[20..100]
   expect @damaged_ids() == []
   for id in [@tape, @dub, @news] { expect @unique(id) == [] }
 }
 
 fn Shelf.expect_tape_damaged(self) {
+  expect @download().status() == 200 and @download().bytes() == dub_video[10..50]
   expect @damaged_ids() == [@tape]
   expect @unique(@dub) == ["0..10 at 0..10", "90..100 at 90..100"]
   expect @unique(@tape) == [] and @unique(@news) == []
@@ -62,6 +73,7 @@ test "a program is the only copy once its sources' videos are gone" {
     expect shelf.unique(shelf.news) == ["0..80 at 0..80"]
     expect shelf.unique(shelf.tape) == ["0..10 at 0..20", "90..100 at 180..200"]
     expect shelf.unique(shelf.dub) == ["0..10 at 0..10", "90..100 at 90..100"]
+    expect is_refused_as_damaged(shelf.download())
   })
 }
 
