@@ -104,13 +104,28 @@ type Event = cut_short | lengthened | deleted | put_back
 // A file on the server, and what has become of its video.
 data Held { id: Text, video: Text, fits: Bool = true }
 
-// A drawn archive, without its marks, as the model has it and as the server does.
-data Mirror { ann: TestClient, archive: Archive, held: List<Held> }
+// A source of a passage, by its position among the files, and the bytes that it has for it.
+data Offer { source: Int, bytes: Text }
 
-fn Mirror.new(seed: u64) -> Mirror {
-  ann = hire("ann", "archivist")
+// A passage, and its sources in the order that they have while all are sound.
+data Wanted { program: Text, query: Text, offers: List<Offer> }
+
+// A drawn archive, without its marks, as the model has it and as the server does.
+data Mirror { ann: TestClient, archive: Archive, held: List<Held>, passages: List<Wanted> }
+
+// A scene is slow, so this draws until a program has two sources, and damage can matter.
+fn draw_sound_archive(seed: u64) -> Archive {
   var archive = Archive { ..Archive(seed), marks: [] }
   for edit file in archive.files { file.is_damaged = false }
+  has_choice = archive.programs().any(program => {
+    archive.sources().count(source => not archive.matches(program, source).is_empty()) >= 2
+  })
+
+  if has_choice { archive } else { draw_sound_archive(seed +% 1_000) }
+}
+
+fn Mirror.new(seed: u64) -> Mirror {
+  (ann, archive) = (hire("ann", "archivist"), draw_sound_archive(seed))
   policy = json.object()
     .put("min_run", archive.limits.min_run)
     .put("max_mismatches", archive.limits.max_mismatches)
@@ -129,7 +144,30 @@ fn Mirror.new(seed: u64) -> Mirror {
     Held { id, video: ann.get("/files/{id}/video").body }
   })
 
-  Mirror { ann, archive, held }
+  passages = archive.programs().flat_map(i => first_frames_of_segments(ann, held, held[i].id))
+  most_offered = passages.sorted_by(wanted => -wanted.offers.size).first_items(3)
+  Mirror { ann, archive, held, passages: most_offered }
+}
+
+// Returns a passage of one frame from each segment of the program that has a source.
+fn first_frames_of_segments(ann: TestClient, held: [Held], program: Str) -> List<Wanted> {
+  report = ann.get("/files/{program}/trace")
+  List
+    .filled_by(report.int_at("segments.size"), segment => {
+      start = report.int_at("segments.{segment}.frames.start")
+      query = "start={start}&end={start + 1}"
+      listed = ann.get("/files/{program}/passage?{query}")
+      offers = List.filled_by(listed.int_at("sources.size"), i => {
+        id = listed.text_at("sources.{i}.file")
+        source = held.find_where(it => it.id == id) else panic("it was uploaded")
+        bytes = "sources.{i}.bytes"
+        (from, to) = (listed.int_at("{bytes}.start"), listed.int_at("{bytes}.end"))
+        Offer { source, bytes: held[source].video[from..to] }
+      })
+
+      Wanted { program, query, offers }
+    })
+    .filter(wanted => not wanted.offers.is_empty())
 }
 
 fn Mirror.apply(edit self, event: Event, i: Int) {
@@ -169,14 +207,45 @@ fn Mirror.expect_unique_passages(self) {
   }
 }
 
+fn Mirror.expect_downloads(self) {
+  for wanted in @passages {
+    video = @ann.get("/files/{wanted.program}/passage/video?{wanted.query}")
+    match wanted.offers.first_where(offer => not @archive.files[offer.source].is_damaged) {
+      some(best) => {
+        expect video.status() == 200 and video.body == best.bytes
+        expect video.header("x-source-file") == @held[best.source].id
+      }
+      none => { expect is_refused_as_damaged(video) }
+    }
+  }
+
+  for i, it in @held {
+    video = @ann.get("/files/{it.id}/video")
+    expect if @archive.files[i].is_damaged {
+      is_refused_as_damaged(video)
+    } else {
+      video.body == it.video
+    }
+  }
+}
+
+fn Mirror.traces_and_uses(self) -> List<Text> {
+  @archive.programs().map(i => @ann.get("/files/{@held[i].id}/trace").body)
+    + @held.map(it => @ann.get("/files/{it.id}/uses").body)
+}
+
 test "whatever happens to the videos, the server says what the model does" (seed: u64) {
   set_time_limit(120s)
   with_server(() => {
     var mirror = Mirror(seed), rng = random.new(~seed)
+    reports = mirror.traces_and_uses()
     for _ in 0..10 {
       mirror.apply(Event.all[rng.below(Event.all.size)], rng.below(mirror.held.size))
       mirror.expect_descriptions()
       mirror.expect_unique_passages()
+      mirror.expect_downloads()
     }
+
+    expect mirror.traces_and_uses() == reports
   })
 }
