@@ -21,6 +21,8 @@
    file.
 6. A video that the archive has accepted is kept, unchanged, until an archivist removes it.
 7. Only archivists change the archive, and nobody sees it without signing in.
+8. A download never begins from a damaged file, and is never refused for damage while a sound source
+   holds the passage.
 
 ## Rules that the owner has settled
 - **Black** is the all-zero fingerprint. Archivists mark any other black as filler.
@@ -37,8 +39,9 @@
   frames does find it.
 - **Ambiguous** means that two sources have the frame, or that one has it in two places whose
   matches are equally long.
-- **The best source,** of those that hold the whole passage, differs from it in the fewest frames.
-  Next it's the one that spends the most bytes on it, and then the first uploaded.
+- **The best source,** of the sound ones that hold the whole passage, differs from it in the fewest
+  frames. Next it's the one that spends the most bytes on it, and then the first uploaded. Damaged
+  sources are listed after the sound ones, in that same order.
 - **A long still** that files share, or a very loose policy, makes a report that meets it get 422
   `too_repetitive`, even for a passage elsewhere in the file. No report is ever partial.
 

@@ -145,9 +145,15 @@ fn refusal(problem: BadFrames) -> error.Error {
 // A video never changes, so this serves any range that's asked for, as a player needs.
 fn download(_: SignedIn<Text>, edit out: Stream, request: Request, id: Str) {
   file = error.found(database.state().files.get(id))
+  video = match videos.open(id) {
+    :sound(video) => video
+    :damaged => fail videos.damaged()
+    :no_such_file => fail error.not_found()
+  }
+
   out.send_file(
     request,
-    videos.open(id) else fail error.not_found(),
+    video,
     http.download(file.title, []).header("etag", "\"{file.video.sha256}\""),
   )
 }

@@ -28,6 +28,12 @@ fn is_refused_as_damaged(reply: scenarios.Reply) -> Bool {
   reply.status() == 500 and reply.text_at("error") == "damaged_video"
 }
 
+fn sources_in(passage: scenarios.Reply) -> List<(Text, Bool)> {
+  List.filled_by(passage.int_at("sources.size"), i => {
+    (passage.text_at("sources.{i}.file"), passage.json_at("sources.{i}.is_damaged") == "true")
+  })
+}
+
 fn Shelf.unique(self, id: Str) -> List<Text> {
   extents_at(@ann.get("/files/{id}/unique"), "passages")
 }
@@ -36,19 +42,26 @@ fn Shelf.damaged_ids(self) -> List<Text> {
   [@tape, @dub, @news].filter(id => @ann.get("/files/{id}").json_at("is_damaged") == "true")
 }
 
-// Downloads the program's first 40 frames.
+// Lists the sources of the program's first 40 frames, and whether each is damaged.
+fn Shelf.sources(self) -> List<(Text, Bool)> {
+  sources_in(@ann.get("/files/{@news}/passage?start=0&end=40"))
+}
+
+// Downloads those frames.
 fn Shelf.download(self) -> scenarios.Reply {
   @ann.get("/files/{@news}/passage/video?start=0&end=40")
 }
 
 fn Shelf.expect_all_sound(self) {
   expect @download().bytes() == tape_video[20..100]
+  expect @sources() == [(@tape, false), (@dub, false)]
   expect @damaged_ids() == []
   for id in [@tape, @dub, @news] { expect @unique(id) == [] }
 }
 
 fn Shelf.expect_tape_damaged(self) {
   expect @download().status() == 200 and @download().bytes() == dub_video[10..50]
+  expect @sources() == [(@dub, false), (@tape, true)]
   expect @damaged_ids() == [@tape]
   expect @unique(@dub) == ["0..10 at 0..10", "90..100 at 90..100"]
   expect @unique(@tape) == [] and @unique(@news) == []
@@ -73,6 +86,7 @@ test "a program is the only copy once its sources' videos are gone" {
     expect shelf.unique(shelf.news) == ["0..80 at 0..80"]
     expect shelf.unique(shelf.tape) == ["0..10 at 0..20", "90..100 at 180..200"]
     expect shelf.unique(shelf.dub) == ["0..10 at 0..10", "90..100 at 90..100"]
+    expect shelf.sources() == [(shelf.tape, true), (shelf.dub, true)]
     expect is_refused_as_damaged(shelf.download())
   })
 }
@@ -209,6 +223,10 @@ fn Mirror.expect_unique_passages(self) {
 
 fn Mirror.expect_downloads(self) {
   for wanted in @passages {
+    sources = wanted.offers.map(it => (@held[it.source].id, @archive.files[it.source].is_damaged))
+    expect sources_in(@ann.get("/files/{wanted.program}/passage?{wanted.query}"))
+      == sources.filter(it => not it.1) + sources.filter(it => it.1)
+
     video = @ann.get("/files/{wanted.program}/passage/video?{wanted.query}")
     match wanted.offers.first_where(offer => not @archive.files[offer.source].is_damaged) {
       some(best) => {

@@ -1,5 +1,6 @@
 // The routes by which a producer gets a passage of a program from its best source.
 import error
+import format
 import io
 import json { Json }
 import server/http { Request, SignedIn, Stream }
@@ -18,8 +19,8 @@ pub fn add_routes(edit router: http.Router<Text>) {
 
 data Selection is http.Query { start: Size, end: Size }
 
-// `frames` and `bytes` are the program's, and the best source comes first.
-data Passage is Json { frames: Span, bytes: Span, sources: List<Candidate> }
+// `frames` and `bytes` are the program's, and the best source comes first, damaged or not.
+data Passage { frames: Span, bytes: Span, sources: List<Candidate> }
 
 fn find_passage(state: State, id: Str, selection: Selection) -> Passage {
   claim if succeeds {
@@ -45,26 +46,45 @@ fn find_passage(state: State, id: Str, selection: Selection) -> Passage {
   }
 }
 
-fn show(_: SignedIn<Text>, request: Request, id: Str, selection: Selection) -> Passage {
-  database.read(request, state => find_passage(state, id, selection))
+data SourceView is Json { candidate: format.Flat<Candidate>, is_damaged: Bool }
+data PassageView is Json { frames: Span, bytes: Span, sources: List<SourceView> }
+
+fn show(_: SignedIn<Text>, request: Request, id: Str, selection: Selection) -> PassageView {
+  Passage { frames, bytes, sources } =
+    database.read(request, state => find_passage(state, id, selection))
+  views = sources.filter_map(source => SourceView {
+    candidate: format.Flat { value: source },
+    is_damaged: try videos.is_damaged(source.file),
+  })
+
+  // The sort is stable, so the sound sources and the damaged ones each keep their order.
+  PassageView { frames, bytes, sources: views.sorted_by(view => view.is_damaged) }
 }
 
 // The best source can change between requests, so this never serves part of a passage. To resume,
 // ask the source's own video for the rest of the range that the headers name.
 fn download(_: SignedIn<Text>, edit out: Stream, request: Request, id: Str, selection: Selection) {
+  var tried = List<Candidate>()
   loop {
-    passage = database.read(request, state => find_passage(state, id, selection))
-    best = passage.sources.first() else fail error.conflict(
-      "No source holds all of this passage. The program's trace shows where its cuts are.",
-      code: "no_source",
-    )
+    sources = database.read(request, state => find_passage(state, id, selection)).sources
+    if sources.is_empty() {
+      fail error.conflict(
+        "No source holds all of this passage. The program's trace shows where its cuts are.",
+        code: "no_source",
+      )
+    }
 
-    // If that source was removed during the comparison, choose again from those that are left.
-    if send(edit out, best) { return }
+    for source in sources {
+      if send(edit out, source) { return }
+    }
+
+    // Sources may have been removed or added during the comparison, so look again before refusing.
+    if sources == tried { fail videos.damaged() }
+    tried = sources
   }
 }
 
-// Returns false, with nothing sent, if the candidate's file has been removed.
+// Returns false, with nothing sent, if the candidate's file is damaged or has been removed.
 fn send(edit out: Stream, best: Candidate) -> Bool {
   // It asks the disk for just the candidate's bytes.
   claim before videos.open(file) { file == best.file }
@@ -72,7 +92,7 @@ fn send(edit out: Stream, best: Candidate) -> Bool {
     at == best.bytes.start and at + max_bytes == best.bytes.end
   }
 
-  video = videos.open(best.file) else return false
+  :sound(video) = videos.open(best.file) else return false
   head = http.download("{best.file}-{best.frames.start}-{best.frames.end}", [])
     .header("x-source-file", best.file)
     .header("x-source-frames", "{best.frames.start}..{best.frames.end}")

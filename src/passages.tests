@@ -126,6 +126,27 @@ test "a download that races with its best source's removal is sent from that or 
   })
 }
 
+test "a download isn't refused if a dub is added, and then its only other source is damaged" {
+  with_server(() => {
+    (ann, pat) = (open_archive(), hire("pat", "producer"))
+    camera = upload(ann, "source", "Camera", "abcd", width: 2)
+    news = upload(ann, "program", "News", "abcd")
+    dub = ann.call_with_bytes("POST", "/files?kind=source&title=Dub", "Dubabcd").text_at("id")
+    (video, _) = simulate(
+      only: [],
+      () => tasks.all(
+        () => pat.get("/files/{news}/passage/video?start=1&end=3"),
+        () => {
+          expect upload(ann, "source", "Dub", "abcd") == dub
+          scenarios.remove_file("data/videos/{camera}")
+        },
+      ),
+    )
+
+    expect video.body is "bbcc" | "bc"
+  })
+}
+
 test "a passage's sources are the model's, in its order" (seed: u64, from: u8, length: u8) {
   archive = Archive(seed)
   state = stored(archive)

@@ -162,25 +162,26 @@ fn take_turns() {
   if not tasks.yield_now() { fail error.stopped("The request was stopped.") }
 }
 
-// Returns none if the archive has no such file. Fails if its video is missing, or isn't the size
-// that was uploaded. The hash isn't checked, since that would read up to a terabyte for each
-// request.
-pub fn open(id: Str) -> io.File? {
-  file = try database.state().files.get(id)
+pub type Opened = sound(io.File) | damaged | no_such_file
+
+// Opens a file's video for a download, unless the file is damaged. The hash isn't checked, since
+// that would read up to a terabyte for each request.
+pub fn open(id: Str) -> Opened {
+  file = database.state().files.get(id) else return :no_such_file
   video = find(id, path => open_if_there(path)) else {
     // The file may have been removed since it was looked up.
-    if not database.state().files.has(id) { return none }
+    if not database.state().files.has(id) { return :no_such_file }
     Log.line("damaged video: {id} is missing")
-    fail damaged()
+    return :damaged
   }
 
   found = video.stat()
   if not fits(found, file.video) {
     Log.line("damaged video: {id} has {found.size} bytes, and should have {file.video.size}")
-    fail damaged()
+    return :damaged
   }
 
-  video
+  :sound(video)
 }
 
 // A video is still a part if `keep` hasn't finished, and may be moved between the first two tries.
@@ -207,7 +208,7 @@ fn open_if_there(path: Path) -> io.File? {
   }
 }
 
-fn damaged() -> error.Error {
+pub fn damaged() -> error.Error {
   error.with_client_message(
     error.new(500, code: "damaged_video"),
     "The archive's copy of this video is damaged, and has to be restored or uploaded again.",
