@@ -38,6 +38,16 @@ fn Shelf.unique(self, id: Str) -> List<Text> {
   extents_at(@ann.get("/files/{id}/unique"), "passages")
 }
 
+fn Shelf.check(self, id: Str) -> scenarios.Reply { @ann.post("/files/{id}/check", "") }
+
+fn Shelf.checked_at(self, id: Str) -> Text { @ann.get("/files/{id}").json_at("checked_at") }
+
+fn Shelf.overwrite_tape(self) { write_file(path_of(@tape), concat([tape_video[..199], "?"])) }
+
+fn Shelf.upload_tape(self) -> scenarios.Reply {
+  @ann.call_with_bytes("POST", "/files?kind=source&title=Tape", tape_video)
+}
+
 fn Shelf.damaged_ids(self) -> List<Text> {
   [@tape, @dub, @news].filter(id => @ann.get("/files/{id}").json_at("is_damaged") == "true")
 }
@@ -65,6 +75,10 @@ fn Shelf.expect_tape_damaged(self) {
   expect @damaged_ids() == [@tape]
   expect @unique(@dub) == ["0..10 at 0..10", "90..100 at 90..100"]
   expect @unique(@tape) == [] and @unique(@news) == []
+  for client in [@ann, @ann.with_header("range", "bytes=0-1")] {
+    expect is_refused_as_damaged(client.get("/files/{@tape}/video"))
+  }
+
   expect @ann.get("/files/{@news}/trace").int_at("totals.ambiguous") == 80
 }
 
@@ -74,6 +88,7 @@ test "a dub takes the place of its tape for as long as the tape is cut short" {
     shelf.expect_all_sound()
     write_file(path_of(shelf.tape), tape_video[..25])
     shelf.expect_tape_damaged()
+    for id in [shelf.tape, shelf.dub, shelf.news] { expect shelf.checked_at(id) == "null" }
     write_file(path_of(shelf.tape), tape_video)
     shelf.expect_all_sound()
   })
@@ -88,6 +103,72 @@ test "a program is the only copy once its sources' videos are gone" {
     expect shelf.unique(shelf.dub) == ["0..10 at 0..10", "90..100 at 90..100"]
     expect shelf.sources() == [(shelf.tape, true), (shelf.dub, true)]
     expect is_refused_as_damaged(shelf.download())
+  })
+}
+
+test "a check finds damage that kept the size, and that outlasts a power failure" {
+  with_server(() => {
+    shelf = Shelf()
+    shelf.overwrite_tape()
+    shelf.expect_all_sound()
+
+    checked = shelf.check(shelf.tape)
+    expect checked.status() == 200 and checked.json_at("is_damaged") == "true"
+    expect checked.is_time_near("checked_at", 0s)
+    shelf.expect_tape_damaged()
+
+    scenarios.power_loss()
+    scenarios.start([])
+    expect shelf.ann.get("/files/{shelf.tape}").body == checked.body
+    shelf.expect_tape_damaged()
+  })
+}
+
+test "uploading a file's bytes again makes up for a failed check" {
+  with_server(() => {
+    shelf = Shelf()
+    shelf.overwrite_tape()
+    checked_at = shelf.check(shelf.tape).json_at("checked_at")
+    scenarios.wait(1m)
+
+    again = shelf.upload_tape()
+    expect again.status() == 200 and again.text_at("id") == shelf.tape
+    expect again.json_at("is_damaged") == "false" and again.json_at("checked_at") == checked_at
+    expect shelf.ann.get("/files/{shelf.tape}").body == again.body
+    shelf.expect_all_sound()
+  })
+}
+
+test "a video that's put back after a failed check is damaged until it's checked again" {
+  with_server(() => {
+    shelf = Shelf()
+    shelf.overwrite_tape()
+
+    // A check reads the video each time, even if it repeats a key.
+    keyed = Shelf { ..shelf, ann: shelf.ann.with_header("idempotency-key", "k") }
+    first = keyed.check(shelf.tape)
+    write_file(path_of(shelf.tape), tape_video)
+    shelf.expect_tape_damaged()
+
+    second = keyed.check(shelf.tape)
+    expect second.json_at("is_damaged") == "false"
+    expect second.text_at("checked_at") > first.text_at("checked_at")
+    shelf.expect_all_sound()
+  })
+}
+
+test "a check needs an archivist and a file, but no frames" {
+  with_server(() => {
+    ann = hire("ann", "archivist")
+    bare = ann.call_with_bytes("POST", "/files?kind=source&title=Bare", "abcd").text_at("id")
+    path = "/files/{bare}/check"
+    expect scenarios.anonymous().post(path, "").status() == 401
+    expect hire("pat", "producer").post(path, "").status() == 403
+    expect ann.post("/files/unknown/check", "").status() == 404
+
+    checked = ann.post(path, "")
+    expect checked.status() == 200 and checked.json_at("is_damaged") == "false"
+    expect checked.is_time_near("checked_at", 0s)
   })
 }
 
