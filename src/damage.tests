@@ -194,10 +194,29 @@ test "a video that the disk can't look up is damaged, and stops no report" {
   })
 }
 
-type Event = cut_short | lengthened | deleted | put_back
+type Event =
+  | cut_short
+  | lengthened
+  | overwritten
+  | deleted
+  | put_back
+  | checked
+  | uploaded
+  | restarted
 
 // A file on the server, and what has become of its video.
-data Held { id: Text, video: Text, fits: Bool = true }
+data Held {
+  id: Text,
+  video: Text,
+  on_disk: Text?,
+  checked_at: Text = "null",
+  has_failed_check: Bool = false,
+}
+
+fn Held.put(edit self, contents: Str) {
+  write_file(path_of(@id), contents)
+  @on_disk = contents
+}
 
 // A source of a passage, by its position among the files, and the bytes that it has for it.
 data Offer { source: Int, bytes: Text }
@@ -236,7 +255,8 @@ fn Mirror.new(seed: u64) -> Mirror {
       file.reel,
       file.width,
     )
-    Held { id, video: ann.get("/files/{id}/video").body }
+    video = ann.get("/files/{id}/video").body
+    Held { id, video, on_disk: video }
   })
 
   passages = archive.programs().flat_map(i => first_frames_of_segments(ann, held, held[i].id))
@@ -266,22 +286,44 @@ fn first_frames_of_segments(ann: TestClient, held: [Held], program: Str) -> List
 }
 
 fn Mirror.apply(edit self, event: Event, i: Int) {
+  video = copy @held[i].video
   edit it = @held[i]
   match event {
-    :cut_short => write_file(path_of(it.id), it.video[..it.video.size - 1])
-    :lengthened => write_file(path_of(it.id), it.video + "!")
-    :deleted => if scenarios.read_file(path_of(it.id)) is not none { remove_file(path_of(it.id)) }
-    :put_back => write_file(path_of(it.id), it.video)
+    :cut_short => it.put(video[..video.size - 1])
+    :lengthened => it.put(video + "!")
+    :overwritten => it.put("?" + video[1..])
+    :put_back => it.put(video)
+    :deleted => {
+      if it.on_disk is not none { remove_file(path_of(it.id)) }
+      it.on_disk = none
+    }
+    :checked => {
+      reply = @ann.post("/files/{it.id}/check", "")
+      it.has_failed_check = it.on_disk != some(video)
+      expect reply.status() == 200 and reply.json_at("is_damaged") == "{it.has_failed_check}"
+      expect reply.json_at("checked_at") != it.checked_at
+      it.checked_at = reply.json_at("checked_at")
+    }
+    :uploaded => {
+      reply = @ann.call_with_bytes("POST", "/files?kind=source&title=Again", video)
+      expect reply.text_at("id") == it.id and reply.json_at("is_damaged") == "false"
+      (it.on_disk, it.has_failed_check) = (video, false)
+    }
+    :restarted => {
+      scenarios.kill()
+      scenarios.start([])
+    }
   }
 
-  it.fits = event is :put_back
-  @archive.files[i].is_damaged = not it.fits
+  is_damaged = it.has_failed_check or it.on_disk?.size != some(video.size)
+  @archive.files[i].is_damaged = is_damaged
 }
 
 fn Mirror.expect_descriptions(self) {
   listed = @ann.get("/files")
   for i, file in @archive.files {
     expect listed.json_at("files.{i}.is_damaged") == "{file.is_damaged}"
+    expect listed.json_at("files.{i}.checked_at") == @held[i].checked_at
   }
 }
 
@@ -323,7 +365,7 @@ fn Mirror.expect_downloads(self) {
     expect if @archive.files[i].is_damaged {
       is_refused_as_damaged(video)
     } else {
-      video.body == it.video
+      some(video.body) == it.on_disk
     }
   }
 }
@@ -338,8 +380,11 @@ test "whatever happens to the videos, the server says what the model does" (seed
   with_server(() => {
     var mirror = Mirror(seed), rng = random.new(~seed)
     reports = mirror.traces_and_uses()
-    for _ in 0..10 {
-      mirror.apply(Event.all[rng.below(Event.all.size)], rng.below(mirror.held.size))
+    var file = 0
+    for step in 0..16 {
+      // Several things happen to one file in a row, since it's their order that matters.
+      if step % 4 == 0 { file = rng.below(mirror.held.size) }
+      mirror.apply(Event.all[rng.below(Event.all.size)], file)
       mirror.expect_descriptions()
       mirror.expect_unique_passages()
       mirror.expect_downloads()
