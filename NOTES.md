@@ -1,12 +1,6 @@
 # Notes
 
 ## Open questions about the spec
-- **Should the archive look for damaged videos by itself?** It doesn't. A video's size is checked
-  when it's opened, and its hash never is, so damage that keeps the size goes unnoticed. Until it's
-  mended or removed, a damaged file still counts as a source, so a download gets 500 even if a worse
-  source is whole. It also counts as a second copy, so **the last good copy isn't listed as
-  unique.** The alternative is a job that reads every video now and then, and leaves the bad ones
-  out.
 - **Is a video damaged if the disk can't even look it up,** as with a broken folder or a loop of
   links? It's taken for missing, and the log says why. The alternative is to fail each report and
   list that asks about it.
@@ -42,6 +36,9 @@
 - **The best source,** of the sound ones that hold the whole passage, differs from it in the fewest
   frames. Next it's the one that spends the most bytes on it, and then the first uploaded. Damaged
   sources are listed after the sound ones, in that same order.
+- **A file is damaged** while its video is missing or has the wrong size. It's also damaged from a
+  failed check until a later check passes, or its bytes are uploaded again. Otherwise it's **sound**.
+  Nothing checks by itself.
 - **A long still** that files share, or a very loose policy, makes a report that meets it get 422
   `too_repetitive`, even for a passage elsewhere in the file. No report is ever partial.
 
@@ -50,9 +47,11 @@
   remove another admin or themselves.
 - Uploading bytes that the archive already has returns 200 and the existing file, with its own kind
   and title. To correct either, remove the file and upload it again. An empty video is refused.
-- A video that's missing from the disk, or isn't the size that was uploaded, gets 500
-  `damaged_video` for any download from it, and the log names it. Uploading its bytes again mends
-  it, and any other damage too, since they replace the archive's copy.
+- Any download from a damaged file gets 500 `damaged_video`, and the log names it. Uploading its
+  bytes again mends it, since they replace the archive's copy, and leaves `checked_at` as it was.
+- Damage changes nothing in traces, in uses or in what counts as filler.
+- A check that's cut off by a shutdown, or finds the server out of open files, saves no outcome. A
+  check ignores an idempotency key.
 - A file takes no part in matching until it has its frames, and reports on it get 409 `no_frames`.
   Sending frames again replaces them. Without `end`, the last frame runs to the end of the video.
 - Only a program can be traced, and only to sources. Uses and unique passages work on any file, and

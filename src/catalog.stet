@@ -19,6 +19,10 @@ pub fn add_routes(edit router: http.Router<Text>) {
   router.stream("GET /files/:id/video", download)
   router.write("DELETE /files/:id", remove)
   router.with(
+    http.Options { time_limit: 48h },
+    group => group.write("POST /files/:id/check", check),
+  )
+  router.with(
     http.Options { max_body: videos.max_bytes, stream_body: true, time_limit: 48h },
     group => { group.write_stream("POST /files", upload) },
   )
@@ -38,12 +42,13 @@ data FileView {
   uploaded_at: Moment,
   frame_count: Size?,
   is_damaged: Bool,
+  checked_at: Moment?,
 }
 
 FileView is Json { writes_null = true }
 
 fn view(state: State, id: Str, file: File, is_damaged: Bool) -> FileView {
-  File { kind, title, video, uploaded_at } = file
+  File { kind, title, video, uploaded_at, checks } = file
   frame_count = state.frames.read(id, frames => frames.count())
   FileView {
     id,
@@ -54,6 +59,7 @@ fn view(state: State, id: Str, file: File, is_damaged: Bool) -> FileView {
     uploaded_at,
     frame_count,
     is_damaged,
+    checked_at: checks.last_at,
   }
 }
 
@@ -111,7 +117,30 @@ fn upload(archivist: Archivist, edit out: Stream, request: Request, new: NewFile
 
   holder = database.state().files.find(it => it.sha256, video.sha256)?.0 else id
   videos.keep(id, holder)
+
+  // This has to follow `keep`, or a crash between them would leave a bad copy that passed for
+  // sound.
+  if holder != id {
+    as_cleanup(() => database.change(uploader, (state, tx) => {
+      check_archivist(tx)
+      _ = state.files.update(holder, file => file.checks.note_upload())
+    }))
+  }
+
   out.send(response)
+}
+
+// It reads the video each time, even if the request repeats an idempotency key.
+fn check(archivist: Archivist, id: Str) -> FileView {
+  has_passed = videos.passes_check(id, error.found(database.state().files.get(id)).video)
+  database.change(archivist.caller, (state, tx) => {
+    check_archivist(tx)
+    var file = error.found(state.files.get(id))
+    file.checks.note_check(has_passed, tx.now)
+    state.files.put(id, file)
+    if not has_passed { tx.log_after_commit("damaged video: {id} failed its check") }
+    view(state, id, file, is_damaged: not has_passed)
+  })
 }
 
 type ListedFrames = List<Frame> where it.size <= max_frames

@@ -4,6 +4,7 @@ import json { Json }
 import server/saved_state { Tx }
 import server/store
 import ./access { Role }
+import ./checks { Checks }
 import ./filler { Mark, Policy, first_policy }
 import ./frames { Frames }
 
@@ -14,7 +15,14 @@ pub Kind is Json
 pub type Title = Text where 1 <= it.char_count() <= 500
 
 pub data Video { size: Size, sha256: Text }
-pub data File { kind: Kind, title: Title, video: Video, uploaded_at: Moment }
+
+pub data File {
+  kind: Kind,
+  title: Title,
+  video: Video,
+  uploaded_at: Moment,
+  checks: Checks = Checks {},
+}
 
 pub data FileIndexes { sha256: store.Index<Text> }
 

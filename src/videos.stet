@@ -136,10 +136,11 @@ pub fn delete_if_loose(id: Str) {
   }
 }
 
-// Whether the file's video is missing, or isn't the size that was uploaded. Returns none if the
-// archive has no such file.
+// Whether the file has failed a check, or its video is missing or isn't the size that was uploaded.
+// Returns none if the archive has no such file.
 pub fn is_damaged(id: Str) -> Bool? {
   file = try database.state().files.get(id)
+  if file.checks.has_failed { return true }
   if find(id, path => look_up(path)) is some(found) and fits(found, file.video) { return false }
 
   // The file may have been removed since it was looked up.
@@ -168,6 +169,11 @@ pub type Opened = sound(io.File) | damaged | no_such_file
 // that would read up to a terabyte for each request.
 pub fn open(id: Str) -> Opened {
   file = database.state().files.get(id) else return :no_such_file
+  if file.checks.has_failed {
+    Log.line("damaged video: {id} failed its last check")
+    return :damaged
+  }
+
   video = find(id, path => open_if_there(path)) else {
     // The file may have been removed since it was looked up.
     if not database.state().files.has(id) { return :no_such_file }
@@ -182,6 +188,29 @@ pub fn open(id: Str) -> Opened {
   }
 
   :sound(video)
+}
+
+// Reads all of the file's video, and returns whether it's the one that was uploaded. This only
+// fails for a reason that says nothing about the video.
+pub fn passes_check(id: Str, uploaded: Video) -> Bool {
+  is_intact(id, uploaded) catch io.Error(e) {
+    if e.reason is :too_many or tasks.is_canceled() { fail e }
+    Log.line("couldn't read video {id}: {e}")
+    false
+  }
+}
+
+fn is_intact(id: Str, uploaded: Video) -> Bool {
+  video = find(id, path => open_if_there(path)) else return false
+  if not fits(video.stat(), uploaded) { return false }
+
+  var hash = sha256.Sha256.new()
+  video.read_with(chunk => {
+    hash.add(chunk)
+    take_turns()
+  })
+
+  codec.hex(hash.digest()) == uploaded.sha256
 }
 
 // A video is still a part if `keep` hasn't finished, and may be moved between the first two tries.
