@@ -50,6 +50,8 @@
 - Any download from a damaged file gets 500 `damaged_video`, and the log names it. Uploading its
   bytes again mends it, since they replace the archive's copy, and leaves `checked_at` as it was.
 - Damage changes nothing in traces, in uses or in what counts as filler.
+- If an upload or another check comes while a check is reading, and their outcomes differ, the check
+  reads the video again before it replies. So it never overturns what's newer.
 - A check that's cut off by a shutdown, or finds the server out of open files, saves no outcome. A
   check ignores an idempotency key.
 - A file takes no part in matching until it has its frames, and reports on it get 409 `no_frames`.

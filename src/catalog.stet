@@ -132,15 +132,20 @@ fn upload(archivist: Archivist, edit out: Stream, request: Request, new: NewFile
 
 // It reads the video each time, even if the request repeats an idempotency key.
 fn check(archivist: Archivist, id: Str) -> FileView {
-  has_passed = videos.passes_check(id, error.found(database.state().files.get(id)).video)
-  database.change(archivist.caller, (state, tx) => {
-    check_archivist(tx)
-    var file = error.found(state.files.get(id))
-    file.checks.note_check(has_passed, tx.now)
-    state.files.put(id, file)
-    if not has_passed { tx.log_after_commit("damaged video: {id} failed its check") }
-    view(state, id, file, is_damaged: not has_passed)
-  })
+  loop {
+    file = error.found(database.state().files.get(id))
+    has_passed = videos.passes_check(id, file.video)
+    is_noted = database.change(archivist.caller, (state, tx) => {
+      check_archivist(tx)
+      var current = error.found(state.files.get(id))
+      if not current.checks.note_check(file.checks.revision, has_passed, tx.now) { return false }
+      state.files.put(id, current)
+      if not has_passed { tx.log_after_commit("damaged video: {id} failed its check") }
+      true
+    })
+
+    if is_noted { return error.found(describe(id)) }
+  }
 }
 
 type ListedFrames = List<Frame> where it.size <= max_frames

@@ -21,7 +21,7 @@ pub data File {
   title: Title,
   video: Video,
   uploaded_at: Moment,
-  checks: Checks = Checks {},
+  checks: Checks = Checks(),
 }
 
 pub data FileIndexes { sha256: store.Index<Text> }
