@@ -76,3 +76,61 @@ test "a check that races with its file's removal neither condemns it nor brings 
     expect ann.get("/files").int_at("files.size") == 0
   })
 }
+
+test "a video that can't be read to its end fails its check" {
+  with_server(() => {
+    ann = hire("ann", "archivist")
+    id = upload_video(ann).text_at("id")
+    Disk.read_at_yielding.answer_next(:failed(:other))
+    expect is_damaged(check(ann, id))
+    expect not is_damaged(check(ann, id))
+  })
+}
+
+test "a check that finds the server out of open files has no outcome" {
+  with_server(() => {
+    ann = hire("ann", "archivist")
+    uploaded = upload_video(ann)
+    id = uploaded.text_at("id")
+    Disk.open.answer_next(:failed(:too_many))
+    expect check(ann, id).status() == 503
+    expect ann.get("/files/{id}").body == uploaded.body
+  })
+}
+
+test "other requests go on during a check, and a shutdown leaves it with no outcome" {
+  with_server(() => {
+    ann = hire("ann", "archivist")
+    uploaded = upload_video(ann)
+    id = uploaded.text_at("id")
+    scenarios.set_disk_fault(:stalled("data/videos/{id}"))
+    _ = tasks.all(
+      () => check(ann.with_timeout(1h), id),
+      () => {
+        scenarios.wait(1m)
+        expect ann.get("/policy").status() == 200
+        scenarios.send_sigterm()
+      },
+    )
+
+    scenarios.set_disk_fault(:ok)
+    scenarios.start([])
+    expect ann.get("/files/{id}").body == uploaded.body
+  })
+}
+
+test "whatever fails in an upload, a copy that failed its check is only sound once it's replaced" {
+  set_time_limit(120s)
+  with_server(() => {
+    ann = hire("ann", "archivist")
+    path = "/files?kind=source&title=Tape"
+    id = ann.call_with_bytes("POST", path, "good").text_at("id")
+    write_file("data/videos/{id}", "evil")
+    expect is_damaged(check(ann, id))
+
+    again = simulate(() => ann.call_with_bytes("POST", path, "good"))
+    is_sound = not is_damaged(ann.get("/files/{id}"))
+    if again.end is :status(200) { expect is_sound }
+    if is_sound { expect ann.get("/files/{id}/video").body == "good" }
+  })
+}
