@@ -1,5 +1,7 @@
-import server/scenarios
-import ./scenes { extent_at, hire, mark, open_archive, upload, with_server }
+import server/scenarios { TestClient }
+import ./scenes {
+  extent_at, extents_at, footage, hire, mark, open_archive, upload, upload_frames, with_server,
+}
 import ./frames { Extent }
 import ./model { Archive }
 import ./sketches { bytes_of, stored }
@@ -164,4 +166,44 @@ test "each file's uses are the model's" (seed: u64) {
 
     expect use_report(state, "{id}").uses == expected
   }
+}
+
+// Uploads a program that has frames 50 to 150 of a source.
+fn use_shot(ann: TestClient, source: [u64], number: Int) {
+  _ = upload_frames(ann, "program", "News", number.zero_pad(100), source[50..150])
+}
+
+fn uses_and_common(ann: TestClient, id: Str) -> (Int, List<Text>) {
+  report = ann.get("/files/{id}/uses")
+  (report.int_at("uses.size"), extents_at(report, "common"))
+}
+
+test "a shot that a ninth program takes for filler is listed as common, until it's marked" {
+  with_server(() => {
+    (ann, source) = (hire("ann", "archivist"), footage(0, 200))
+    tape = upload_frames(ann, "source", "Tape", "t".repeat(200), source)
+    for number in 1..=8 { use_shot(ann, source, number) }
+    expect uses_and_common(ann, tape) == (8, [])
+
+    use_shot(ann, source, 9)
+    expect uses_and_common(ann, tape) == (0, ["50..150 at 50..150"])
+
+    (treat_as, uses) = each(("footage", 9), ("filler", 0))
+    expect mark(ann, treat_as, tape, 50, 150).status() == 201
+    expect uses_and_common(ann, tape) == (uses, [])
+  })
+}
+
+test "what's listed as common leaves out black and marked frames, however little remains" {
+  with_server(() => {
+    ann = hire("ann", "archivist")
+    var source = footage(0, 200)
+    source[100] = 0
+    tape = upload_frames(ann, "source", "Tape", "t".repeat(200), source)
+    for number in 1..=9 { use_shot(ann, source, number) }
+    expect uses_and_common(ann, tape) == (0, ["50..100 at 50..100", "101..150 at 101..150"])
+
+    expect mark(ann, "filler", tape, 50, 149).status() == 201
+    expect uses_and_common(ann, tape) == (0, ["149..150 at 149..150"])
+  })
 }
