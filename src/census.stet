@@ -28,6 +28,15 @@ pub spec fn counts_as_filler(state: State, fingerprint: u64) -> Bool {
       and not is_marked(state, fingerprint, :footage))
 }
 
+// Whether it's filler only because of the number of files that have it.
+pub spec fn counts_as_common(state: State, fingerprint: u64) -> Bool {
+  opaque
+  fingerprint != 0
+    and not is_marked(state, fingerprint, :filler)
+    and not is_marked(state, fingerprint, :footage)
+    and files_with(state, fingerprint) >= state.policy.common_in_files
+}
+
 // Whether these are the pictures of a file that has those fingerprints.
 pub spec fn are_pictures_of(pictures: [Picture], fingerprints: [u64], state: State) -> Bool {
   pictures.size == fingerprints.size and every frame, picture in pictures {

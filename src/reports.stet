@@ -4,8 +4,9 @@ import json { Json }
 import server/http { Request, SignedIn }
 import server/verbs { Verbs }
 import ./candidates { Candidate }
+import ./census { counts_as_common }
 import ./comparison { Comparison, compare, compare_with_sources }
-import ./frames { Span, tiles }
+import ./frames { Extent, Span, tiles }
 import ./state { State, database }
 import ./tracing { Origin, Segment, Status, trace_frames }
 import ./uses { Use, uses_in }
@@ -114,12 +115,29 @@ fn origin_view(found: Comparison, frames: Span, origin: Origin) -> OriginView {
   OriginView { candidate: format.Flat { value: candidate }, is_repeated: origin.is_repeated }
 }
 
-data UseReport is Json { uses: List<Use> }
+// `common` has the frames that can't make a use only because so many files have them.
+data UseReport is Json { uses: List<Use>, common: List<Extent> = [] }
 
 fn use_report(state: State, id: Str) -> UseReport {
   claim if succeeds {
     compare(state, id, [:program]) returns found
       and result.uses == found.related.flat_map(program => uses_in(found.frames, program))
+  }
+
+  claim if succeeds {
+    state.frames.get(id) is some(ours)
+      and (every stretch in result.common { ours.are_at(stretch.frames, stretch.bytes) })
+      and every frame, fingerprint in ours.fingerprints {
+        result.common.any(stretch => stretch.frames.has(frame))
+          == counts_as_common(state, fingerprint)
+      }
+  }
+
+  // The stretches are in order, and no two could be joined.
+  claim if succeeds {
+    every later in 0..result.common.size, earlier in 0..later {
+      result.common[earlier].frames.end < result.common[later].frames.start
+    }
   }
 
   found = compare(state, id, [:program])

@@ -3,7 +3,7 @@ import ./scenes {
   extent_at, extents_at, footage, hire, mark, open_archive, upload, upload_frames, with_server,
 }
 import ./frames { Extent }
-import ./model { Archive }
+import ./model { Archive, Ruling }
 import ./sketches { bytes_of, stored }
 
 with scenarios
@@ -165,6 +165,22 @@ test "each file's uses are the model's" (seed: u64) {
     }
 
     expect use_report(state, "{id}").uses == expected
+  }
+}
+
+test "marking a file's common stretches as footage brings back every use that was left out" (
+  seed: u64,
+) {
+  archive = Archive(seed)
+  with_nothing_common = stored(Archive { ..archive, common_in_files: archive.files.size + 3 })
+  for id, file in archive.files {
+    var marked = copy archive
+    for stretch in use_report(stored(archive), "{id}").common {
+      letters = file.reel[stretch.frames.start..stretch.frames.end]
+      marked.marks.push(Ruling { letters, is_filler: false })
+    }
+
+    expect use_report(stored(marked), "{id}") == use_report(with_nothing_common, "{id}")
   }
 }
 
