@@ -17,11 +17,13 @@
 7. Only archivists change the archive, and nobody sees it without signing in.
 8. A download never begins from a damaged file, and is never refused for damage while a sound source
    holds the passage.
+9. A file's uses never leave out frames for being common without saying so.
 
 ## Rules that the owner has settled
 - **Black** is the all-zero fingerprint. Archivists mark any other black as filler.
 - **Common** means being in 10 or more files, a number that archivists can change. Titles that are
-  in fewer files match like footage, until they're marked as filler.
+  in fewer files match like footage, until they're marked as filler. A file's uses list, as
+  `common`, each stretch that's filler for that reason alone, however short it is.
 - **A match** needs 25 frames and allows 5 mismatches, until archivists change those numbers. Only
   frames that agree and aren't filler count toward its length.
 - **A frame under an overlay** is traced, and survives elsewhere. A cutaway that's no longer than

@@ -51,6 +51,11 @@ api /files/$TAPE/unique                         # frames 0 to 2, and 8 to 10
 
 ## Limits
 
+- **A famous shot looks like a title sequence.** Once it's in `common_in_files` files it's filler, so
+  it makes no uses, and an empty `uses` doesn't show that it was never used. The same reply's
+  `common` lists the `frames` and `bytes` of each such stretch. An archivist should look at it, and
+  **mark it as footage or as filler.** Footage gets its uses back, and either mark takes it off the
+  list.
 - **A high `max_mismatches` hides cutaways.** A fingerprint can't tell a caption from a cutaway, so
   one of up to that many frames is traced to the footage under it. Neither is listed as unique, even
   if no other file has them, and a cutaway from the same tape is missing from that tape's uses. Keep
@@ -74,7 +79,7 @@ An archivist may do all that a producer may, and an admin all that an archivist 
 | `GET /files`, `GET /files/:id` | producer | Describes files |
 | `GET /files/:id/video` | producer | Sends a video, or a `Range` of it |
 | `GET /files/:id/trace` | producer | Splits a program into segments, each with its status and sources |
-| `GET /files/:id/uses` | producer | Lists where programs use a file's footage |
+| `GET /files/:id/uses` | producer | Lists where programs use a file's footage, and the `common` stretches that are taken for filler |
 | `GET /files/:id/passage?start=&end=` | producer | Lists the sources that hold all those frames, best first |
 | `GET /files/:id/passage/video?start=&end=` | producer | Sends the best source's bytes, which the `x-source-file`, `-frames` and `-bytes` headers identify |
 | `GET /policy`, `GET /marks` | producer | Shows what counts as a match and as filler |

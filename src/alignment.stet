@@ -8,8 +8,9 @@ pub type MaxMismatches = Int where 0 <= it <= 1_000_000
 pub data MatchRule is Json { min_run: MinRun, max_mismatches: MaxMismatches }
 
 // A frame of the file that's being asked about. Whether it's filler depends only on its
-// fingerprint, so a frame of another file that equals it is filler too.
-pub data Picture { fingerprint: u64, is_filler: Bool }
+// fingerprint, so a frame of another file that equals it is filler too. `is_common` is set if it's
+// filler only because of the number of files that have it.
+pub data Picture { fingerprint: u64, is_filler: Bool, is_common: Bool = false }
 
 // Our `frames` are the other file's from `frames.start + shift` on.
 pub data Match { frames: Span, shift: Int, agreeing: Size, mismatches: Size }

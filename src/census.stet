@@ -1,6 +1,6 @@
 // Finds where one file's fingerprints appear in the archive, and so which of them are filler.
 import ./alignment { Picture }
-import ./filler { Mark, Treatment, Usage, is_filler }
+import ./filler { Mark, Treatment, Usage, is_common, is_filler }
 import ./frames { Frames }
 import ./sieve { Sieve }
 import ./state { State }
@@ -42,6 +42,7 @@ pub spec fn are_pictures_of(pictures: [Picture], fingerprints: [u64], state: Sta
   pictures.size == fingerprints.size and every frame, picture in pictures {
     picture.fingerprint == fingerprints[frame]
       and picture.is_filler == counts_as_filler(state, fingerprints[frame])
+      and picture.is_common == counts_as_common(state, fingerprints[frame])
   }
 }
 
@@ -81,9 +82,13 @@ pub fn Census.new(state: State, ours: [u64]) -> Census {
     counts_agree(overlaps, state.frames.entries(), fingerprint)
   }
 
-  pictures = ours.map(fingerprint => Picture {
-    fingerprint,
-    is_filler: is_filler(fingerprint, usage_of(usages, fingerprint), state.policy),
+  pictures = ours.map(fingerprint => {
+    usage = usage_of(usages, fingerprint)
+    Picture {
+      fingerprint,
+      is_filler: is_filler(fingerprint, usage, state.policy),
+      is_common: is_common(fingerprint, usage, state.policy),
+    }
   })
 
   Census { pictures, overlaps }

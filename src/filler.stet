@@ -36,6 +36,12 @@ pub fn is_filler(fingerprint: u64, usage: Usage, policy: Policy) -> Bool {
   // However the policy is set, a picture in just one or two files isn't dismissed as filler.
   claim if result and usage.files <= 2 { fingerprint == 0 or usage.is_marked_filler }
 
-  is_common = usage.files >= policy.common_in_files
-  fingerprint == black or usage.is_marked_filler or (is_common and not usage.is_marked_footage)
+  fingerprint == black or usage.is_marked_filler or is_common(fingerprint, usage, policy)
+}
+
+// Whether it's filler only because so many files have it. That may be a title sequence or a famous
+// shot, and nobody has said which.
+pub fn is_common(fingerprint: u64, usage: Usage, policy: Policy) -> Bool {
+  is_marked = usage.is_marked_filler or usage.is_marked_footage
+  fingerprint != black and not is_marked and usage.files >= policy.common_in_files
 }

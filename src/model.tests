@@ -67,6 +67,10 @@ pub fn Archive.is_filler(self, letter: u8) -> Bool {
   rulings.is_empty() and @files.count(file => file.reel.bytes.has(letter)) >= @common_in_files
 }
 
+pub fn Archive.is_common(self, letter: u8) -> Bool {
+  letter != '.' and @is_filler(letter) and not @marks.any(mark => mark.letters.bytes.has(letter))
+}
+
 pub fn Archive.programs(self) -> List<Int> { @ids().filter(id => @files[id].is_program) }
 
 pub fn Archive.sources(self) -> List<Int> { @ids().filter(id => not @files[id].is_program) }

@@ -9,7 +9,7 @@ import ./comparison { Comparison, compare, compare_with_sources }
 import ./frames { Extent, Span, tiles }
 import ./state { State, database }
 import ./tracing { Origin, Segment, Status, trace_frames }
-import ./uses { Use, uses_in }
+import ./uses { Use, common_stretches, uses_in }
 
 pub fn add_routes(edit router: http.Router<Text>) {
   router.read("GET /files/:id/trace", (_: SignedIn<Text>, request: Request, id: Str) => {
@@ -116,7 +116,7 @@ fn origin_view(found: Comparison, frames: Span, origin: Origin) -> OriginView {
 }
 
 // `common` has the frames that can't make a use only because so many files have them.
-data UseReport is Json { uses: List<Use>, common: List<Extent> = [] }
+data UseReport is Json { uses: List<Use>, common: List<Extent> }
 
 fn use_report(state: State, id: Str) -> UseReport {
   claim if succeeds {
@@ -141,5 +141,8 @@ fn use_report(state: State, id: Str) -> UseReport {
   }
 
   found = compare(state, id, [:program])
-  UseReport { uses: found.related.flat_map(program => uses_in(found.frames, program)) }
+  UseReport {
+    uses: found.related.flat_map(program => uses_in(found.frames, program)),
+    common: common_stretches(found.pictures).map(frames => found.frames.extent(frames)),
+  }
 }

@@ -168,6 +168,23 @@ test "each file's uses are the model's" (seed: u64) {
   }
 }
 
+test "each file's common stretches are the model's" (seed: u64) {
+  archive = Archive(seed)
+  for id, file in archive.files {
+    var expected = List<Extent>(), start = 0
+    for stretch in file.reel.bytes.chunks_by(letter => archive.is_common(letter)) {
+      frames = Span { start, end: start + stretch.size }
+      if archive.is_common(stretch[0]) {
+        expected.push(Extent { frames, bytes: bytes_of(file, frames) })
+      }
+
+      start = frames.end
+    }
+
+    expect use_report(stored(archive), "{id}").common == expected
+  }
+}
+
 test "marking a file's common stretches as footage brings back every use that was left out" (
   seed: u64,
 ) {

@@ -1,6 +1,6 @@
 // Says where a program uses a file's footage.
 import json { Json }
-import ./alignment { Match }
+import ./alignment { Match, Picture }
 import ./comparison { Related }
 import ./frames { Extent, Frames, Span, are_apart, differing, stretches }
 import ./tracing { origins_by_frame }
@@ -91,4 +91,18 @@ fn shifts_to_ours(program: Related) -> List<Int?> {
 
   reversed = program.matches.map(found => found.reversed())
   origins_by_frame(program.frames.count(), [reversed]).map(origins => origins.first()?.shift)
+}
+
+// Returns the frames that can't make a use only because so many files have them.
+pub fn common_stretches(pictures: [Picture]) -> List<Span> {
+  claim every frame, picture in pictures {
+    result.any(stretch => stretch.has(frame)) == picture.is_common
+  }
+
+  claim every later in 0..result.size, earlier in 0..later {
+    result[earlier].end < result[later].start
+  }
+
+  is_common = pictures.map(picture => picture.is_common)
+  stretches(is_common).filter(stretch => is_common[stretch.start])
 }
