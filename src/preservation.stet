@@ -3,7 +3,7 @@ import json { Json }
 import server/http { Request }
 import server/verbs { Verbs }
 import ./access { Archivist }
-import ./alignment { Alignment, MatchRule, Picture, is_covered }
+import ./alignment { Alignment, Match, MatchRule, Picture, is_covered }
 import ./comparison { Related, are_exact, compare, miss_no_file, rule_of }
 import ./frames { Extent }
 import ./state { Kind, State, database }
@@ -78,6 +78,16 @@ proof fn matches_show_what_survives(
   }
 }
 
+fn matches_with_sound_files(related: [Related], damaged: Set<Text>) -> List<Match> {
+  claim every frame: Int {
+    is_covered(frame, result) == any other in related {
+      not damaged.has(other.id) and is_covered(frame, other.matches)
+    }
+  }
+
+  related.filter(other => not damaged.has(other.id)).flat_map(other => other.matches)
+}
+
 // `damaged` has the ids of the files that can't be counted on as a second copy.
 fn survivors(state: State, damaged: Set<Text>, id: Str) -> Survivors {
   // A frame is listed just when it's footage that survives nowhere else.
@@ -95,12 +105,10 @@ fn survivors(state: State, damaged: Set<Text>, id: Str) -> Survivors {
   }
 
   found = compare(state, id, Kind.all)
-  sound = found.related.filter(other => not damaged.has(other.id))
-  passages = unique_passages(found.pictures, sound.flat_map(other => other.matches))
+  matches = matches_with_sound_files(found.related, damaged)
+  passages = unique_passages(found.pictures, matches)
   prove every frame in 0..found.pictures.size {
-    survives_elsewhere(state, damaged, id, found.pictures, frame) == any other in found.related {
-      not damaged.has(other.id) and is_covered(frame, other.matches)
-    }
+    survives_elsewhere(state, damaged, id, found.pictures, frame) == is_covered(frame, matches)
   } by {
     matches_show_what_survives(found.related, found.pictures, state, damaged, id, frame)
   }

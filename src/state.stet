@@ -91,7 +91,7 @@ pub State is saved_state.Stored {
 
     none_loose = files.all_changes(
       before.files,
-      (id, _, now) => now is none or not loose_videos.has(id),
+      (id, was, now) => was is not none or now is none or not loose_videos.has(id),
     )
       and loose_videos.all_changes(
         before.loose_videos,
@@ -111,8 +111,10 @@ pub State is saved_state.Stored {
     kept_only_removed = tx.keeps_rule("only a removed file's video is deleted", only_removed)
     proved require kept_only_removed
 
-    frames_fit = files.all_changes(before.files, (id, _, _) => after.holds_its_frames(id))
-      and frames.all_changes(before.frames, (id, _, _) => after.holds_its_frames(id))
+    frames_fit = files.all_changes(
+      before.files,
+      (id, was, now) => was?.video == now?.video or after.holds_its_frames(id),
+    ) and frames.all_changes(before.frames, (id, _, _) => after.holds_its_frames(id))
 
     tx.guard_rule("a file's frames lie within its video", frames_fit)
 

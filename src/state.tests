@@ -33,6 +33,8 @@ test "only archivists change the archive" {
   expect is_allowed(role, state => state.files.remove("a")) == may_change
   expect is_allowed(role, state => state.frames.put("a", one_frame(9))) == may_change
   expect is_allowed(role, state => state.policy.min_run = 1) == may_change
+  expect is_allowed(role, state => { _ = state.files.update("a", it => it.checks.note_upload()) })
+    == may_change
   mark = Mark { label: "Bars", treat_as: :filler, fingerprints: [1] }
   expect is_allowed(role, state => state.marks.insert("m", mark)) == may_change
 }
