@@ -97,6 +97,11 @@ fn upload(archivist: Archivist, edit out: Stream, request: Request, new: NewFile
       and part == received.0
   }
 
+  // A failed check is only set aside once a good copy has replaced the one that failed it.
+  claim before note_replacement(_, cleared) {
+    last videos.keep(_, kept) returned _ and kept == cleared
+  }
+
   (id, video) = videos.receive(request, edit out)
   uploader = rules.caller(archivist.caller).ignore_idempotency_key()
   response = database.write(request, uploader, (state, tx) => {
@@ -117,17 +122,16 @@ fn upload(archivist: Archivist, edit out: Stream, request: Request, new: NewFile
 
   holder = database.state().files.find(it => it.sha256, video.sha256)?.0 else id
   videos.keep(id, holder)
-
-  // This has to follow `keep`, or a crash between them would leave a bad copy that passed for
-  // sound.
-  if holder != id {
-    as_cleanup(() => database.change(uploader, (state, tx) => {
-      check_archivist(tx)
-      _ = state.files.update(holder, file => file.checks.note_upload())
-    }))
-  }
-
+  if holder != id { note_replacement(archivist, holder) }
   out.send(response)
+}
+
+// The bytes are in place by now, so this is saved even if the archivist has hung up.
+fn note_replacement(archivist: Archivist, id: Str) {
+  as_cleanup(() => database.change(archivist.caller, (state, tx) => {
+    check_archivist(tx)
+    _ = state.files.update(id, file => file.checks.note_upload())
+  }))
 }
 
 // It reads the video each time, even if the request repeats an idempotency key.

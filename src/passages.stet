@@ -46,12 +46,15 @@ fn find_passage(state: State, id: Str, selection: Selection) -> Passage {
   }
 }
 
+fn read_passage(request: Request, id: Str, selection: Selection) -> Passage {
+  database.read(request, state => find_passage(state, id, selection))
+}
+
 data SourceView is Json { candidate: format.Flat<Candidate>, is_damaged: Bool }
 data PassageView is Json { frames: Span, bytes: Span, sources: List<SourceView> }
 
 fn show(_: SignedIn<Text>, request: Request, id: Str, selection: Selection) -> PassageView {
-  Passage { frames, bytes, sources } =
-    database.read(request, state => find_passage(state, id, selection))
+  Passage { frames, bytes, sources } = read_passage(request, id, selection)
   views = sources.filter_map(source => SourceView {
     candidate: format.Flat { value: source },
     is_damaged: try videos.is_damaged(source.file),
@@ -64,9 +67,15 @@ fn show(_: SignedIn<Text>, request: Request, id: Str, selection: Selection) -> P
 // The best source can change between requests, so this never serves part of a passage. To resume,
 // ask the source's own video for the rest of the range that the headers name.
 fn download(_: SignedIn<Text>, edit out: Stream, request: Request, id: Str, selection: Selection) {
+  // It's only refused for damage once each source that holds the passage has been tried.
+  claim before videos.damaged() {
+    last read_passage returned passage
+      and every source in passage.sources { send(best: source) returned false }
+  }
+
   var tried = List<Candidate>()
   loop {
-    sources = database.read(request, state => find_passage(state, id, selection)).sources
+    sources = read_passage(request, id, selection).sources
     if sources.is_empty() {
       fail error.conflict(
         "No source holds all of this passage. The program's trace shows where its cuts are.",
@@ -74,7 +83,9 @@ fn download(_: SignedIn<Text>, edit out: Stream, request: Request, id: Str, sele
       )
     }
 
-    for source in sources {
+    for done, source in sources {
+      invariant every earlier in sources[..done] { send(best: earlier) returned false }
+
       if send(edit out, source) { return }
     }
 
@@ -86,6 +97,10 @@ fn download(_: SignedIn<Text>, edit out: Stream, request: Request, id: Str, sele
 
 // Returns false, with nothing sent, if the candidate's file is damaged or has been removed.
 fn send(edit out: Stream, best: Candidate) -> Bool {
+  claim if succeeds {
+    result == any videos.open(_) returned opened { opened is :sound(_) }
+  }
+
   // It asks the disk for just the candidate's bytes.
   claim before videos.open(file) { file == best.file }
   claim before io.File.read_with(_, at, max_bytes, _) {

@@ -168,6 +168,14 @@ pub type Opened = sound(io.File) | damaged | no_such_file
 // Opens a file's video for a download, unless the file is damaged. The hash isn't checked, since
 // that would read up to a terabyte for each request.
 pub fn open(id: Str) -> Opened {
+  claim if succeeds and result is :sound(_) {
+    last saved_state.Database<State>.state returned state
+      and state.files.get(id) is some(file)
+      and not file.checks.has_failed
+      and last io.File.stat returned on_disk
+      and on_disk.size == file.video.size
+  }
+
   file = database.state().files.get(id) else return :no_such_file
   if file.checks.has_failed {
     Log.line("damaged video: {id} failed its last check")
