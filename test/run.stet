@@ -11,6 +11,7 @@ import web
 data Login is Json { name: Text, password: Text }
 data Session is Json { token: Text }
 data Uploaded is Json { id: Text }
+data Checked is Json { is_damaged: Bool }
 data Totals is Json { traced: Int, ambiguous: Int, untraced: Int }
 data Trace is Json { totals: Totals }
 data Uses is Json { uses: List<json.RawJson> }
@@ -116,5 +117,7 @@ fn main() {
 
   passage = api.get("/files/{program}/passage/video?start=1050&end=2000").text()
   check(passage == source_bytes(998_050, 999_000), "wrong passage")
+  checked = api.post("/files/{source}/check", :empty).parse_json<Checked>()
+  check(not checked.is_damaged, "a sound video failed its check")
   check(exec.stop(server, :term, 10s) is :exited(0), "the server didn't stop cleanly")
 }
