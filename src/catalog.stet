@@ -18,10 +18,12 @@ pub fn add_routes(edit router: http.Router<Text>) {
   router.read("GET /files/:id", show)
   router.stream("GET /files/:id/video", download)
   router.write("DELETE /files/:id", remove)
-  router.with(
-    http.Options { time_limit: 48h },
-    group => group.write("POST /files/:id/check", check),
-  )
+
+  // Any limit on CPU time would be a limit on a video's size. A check yields after every chunk.
+  router.with(http.Options { time_limit: 48h }, group => {
+    group.any_cpu(unlimited => unlimited.write("POST /files/:id/check", check))
+  })
+
   router.with(
     http.Options { max_body: videos.max_bytes, stream_body: true, time_limit: 48h },
     group => { group.write_stream("POST /files", upload) },
