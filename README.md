@@ -46,11 +46,26 @@ api /files/$TAPE/unique                         # frames 0 to 2, and 8 to 10
   `max_mismatches` that differ. Matches can overlap, so a long shot may have many brief overlays.
 - A program's frame is **traced** if matches give it one place in one source, **ambiguous** if they
   give it several, and otherwise **untraced**. Within one source, only its longest matches count.
-- A passage is **unique** if it isn't filler and no match with another file covers it. A match covers
-  its mismatches too, and that other file's video isn't checked for damage.
+- A passage is **unique** if it isn't filler and no match with another sound file covers it. A match
+  covers its mismatches too.
+
+## Damaged videos
+
+A file is **damaged** while its video is missing or has the wrong size, and from a failed check
+until a later check passes or its bytes are uploaded again. Otherwise it's **sound**. Each
+description of a file has `is_damaged`, and `checked_at`, which is the time of its last check or
+null. A passage's sources and the entries of `GET /unique` have `is_damaged` too.
+
+A damaged file doesn't count as a second copy, and its own unique passages show what may be lost.
+A download from it gets 500 `damaged_video`, so a passage comes from its best sound source, and is
+only refused for damage if it has none. Traces, uses and filler aren't affected. To mend a file,
+upload its video again. If you put it back on the disk after a failed check, check it again.
 
 ## Limits
 
+- **Damage that keeps a video's size is only found by a check,** and nothing checks by itself. Until
+  then the file counts as sound, and its wrong bytes are served. So check each file now and then, and
+  before you give up another copy of its footage. A check replies once it has read the whole video.
 - **A famous shot looks like a title sequence.** Once it's in `common_in_files` files it's filler, so
   it makes no uses, and an empty `uses` doesn't show that it was never used. The same reply's
   `common` lists the `frames` and `bytes` of each such stretch. An archivist should look at it, and
@@ -80,11 +95,12 @@ An archivist may do all that a producer may, and an admin all that an archivist 
 | `GET /files/:id/video` | producer | Sends a video, or a `Range` of it |
 | `GET /files/:id/trace` | producer | Splits a program into segments, each with its status and sources |
 | `GET /files/:id/uses` | producer | Lists where programs use a file's footage, and the `common` stretches that are taken for filler |
-| `GET /files/:id/passage?start=&end=` | producer | Lists the sources that hold all those frames, best first |
-| `GET /files/:id/passage/video?start=&end=` | producer | Sends the best source's bytes, which the `x-source-file`, `-frames` and `-bytes` headers identify |
+| `GET /files/:id/passage?start=&end=` | producer | Lists the sources that hold all those frames, best first, with damaged ones last |
+| `GET /files/:id/passage/video?start=&end=` | producer | Sends the best sound source's bytes, which the `x-source-file`, `-frames` and `-bytes` headers identify |
 | `GET /policy`, `GET /marks` | producer | Shows what counts as a match and as filler |
 | `POST /files?kind=&title=` | archivist | Uploads the body as a `source` or a `program`, of up to 1 TiB |
 | `PUT /files/:id/frames` | archivist | Sets up to a million `frames`, and optionally the byte at which the last one `end`s |
+| `POST /files/:id/check` | archivist | Reads the whole video, compares its size and hash with the recorded ones, and describes the file |
 | `DELETE /files/:id` | archivist | Removes a file and its video for good |
 | `GET /files/:id/unique`, `GET /unique` | archivist | Lists the unique passages of one file, or of each |
 | `PUT /policy` | archivist | Sets `min_run`, `max_mismatches` and `common_in_files`, which start at 25, 5 and 10 |
@@ -92,7 +108,8 @@ An archivist may do all that a producer may, and an admin all that an archivist 
 | `GET /members`, `POST /members`, `DELETE /members/:id` | admin | A member has a `name`, a `password` and a `role` |
 
 Frame lists stay in memory, at about 20 bytes a frame, and each report reads them all. In an archive
-of 15 million frames, a report on a file of a million takes 2 to 4 seconds.
+of 15 million frames, a report on a file of a million takes 2 to 4 seconds. A list of unique passages
+also looks up every video on the disk, which adds about 30 ms for 10,000 files on a local one.
 
 ## What's proved and what's tested
 
@@ -113,35 +130,46 @@ every archive, but only the reports that are returned. That a valid request gets
   it, at the place that the longest one gives. It's traced, ambiguous or untraced as defined above.
 - A file's uses have each frame of a program that a match covers, once, at the place that the
   longest match gives. They have no other frames, and a use is only split at a cut or a gap.
+- `common` has exactly the frames that are in at least `common_in_files` files, aren't black and have
+  no mark. Its stretches are in order, and no two touch.
 - A passage is offered from each source whose matches cover all of it at one place, and from no
-  other. Of several such places, it's one with the fewest differing frames. The sources are in order
-  of fewest differing frames, then most bytes, and then lowest id.
-- A file's unique passages are exactly the frames that aren't filler, and that no match with any
-  other file covers.
+  other. Of several such places, it's one with the fewest differing frames. The sources are ranked
+  by fewest differing frames, then most bytes, and then lowest id. The last step, which says which
+  are damaged and moves them to the end, is only tested.
+- A file's unique passages are exactly the frames that aren't filler, and that no match covers with
+  any other file but those that were found to be damaged. Finding those is only tested.
 
 **Proved of the routes:**
 - All of them need a sign-in, except `POST /login` and `GET /healthz`.
-- Only archivists and admins change files, frames, marks and the policy. A file's recorded size and
-  hash never change, its video is never listed for deletion, and its frames lie within it. These
-  are also checked on every change. That a new id is unused is only checked, at each upload.
+- Only archivists and admins change files, their checks, frames, marks and the policy. A file's
+  recorded size and hash never change, its video is never listed for deletion, and its frames lie
+  within it. These are also checked on every change. That a new id is unused is only checked, at
+  each upload.
 - An upload is only acknowledged once its own bytes have been put in place, even if the archive
   already had them. That it's the right file's place is only tested.
 - A video is listed for deletion only as an archivist removes its file, and cleaning up after that
   deletes only what's listed. Cleaning up after an upload deletes only a `.part` file, or the video
   of a file that's gone. The compiler checks that an upload's bytes go to a new file, and that only
   videos.stet and main.stet, which opens the store, write to the disk.
-- Once a download has its source, it asks the disk for just that source's range of bytes.
-
-**Checked at run time:** that a video has its recorded size, whenever it's opened. Its hash isn't
-checked again, so damage that keeps the size isn't noticed.
+- A video is only opened for a download if its file has no failed check outstanding, and the disk
+  has just given its recorded size. Once a passage's download has its source, it asks the disk for
+  just that source's range of bytes.
+- A passage's download is only refused for damage after it has tried to open each of its sources.
+  That a sound one does open is only tested.
+- An upload only sets a failed check aside once its own bytes are in place. A check can't overturn
+  an upload or another check that was recorded since it last looked at the file's record. That it
+  looks before it reads the video, and that it judges the bytes rightly, are only tested.
 
 **Only tested:**
 - Against a brute-force model: which of a source's equally close places is offered, which of a
   trace's totals is which, and the count of `unique_frames`. The model also checks all four reports,
-  on drawn archives that have marks and common filler.
+  on drawn archives that have marks and common filler. On the simulated server, it says which files
+  are damaged, what's unique and what each download sends, as videos are damaged, put back, checked
+  and uploaded again.
 - By examples: reading requests and writing replies, saving the frames, marks and policy that were
-  sent, that lower ids are earlier uploads, that a download takes the first source and sends its
-  bytes, the pages of `GET /unique`, and refusing or mending a damaged video.
+  sent, that lower ids are earlier uploads, that a download sends its source's bytes, and the pages
+  of `GET /unique`.
 - On a simulated machine: that videos outlast crashes, power cuts, disk faults and a restore of the
-  store, that callers can act at the same time, and which roles may call each route. test/run.stet
-  runs the built server on files of a million frames. The largest video that it tries is 200 MB.
+  store, that callers can act at the same time, even during a check, and which roles may call each
+  route. test/run.stet runs the built server on files of a million frames and 200 MB. slow/check.sh,
+  which the gate doesn't run, checks a video of 40 GiB.
