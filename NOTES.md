@@ -1,9 +1,7 @@
 # Notes
 
 ## Open questions about the spec
-- **Is a video damaged if the disk can't even look it up,** as with a broken folder or a loop of
-  links? It's taken for missing, and the log says why. The alternative is to fail each report and
-  list that asks about it.
+None.
 
 ## Rules that must always hold
 1. Two files are said to share footage only if a long enough run of frames agrees, with no more than
@@ -18,6 +16,10 @@
 8. A download never begins from a damaged file, and is never refused for damage while a sound source
    holds the passage.
 9. A file's uses never leave out frames for being common without saying so.
+10. A pull has every frame of my passage once and in order, and never takes one from the program
+    while a sound source holds it.
+11. A pull that arrives whole has exactly the bytes that its own list names, and none from a file
+    that was damaged when it began.
 
 ## Rules that the owner has settled
 - **Black** is the all-zero fingerprint. Archivists mark any other black as filler.
@@ -32,17 +34,31 @@
 - **A cutaway from the same tape** as the shot around it isn't shown if it's within the allowed
   mismatches, even where it's long enough to match by itself. Its frames are traced to the footage
   under them, with `differing_frames`, and the tape's uses leave it out. A download of just those
-  frames does find it.
+  frames does find it, and so does a pull.
 - **Ambiguous** means that two sources have the frame, or that one has it in two places whose
   matches are equally long.
 - **The best source,** of the sound ones that hold the whole passage, differs from it in the fewest
   frames. Next it's the one that spends the most bytes on it, and then the first uploaded. Damaged
   sources are listed after the sound ones, in that same order.
-- **A file is damaged** while its video is missing or has the wrong size. It's also damaged from a
-  failed check until a later check passes, or its bytes are uploaded again. Otherwise it's **sound**.
-  Nothing checks by itself.
+- **A file is damaged** while its video is missing, has the wrong size, or can't be looked up by the
+  disk. It's also damaged from a failed check until a later check passes, or its bytes are uploaded
+  again. Otherwise it's **sound**. Nothing checks by itself.
 - **A long still** that files share, or a very loose policy, makes a report that meets it get 422
   `too_repetitive`, even for a passage elsewhere in the file. No report is ever partial.
+- **A place** is a source, lined up one way against a program. It holds each frame that its matches
+  cover.
+- **A pull** cuts a passage wherever the set of sound places that hold a frame changes. A stretch
+  that has one is `sourced`, from the best source and place that it would get as a passage by itself.
+  But it stays at the place of the stretch just before, if that's in the same source, holds it and
+  differs no more. Any other frame comes from the program, and is `damaged` if a damaged source holds
+  it, or else `filler` or `untraced`. Neighbors with the same status and place are one **piece**.
+- **Handles** are 0 to 1,000 spare frames at each end of a source's clip, as far as the source goes.
+  A clip from the program gains none.
+- **Underneath** an `untraced` piece that's directly between two `sourced` pieces of the same list
+  and the same place is a clip of that source's frames between them. The piece keeps its own clip.
+- **A pull's download** is one tar file, of its list and then its clips. It gets 500 `damaged_video`
+  if a piece would come from a damaged program, whose `clip` is null in the list. If a video fails or
+  is removed partway, either the right bytes still arrive or it breaks off short of its length.
 
 ## Other rules
 - There's one archive, which every member sees. Nobody signs up by themselves, and an admin can't
@@ -69,7 +85,12 @@
   if the trace gives another. A tie goes to the longest match, and then to the first place.
 - A segment's `differing_frames` adds up all of its overlays, so it can exceed `max_mismatches`.
 - A passage that spans a cut, or has an untraced frame, has no source, and its download gets 409
-  `no_source`. A download is the source's bytes as they are, with no container around them.
+  `no_source`, whose message points to the pull list. A download or a clip is the video's bytes as
+  they are, with no container around them.
+- A pull's download never changes its list once it has begun, even if another source could stand in.
+  It also breaks off if a video is written to while its clip is being read, or fails a check before
+  the last clip has been sent. It can't be resumed.
+- The files in a pull's tar are dated when the program was uploaded.
 - A mark outlasts the file that it was taken from. A filler mark beats a footage mark.
 - Removing a file isn't refused when it holds unique footage.
 - `GET /unique` lists a file whose report gets 422, or that has no frames, with its `problem`.
