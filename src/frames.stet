@@ -11,6 +11,8 @@ pub fn Span.size(self) -> Size { @end - @start }
 
 pub fn Span.has(self, at: Int) -> Bool { @start <= at < @end }
 
+pub fn Span.overlaps(self, other: Span) -> Bool { @start < other.end and other.start < @end }
+
 pub fn Span.shifted(self, by: Int) -> Span { Span { start: @start + by, end: @end + by } }
 
 // Two frames show the same picture if their fingerprints are equal. It's written as 16 hex digits.

@@ -98,6 +98,44 @@ pub fn Archive.differing(self, ours: Int, start: Int, end: Int, theirs: Int, shi
     .count(at => @files[ours].reel[at] != @files[theirs].reel[at + shift])
 }
 
+// A source, and how many frames on it has a program's frames.
+pub data Lineup { source: Int, shift: Int }
+
+// Returns where each of the program's frames from `start` to `end` is pulled from, if a sound source
+// holds it.
+pub fn Archive.pulled_from(self, id: Int, start: Int, end: Int) -> List<Lineup?> {
+  runs = @sources()
+    .filter(source => not @files[source].is_damaged)
+    .flat_map(source => @matches(id, source).map(run => (Lineup { source, shift: run.shift }, run)))
+  holders = List.filled_by(end - start, i => {
+    Set.of(runs.filter(((_, run)) => run.start <= start + i < run.end).map(((place, _)) => place))
+  })
+
+  var pulled = List<Lineup?>()
+  for stretch in holders.chunks_by(places => copy places) {
+    (from, to) = (start + pulled.size, start + pulled.size + stretch.size)
+    offers = runs
+      .filter(((_, run)) => run.start < to and from < run.end)
+      .map(((place, run)) => (place, @differing(id, from, to, place.source, place.shift), run))
+      .sorted_by(((place, differing, run)) => {
+        (differing, -@files[place.source].width, place.source, -run.agreeing, place.shift)
+      })
+
+    var chosen = offers.first()?.0
+    if offers.first() is some((best, fewest, _))
+        and pulled.last() is some(some(before))
+        and before.source == best.source
+        and stretch[0].has(before)
+        and @differing(id, from, to, before.source, before.shift) <= fewest {
+      chosen = before
+    }
+
+    pulled.grow_by(stretch.size, chosen)
+  }
+
+  pulled
+}
+
 pub data Run { start: Int, end: Int, shift: Int, agreeing: Int, mismatches: Int }
 
 // Tries every pair of equally long stretches.
