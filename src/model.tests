@@ -136,6 +136,36 @@ pub fn Archive.pulled_from(self, id: Int, start: Int, end: Int) -> List<Lineup?>
   pulled
 }
 
+// A piece of a pull. Without a place, it comes from the program.
+pub data Shot { start: Int, end: Int, status: Text, place: Lineup? }
+
+pub fn Archive.pull(self, id: Int, start: Int, end: Int) -> List<Shot> {
+  lost = @sources()
+    .filter(source => @files[source].is_damaged)
+    .flat_map(source => @matches(id, source))
+  var shots = List<Shot>()
+  for i, place in @pulled_from(id, start, end) {
+    at = start + i
+    status = if place is not none {
+      "sourced"
+    } else if lost.any(run => run.start <= at < run.end) {
+      "damaged"
+    } else if @is_filler(@files[id].reel[at]) {
+      "filler"
+    } else {
+      "untraced"
+    }
+
+    if edit shots.last() is some(last) and last.status == status and last.place == place {
+      last.end += 1
+    } else {
+      shots.push(Shot { start: at, end: at + 1, status, place })
+    }
+  }
+
+  shots
+}
+
 pub data Run { start: Int, end: Int, shift: Int, agreeing: Int, mismatches: Int }
 
 // Tries every pair of equally long stretches.
