@@ -15,6 +15,7 @@ import ./catalog
 import ./curation
 import ./passages
 import ./preservation
+import ./pulls
 import ./reports
 import ./state { database }
 import ./videos
@@ -37,6 +38,7 @@ fn add_routes(edit router: http.Router<Text>) {
   router.with(comparing, group => {
     reports.add_routes(edit group)
     passages.add_routes(edit group)
+    pulls.add_routes(edit group)
     preservation.add_routes(edit group)
   })
 

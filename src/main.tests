@@ -24,6 +24,7 @@ fn set_up(name: Str) -> Customer {
   _ = mark(archivist, "filler", program, 4, 6)
   _ = producer.get("/files/{program}/passage?start=0&end=4")
   _ = producer.get("/files/{program}/passage/video?start=0&end=4")
+  _ = producer.get("/files/{program}/pull?start=0&end=6")
   _ = producer.post(
     "/password",
     json.object()

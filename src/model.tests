@@ -101,8 +101,8 @@ pub fn Archive.differing(self, ours: Int, start: Int, end: Int, theirs: Int, shi
 // A source, and how many frames on it has a program's frames.
 pub data Lineup { source: Int, shift: Int }
 
-// Returns where each of the program's frames from `start` to `end` is pulled from, if a sound source
-// holds it.
+// Returns where each of the program's frames from `start` to `end` is pulled from, if a sound
+// source holds it.
 pub fn Archive.pulled_from(self, id: Int, start: Int, end: Int) -> List<Lineup?> {
   runs = @sources()
     .filter(source => not @files[source].is_damaged)
@@ -140,9 +140,8 @@ pub fn Archive.pulled_from(self, id: Int, start: Int, end: Int) -> List<Lineup?>
 pub data Shot { start: Int, end: Int, status: Text, place: Lineup? }
 
 pub fn Archive.pull(self, id: Int, start: Int, end: Int) -> List<Shot> {
-  lost = @sources()
-    .filter(source => @files[source].is_damaged)
-    .flat_map(source => @matches(id, source))
+  lost =
+    @sources().filter(source => @files[source].is_damaged).flat_map(source => @matches(id, source))
   var shots = List<Shot>()
   for i, place in @pulled_from(id, start, end) {
     at = start + i

@@ -8,7 +8,7 @@ import server/verbs { Verbs }
 import ./candidates { Candidate, is_ranking }
 import ./comparison { compare, compare_with_sources }
 import ./frames { Span }
-import ./inputs { check_within }
+import ./inputs { passage_of }
 import ./state { State, database }
 import ./videos
 
@@ -31,13 +31,7 @@ fn find_passage(state: State, id: Str, selection: Selection) -> Passage {
       and is_ranking(result.sources, found.frames, result.frames, found.related)
   }
 
-  error.check(
-    selection.start < selection.end,
-    "A passage has to end after it starts.",
-    code: "bad_span",
-  )
-  frames = Span { start: selection.start, end: selection.end }
-  check_within(state.frames_of(id), frames)
+  frames = passage_of(state, id, selection.start, selection.end)
   found = compare_with_sources(state, id)
   Passage {
     frames,
@@ -78,7 +72,7 @@ fn download(_: SignedIn<Text>, edit out: Stream, request: Request, id: Str, sele
     sources = read_passage(request, id, selection).sources
     if sources.is_empty() {
       fail error.conflict(
-        "No source holds all of this passage. The program's trace shows where its cuts are.",
+        "No source holds all of this passage. GET /files/:id/pull lists the pieces that make it up.",
         code: "no_source",
       )
     }

@@ -66,6 +66,7 @@ test "a passage that no source holds whole is refused, and never cut short" {
     path = "/files/{upload(ann, "program", "News", "abcdQ")}/passage"
     expect ann.get("{path}?start=0&end=5").json_at("sources") == "[]"
     expect ann.get("{path}/video?start=0&end=5").text_at("error") == "no_source"
+    expect ann.get("{path}/video?start=0&end=5").text_at("message").contains("GET /files/:id/pull")
     for query in ["start=0&end=6", "start=2&end=2", "start=3&end=1", "start=-1&end=2", "start=0"] {
       expect ann.get("{path}/video?{query}").status() == 400
     }

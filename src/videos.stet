@@ -158,6 +158,17 @@ pub fn damaged_files() -> Set<Text> {
   ids
 }
 
+// Returns those of the files that are damaged or have been removed.
+pub fn unsound_among(ids: [Text]) -> Set<Text> {
+  var unsound = Set<Text>()
+  for id in ids {
+    take_turns()
+    if is_damaged(id) != some(false) { unsound.add(id) }
+  }
+
+  unsound
+}
+
 // Lets other requests run during long work, and fails if this one has been canceled.
 fn take_turns() {
   if not tasks.yield_now() { fail error.stopped("The request was stopped.") }

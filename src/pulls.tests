@@ -1,0 +1,162 @@
+import random
+import server/scenarios { Reply, TestClient, anonymous, remove_file }
+import ./scenes { extent_at, extents_at, footage, hire, upload_frames, with_server }
+
+with scenarios
+
+// Two sources, and a program that has black, a shot from each, and then frames of its own.
+data Shelf { ann: TestClient, pat: TestClient, harbor: Text, market: Text, news: Text }
+
+const harbor_frames: List<u64> = footage(0, 200)
+const market_frames: List<u64> = footage(1000, 1100)
+
+const news_frames: List<u64> =
+  List.filled(10, u64(0)) + harbor_frames[5..55] + market_frames[60..100] + footage(2000, 2020)
+
+// Each title gets its own bytes, which don't repeat at any short distance.
+fn video_of(title: Str, size: Size) -> List<u8> {
+  var rng = random.new(u64(title.bytes.sum(letter => Int(letter))))
+  List.filled_by(size, _ => u8(rng.below(256)))
+}
+
+fn add(ann: TestClient, kind: Str, title: Str, frames: [u64], width: Size = 1) -> Text {
+  upload_frames(ann, kind, title, video_of(title, frames.size * width), frames, width)
+}
+
+fn Shelf.new() -> Shelf {
+  ann = hire("ann", "archivist")
+  Shelf {
+    ann,
+    pat: hire("pat", "producer"),
+    harbor: add(ann, "source", "Harbor", harbor_frames, width: 4),
+    market: add(ann, "source", "Market", market_frames, width: 3),
+    news: add(ann, "program", "News", news_frames),
+  }
+}
+
+fn Shelf.add_reel(self) -> Text { add(@ann, "source", "Reel", news_frames[10..100], width: 2) }
+
+fn Shelf.list(self, id: Str, query: Str) -> Reply { @pat.get("/files/{id}/pull?{query}") }
+
+fn lose_video(id: Str) { remove_file("data/videos/{id}") }
+
+fn clip_at(reply: Reply, path: Str) -> Text {
+  if reply.json_at(path) == "null" { return "null" }
+  differing = reply.int_at("{path}.differing_frames")
+  note = if differing == 0 { "" } else { ", {differing} differing" }
+  "{reply.text_at("{path}.title")} {extent_at(reply, path)}{note}"
+}
+
+// Returns each piece's frames, status and clip.
+fn pieces_in(reply: Reply) -> List<Text> {
+  List.filled_by(reply.int_at("pieces.size"), i => {
+    frames = "{reply.int_at("pieces.{i}.frames.start")}..{reply.int_at("pieces.{i}.frames.end")}"
+    "{frames} {reply.text_at("pieces.{i}.status")}: {clip_at(reply, "pieces.{i}.clip")}"
+  })
+}
+
+const news_pieces: List<Text> = [
+  "0..10 filler: News 0..10 at 0..10",
+  "10..60 sourced: Harbor 5..55 at 20..220",
+  "60..100 sourced: Market 60..100 at 180..300",
+  "100..120 untraced: News 100..120 at 100..120",
+]
+
+test "a whole program is pulled from its sources, and the rest from itself" {
+  with_server(() => {
+    shelf = Shelf()
+    listed = shelf.list(shelf.news, "start=0&end=120")
+    expect pieces_in(listed) == news_pieces
+    expect [listed.json_at("frames"), listed.json_at("bytes")].all(
+      it => it == `{"start":0,"end":120}`
+    )
+    expect extents_at(listed, "pieces")
+      == ["0..10 at 0..10", "10..60 at 10..60", "60..100 at 60..100", "100..120 at 100..120"]
+    for i, file in [shelf.news, shelf.harbor, shelf.market, shelf.news] {
+      expect listed.text_at("pieces.{i}.clip.file") == file
+    }
+  })
+}
+
+test "a pull crosses a cut that leaves a passage with no source" {
+  with_server(() => {
+    shelf = Shelf()
+    expect pieces_in(shelf.list(shelf.news, "start=55&end=65"))
+      == ["55..60 sourced: Harbor 50..55 at 200..220", "60..65 sourced: Market 60..65 at 180..195"]
+    expect shelf.pat.get("/files/{shelf.news}/passage?start=55&end=65").json_at("sources") == "[]"
+  })
+}
+
+test "each shot comes from its best source, though a poorer one holds them all" {
+  with_server(() => {
+    shelf = Shelf()
+    reel = shelf.add_reel()
+    _ = add(shelf.ann, "source", "Dub", harbor_frames[20..50])
+    expect pieces_in(shelf.list(shelf.news, "start=10&end=100")) == news_pieces[1..3]
+    expect shelf.pat.get("/files/{shelf.news}/passage?start=10&end=100").text_at("sources.0.file")
+      == reel
+  })
+}
+
+test "as videos are lost, a shot comes from the next source, then the program, and then nowhere" {
+  with_server(() => {
+    shelf = Shelf()
+    reel = shelf.add_reel()
+    for (lost, first) in [
+      (shelf.harbor, "10..60 sourced: Reel 0..50 at 0..100"),
+      (reel, "10..60 damaged: News 10..60 at 10..60"),
+      (shelf.news, "10..60 damaged: null"),
+    ] {
+      lose_video(lost)
+      expect pieces_in(shelf.list(shelf.news, "start=10&end=100")) == [first, news_pieces[2]]
+    }
+  })
+}
+
+test "a cutaway from the same tape is pulled, though the trace takes it for an overlay" {
+  with_server(() => {
+    shelf = Shelf()
+    policy = `{"min_run":4,"max_mismatches":5,"common_in_files":10}`
+    expect shelf.ann.put("/policy", policy).status() == 200
+    frames = harbor_frames[100..110] + harbor_frames[170..175] + harbor_frames[115..130]
+    id = add(shelf.ann, "program", "Cutaway", frames)
+
+    report = shelf.pat.get("/files/{id}/trace")
+    expect report.int_at("segments.size") == 1
+    expect report.int_at("segments.0.sources.0.differing_frames") == 5
+    expect pieces_in(shelf.list(id, "start=0&end=30")) == [
+      "0..10 sourced: Harbor 100..110 at 400..440",
+      "10..15 sourced: Harbor 170..175 at 680..700",
+      "15..30 sourced: Harbor 115..130 at 460..520",
+    ]
+  })
+}
+
+test "a still that's held for longer than its source has it takes two pieces" {
+  with_server(() => {
+    shelf = Shelf()
+    still = List.filled(60, u64(5000))
+    _ = add(shelf.ann, "source", "Slide", footage(3000, 3010) + still[..40] + footage(3010, 3020))
+    expect pieces_in(shelf.list(add(shelf.ann, "program", "Held", still), "start=0&end=60"))
+      == ["0..40 sourced: Slide 10..50 at 10..50", "40..60 sourced: Slide 30..50 at 30..50"]
+  })
+}
+
+test "a pull is refused just as a passage is" {
+  with_server(() => {
+    shelf = Shelf()
+    bare = shelf.ann.call_with_bytes("POST", "/files?kind=program&title=Bare", "abcd").text_at("id")
+    expect anonymous().get("/files/{shelf.news}/pull?start=0&end=1").status() == 401
+    for (id, query, status, code) in [
+      ("unknown", "start=0&end=1", 404, "not_found"),
+      (shelf.harbor[..], "start=0&end=1", 409, "not_a_program"),
+      (bare[..], "start=0&end=1", 409, "no_frames"),
+      (shelf.news[..], "start=5&end=5", 400, "bad_span"),
+      (shelf.news[..], "start=0&end=121", 400, "bad_span"),
+    ] {
+      reply = shelf.list(id, query)
+      expect reply.status() == status and reply.text_at("error") == code
+      expect reply.body == shelf.pat.get("/files/{id}/passage?{query}").body
+    }
+  })
+}
