@@ -137,7 +137,7 @@ pub fn Archive.pulled_from(self, id: Int, start: Int, end: Int) -> List<Lineup?>
 }
 
 // A piece of a pull. Without a place, it comes from the program.
-pub data Shot { start: Int, end: Int, status: Text, place: Lineup? }
+pub data Shot { start: Int, end: Int, status: Text, place: Lineup?, underneath: Lineup? = none }
 
 pub fn Archive.pull(self, id: Int, start: Int, end: Int) -> List<Shot> {
   lost =
@@ -159,6 +159,13 @@ pub fn Archive.pull(self, id: Int, start: Int, end: Int) -> List<Shot> {
       last.end += 1
     } else {
       shots.push(Shot { start: at, end: at + 1, status, place })
+    }
+  }
+
+  for i in 1..shots.size - 1 {
+    if shots[i - 1..i + 2].map(shot => shot.status) == ["sourced", "untraced", "sourced"]
+        and shots[i - 1].place == shots[i + 1].place {
+      shots[i].underneath = shots[i - 1].place
     }
   }
 

@@ -5,13 +5,13 @@ import server/verbs { Verbs }
 import ./comparison { compare_with_sources }
 import ./frames { Span }
 import ./inputs { passage_of }
-import ./pieces { Piece }
+import ./pieces { Handles, Piece }
 import ./state { State, database }
 import ./videos
 
 pub fn add_routes(edit router: http.Router<Text>) { router.read("GET /files/:id/pull", show) }
 
-data Selection is http.Query { start: Size, end: Size }
+data Selection is http.Query { start: Size, end: Size, handles: Handles = 0 }
 
 // `frames` and `bytes` are the program's.
 data Pull is Json { frames: Span, bytes: Span, pieces: List<Piece> }
@@ -27,7 +27,7 @@ fn plan_pull(state: State, damaged: Set<Text>, id: Str, selection: Selection) ->
     pull: Pull {
       frames,
       bytes: found.frames.extent(frames).bytes,
-      pieces: pieces.cut(state, damaged, id, found, frames),
+      pieces: pieces.cut(state, damaged, id, found, frames, selection.handles),
     },
     depends_on: holders.map(source => source.id) + [id],
   }

@@ -47,12 +47,18 @@ fn clip_at(reply: Reply, path: Str) -> Text {
   "{reply.text_at("{path}.title")} {extent_at(reply, path)}{note}"
 }
 
-// Returns each piece's frames, status and clip.
+// Returns each piece's frames, status and clip, and any clip underneath.
 fn pieces_in(reply: Reply) -> List<Text> {
   List.filled_by(reply.int_at("pieces.size"), i => {
     frames = "{reply.int_at("pieces.{i}.frames.start")}..{reply.int_at("pieces.{i}.frames.end")}"
-    "{frames} {reply.text_at("pieces.{i}.status")}: {clip_at(reply, "pieces.{i}.clip")}"
+    piece = "{frames} {reply.text_at("pieces.{i}.status")}: {clip_at(reply, "pieces.{i}.clip")}"
+    underneath = clip_at(reply, "pieces.{i}.underneath")
+    if underneath == "null" { piece } else { "{piece}, over {underneath}" }
   })
+}
+
+fn handles_in(reply: Reply) -> List<Text> {
+  List.filled_by(reply.int_at("pieces.size"), i => extent_at(reply, "pieces.{i}.clip.with_handles"))
 }
 
 const news_pieces: List<Text> = [
@@ -74,7 +80,44 @@ test "a whole program is pulled from its sources, and the rest from itself" {
       == ["0..10 at 0..10", "10..60 at 10..60", "60..100 at 60..100", "100..120 at 100..120"]
     for i, file in [shelf.news, shelf.harbor, shelf.market, shelf.news] {
       expect listed.text_at("pieces.{i}.clip.file") == file
+      expect handles_in(listed)[i] == extent_at(listed, "pieces.{i}.clip")
     }
+  })
+}
+
+test "handles lengthen a source's clips as far as it goes, and not the program's" {
+  with_server(() => {
+    shelf = Shelf()
+    listed = shelf.list(shelf.news, "start=0&end=120&handles=10")
+    expect pieces_in(listed) == news_pieces
+    expect handles_in(listed)
+      == ["0..10 at 0..10", "0..65 at 0..260", "50..100 at 150..300", "100..120 at 100..120"]
+    expect handles_in(shelf.list(shelf.news, "start=55&end=65&handles=1000"))
+      == ["0..200 at 0..800", "0..100 at 0..300"]
+  })
+}
+
+test "the clean pictures are underneath a long caption, if the list has the shot on both sides" {
+  with_server(() => {
+    shelf = Shelf()
+    own = footage(3000, 3063)
+    frames =
+      harbor_frames[..30] + own[..3] + harbor_frames[33..60] + own[3..] + harbor_frames[120..160]
+    talk = add(shelf.ann, "program", "Talk", frames)
+    expect pieces_in(shelf.list(talk, "start=0&end=160")) == [
+      "0..60 sourced: Harbor 0..60 at 0..240, 3 differing",
+      "60..120 untraced: Talk 60..120 at 60..120, over Harbor 60..120 at 240..480, 60 differing",
+      "120..160 sourced: Harbor 120..160 at 480..640",
+    ]
+
+    expect extent_at(
+      shelf.list(talk, "start=0&end=160&handles=5"),
+      "pieces.1.underneath.with_handles",
+    ) == "55..125 at 220..500"
+    expect pieces_in(shelf.list(talk, "start=70&end=160")) == [
+      "70..120 untraced: Talk 70..120 at 70..120",
+      "120..160 sourced: Harbor 120..160 at 480..640",
+    ]
   })
 }
 
@@ -142,7 +185,7 @@ test "a still that's held for longer than its source has it takes two pieces" {
   })
 }
 
-test "a pull is refused just as a passage is" {
+test "a pull is refused just as a passage is, and for bad handles" {
   with_server(() => {
     shelf = Shelf()
     bare = shelf.ann.call_with_bytes("POST", "/files?kind=program&title=Bare", "abcd").text_at("id")
@@ -157,6 +200,10 @@ test "a pull is refused just as a passage is" {
       reply = shelf.list(id, query)
       expect reply.status() == status and reply.text_at("error") == code
       expect reply.body == shelf.pat.get("/files/{id}/passage?{query}").body
+    }
+
+    for handles in ["-1", "1001", "1.5", "few", ""] {
+      expect shelf.list(shelf.news, "start=0&end=120&handles={handles}").status() == 400
     }
   })
 }
