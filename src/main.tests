@@ -25,6 +25,7 @@ fn set_up(name: Str) -> Customer {
   _ = producer.get("/files/{program}/passage?start=0&end=4")
   _ = producer.get("/files/{program}/passage/video?start=0&end=4")
   _ = producer.get("/files/{program}/pull?start=0&end=6")
+  _ = producer.get("/files/{program}/pull/video?start=0&end=6&handles=1")
   _ = producer.post(
     "/password",
     json.object()

@@ -1,23 +1,28 @@
 // The routes by which a producer gets any passage of a program from its sources, across its cuts.
+import error
 import json { Json }
-import server/http { Request, Response, SignedIn }
+import server/http { BodyWriter, Request, Response, SignedIn, Stream }
 import server/verbs { Verbs }
 import ./comparison { compare_with_sources }
 import ./frames { Span }
 import ./inputs { passage_of }
-import ./pieces { Handles, Piece }
+import ./pieces { Clip, Handles, Piece }
 import ./state { State, database }
+import ./tar
 import ./videos
 
-pub fn add_routes(edit router: http.Router<Text>) { router.read("GET /files/:id/pull", show) }
+pub fn add_routes(edit router: http.Router<Text>) {
+  router.read("GET /files/:id/pull", show)
+  router.stream("GET /files/:id/pull/video", download)
+}
 
 data Selection is http.Query { start: Size, end: Size, handles: Handles = 0 }
 
 // `frames` and `bytes` are the program's.
 data Pull is Json { frames: Span, bytes: Span, pieces: List<Piece> }
 
-// A pull, and the files whose damage could change it.
-data Plan { pull: Pull, depends_on: List<Text> }
+// A pull, the files whose damage could change it, and when its program was uploaded.
+data Plan { pull: Pull, depends_on: List<Text>, uploaded_at: Moment }
 
 fn plan_pull(state: State, damaged: Set<Text>, id: Str, selection: Selection) -> Plan {
   frames = passage_of(state, id, selection.start, selection.end)
@@ -30,6 +35,7 @@ fn plan_pull(state: State, damaged: Set<Text>, id: Str, selection: Selection) ->
       pieces: pieces.cut(state, damaged, id, found, frames, selection.handles),
     },
     depends_on: holders.map(source => source.id) + [id],
+    uploaded_at: error.found(state.files.get(id)).uploaded_at,
   }
 }
 
@@ -49,4 +55,66 @@ fn read_plan(request: Request, id: Str, selection: Selection) -> Frozen<Plan> {
 fn show(_: SignedIn<Text>, request: Request, id: Str, selection: Selection) -> Response {
   plan = read_plan(request, id, selection)
   request.compute(() => http.json_of(200, plan.pull))
+}
+
+// Some bytes of a file's video, and their name in the tar.
+data Entry { name: Text, file: Text, bytes: Span }
+
+fn Entry.new(name: Str, clip: Clip) -> Entry {
+  Entry { name, file: clip.file, bytes: clip.with_handles.bytes }
+}
+
+// What a download has: its list, and then its clips.
+data Bundle { list: Text, entries: List<Entry> }
+
+// Returns none if a piece has no clip.
+fn bundle_of(pull: Pull) -> Frozen<Bundle>? {
+  var entries = List<Entry>()
+  for i, piece in pull.pieces {
+    name = (i + 1).zero_pad(4)
+    entries.push(Entry(name, try piece.clip))
+    if piece.underneath is some(clip) { entries.push(Entry("{name}-underneath", clip)) }
+  }
+
+  Frozen.of(Bundle { list: json.encode(pull), entries })
+}
+
+fn Bundle.tar_size(self) -> Size {
+  clips = @entries.sum(entry => tar.entry_size(entry.bytes.size()))
+  tar.entry_size(@list.size) + clips + tar.ending.size
+}
+
+fn download(_: SignedIn<Text>, edit out: Stream, request: Request, id: Str, selection: Selection) {
+  plan = read_plan(request, id, selection)
+  bundle = request.compute(() => bundle_of(plan.pull)) else {
+    Log.line("damaged video: {id} has frames that no sound source holds")
+    fail videos.damaged()
+  }
+
+  head = http.download("{id}-{selection.start}-{selection.end}.tar", [])
+  out.send_with(head, to => write_tar(edit to, bundle, plan.uploaded_at))
+}
+
+fn write_tar(edit to: BodyWriter, bundle: Bundle, modified: Moment) {
+  to.set_length(bundle.tar_size())
+
+  // This sends the status, so a video that fails from here on breaks the download off. It mustn't
+  // be refused for damage, since another source may hold the piece.
+  to.add_now(tar.header("pull.json", bundle.list.size, modified))
+  for chunk in bundle.list.bytes.chunks(1 << 16) { to.add(chunk) }
+  to.add(tar.padding(bundle.list.size))
+
+  for entry in bundle.entries {
+    to.add(tar.header(entry.name, entry.bytes.size(), modified))
+    write_clip(edit to, entry)
+    to.add(tar.padding(entry.bytes.size()))
+  }
+
+  to.add(tar.ending)
+}
+
+// Each video is opened for just one clip, so a pull from thousands of sources has one file open.
+fn write_clip(edit to: BodyWriter, entry: Entry) {
+  :sound(video) = videos.open(entry.file) else fail videos.damaged()
+  video.read_with(at: entry.bytes.start, max_bytes: entry.bytes.size(), chunk => to.add(chunk))
 }

@@ -1,6 +1,7 @@
 import random
 import server/scenarios { Reply, TestClient, anonymous, remove_file }
 import ./scenes { extent_at, extents_at, footage, hire, upload_frames, with_server }
+import ./tar
 
 with scenarios
 
@@ -37,6 +38,30 @@ fn Shelf.new() -> Shelf {
 fn Shelf.add_reel(self) -> Text { add(@ann, "source", "Reel", news_frames[10..100], width: 2) }
 
 fn Shelf.list(self, id: Str, query: Str) -> Reply { @pat.get("/files/{id}/pull?{query}") }
+
+fn Shelf.download(self, id: Str, query: Str) -> Reply { @pat.get("/files/{id}/pull/video?{query}") }
+
+// Expects a whole download of the list and the bytes that it names. Returns each clip's name and
+// size.
+fn Shelf.downloaded(self, id: Str, query: Str) -> List<(Text, Int)> {
+  (listed, reply) = (@list(id, query), @download(id, query))
+  expect reply.status() == 200 and reply.header("content-length") == "{reply.bytes().size}"
+  files = tar.unpack(reply.bytes())
+  expect files[0] == ("pull.json", listed.bytes())
+
+  var named = List<List<u8>>()
+  for i in 0..listed.int_at("pieces.size") {
+    for clip in ["pieces.{i}.clip", "pieces.{i}.underneath"] {
+      if listed.json_at(clip) == "null" { continue }
+      video = @pat.get("/files/{listed.text_at("{clip}.file")}/video").bytes()
+      bytes = "{clip}.with_handles.bytes"
+      named.push(copy video[listed.int_at("{bytes}.start")..listed.int_at("{bytes}.end")])
+    }
+  }
+
+  expect files[1..].map(((_, contents)) => copy contents) == named
+  files[1..].map(((name, contents)) => (copy name, Int(contents.size)))
+}
 
 fn lose_video(id: Str) { remove_file("data/videos/{id}") }
 
@@ -82,6 +107,9 @@ test "a whole program is pulled from its sources, and the rest from itself" {
       expect listed.text_at("pieces.{i}.clip.file") == file
       expect handles_in(listed)[i] == extent_at(listed, "pieces.{i}.clip")
     }
+
+    expect shelf.downloaded(shelf.news, "start=0&end=120")
+      == [("0001", 10), ("0002", 200), ("0003", 120), ("0004", 20)]
   })
 }
 
@@ -94,6 +122,8 @@ test "handles lengthen a source's clips as far as it goes, and not the program's
       == ["0..10 at 0..10", "0..65 at 0..260", "50..100 at 150..300", "100..120 at 100..120"]
     expect handles_in(shelf.list(shelf.news, "start=55&end=65&handles=1000"))
       == ["0..200 at 0..800", "0..100 at 0..300"]
+    expect shelf.downloaded(shelf.news, "start=0&end=120&handles=10")
+      == [("0001", 10), ("0002", 260), ("0003", 150), ("0004", 20)]
   })
 }
 
@@ -114,6 +144,8 @@ test "the clean pictures are underneath a long caption, if the list has the shot
       shelf.list(talk, "start=0&end=160&handles=5"),
       "pieces.1.underneath.with_handles",
     ) == "55..125 at 220..500"
+    expect shelf.downloaded(talk, "start=0&end=160")
+      == [("0001", 240), ("0002", 60), ("0002-underneath", 240), ("0003", 160)]
     expect pieces_in(shelf.list(talk, "start=70&end=160")) == [
       "70..120 untraced: Talk 70..120 at 70..120",
       "120..160 sourced: Harbor 120..160 at 480..640",
@@ -152,7 +184,16 @@ test "as videos are lost, a shot comes from the next source, then the program, a
     ] {
       lose_video(lost)
       expect pieces_in(shelf.list(shelf.news, "start=10&end=100")) == [first, news_pieces[2]]
+      if lost != shelf.news {
+        expect shelf.downloaded(shelf.news, "start=10&end=100").size == 2
+      }
     }
+
+    since = scenarios.checkpoint()
+    refused = shelf.download(shelf.news, "start=10&end=100")
+    expect refused.status() == 500 and refused.text_at("error") == "damaged_video"
+    expect since.log_lines().any(it => it.contains("damaged video") and it.contains(shelf.news))
+    expect shelf.downloaded(shelf.news, "start=60&end=100") == [("0001", 120)]
   })
 }
 
@@ -189,7 +230,8 @@ test "a pull is refused just as a passage is, and for bad handles" {
   with_server(() => {
     shelf = Shelf()
     bare = shelf.ann.call_with_bytes("POST", "/files?kind=program&title=Bare", "abcd").text_at("id")
-    expect anonymous().get("/files/{shelf.news}/pull?start=0&end=1").status() == 401
+    route = each("pull", "pull/video")
+    expect anonymous().get("/files/{shelf.news}/{route}?start=0&end=1").status() == 401
     for (id, query, status, code) in [
       ("unknown", "start=0&end=1", 404, "not_found"),
       (shelf.harbor[..], "start=0&end=1", 409, "not_a_program"),
@@ -197,13 +239,14 @@ test "a pull is refused just as a passage is, and for bad handles" {
       (shelf.news[..], "start=5&end=5", 400, "bad_span"),
       (shelf.news[..], "start=0&end=121", 400, "bad_span"),
     ] {
-      reply = shelf.list(id, query)
+      reply = shelf.pat.get("/files/{id}/{route}?{query}")
       expect reply.status() == status and reply.text_at("error") == code
       expect reply.body == shelf.pat.get("/files/{id}/passage?{query}").body
     }
 
     for handles in ["-1", "1001", "1.5", "few", ""] {
-      expect shelf.list(shelf.news, "start=0&end=120&handles={handles}").status() == 400
+      expect shelf.pat.get("/files/{shelf.news}/{route}?start=0&end=120&handles={handles}").status()
+        == 400
     }
   })
 }
