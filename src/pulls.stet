@@ -110,11 +110,15 @@ fn write_tar(edit to: BodyWriter, bundle: Bundle, modified: Moment) {
     to.add(tar.padding(entry.bytes.size()))
   }
 
+  // A check may have found that a video was wrong while or after its clip was read.
+  if bundle.entries.any(entry => videos.has_failed_check(entry.file)) { fail videos.damaged() }
   to.add(tar.ending)
 }
 
 // Each video is opened for just one clip, so a pull from thousands of sources has one file open.
 fn write_clip(edit to: BodyWriter, entry: Entry) {
   :sound(video) = videos.open(entry.file) else fail videos.damaged()
-  video.read_with(at: entry.bytes.start, max_bytes: entry.bytes.size(), chunk => to.add(chunk))
+  video.fail_if_changed(() => {
+    video.read_with(at: entry.bytes.start, max_bytes: entry.bytes.size(), chunk => to.add(chunk))
+  })
 }
