@@ -183,3 +183,15 @@ test "a disk that fails in the first clip breaks the download off" {
     expect ann.get(path).end is :truncated
   })
 }
+
+test "other requests go on while a pull waits for its client" {
+  with_server(() => {
+    shelf = Shelf()
+    (length, body) = shelf.download_with(() => {
+      expect shelf.ann.get(shelf.path).status() == 200
+      _ = upload(shelf.ann, "source", "New", "wxyz")
+    })
+
+    expect body.size == length
+  })
+}

@@ -16,6 +16,7 @@ data Totals is Json { traced: Int, ambiguous: Int, untraced: Int }
 data Trace is Json { totals: Totals }
 data Uses is Json { uses: List<json.RawJson> }
 data Survivors is Json { unique_frames: Int }
+data Pull is Json { pieces: List<json.RawJson> }
 
 const max_frames = 1_000_000
 const shot_frames = 1_000
@@ -81,6 +82,51 @@ fn put_frames(
   }).status()
 }
 
+// This program has the whole source in reverse order, in shots that are just long enough to match.
+fn check_longest_pull(api: web.Client) {
+  (shot_size, shots) = (25, max_frames / 25)
+  id = upload(api, "program", "m".repeat(max_frames))
+  status = put_frames(api, id, max_frames, 1, frame => {
+    source_fingerprint(max_frames - (frame / shot_size + 1) * shot_size + frame % shot_size)
+  })
+
+  check(status == some(200), "montage's frames")
+  listed = api.get("/files/{id}/pull?start=0&end={max_frames}&handles=1").text()
+  check(json.decode<Pull>(listed).pieces.size == shots, "wrong number of pieces")
+
+  tar = api.request("/files/{id}/pull/video?start=0&end={max_frames}&handles=1", web.Request {
+    max_body: 1 << 30,
+  }).body
+
+  names = exec.output("tar -xvf -", exec.Start { input_permit: exec.any_input() }, input: tar)
+  check(names.lines().size == 1 + shots, "wrong number of clips")
+  check(io.read_text("pull.json") == listed, "wrong list")
+  for number in 1..=shots {
+    start = max_frames - number * shot_size
+    clip = source_bytes(max(start - 1, 0), min(start + shot_size + 1, max_frames))
+    check(io.read_text("./{number.zero_pad(4)}") == clip, "wrong clip")
+  }
+}
+
+// The same still in two files is refused after about nine minutes.
+fn check_long_still(api: web.Client) {
+  ids = [upload(api, "source", "s".repeat(15_000)), upload(api, "program", "t".repeat(15_000))]
+  for id in ids {
+    check(put_frames(api, id, 15_000, 1, _ => 7) == some(200), "still's frames")
+  }
+
+  paths: List<Url> = [
+    "/files/{ids[1]}/passage?start=0&end=10",
+    "/files/{ids[1]}/pull?start=0&end=10",
+    "/files/{ids[1]}/pull/video?start=0&end=10",
+  ]
+
+  for path in paths {
+    reply = api.send(path, web.Request {})
+    check(reply.status() == some(422), "a long still wasn't refused")
+  }
+}
+
 fn main() {
   url = settings.url("URL") else panic("URL isn't set")
   var api = web.Client { site: web.site(url), timeout: 5m }, server = start()
@@ -119,5 +165,7 @@ fn main() {
   check(passage == source_bytes(998_050, 999_000), "wrong passage")
   checked = api.post("/files/{source}/check", :empty).parse_json<Checked>()
   check(not checked.is_damaged, "a sound video failed its check")
+  check_longest_pull(api)
+  check_long_still(api)
   check(exec.stop(server, :term, 10s) is :exited(0), "the server didn't stop cleanly")
 }
