@@ -3,8 +3,9 @@ import file_details
 import json
 import random
 import server/scenarios { TestClient, remove_file, write_file }
-import ./model { Archive }
+import ./model { Archive, Lineup, Shot }
 import ./scenes { extents_at, footage, hire, upload, upload_frames, with_server }
+import ./tar
 
 with scenarios
 
@@ -370,6 +371,37 @@ fn Mirror.expect_downloads(self) {
   }
 }
 
+// Pulls all of the program that has the most offers.
+fn Mirror.expect_pull(self) {
+  id = @held.find_where(it => it.id == @passages[0].program) else panic("it was uploaded")
+  size = @archive.files[id].reel.size
+  listed = @ann.get("/files/{@held[id].id}/pull?start=0&end={size}")
+  shots = @archive.pull(id, 0, size)
+  expect List.filled_by(listed.int_at("pieces.size"), i => listed.text_at("pieces.{i}.status"))
+    == shots.map(shot => copy shot.status)
+
+  download = @ann.get("/files/{@held[id].id}/pull/video?start=0&end={size}")
+  if @archive.files[id].is_damaged and shots.any(shot => shot.place is none) {
+    expect is_refused_as_damaged(download)
+    return
+  }
+
+  var expected: List<Text> = [listed.body]
+  for shot in shots {
+    expected.push(@on_disk(shot, shot.place else Lineup { source: id, shift: 0 }))
+    if shot.underneath is some(place) { expected.push(@on_disk(shot, place)) }
+  }
+
+  expect tar.unpack(download.bytes()).map(((_, contents)) => contents.utf8_lossy()) == expected
+}
+
+// A video's frames follow its title, which is one digit.
+fn Mirror.on_disk(self, shot: Shot, place: Lineup) -> Text {
+  video = @held[place.source].on_disk else panic("a sound file has a video")
+  width = @archive.files[place.source].width
+  video[1 + (shot.start + place.shift) * width..1 + (shot.end + place.shift) * width]
+}
+
 fn Mirror.traces_and_uses(self) -> List<Text> {
   @archive.programs().map(i => @ann.get("/files/{@held[i].id}/trace").body)
     + @held.map(it => @ann.get("/files/{it.id}/uses").body)
@@ -388,6 +420,7 @@ test "whatever happens to the videos, the server says what the model does" (seed
       mirror.expect_descriptions()
       mirror.expect_unique_passages()
       mirror.expect_downloads()
+      mirror.expect_pull()
     }
 
     expect mirror.traces_and_uses() == reports
