@@ -1,9 +1,10 @@
 // Cuts a passage of a program into pieces, and says where to get each one.
 import json { Json }
+import ./alignment { is_covered }
 import ./candidates { Candidate }
 import ./comparison { Comparison, Related }
-import ./frames { Extent, Frames, Span, stretches }
-import ./places { Place, choose_places }
+import ./frames { Extent, Frames, Span, differing, stretches }
+import ./places { Place, choose_places, holds_at, is_held, is_place_of }
 import ./state { State }
 
 // How many spare frames an editor wants at each end of a clip.
@@ -27,6 +28,84 @@ pub Status is Json
 pub data Piece { frames: Span, bytes: Span, status: Status, clip: Clip?, underneath: Clip? }
 pub Piece is Json { writes_null = true }
 
+// Whether it has the source's own offsets for a piece that's `shift` frames on, and for its
+// handles.
+spec fn Clip.is_cut_from(
+  self,
+  source: Related,
+  shift: Int,
+  program: Frames,
+  piece: Span,
+  handles: Int,
+) -> Bool {
+  wider = @with_handles.frames
+  @file == source.id
+    and @frames.start == piece.start + shift
+    and @frames.end == piece.end + shift
+    and source.frames.are_at(@frames, @bytes)
+    and @differing_frames == differing(program, piece, source.frames, shift)
+    and wider.start == max(@frames.start - handles, 0)
+    and wider.end == min(@frames.end + handles, source.frames.count())
+    and source.frames.are_at(wider, @with_handles.bytes)
+}
+
+// Whether the spans have each frame of the passage, once and in order.
+pub spec fn fill(spans: [Span], passage: Span) -> Bool {
+  spans.size > 0 and spans[spans.size - 1].end == passage.end and every i, span in spans {
+    span.start == (if i == 0 { passage.start } else { spans[i - 1].end })
+  }
+}
+
+spec fn is_status_of(status: Status, frame: Int, found: Comparison, damaged: Set<Text>) -> Bool {
+  if any it in found.related { not damaged.has(it.id) and is_covered(frame, it.matches) } {
+    status is :sourced
+  } else if is_held(frame, found.related) {
+    status is :damaged
+  } else if found.pictures.get(frame)?.is_filler == some(true) {
+    status is :filler
+  } else {
+    status is :untraced
+  }
+}
+
+// Whether each of its frames has its status, and its clips are exact and from sound files.
+pub spec fn Piece.is_exact(
+  self,
+  id: Str,
+  found: Comparison,
+  damaged: Set<Text>,
+  handles: Int,
+) -> Bool {
+  has_its_status = every frame in @frames.start..@frames.end {
+    is_status_of(@status, frame, found, damaged)
+  }
+
+  has_its_clip = match @clip {
+    none => @status is not :sourced and damaged.has(id)
+    some(clip) if @status is :sourced => any source in found.related {
+      shift = clip.frames.start - @frames.start
+      not damaged.has(source.id)
+        and clip.is_cut_from(source, shift, found.frames, @frames, handles)
+        and every frame in @frames.start..@frames.end { holds_at(source, shift, frame) }
+    }
+    some(clip) => not damaged.has(id)
+      and clip.file == id
+      and (clip.frames, clip.bytes, clip.differing_frames) == (@frames, @bytes, 0)
+      and (clip.with_handles.frames, clip.with_handles.bytes) == (@frames, @bytes)
+  }
+
+  is_exact_underneath = if @underneath is some(clip) {
+    @status is :untraced and any source in found.related {
+      shift = clip.frames.start - @frames.start
+      not damaged.has(source.id) and clip.is_cut_from(source, shift, found.frames, @frames, handles)
+    }
+  } else {
+    true
+  }
+
+  found.frames.are_at(@frames, @bytes) and has_its_status and has_its_clip and is_exact_underneath
+}
+
 // `found` compares the program `id` with the sources, and `damaged` has the files not to pull from.
 pub fn cut(
   state: State,
@@ -36,6 +115,9 @@ pub fn cut(
   passage: Span,
   handles: Handles,
 ) -> List<Piece> {
+  claim fill(result.map(piece => piece.frames), passage)
+  claim every piece in result { piece.is_exact(id, found, damaged, handles) }
+
   sound = found.related.filter(source => not damaged.has(source.id))
   lost = found.related.filter(source => damaged.has(source.id))
   shots = find_shots(found, passage, sound, lost)
@@ -50,7 +132,10 @@ pub fn cut(
 
     underneath = place_underneath(shots, i)
       .map(it => source_clip(state, found.frames, frames, sound[it.source], it.shift, handles))
-    Piece { frames, bytes: extent.bytes, status, clip, underneath }
+    prove every frame in frames.start..frames.end { is_status_of(status, frame, found, damaged) }
+    piece = Piece { frames, bytes: extent.bytes, status, clip, underneath }
+    prove piece.is_exact(id, found, damaged, handles)
+    piece
   })
 }
 
@@ -58,6 +143,15 @@ pub fn cut(
 data Shot { frames: Span, status: Status, place: Place? }
 
 fn find_shots(found: Comparison, passage: Span, sound: [Related], lost: [Related]) -> List<Shot> {
+  claim fill(result.map(shot => shot.frames), passage)
+  claim every shot in result { (shot.status is :sourced) == (shot.place is not none) }
+  claim every shot in result, frame in shot.frames.start..shot.frames.end {
+    frame < found.pictures.size
+      and is_place_of(shot.place, frame, sound)
+      and shot.status
+        == status_of(shot.place is not none, is_held(frame, lost), found.pictures[frame].is_filler)
+  }
+
   places = choose_places(found.frames, passage, sound)
   is_lost = held_frames(passage, lost)
   findings = List.filled_by(passage.size(), i => {
@@ -80,14 +174,20 @@ table status_of(is_in_sound_source: Bool, is_in_damaged_source: Bool, is_filler:
 
 // Returns whether any of the sources holds each frame of the passage.
 fn held_frames(passage: Span, sources: [Related]) -> List<Bool> {
-  var is_held = List.filled(passage.size(), false)
-  for found in sources.flat_map(source => source.matches) {
+  claim result.size == passage.size()
+  claim every i, it in result { it == is_held(passage.start + i, sources) }
+
+  var held = List.filled(passage.size(), false)
+  matches = sources.flat_map(source => source.matches)
+  for done, found in matches {
+    invariant every i, it in held { it == is_covered(passage.start + i, matches[..done]) }
+
     for frame in max(found.frames.start, passage.start)..min(found.frames.end, passage.end) {
-      is_held[frame - passage.start] = true
+      held[frame - passage.start] = true
     }
   }
 
-  is_held
+  held
 }
 
 // A long caption leaves a hole in a shot, and the source has the clean pictures.
@@ -104,6 +204,8 @@ fn source_clip(
   shift: Int,
   handles: Handles,
 ) -> Clip {
+  claim result.is_cut_from(source, shift, program, piece, handles)
+
   Candidate { file, frames, bytes, differing_frames } = Candidate(program, piece, source, shift)
   with_handles = source.frames.extent(Span {
     start: max(frames.start - handles, 0),

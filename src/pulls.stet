@@ -1,12 +1,14 @@
 // The routes by which a producer gets any passage of a program from its sources, across its cuts.
 import error
+import io
 import json { Json }
 import server/http { BodyWriter, Request, Response, SignedIn, Stream }
 import server/verbs { Verbs }
-import ./comparison { compare_with_sources }
+import ./alignment { is_covered }
+import ./comparison { compare, compare_with_sources }
 import ./frames { Span }
 import ./inputs { passage_of }
-import ./pieces { Clip, Handles, Piece }
+import ./pieces { Clip, Handles, Piece, fill }
 import ./state { State, database }
 import ./tar
 import ./videos
@@ -25,6 +27,25 @@ data Pull is Json { frames: Span, bytes: Span, pieces: List<Piece> }
 data Plan { pull: Pull, depends_on: List<Text>, uploaded_at: Moment }
 
 fn plan_pull(state: State, damaged: Set<Text>, id: Str, selection: Selection) -> Plan {
+  claim if succeeds {
+    pull = result.pull
+    pull.frames.start == selection.start
+      and pull.frames.end == selection.end
+      and fill(pull.pieces.map(piece => piece.frames), pull.frames)
+      and compare(state, id, [:source]) returns found
+      and found.frames.are_at(pull.frames, pull.bytes)
+      and every piece in pull.pieces { piece.is_exact(id, found, damaged, selection.handles) }
+  }
+
+  // It names the program, and each source that holds any of the passage.
+  claim if succeeds {
+    result.depends_on.any(file => file == id)
+      and compare(state, id, [:source]) returns found
+      and every source in found.related, frame in selection.start..selection.end {
+        if is_covered(frame, source.matches) { result.depends_on.has(source.id) }
+      }
+  }
+
   frames = passage_of(state, id, selection.start, selection.end)
   found = compare_with_sources(state, id)
   holders = found.related.filter(source => source.matches.any(it => it.frames.overlaps(frames)))
@@ -67,8 +88,19 @@ fn Entry.new(name: Str, clip: Clip) -> Entry {
 // What a download has: its list, and then its clips.
 data Bundle { list: Text, entries: List<Entry> }
 
+spec fn bytes_named(clip: Clip?) -> [(Text, Span)] {
+  if clip is some(it) { [(it.file, it.with_handles.bytes)] } else { [] }
+}
+
 // Returns none if a piece has no clip.
 fn bundle_of(pull: Pull) -> Frozen<Bundle>? {
+  claim (result is none) == pull.pieces.any(piece => piece.clip is none)
+  claim if result is some(bundle) {
+    bundle.list == json.encode(pull)
+      and bundle.entries.map(entry => (entry.file, entry.bytes))
+        == pull.pieces.flat_map(piece => bytes_named(piece.clip) + bytes_named(piece.underneath))
+  }
+
   var entries = List<Entry>()
   for i, piece in pull.pieces {
     name = (i + 1).zero_pad(4)
@@ -96,6 +128,8 @@ fn download(_: SignedIn<Text>, edit out: Stream, request: Request, id: Str, sele
 }
 
 fn write_tar(edit to: BodyWriter, bundle: Bundle, modified: Moment) {
+  claim before write_clip(_, _) { BodyWriter.add_now returned _ }
+
   to.set_length(bundle.tar_size())
 
   // This sends the status, so a video that fails from here on breaks the download off. It mustn't
@@ -117,6 +151,13 @@ fn write_tar(edit to: BodyWriter, bundle: Bundle, modified: Moment) {
 
 // Each video is opened for just one clip, so a pull from thousands of sources has one file open.
 fn write_clip(edit to: BodyWriter, entry: Entry) {
+  // It asks the disk for just the entry's bytes, from a video that was sound when it was opened.
+  claim if succeeds { io.File.read_with returned _ }
+  claim before videos.open(file) { file == entry.file }
+  claim before io.File.read_with(_, at, max_bytes, _) {
+    at == entry.bytes.start and at + max_bytes == entry.bytes.end
+  }
+
   :sound(video) = videos.open(entry.file) else fail videos.damaged()
   video.fail_if_changed(() => {
     video.read_with(at: entry.bytes.start, max_bytes: entry.bytes.size(), chunk => to.add(chunk))
