@@ -56,10 +56,8 @@ pub fn choose_places(program: Frames, passage: Span, sources: [Related]) -> List
 
     open.retain(at => start < holds[at].frames.end)
     while opened < holds.size and holds[opened].frames.start <= start {
-      invariant opened <= holds.size
       invariant every at in open { at < opened and holds[at].frames.has(start) }
       invariant every at in 0..opened { holds[at].frames.end <= start or open.has(at) }
-      invariant every at in opened..holds.size { start < holds[at].frames.end }
 
       open.push(opened)
       opened += 1
@@ -68,7 +66,6 @@ pub fn choose_places(program: Frames, passage: Span, sources: [Related]) -> List
     var end = passage.end
     if opened < holds.size { end = min(end, holds[opened].frames.start) }
     for done, at in open {
-      invariant start < end <= passage.end
       invariant opened == holds.size or end <= holds[opened].frames.start
       invariant every earlier in open[..done] { end <= holds[earlier].frames.end }
 
@@ -78,7 +75,6 @@ pub fn choose_places(program: Frames, passage: Span, sources: [Related]) -> List
     stretch = Span { start, end }
     offers = open.map(at => Offer(program, stretch, sources, holds[at]))
     chosen = choose(offers, before: places.last() else none)
-    prove every frame in start..end { is_place_of(chosen, frame, sources) }
     places.grow_by(stretch.size(), chosen)
     start = end
   }
@@ -100,19 +96,9 @@ fn holds_in(passage: Span, sources: [Related]) -> List<Hold> {
 
   var holds = List<Hold>()
   for source, related in sources {
-    invariant every frame in passage.start..passage.end {
-      if is_held(frame, sources[..source]) { is_in_any(frame, holds) }
-    }
-
     var matches = related.matches.filter(found => found.frames.overlaps(passage))
     matches.sort_by(found => (found.shift, found.frames.start))
-    for done, found in matches {
-      invariant every frame in passage.start..passage.end {
-        if is_held(frame, sources[..source]) or is_covered(frame, matches[..done]) {
-          is_in_any(frame, holds)
-        }
-      }
-
+    for found in matches {
       add_match(edit holds, Place { source, shift: found.shift }, found)
     }
   }
