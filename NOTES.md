@@ -48,17 +48,18 @@ None.
 - **A place** is a source, lined up one way against a program. It holds each frame that its matches
   cover.
 - **A pull** cuts a passage wherever the set of sound places that hold a frame changes. A stretch
-  that has one is `sourced`, from the best source and place that it would get as a passage by itself.
-  But it stays at the place of the stretch just before, if that's in the same source, holds it and
-  differs no more. Any other frame comes from the program, and is `damaged` if a damaged source holds
-  it, or else `filler` or `untraced`. Neighbors with the same status and place are one **piece**.
+  that has one is `sourced`, from the best source and place that it would get as a passage by
+  itself. But it stays at the place of the stretch just before, if that's in the same source, holds
+  it and differs no more. Any other frame comes from the program, and is `damaged` if a damaged
+  source holds it, or else `filler` or `untraced`. Neighbors with the same status and place are one
+  **piece**.
 - **Handles** are 0 to 1,000 spare frames at each end of a source's clip, as far as the source goes.
   A clip from the program gains none.
 - **Underneath** an `untraced` piece that's directly between two `sourced` pieces of the same list
   and the same place is a clip of that source's frames between them. The piece keeps its own clip.
 - **A pull's download** is one tar file, of its list and then its clips. It gets 500 `damaged_video`
-  if a piece would come from a damaged program, whose `clip` is null in the list. If a video fails or
-  is removed partway, either the right bytes still arrive or it breaks off short of its length.
+  if a piece would come from a damaged program, whose `clip` is null in the list. If a video fails
+  or is removed partway, either the right bytes still arrive or it breaks off short of its length.
 
 ## Other rules
 - There's one archive, which every member sees. Nobody signs up by themselves, and an admin can't

@@ -2,8 +2,8 @@
 
 An HTTP video archive that traces finished programs back to the recordings they were cut from.
 Archivists upload videos, each with a fingerprint and a byte offset for every frame. Producers
-download any passage of a program from its best source, and archivists see which footage survives
-in only one file. The server never decodes a video.
+pull any passage of a program from its best sources, and archivists see which footage survives in
+only one file. The server never decodes a video.
 
 ## Running it
 
@@ -33,6 +33,9 @@ api /files/$NEWS/frames -X PUT --json "$(frames 0 a3 a4 cc a6 a7 a8 ff)"
 
 api /files/$NEWS/trace                          # 6 frames traced, and 2 untraced
 api "/files/$NEWS/passage/video?start=2&end=5"  # DEF
+api "/files/$NEWS/pull?start=0&end=8"           # 3 pieces: filler, sourced and untraced
+api "/files/$NEWS/pull/video?start=0&end=8&handles=1" -o pull.tar
+tar -xOf pull.tar 0002; echo                    # BCDEFGHI
 api /files/$TAPE/unique                         # frames 0 to 2, and 8 to 10
 ```
 
@@ -49,12 +52,42 @@ api /files/$TAPE/unique                         # frames 0 to 2, and 8 to 10
 - A passage is **unique** if it isn't filler and no match with another sound file covers it. A match
   covers its mismatches too.
 
+## Pulling a passage
+
+A pull gets any passage of a program, across its cuts. Its list has the passage's `frames` and
+`bytes`, and its `pieces` in order. Each piece has its `frames` and `bytes` in the program, a
+`status`, a `clip` and `underneath`.
+
+| Status | Its frames | Its clip is from |
+|-|-|-|
+| `sourced` | A sound source holds them | The best such source |
+| `damaged` | Only damaged sources hold them | The program |
+| `filler` | No source holds them, and they're filler | The program |
+| `untraced` | No source holds them | The program |
+
+A clip has the `file`, `title`, `frames`, `bytes` and `differing_frames`. Its `with_handles` has the
+`frames` and `bytes` with `handles` more frames at each end (0 to 1,000, and 0 by default), as far
+as the source goes. A clip from the program gains none, and is null if the program is damaged.
+NOTES.md says just where a passage is cut, and which source is best.
+
+A long caption leaves an `untraced` hole in a shot. If the list has that shot directly on both
+sides, `underneath` is a clip of the source's frames between them. Fingerprints can't tell a caption
+from a cutaway, so **look at both clips:** the one underneath is either the clean pictures, or
+footage that the program never showed.
+
+The download is an uncompressed tar file. It has the list as `pull.json`, and then each clip's
+`with_handles` bytes, as `0001`, `0002`, `0002-underneath` and so on. Go by its own list, since the
+archive may have changed since you asked for one. It gets 500 `damaged_video` if a piece's clip is
+null. If a video fails or is removed partway, either the right bytes still arrive or **the download
+breaks off short of its `Content-Length`.** It can't be resumed, so ask again. A clip of 8 GiB or
+more has its size in binary, as GNU tar writes it.
+
 ## Damaged videos
 
-A file is **damaged** while its video is missing or has the wrong size, and from a failed check
-until a later check passes or its bytes are uploaded again. Otherwise it's **sound**. Each
-description of a file has `is_damaged`, and `checked_at`, which is the time of its last check or
-null. A passage's sources and the entries of `GET /unique` have `is_damaged` too.
+A file is **damaged** while its video is missing, has the wrong size or can't be looked up, and from
+a failed check until a later check passes or its bytes are uploaded again. Otherwise it's **sound**.
+Each description of a file has `is_damaged`, and `checked_at`, which is the time of its last check
+or null. A passage's sources and the entries of `GET /unique` have `is_damaged` too.
 
 A damaged file doesn't count as a second copy, and its own unique passages show what may be lost.
 A download from it gets 500 `damaged_video`, so a passage comes from its best sound source, and is
@@ -64,10 +97,11 @@ upload its video again. If you put it back on the disk after a failed check, che
 ## Limits
 
 - **Damage that keeps a video's size is only found by a check,** and nothing checks by itself. Until
-  then the file counts as sound, and its wrong bytes are served. So check each file now and then, and
-  before you give up another copy of its footage. A check replies once it has read the whole video.
-- **A famous shot looks like a title sequence.** Once it's in `common_in_files` files it's filler, so
-  it makes no uses, and an empty `uses` doesn't show that it was never used. The same reply's
+  then the file counts as sound, and its wrong bytes are served. So check each file now and then,
+  and before you give up another copy of its footage. A check replies once it has read the whole
+  video.
+- **A famous shot looks like a title sequence.** Once it's in `common_in_files` files it's filler,
+  so it makes no uses, and an empty `uses` doesn't show that it was never used. The same reply's
   `common` lists the `frames` and `bytes` of each such stretch. An archivist should look at it, and
   **mark it as footage or as filler.** Footage gets its uses back, and either mark takes it off the
   list.
@@ -77,9 +111,9 @@ upload its video again. If you put it back on the disk after a failed check, che
   the number as low as your captions allow. At 0, every frame that differs counts, captions too.
 - **A long still gets 422 `too_repetitive`,** from every report that meets it. It takes nine minutes
   of one fingerprint in two files, 90 seconds cut from an hour, or three or four minutes of bars in
-  nine tapes. Mark the still as filler, at the frame that the message names. It's then neither traced
-  nor listed as unique, so keep your own note of a locked-off shot. If there's no still there, the
-  policy is too loose, so raise `min_run` or lower `max_mismatches`.
+  nine tapes. Mark the still as filler, at the frame that the message names. It's then neither
+  traced nor listed as unique, so keep your own note of a locked-off shot. If there's no still
+  there, the policy is too loose, so raise `min_run` or lower `max_mismatches`.
 
 ## Routes
 
@@ -97,6 +131,8 @@ An archivist may do all that a producer may, and an admin all that an archivist 
 | `GET /files/:id/uses` | producer | Lists where programs use a file's footage, and the `common` stretches that are taken for filler |
 | `GET /files/:id/passage?start=&end=` | producer | Lists the sources that hold all those frames, best first, with damaged ones last |
 | `GET /files/:id/passage/video?start=&end=` | producer | Sends the best sound source's bytes, which the `x-source-file`, `-frames` and `-bytes` headers identify |
+| `GET /files/:id/pull?start=&end=&handles=` | producer | Cuts those frames into pieces, and says where to get each |
+| `GET /files/:id/pull/video?start=&end=&handles=` | producer | Sends that list and its clips as a tar file |
 | `GET /policy`, `GET /marks` | producer | Shows what counts as a match and as filler |
 | `POST /files?kind=&title=` | archivist | Uploads the body as a `source` or a `program`, of up to 1 TiB |
 | `PUT /files/:id/frames` | archivist | Sets up to a million `frames`, and optionally the byte at which the last one `end`s |
@@ -108,8 +144,10 @@ An archivist may do all that a producer may, and an admin all that an archivist 
 | `GET /members`, `POST /members`, `DELETE /members/:id` | admin | A member has a `name`, a `password` and a `role` |
 
 Frame lists stay in memory, at about 20 bytes a frame, and each report reads them all. In an archive
-of 15 million frames, a report on a file of a million takes 2 to 4 seconds. A list of unique passages
-also looks up every video on the disk, which adds about 30 ms for 10,000 files on a local one.
+of 15 million frames, a report on a file of a million takes 2 to 4 seconds. A list of unique
+passages also looks up every video on the disk, which adds about 30 ms for 10,000 files on a local
+one. A pull of a million frames in 40,000 pieces is listed in about a second, or two if one of its
+files is damaged. One of a million pieces, which takes a `min_run` of 1, needs 1 to 3 GB of memory.
 
 ## What's proved and what's tested
 
@@ -130,14 +168,19 @@ every archive, but only the reports that are returned. That a valid request gets
   it, at the place that the longest one gives. It's traced, ambiguous or untraced as defined above.
 - A file's uses have each frame of a program that a match covers, once, at the place that the
   longest match gives. They have no other frames, and a use is only split at a cut or a gap.
-- `common` has exactly the frames that are in at least `common_in_files` files, aren't black and have
-  no mark. Its stretches are in order, and no two touch.
+- `common` has exactly the frames that are in at least `common_in_files` files, aren't black and
+  have no mark. Its stretches are in order, and no two touch.
 - A passage is offered from each source whose matches cover all of it at one place, and from no
   other. Of several such places, it's one with the fewest differing frames. The sources are ranked
   by fewest differing frames, then most bytes, and then lowest id. The last step, which says which
   are damaged and moves them to the end, is only tested.
 - A file's unique passages are exactly the frames that aren't filler, and that no match covers with
   any other file but those that were found to be damaged. Finding those is only tested.
+- A pull has every frame of the passage once and in order, each with the status that's defined
+  above. A `sourced` piece is from a place that holds all of it, so no frame comes from the program
+  while a sound source holds it. Handles are as long as was asked, or as the source allows. No clip
+  is from a file that was found to be damaged, and one is null just when it would be from such a
+  program. Finding which files are damaged is only tested.
 
 **Proved of the routes:**
 - All of them need a sign-in, except `POST /login` and `GET /healthz`.
@@ -156,6 +199,9 @@ every archive, but only the reports that are returned. That a valid request gets
   just that source's range of bytes.
 - A passage's download is only refused for damage after it has tried to open each of its sources.
   That a sound one does open is only tested.
+- What's picked for a pull's download is its list, and then just the ranges that the list names, in
+  order. For a range, it asks the disk for just those bytes of that file. That all of them are
+  written into the tar, under their names, is only tested.
 - An upload only sets a failed check aside once its own bytes are in place. A check can't overturn
   an upload or another check that was recorded since it last looked at the file's record. That it
   looks before it reads the video, and that it judges the bytes rightly, are only tested.
@@ -166,10 +212,14 @@ every archive, but only the reports that are returned. That a valid request gets
   on drawn archives that have marks and common filler. On the simulated server, it says which files
   are damaged, what's unique and what each download sends, as videos are damaged, put back, checked
   and uploaded again.
+- Against the same model: where a pull is cut and joined, that each piece is from the best place,
+  and when there's a clip underneath.
 - By examples: reading requests and writing replies, saving the frames, marks and policy that were
   sent, that lower ids are earlier uploads, that a download sends its source's bytes, and the pages
   of `GET /unique`.
 - On a simulated machine: that videos outlast crashes, power cuts, disk faults and a restore of the
   store, that callers can act at the same time, even during a check, and which roles may call each
-  route. test/run.stet runs the built server on files of a million frames and 200 MB. slow/check.sh,
-  which the gate doesn't run, checks a video of 40 GiB.
+  route. A pull arrives right or breaks off there, as its videos are damaged or removed partway.
+- On the built server: test/run.stet has files of a million frames and 200 MB, and unpacks a pull of
+  40,000 pieces with tar. The gate doesn't run slow/check.sh, which checks a video of 40 GiB, or
+  slow/pull.sh, which pulls a clip of over 8 GiB.

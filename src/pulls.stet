@@ -151,7 +151,7 @@ fn write_tar(edit to: BodyWriter, bundle: Bundle, modified: Moment) {
 
 // Each video is opened for just one clip, so a pull from thousands of sources has one file open.
 fn write_clip(edit to: BodyWriter, entry: Entry) {
-  // It asks the disk for just the entry's bytes, from a video that was sound when it was opened.
+  // It asks the disk for just the entry's bytes.
   claim if succeeds { io.File.read_with returned _ }
   claim before videos.open(file) { file == entry.file }
   claim before io.File.read_with(_, at, max_bytes, _) {
