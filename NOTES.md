@@ -1,7 +1,12 @@
 # Notes
 
 ## Open questions about the spec
-None.
+1. **Should a dub stand in when no sound original has the footage?** The ticket for dubs says that
+   downloads and pulls pass over them. There, that would break rules 8 and 10, which it doesn't
+   name. So the rules are kept: a sound dub is sent for a passage whose originals are all damaged,
+   and a pull takes from one the frames that no sound original holds.
+2. **Should a passage that only dubs hold be downloadable?** No rule says so, so it follows the
+   ticket and gets 409 `no_source`, though its list shows the dubs and a pull takes it from them.
 
 ## Rules that must always hold
 1. Two files are said to share footage only if a long enough run of frames agrees, with no more than
@@ -20,6 +25,8 @@ None.
     while a sound source holds it.
 11. A pull that arrives whole has exactly the bytes that its own list names, and none from a file
     that was damaged when it began.
+12. A source's `is_dub` stays as an archivist last set it, through restarts, checks, new frames and
+    repeat uploads.
 
 ## Rules that the owner has settled
 - **Black** is the all-zero fingerprint. Archivists mark any other black as filler.
@@ -37,9 +44,12 @@ None.
   frames does find it, and so does a pull.
 - **Ambiguous** means that two sources have the frame, or that one has it in two places whose
   matches are equally long.
-- **The best source,** of the sound ones that hold the whole passage, differs from it in the fewest
-  frames. Next it's the one that spends the most bytes on it, and then the first uploaded. Damaged
-  sources are listed after the sound ones, in that same order.
+- **A dub** is a source that an archivist has flagged as a copy, with or without its frames. Any
+  other source is an **original**. A program can't be flagged. The flag only affects a passage's
+  list, its download and pulls.
+- **The best source,** of the sound originals that hold the whole passage, differs from it in the
+  fewest frames. Next it's the one that spends the most bytes on it, and then the first uploaded.
+  The list goes on with the sound dubs, and then all the damaged sources, each in that same order.
 - **A file is damaged** while its video is missing, has the wrong size, or can't be looked up by the
   disk. It's also damaged from a failed check until a later check passes, or its bytes are uploaded
   again. Otherwise it's **sound**. Nothing checks by itself.
@@ -47,12 +57,12 @@ None.
   `too_repetitive`, even for a passage elsewhere in the file. No report is ever partial.
 - **A place** is a source, lined up one way against a program. It holds each frame that its matches
   cover.
-- **A pull** cuts a passage wherever the set of sound places that hold a frame changes. A stretch
-  that has one is `sourced`, from the best source and place that it would get as a passage by
-  itself. But it stays at the place of the stretch just before, if that's in the same source, holds
-  it and differs no more. Any other frame comes from the program, and is `damaged` if a damaged
-  source holds it, or else `filler` or `untraced`. Neighbors with the same status and place are one
-  **piece**.
+- **A pull** cuts a passage wherever the set of sound originals' places that hold a frame changes. A
+  stretch that has one is `sourced`, from the best source and place that it would get as a passage
+  by itself. But it stays at the place of the stretch just before, if that's in the same source,
+  holds it and differs no more. A frame that no sound source holds comes from the program, and is
+  `damaged` if a damaged source holds it, or else `filler` or `untraced`. Neighbors with the same
+  status and place are one **piece**.
 - **Handles** are 0 to 1,000 spare frames at each end of a source's clip, as far as the source goes.
   A clip from the program gains none.
 - **Underneath** an `untraced` piece that's directly between two `sourced` pieces of the same list
@@ -88,6 +98,12 @@ None.
 - A passage that spans a cut, or has an untraced frame, has no source, and its download gets 409
   `no_source`, whose message points to the pull list. A download or a clip is the video's bytes as
   they are, with no container around them.
+- A passage whose originals are all damaged is sent from the first sound dub in its list. One that
+  only dubs hold, sound or not, gets 409 `no_source`.
+- In a pull, each run of frames that no sound original holds is cut and chosen among the sound dubs,
+  by the same rules. Such a piece is `sourced` like any other. So it has nothing underneath, even if
+  it's a long caption in an original's shot, and a hole between two of them has the dub underneath.
+  A frame that only a damaged dub holds is `damaged`.
 - A pull's download never changes its list once it has begun, even if another source could stand in.
   It also breaks off if a video is written to while its clip is being read, or fails a check before
   the last clip has been sent. It can't be resumed.
