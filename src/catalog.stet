@@ -17,6 +17,7 @@ pub fn add_routes(edit router: http.Router<Text>) {
   router.read("GET /files", list)
   router.read("GET /files/:id", show)
   router.stream("GET /files/:id/video", download)
+  router.write("PUT /files/:id/dub", set_dub)
   router.write("DELETE /files/:id", remove)
 
   // Any limit on CPU time would be a limit on a video's size. A check yields after every chunk.
@@ -45,12 +46,13 @@ data FileView {
   frame_count: Size?,
   is_damaged: Bool,
   checked_at: Moment?,
+  is_dub: Bool,
 }
 
 FileView is Json { writes_null = true }
 
 fn view(state: State, id: Str, file: File, is_damaged: Bool) -> FileView {
-  File { kind, title, video, uploaded_at, checks } = file
+  File { kind, title, video, uploaded_at, checks, is_dub } = file
   frame_count = state.frames.read(id, frames => frames.count())
   FileView {
     id,
@@ -62,6 +64,7 @@ fn view(state: State, id: Str, file: File, is_damaged: Bool) -> FileView {
     frame_count,
     is_damaged,
     checked_at: checks.last_at,
+    is_dub,
   }
 }
 
@@ -180,6 +183,22 @@ fn refusal(problem: BadFrames) -> error.Error {
   }
 
   error.bad_request(reason, code: "bad_frames")
+}
+
+data DubFlag is Json { is_dub: Bool }
+
+fn set_dub(archivist: Archivist, request: Request, id: Str, flag: DubFlag) -> Response {
+  is_damaged = error.found(videos.is_damaged(id))
+  database.write(request, archivist.caller, (state, tx) => {
+    check_archivist(tx)
+    file = File { ..error.found(state.files.get(id)), is_dub: flag.is_dub }
+    if file.kind is not :source {
+      fail error.conflict("Only a source can be a dub.", code: "not_a_source")
+    }
+
+    state.files.put(id, file)
+    http.json_of(200, view(state, id, file, is_damaged))
+  })
 }
 
 // A video never changes, so this serves any range that's asked for, as a player needs.

@@ -1,6 +1,5 @@
-import random
 import server/scenarios { Reply, TestClient, anonymous, remove_file }
-import ./scenes { extent_at, extents_at, footage, hire, upload_frames, with_server }
+import ./scenes { add, extent_at, extents_at, footage, hire, with_server }
 import ./tar
 
 with scenarios
@@ -13,16 +12,6 @@ const market_frames: List<u64> = footage(1000, 1100)
 
 const news_frames: List<u64> =
   List.filled(10, u64(0)) + harbor_frames[5..55] + market_frames[60..100] + footage(2000, 2020)
-
-// Each title gets its own bytes, which don't repeat at any short distance.
-fn video_of(title: Str, size: Size) -> List<u8> {
-  var rng = random.new(u64(title.bytes.sum(letter => Int(letter))))
-  List.filled_by(size, _ => u8(rng.below(256)))
-}
-
-fn add(ann: TestClient, kind: Str, title: Str, frames: [u64], width: Size = 1) -> Text {
-  upload_frames(ann, kind, title, video_of(title, frames.size * width), frames, width)
-}
 
 fn Shelf.new() -> Shelf {
   ann = hire("ann", "archivist")

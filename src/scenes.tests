@@ -1,5 +1,6 @@
 // Helpers for the tests that run the real server on a simulated network, disk and clock.
 import json
+import random
 import server/scenarios { TestClient, anonymous, as_user }
 import ./frames { Fingerprint, Frame }
 import ./main
@@ -66,6 +67,21 @@ pub fn mark(
     "/marks",
     body.object("frames", json.object().put("start", start).put("end", end)).finish(),
   )
+}
+
+pub fn set_dub(archivist: TestClient, file: Str, is_dub: Bool) -> scenarios.Reply {
+  archivist.put("/files/{file}/dub", json.object().put("is_dub", is_dub).finish())
+}
+
+// Returns bytes that don't repeat at any short distance. Each title gets its own.
+pub fn video_of(title: Str, size: Size) -> List<u8> {
+  var rng = random.new(u64(title.bytes.sum(letter => Int(letter))))
+  List.filled_by(size, _ => u8(rng.below(256)))
+}
+
+// Uploads the title's video, with frames of `width` bytes from byte 0, and returns its id.
+pub fn add(ann: TestClient, kind: Str, title: Str, frames: [u64], width: Size = 1) -> Text {
+  upload_frames(ann, kind, title, video_of(title, frames.size * width), frames, width)
 }
 
 // Hires an archivist, who sets a policy that suits short sketches.

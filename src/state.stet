@@ -22,6 +22,9 @@ pub data File {
   video: Video,
   uploaded_at: Moment,
   checks: Checks = Checks(),
+
+  // A dub is a source that's a copy of a camera tape. Any other source is an original.
+  is_dub: Bool = false,
 }
 
 pub data FileIndexes { sha256: store.Index<Text> }

@@ -1,0 +1,156 @@
+// What flagging a source as a dub changes, and what it leaves alone.
+import tasks
+import server/scenarios { Reply, TestClient, anonymous, remove_file }
+import ./scenes { add, extents_at, footage, hire, set_dub, video_of, with_server }
+
+with scenarios
+
+// A tape, a bulkier copy of its middle, and a program that has more of the tape than the copy does.
+data Shelf { ann: TestClient, harbor: Text, bulky: Text, news: Text }
+
+const harbor_frames: List<u64> = footage(0, 200)
+const copy_video: List<u8> = video_of("Copy", 1_000)
+
+fn add_copy(ann: TestClient) -> Text {
+  add(ann, "source", "Copy", harbor_frames[40..140], width: 10)
+}
+
+fn Shelf.new() -> Shelf {
+  ann = hire("ann", "archivist")
+  Shelf {
+    ann,
+    harbor: add(ann, "source", "Harbor", harbor_frames, width: 4),
+    bulky: add_copy(ann),
+    news: add(ann, "program", "News", harbor_frames[20..170]),
+  }
+}
+
+fn Shelf.flag(self, id: Str) { expect is_dub(set_dub(@ann, id, true)) }
+
+fn Shelf.get(self, id: Str, route: Str) -> Reply { @ann.get("/files/{id}/{route}") }
+
+fn is_dub(described: Reply) -> Bool { described.json_at("is_dub") == "true" }
+
+// Returns `is_dub` as `GET /files` has it, for each file.
+fn Shelf.flags(self) -> List<Text> {
+  listed = @ann.get("/files")
+  List.filled_by(listed.int_at("files.size"), i => listed.json_at("files.{i}.is_dub"))
+}
+
+fn lose_video(id: Str) { remove_file("data/videos/{id}") }
+
+test "no file is a dub until it's flagged, and then each description says so" {
+  with_server(() => {
+    shelf = Shelf()
+    expect shelf.flags() == ["false", "false", "false"]
+    flagged = set_dub(shelf.ann, shelf.bulky, true)
+    expect flagged.status() == 200 and is_dub(flagged)
+    expect shelf.ann.get("/files/{shelf.bulky}").body == flagged.body
+    expect shelf.flags() == ["false", "true", "false"]
+  })
+}
+
+test "a flag changes nothing in traces, uses, unique lists or the dub's own video" {
+  with_server(() => {
+    shelf = Shelf()
+    paths = [shelf.harbor, shelf.bulky, shelf.news].flat_map(
+      id => ["uses", "unique"].map(route => "/files/{id}/{route}")
+    ) + ["/files/{shelf.news}/trace", "/unique"]
+    before = paths.map(path => shelf.ann.get(path).body)
+    shelf.flag(shelf.bulky)
+    expect paths.map(path => shelf.ann.get(path).body) == before
+
+    traced = shelf.get(shelf.news, "trace")
+    expect extents_at(traced, "segments")
+      == ["0..20 at 0..20", "20..120 at 20..120", "120..150 at 120..150"]
+    for i, status in ["traced", "ambiguous", "traced"] {
+      expect traced.text_at("segments.{i}.status") == status
+    }
+
+    expect extents_at(shelf.get(shelf.bulky, "uses"), "uses") == ["0..100 at 0..1000"]
+    expect extents_at(shelf.get(shelf.harbor, "unique"), "passages")
+      == ["0..20 at 0..80", "170..200 at 680..800"]
+    expect shelf.get(shelf.bulky, "video").bytes() == copy_video
+  })
+}
+
+test "a flag outlasts a check, new frames, a repeat upload and a restart, until it's cleared" {
+  with_server(() => {
+    shelf = Shelf()
+    path = "/files/{shelf.bulky}"
+    for _ in 0..2 { shelf.flag(shelf.bulky) }
+    expect is_dub(shelf.ann.post("{path}/check", "")) and is_dub(shelf.ann.get(path))
+    expect is_dub(
+      shelf.ann.put("{path}/frames", `{"frames":[{"fingerprint":"0000000000000001","offset":0}]}`)
+    )
+    expect is_dub(shelf.ann.get(path))
+    expect is_dub(shelf.ann.call_with_bytes("POST", "/files?kind=source&title=Again", copy_video))
+    expect is_dub(shelf.ann.get(path))
+    expect add_copy(shelf.ann) == shelf.bulky and is_dub(shelf.ann.get(path))
+    scenarios.power_loss()
+    scenarios.start([])
+    expect is_dub(shelf.ann.get(path))
+
+    expect set_dub(shelf.ann, shelf.bulky, false).json_at("is_dub") == "false"
+    expect shelf.flags() == ["false", "false", "false"]
+  })
+}
+
+test "a flag that's set during a check and a repeat upload is kept, and so is the check" {
+  set_time_limit(120s)
+  with_server(() => {
+    (ann, wanted) = (hire("ann", "archivist"), each(true, false))
+    id = add(ann, "source", "Tape", footage(0, 2))
+    expect set_dub(ann, id, not wanted).status() == 200
+    _ = simulate(
+      only: [],
+      () => tasks.all(
+        () => ann.post("/files/{id}/check", ""),
+        () => add(ann, "source", "Tape", footage(0, 2)),
+        () => set_dub(ann, id, wanted),
+      ),
+    )
+
+    described = ann.get("/files/{id}")
+    expect is_dub(described) == wanted and described.json_at("checked_at") != "null"
+  })
+}
+
+test "a flag needs an archivist, a source, and true or false" {
+  with_server(() => {
+    shelf = Shelf()
+    was_dub = each(false, true)
+    expect set_dub(shelf.ann, shelf.bulky, was_dub).status() == 200
+    before = shelf.ann.get("/files").body
+
+    expect set_dub(anonymous(), shelf.bulky, not was_dub).status() == 401
+    expect set_dub(hire("pat", "producer"), shelf.bulky, not was_dub).status() == 403
+    expect set_dub(shelf.ann, "unknown", not was_dub).status() == 404
+    refused = set_dub(shelf.ann, shelf.news, not was_dub)
+    expect refused.status() == 409 and refused.text_at("error") == "not_a_source"
+    for body in [
+      `{}`,
+      `{"is_dub":"yes"}`,
+      `{"is_dub":"true"}`,
+      `{"is_dub":1}`,
+      `{"is_dub":null}`,
+      "",
+    ] {
+      expect shelf.ann.put("/files/{shelf.bulky}/dub", body).status() == 400
+    }
+
+    expect shelf.ann.get("/files").body == before
+  })
+}
+
+test "a source can be flagged without its frames or its video" {
+  with_server(() => {
+    ann = hire("ann", "archivist")
+    bare = ann.call_with_bytes("POST", "/files?kind=source&title=Bare", "abcd")
+    expect bare.json_at("is_dub") == "false"
+    lose_video(bare.text_at("id"))
+    flagged = set_dub(ann, bare.text_at("id"), true)
+    expect flagged.status() == 200 and is_dub(flagged)
+    expect flagged.json_at("frame_count") == "null" and flagged.json_at("is_damaged") == "true"
+  })
+}
