@@ -8,7 +8,7 @@ import ./search { Budget, Subject, TooRepetitive, is_reported }
 import ./state { Kind, State }
 
 // Another file, and its matches with the subject.
-pub data Related { id: Text, frames: Frozen<Frames>, matches: List<Match> }
+pub data Related { id: Text, is_dub: Bool, frames: Frozen<Frames>, matches: List<Match> }
 
 // `related` is in the order that the files were uploaded, and has only those with a match.
 pub data Comparison { frames: Frozen<Frames>, pictures: List<Picture>, related: List<Related> }
@@ -53,7 +53,7 @@ spec fn lists(related: [Related], id: Str) -> Bool {
   any other in related { other.id == id }
 }
 
-// Whether each file was asked for, and has all of its matches and no false one.
+// Whether each file was asked for, and has its own flag, all of its matches and no false one.
 pub spec fn are_exact(
   related: [Related],
   ours: [Picture],
@@ -63,6 +63,7 @@ pub spec fn are_exact(
 ) -> Bool {
   every other in related {
     is_wanted(state, other.id, id, kinds)
+      and state.files.row(other.id)?.is_dub == some(other.is_dub)
       and state.frames.get(other.id) == some(other.frames)
       and other.matches.size > 0
       and is_confirmed(other, ours, rule_of(state))
@@ -147,7 +148,7 @@ pub fn compare(
     }
 
     if not matches.is_empty() {
-      related.push(Related { id: other.id, frames: other.frames, matches })
+      related.push(Related { id: other.id, is_dub: file.is_dub, frames: other.frames, matches })
     }
   }
 

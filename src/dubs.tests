@@ -39,6 +39,36 @@ fn Shelf.flags(self) -> List<Text> {
 
 fn lose_video(id: Str) { remove_file("data/videos/{id}") }
 
+fn Shelf.title(self, id: Str) -> Text { @ann.get("/files/{id}").text_at("title") }
+
+// Lists the sources of a passage, each with its title and what's wrong with it.
+fn Shelf.sources(self, program: Str, query: Str) -> List<Text> {
+  listed = @get(program, "passage?{query}")
+  List.filled_by(listed.int_at("sources.size"), i => {
+    notes = ["dub", "damaged"].filter(note => listed.json_at("sources.{i}.is_{note}") == "true")
+    ([@title(listed.text_at("sources.{i}.file"))] + notes.map(note => "{note}")).join(", ")
+  })
+}
+
+// Downloads a passage, and expects just the bytes that its headers name. Returns those headers, or
+// else the refusal.
+fn Shelf.sent(self, program: Str, query: Str) -> Text {
+  video = @get(program, "passage/video?{query}")
+  if video.status() != 200 { return "{video.status()} {video.text_at("error")}" }
+  (file, bytes) = (video.header("x-source-file"), video.header("x-source-bytes"))
+  [start, end] = bytes.split_text("..").filter_map(it => it.to_int()) else panic("it's a range")
+  expect video.bytes() == @get(file, "video").bytes()[start..end]
+  "{@title(file)} {video.header("x-source-frames")} at {bytes}"
+}
+
+// These frames of News are in both Harbor and Copy.
+const middle = "start=30&end=60"
+
+fn Shelf.expect_unflagged_answers(self) {
+  expect @sources(@news, middle) == ["Copy", "Harbor"]
+  expect @sent(@news, middle) == "Copy 10..40 at 100..400"
+}
+
 test "no file is a dub until it's flagged, and then each description says so" {
   with_server(() => {
     shelf = Shelf()
@@ -93,6 +123,7 @@ test "a flag outlasts a check, new frames, a repeat upload and a restart, until 
 
     expect set_dub(shelf.ann, shelf.bulky, false).json_at("is_dub") == "false"
     expect shelf.flags() == ["false", "false", "false"]
+    shelf.expect_unflagged_answers()
   })
 }
 
@@ -152,5 +183,72 @@ test "a source can be flagged without its frames or its video" {
     flagged = set_dub(ann, bare.text_at("id"), true)
     expect flagged.status() == 200 and is_dub(flagged)
     expect flagged.json_at("frame_count") == "null" and flagged.json_at("is_damaged") == "true"
+  })
+}
+
+test "a passage comes from its original once the bulkier copy is flagged" {
+  with_server(() => {
+    shelf = Shelf()
+    shelf.expect_unflagged_answers()
+    shelf.flag(shelf.bulky)
+    expect shelf.sources(shelf.news, middle) == ["Harbor", "Copy, dub"]
+    expect shelf.get(shelf.news, "passage?{middle}").json_at("sources.0.is_dub") == "false"
+    expect shelf.sent(shelf.news, middle) == "Harbor 50..80 at 200..320"
+  })
+}
+
+test "an original wins even if a dub differs in fewer frames" {
+  with_server(() => {
+    (shelf, whole) = (Shelf(), "start=0&end=60")
+    frames = harbor_frames[..30] + footage(3000, 3003) + harbor_frames[33..60]
+    talk = add(shelf.ann, "program", "Talk", frames)
+    air = add(shelf.ann, "source", "Air", frames, width: 2)
+    expect shelf.sent(talk, whole) == "Air 0..60 at 0..120"
+    expect shelf.get(talk, "passage?{whole}").int_at("sources.0.differing_frames") == 0
+
+    shelf.flag(air)
+    expect shelf.sent(talk, whole) == "Harbor 0..60 at 0..240"
+    expect shelf.get(talk, "passage?{whole}").int_at("sources.0.differing_frames") == 3
+  })
+}
+
+test "the best sound dub stands in once every original of a passage is damaged" {
+  with_server(() => {
+    shelf = Shelf()
+    proxy = add(shelf.ann, "source", "Proxy", harbor_frames)
+    spare = add(shelf.ann, "source", "Spare", harbor_frames, width: 2)
+    for id in [shelf.bulky, spare] { shelf.flag(id) }
+    expect shelf.sources(shelf.news, middle) == ["Harbor", "Proxy", "Copy, dub", "Spare, dub"]
+    for (lost, sent) in [
+      (shelf.harbor, "Proxy 50..80 at 50..80"),
+      (proxy, "Copy 10..40 at 100..400"),
+      (shelf.bulky, "Spare 50..80 at 100..160"),
+      (spare, "500 damaged_video"),
+    ] {
+      lose_video(lost)
+      expect shelf.sent(shelf.news, middle) == sent
+      if lost != spare {
+        expect sent.starts_with(shelf.sources(shelf.news, middle)[0].cut(',').0)
+      }
+    }
+
+    // A flag doesn't change the order of the damaged ones.
+    expect shelf.sources(shelf.news, middle)
+      == ["Copy, dub, damaged", "Harbor, damaged", "Spare, dub, damaged", "Proxy, damaged"]
+  })
+}
+
+test "a passage that only dubs hold is listed, but its download points to the pull" {
+  with_server(() => {
+    shelf = Shelf()
+    shelf.flag(shelf.bulky)
+    expect shelf.ann.delete("/files/{shelf.harbor}").status() == 204
+    expect shelf.sources(shelf.news, middle) == ["Copy, dub"]
+    expect shelf.sent(shelf.news, middle) == "409 no_source"
+    message = shelf.get(shelf.news, "passage/video?{middle}").text_at("message")
+    expect message.contains("only dubs") and message.contains("GET /files/:id/pull")
+
+    lose_video(shelf.bulky)
+    expect shelf.sent(shelf.news, middle) == "409 no_source"
   })
 }

@@ -19,8 +19,9 @@ pub fn add_routes(edit router: http.Router<Text>) {
 
 data Selection is http.Query { start: Size, end: Size }
 
-// `frames` and `bytes` are the program's, and the best source comes first, damaged or not.
-data Passage { frames: Span, bytes: Span, sources: List<Candidate> }
+// `frames` and `bytes` are the program's. The sources are ranked as if none were damaged or a dub,
+// and `dubs` has the ids of those that are dubs.
+data Passage { frames: Span, bytes: Span, sources: List<Candidate>, dubs: Set<Text> }
 
 fn find_passage(state: State, id: Str, selection: Selection) -> Passage {
   claim if succeeds {
@@ -29,6 +30,9 @@ fn find_passage(state: State, id: Str, selection: Selection) -> Passage {
       and compare(state, id, [:source]) returns found
       and found.frames.are_at(result.frames, result.bytes)
       and is_ranking(result.sources, found.frames, result.frames, found.related)
+      and every source in found.related, offered in result.sources {
+        if offered.file == source.id { result.dubs.has(source.id) == source.is_dub }
+      }
   }
 
   frames = passage_of(state, id, selection.start, selection.end)
@@ -37,6 +41,7 @@ fn find_passage(state: State, id: Str, selection: Selection) -> Passage {
     frames,
     bytes: found.frames.extent(frames).bytes,
     sources: candidates.ranked(found.frames, frames, found.related),
+    dubs: Set.of(found.related.filter(source => source.is_dub).map(source => source.id)),
   }
 }
 
@@ -44,18 +49,24 @@ fn read_passage(request: Request, id: Str, selection: Selection) -> Passage {
   database.read(request, state => find_passage(state, id, selection))
 }
 
-data SourceView is Json { candidate: format.Flat<Candidate>, is_damaged: Bool }
+data SourceView is Json { candidate: format.Flat<Candidate>, is_damaged: Bool, is_dub: Bool }
 data PassageView is Json { frames: Span, bytes: Span, sources: List<SourceView> }
 
 fn show(_: SignedIn<Text>, request: Request, id: Str, selection: Selection) -> PassageView {
-  Passage { frames, bytes, sources } = read_passage(request, id, selection)
+  Passage { frames, bytes, sources, dubs } = read_passage(request, id, selection)
   views = sources.filter_map(source => SourceView {
     candidate: format.Flat { value: source },
     is_damaged: try videos.is_damaged(source.file),
+    is_dub: dubs.has(source.file),
   })
 
-  // The sort is stable, so the sound sources and the damaged ones each keep their order.
-  PassageView { frames, bytes, sources: views.sorted_by(view => view.is_damaged) }
+  // The sort is stable, so the sound originals, the sound dubs and the damaged sources each keep
+  // their order.
+  PassageView {
+    frames,
+    bytes,
+    sources: views.sorted_by(view => (view.is_damaged, view.is_dub and not view.is_damaged)),
+  }
 }
 
 // The best source can change between requests, so this never serves part of a passage. To resume,
@@ -67,26 +78,44 @@ fn download(_: SignedIn<Text>, edit out: Stream, request: Request, id: Str, sele
       and every source in passage.sources { send(best: source) returned false }
   }
 
-  var tried = List<Candidate>()
+  var tried: Passage? = none
   loop {
-    sources = read_passage(request, id, selection).sources
-    if sources.is_empty() {
-      fail error.conflict(
-        "No source holds all of this passage. GET /files/:id/pull lists the pieces that make it up.",
-        code: "no_source",
-      )
+    passage = read_passage(request, id, selection)
+    originals = passage.sources.filter(source => not passage.dubs.has(source.file))
+    dubs = passage.sources.filter(source => passage.dubs.has(source.file))
+    if originals.is_empty() { fail no_source(is_in_dubs: not dubs.is_empty()) }
+    if send_first(edit out, originals) { return }
+
+    // Sources may have been removed or added during the comparison, so look again before giving up
+    // on the originals. Then a dub stands in, since a sound source rules out a refusal for damage.
+    if some(passage) == tried {
+      if send_first(edit out, dubs) { return }
+      fail videos.damaged()
     }
 
-    for done, source in sources {
-      invariant every earlier in sources[..done] { send(best: earlier) returned false }
-
-      if send(edit out, source) { return }
-    }
-
-    // Sources may have been removed or added during the comparison, so look again before refusing.
-    if sources == tried { fail videos.damaged() }
-    tried = sources
+    tried = passage
   }
+}
+
+fn no_source(is_in_dubs: Bool) -> error.Error {
+  reason: error.Sentence = if is_in_dubs {
+    "No original holds all of this passage, only dubs. GET /files/:id/pull lists the pieces that make it up."
+  } else {
+    "No source holds all of this passage. GET /files/:id/pull lists the pieces that make it up."
+  }
+
+  error.conflict(reason, code: "no_source")
+}
+
+// Sends the first of the sources that's sound, and returns whether there was one.
+fn send_first(edit out: Stream, sources: [Candidate]) -> Bool {
+  for done, source in sources {
+    invariant every earlier in sources[..done] { send(best: earlier) returned false }
+
+    if send(edit out, source) { return true }
+  }
+
+  false
 }
 
 // Returns false, with nothing sent, if the candidate's file is damaged or has been removed.

@@ -2,7 +2,7 @@ import json
 import tasks
 import server/scenarios
 import ./frames { Fingerprint, Frame }
-import ./scenes { extent_at, hire, open_archive, upload, with_server }
+import ./scenes { extent_at, hire, open_archive, set_dub, upload, with_server }
 import ./model { Archive }
 import ./sketches { bytes_of, stored }
 
@@ -73,7 +73,13 @@ test "a passage that no source holds whole is refused, and never cut short" {
   })
 }
 
-type Change = remove_best | remove_program | add_better | mark_as_filler | upload_best_again
+type Change =
+  | remove_best
+  | remove_program
+  | add_better
+  | mark_as_filler
+  | upload_best_again
+  | flag_best
 
 test "a download that races with a change gets the reply from before it, or the one from after" {
   set_time_limit(120s)
@@ -99,6 +105,7 @@ test "a download that races with a change gets the reply from before it, or the 
             expect scenes.mark(ann, "filler", news, 0, 4).status() == 201
           }
           :upload_best_again => { _ = upload(ann, "source", "Camera", "abcd", width: 2) }
+          :flag_best => { expect set_dub(ann, camera, true).status() == 200 }
         },
       ),
     )
@@ -139,6 +146,30 @@ test "a download isn't refused if a dub is added, and then its only other source
         () => pat.get("/files/{news}/passage/video?start=1&end=3"),
         () => {
           expect upload(ann, "source", "Dub", "abcd") == dub
+          scenarios.remove_file("data/videos/{camera}")
+        },
+      ),
+    )
+
+    expect video.body is "bbcc" | "bc"
+  })
+}
+
+test "a download isn't from a flagged dub if one original is added, and then the other is lost" {
+  set_time_limit(120s)
+  with_server(() => {
+    (ann, pat) = (open_archive(), hire("pat", "producer"))
+    expect ann.put("/policy", `{"min_run":4,"max_mismatches":1,"common_in_files":9}`).status()
+      == 200
+    camera = upload(ann, "source", "Camera", "abcd", width: 2)
+    expect set_dub(ann, upload(ann, "source", "Dub", "abcd", width: 3), true).status() == 200
+    news = upload(ann, "program", "News", "abcd")
+    (video, _) = simulate(
+      only: [],
+      () => tasks.all(
+        () => pat.get("/files/{news}/passage/video?start=1&end=3"),
+        () => {
+          _ = upload(ann, "source", "Proxy", "abcd")
           scenarios.remove_file("data/videos/{camera}")
         },
       ),
