@@ -1,7 +1,8 @@
 // What flagging a source as a dub changes, and what it leaves alone.
 import tasks
 import server/scenarios { Reply, TestClient, anonymous, remove_file }
-import ./scenes { add, extents_at, footage, hire, set_dub, video_of, with_server }
+import ./scenes { add, extents_at, footage, hire, pieces_in, set_dub, video_of, with_server }
+import ./tar
 
 with scenarios
 
@@ -9,6 +10,7 @@ with scenarios
 data Shelf { ann: TestClient, harbor: Text, bulky: Text, news: Text }
 
 const harbor_frames: List<u64> = footage(0, 200)
+const harbor_video: List<u8> = video_of("Harbor", 800)
 const copy_video: List<u8> = video_of("Copy", 1_000)
 
 fn add_copy(ann: TestClient) -> Text {
@@ -61,12 +63,30 @@ fn Shelf.sent(self, program: Str, query: Str) -> Text {
   "{@title(file)} {video.header("x-source-frames")} at {bytes}"
 }
 
+fn Shelf.pieces(self, program: Str, query: Str) -> List<Text> {
+  pieces_in(@get(program, "pull?{query}"))
+}
+
+// Returns the clips in a pull's download, and expects its list before them.
+fn Shelf.clips(self, program: Str, query: Str) -> List<(Text, List<u8>)> {
+  files = tar.unpack(@get(program, "pull/video?{query}").bytes())
+  expect files[0] == ("pull.json", @get(program, "pull?{query}").bytes())
+  copy files[1..]
+}
+
+const all_news = "start=0&end=150"
+
 // These frames of News are in both Harbor and Copy.
 const middle = "start=30&end=60"
 
 fn Shelf.expect_unflagged_answers(self) {
   expect @sources(@news, middle) == ["Copy", "Harbor"]
   expect @sent(@news, middle) == "Copy 10..40 at 100..400"
+  expect @pieces(@news, all_news) == [
+    "0..20 sourced: Harbor 20..40 at 80..160",
+    "20..120 sourced: Copy 0..100 at 0..1000",
+    "120..150 sourced: Harbor 140..170 at 560..680",
+  ]
 }
 
 test "no file is a dub until it's flagged, and then each description says so" {
@@ -205,10 +225,13 @@ test "an original wins even if a dub differs in fewer frames" {
     air = add(shelf.ann, "source", "Air", frames, width: 2)
     expect shelf.sent(talk, whole) == "Air 0..60 at 0..120"
     expect shelf.get(talk, "passage?{whole}").int_at("sources.0.differing_frames") == 0
+    expect shelf.pieces(talk, whole) == ["0..60 sourced: Air 0..60 at 0..120"]
 
     shelf.flag(air)
     expect shelf.sent(talk, whole) == "Harbor 0..60 at 0..240"
     expect shelf.get(talk, "passage?{whole}").int_at("sources.0.differing_frames") == 3
+    expect shelf.pieces(talk, whole) == ["0..60 sourced: Harbor 0..60 at 0..240, 3 differing"]
+    expect shelf.clips(talk, whole) == [("0001", harbor_video[..240])]
   })
 }
 
@@ -247,8 +270,51 @@ test "a passage that only dubs hold is listed, but its download points to the pu
     expect shelf.sent(shelf.news, middle) == "409 no_source"
     message = shelf.get(shelf.news, "passage/video?{middle}").text_at("message")
     expect message.contains("only dubs") and message.contains("GET /files/:id/pull")
+    expect shelf.pieces(shelf.news, middle) == ["30..60 sourced: Copy 10..40 at 100..400"]
 
     lose_video(shelf.bulky)
     expect shelf.sent(shelf.news, middle) == "409 no_source"
+    expect shelf.pieces(shelf.news, middle) == ["30..60 damaged: News 30..60 at 30..60"]
+  })
+}
+
+test "a shot isn't cut where a dub begins or ends" {
+  with_server(() => {
+    shelf = Shelf()
+    shelf.flag(shelf.bulky)
+    expect shelf.pieces(shelf.news, all_news) == ["0..150 sourced: Harbor 20..170 at 80..680"]
+    expect shelf.clips(shelf.news, "{all_news}&handles=10") == [("0001", harbor_video[40..720])]
+  })
+}
+
+test "a pull takes a damaged original's frames from a dub, and only the rest from the program" {
+  with_server(() => {
+    shelf = Shelf()
+    shelf.flag(shelf.bulky)
+    lose_video(shelf.harbor)
+    expect shelf.pieces(shelf.news, all_news) == [
+      "0..20 damaged: News 0..20 at 0..20",
+      "20..120 sourced: Copy 0..100 at 0..1000",
+      "120..150 damaged: News 120..150 at 120..150",
+    ]
+
+    // Nor is it refused if the program is damaged too.
+    lose_video(shelf.news)
+    expect shelf.clips(shelf.news, middle) == [("0001", copy_video[100..400])]
+  })
+}
+
+test "a long caption that a dub holds comes from the dub, with nothing underneath" {
+  with_server(() => {
+    shelf = Shelf()
+    frames = harbor_frames[..30] + footage(3000, 3010) + harbor_frames[40..70]
+    talk = add(shelf.ann, "program", "Talk", frames)
+    shelf.flag(shelf.bulky)
+    shelf.flag(add(shelf.ann, "source", "Air", frames, width: 20))
+    expect shelf.pieces(talk, "start=0&end=70") == [
+      "0..30 sourced: Harbor 0..30 at 0..120",
+      "30..40 sourced: Air 30..40 at 600..800",
+      "40..70 sourced: Harbor 40..70 at 160..280",
+    ]
   })
 }

@@ -16,7 +16,14 @@ pub fn sketch(reel: Reel) -> Text {
 }
 
 // Each of its frames takes up `width` bytes.
-pub data Upload { reel: Text, is_program: Bool, width: Size, is_damaged: Bool = false }
+pub data Upload {
+  reel: Text,
+  is_program: Bool,
+  width: Size,
+  is_damaged: Bool = false,
+  is_dub: Bool = false,
+}
+
 pub data Ruling { letters: Text, is_filler: Bool }
 
 // File i has the id "i".
@@ -53,6 +60,24 @@ pub fn Archive.new(seed: u64) -> Archive {
   common_in_files = 3 + rng.below(4)
   for edit file in files { file.is_damaged = rng.below(4) == 0 }
   Archive { files, marks, limits, common_in_files }
+}
+
+// Returns the archive with some of its sources flagged, and two new dubs of parts of its files.
+pub fn Archive.with_dubs(self, seed: u64) -> Archive {
+  var rng = random.new(~seed), flagged = copy self
+  for id in @sources() { flagged.files[id].is_dub = rng.below(4) == 0 }
+  for _ in 0..2 {
+    reel = @files[rng.below(@files.size)].reel
+    flagged.files.push(Upload {
+      reel: reel[rng.below(reel.size / 2 + 1)..],
+      is_program: false,
+      width: 2 + rng.below(3),
+      is_dub: true,
+    })
+  }
+
+  flagged.common_in_files += 2
+  flagged
 }
 
 fn draw_letters(edit rng: random.Rng, alphabet: Str, count: Size) -> Text {
@@ -102,11 +127,26 @@ pub fn Archive.differing(self, ours: Int, start: Int, end: Int, theirs: Int, shi
 pub data Lineup { source: Int, shift: Int }
 
 // Returns where each of the program's frames from `start` to `end` is pulled from, if a sound
-// source holds it.
+// source holds it. That's as if there were no dubs, and then each gap is a passage of the dubs.
 pub fn Archive.pulled_from(self, id: Int, start: Int, end: Int) -> List<Lineup?> {
-  runs = @sources()
-    .filter(source => not @files[source].is_damaged)
-    .flat_map(source => @matches(id, source).map(run => (Lineup { source, shift: run.shift }, run)))
+  sound = @sources().filter(source => not @files[source].is_damaged)
+  (dubs, originals) =
+    (sound.filter(it => @files[it].is_dub), sound.filter(it => not @files[it].is_dub))
+  var pulled = List<Lineup?>()
+  for part in @chosen_among(originals, id, start, end).chunks_by(place => place is none) {
+    from = start + pulled.size
+    pulled.extend(
+      if part[0] is none { @chosen_among(dubs, id, from, from + part.size) } else { part }
+    )
+  }
+
+  pulled
+}
+
+fn Archive.chosen_among(self, sources: [Int], id: Int, start: Int, end: Int) -> List<Lineup?> {
+  runs = sources.flat_map(
+    source => @matches(id, source).map(run => (Lineup { source, shift: run.shift }, run))
+  )
   holders = List.filled_by(end - start, i => {
     Set.of(runs.filter(((_, run)) => run.start <= start + i < run.end).map(((place, _)) => place))
   })

@@ -59,7 +59,7 @@ fn draw_archive(seed: u64) -> Archive {
 type FewHandles = Int where 0 <= it <= 6
 
 test "a passage's pieces are the model's" (seed: u64, handles: FewHandles) {
-  archive = draw_archive(seed)
+  archive = each(draw_archive(seed), draw_archive(seed).with_dubs(seed))
   state = stored(archive)
   damaged = Set.of(archive.ids().filter(id => archive.files[id].is_damaged).map(id => "{id}"))
   for id in archive.programs() {
@@ -99,4 +99,23 @@ test "the drawn archives have pieces of every kind" {
   for status in Status.all { expect pieces.count(piece => piece.status == status) >= 20 }
   expect pieces.count(piece => piece.clip is none) >= 20
   expect pieces.count(piece => piece.underneath is not none) >= 20
+}
+
+test "in many drawn archives, a dub is passed over, and in many it stands in" {
+  var passed_over = 0, stands_in = 0
+  for seed in 0..200 {
+    flagged = draw_archive(u64(seed)).with_dubs(u64(seed))
+    var plain = copy flagged
+    for edit file in plain.files { file.is_dub = false }
+    for id in plain.programs() {
+      size = plain.files[id].reel.size
+      places = flagged.pulled_from(id, 0, size)
+      if places != plain.pulled_from(id, 0, size) { passed_over += 1 }
+      if places.any(place => place is some(it) and flagged.files[it.source].is_dub) {
+        stands_in += 1
+      }
+    }
+  }
+
+  expect passed_over >= 20 and stands_in >= 20
 }

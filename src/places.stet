@@ -36,7 +36,26 @@ spec fn is_in_any(frame: Int, holds: [Hold]) -> Bool {
   any hold in holds { hold.frames.has(frame) }
 }
 
-// Returns a place for each frame of the passage, or none where no source holds it.
+// Goes forward through some holds, which are in the order of their first frames. `open` has the
+// positions of those that have the frame that it's at, and the first `opened` have been reached.
+data Sweep { holds: List<Hold>, open: List<Size> = [], opened: Size = 0 }
+
+// Moves on to the first of the frames, and returns as many of them as have just the same holds.
+fn Sweep.move_to(edit self, frames: Span) -> Span {
+  while @opened < @holds.size and @holds[@opened].frames.start <= frames.start {
+    @open.push(@opened)
+    @opened += 1
+  }
+
+  @open.retain(at => frames.start < @holds[at].frames.end)
+  var end = frames.end
+  if @opened < @holds.size { end = min(end, @holds[@opened].frames.start) }
+  for at in @open { end = min(end, @holds[at].frames.end) }
+  Span { start: frames.start, end }
+}
+
+// Returns a place for each frame of the passage, or none where no source holds it. Dubs are passed
+// over wherever an original holds a frame, and so they make no cut there.
 //
 // This goes through the passage once, with the holds that are open at each cut. To rank each
 // stretch as a passage would go through every match again, for each of thousands of stretches.
@@ -44,46 +63,25 @@ pub fn choose_places(program: Frames, passage: Span, sources: [Related]) -> List
   claim result.size == passage.size()
   claim every i, place in result { is_place_of(place, passage.start + i, sources) }
 
-  holds = holds_in(passage, sources)
-  var places = List<Place?>(), open = List<Size>(), opened = 0, start = passage.start
+  var originals = Sweep { holds: holds_in(passage, sources, are_dubs: false) }
+  var dubs = Sweep { holds: holds_in(passage, sources, are_dubs: true) }
+  var places = List<Place?>(), start = passage.start
   while start < passage.end {
-    invariant start == passage.start + places.size and start <= passage.end
-    invariant every i, place in places { is_place_of(place, passage.start + i, sources) }
-    invariant 0 <= opened <= holds.size
-    invariant every at in open { at < opened and holds[at].frames.start <= start }
-    invariant every at in 0..opened { holds[at].frames.end <= start or open.has(at) }
-    invariant every at in opened..holds.size { start < holds[at].frames.end }
-
-    open.retain(at => start < holds[at].frames.end)
-    while opened < holds.size and holds[opened].frames.start <= start {
-      invariant every at in open { at < opened and holds[at].frames.has(start) }
-      invariant every at in 0..opened { holds[at].frames.end <= start or open.has(at) }
-
-      open.push(opened)
-      opened += 1
-    }
-
-    var end = passage.end
-    if opened < holds.size { end = min(end, holds[opened].frames.start) }
-    for done, at in open {
-      invariant opened == holds.size or end <= holds[opened].frames.start
-      invariant every earlier in open[..done] { end <= holds[earlier].frames.end }
-
-      end = min(end, holds[at].frames.end)
-    }
-
-    stretch = Span { start, end }
-    offers = open.map(at => Offer(program, stretch, sources, holds[at]))
+    var stretch = originals.move_to(Span { start, end: passage.end })
+    if originals.open.is_empty() { stretch = dubs.move_to(stretch) }
+    holders = if originals.open.is_empty() { dubs } else { originals }
+    offers = holders.open.map(at => Offer(program, stretch, sources, holders.holds[at]))
     chosen = choose(offers, before: places.last() else none)
     places.grow_by(stretch.size(), chosen)
-    start = end
+    start = stretch.end
   }
 
   places
 }
 
-// Returns the holds that reach into the passage, by their first frames.
-fn holds_in(passage: Span, sources: [Related]) -> List<Hold> {
+// Returns the holds of the dubs, or else of the originals, that reach into the passage. They're in
+// the order of their first frames.
+fn holds_in(passage: Span, sources: [Related], are_dubs: Bool) -> List<Hold> {
   claim are_true(result, sources)
   claim every hold in result { passage.start < hold.frames.end }
   claim every frame in passage.start..passage.end {
@@ -96,6 +94,7 @@ fn holds_in(passage: Span, sources: [Related]) -> List<Hold> {
 
   var holds = List<Hold>()
   for source, related in sources {
+    if related.is_dub != are_dubs { continue }
     var matches = related.matches.filter(found => found.frames.overlaps(passage))
     matches.sort_by(found => (found.shift, found.frames.start))
     for found in matches {

@@ -3,7 +3,7 @@ import ./candidates
 import ./comparison { compare }
 import ./frames { Fingerprint, Frame, stretches }
 import ./model { Archive, Lineup }
-import ./sketches { add, new_archive, stored }
+import ./sketches { add, flag, new_archive, stored }
 import ./state { State }
 
 // Returns the source and its frames for each part of the program "news", or "-" where it has none.
@@ -43,8 +43,18 @@ test "a stretch stays at its place, though a longer match begins elsewhere in th
   expect shots(state) == ["tape 0..5", "tape 9..14"]
 }
 
+test "a flagged dub only fills the originals' gaps, and is chosen for each gap by itself" {
+  var state = new_archive()
+  add(edit state, "news", :program, "abcdefghijklmnop")
+  add(edit state, "tape", :source, "abcdZZZZijkl", width: 1)
+  add(edit state, "air", :source, "abcdefghijklmnop", width: 2)
+  add(edit state, "bulky", :source, "abcdefghiZklmnZp", width: 3)
+  for id in ["air", "bulky"] { flag(edit state, id) }
+  expect shots(state) == ["tape 0..4", "bulky 4..8", "tape 8..12", "air 12..16"]
+}
+
 test "each frame's place is the model's, in every passage" (seed: u64) {
-  var archive = Archive(seed)
+  var archive = each(Archive(seed), Archive(seed).with_dubs(seed))
   for edit file in archive.files { file.is_damaged = false }
   for id in archive.programs() {
     found = compare(stored(archive), "{id}", [:source])

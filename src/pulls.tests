@@ -1,5 +1,5 @@
 import server/scenarios { Reply, TestClient, anonymous, remove_file }
-import ./scenes { add, extent_at, extents_at, footage, hire, with_server }
+import ./scenes { add, extent_at, extents_at, footage, hire, pieces_in, with_server }
 import ./tar
 
 with scenarios
@@ -53,23 +53,6 @@ fn Shelf.downloaded(self, id: Str, query: Str) -> List<(Text, Int)> {
 }
 
 fn lose_video(id: Str) { remove_file("data/videos/{id}") }
-
-fn clip_at(reply: Reply, path: Str) -> Text {
-  if reply.json_at(path) == "null" { return "null" }
-  differing = reply.int_at("{path}.differing_frames")
-  note = if differing == 0 { "" } else { ", {differing} differing" }
-  "{reply.text_at("{path}.title")} {extent_at(reply, path)}{note}"
-}
-
-// Returns each piece's frames, status and clip, and any clip underneath.
-fn pieces_in(reply: Reply) -> List<Text> {
-  List.filled_by(reply.int_at("pieces.size"), i => {
-    frames = "{reply.int_at("pieces.{i}.frames.start")}..{reply.int_at("pieces.{i}.frames.end")}"
-    piece = "{frames} {reply.text_at("pieces.{i}.status")}: {clip_at(reply, "pieces.{i}.clip")}"
-    underneath = clip_at(reply, "pieces.{i}.underneath")
-    if underneath == "null" { piece } else { "{piece}, over {underneath}" }
-  })
-}
 
 fn handles_in(reply: Reply) -> List<Text> {
   List.filled_by(reply.int_at("pieces.size"), i => extent_at(reply, "pieces.{i}.clip.with_handles"))

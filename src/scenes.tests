@@ -102,3 +102,20 @@ pub fn extent_at(reply: scenarios.Reply, path: Str) -> Text {
 pub fn extents_at(reply: scenarios.Reply, path: Str) -> List<Text> {
   List.filled_by(reply.int_at("{path}.size"), i => extent_at(reply, "{path}.{i}"))
 }
+
+fn clip_at(reply: scenarios.Reply, path: Str) -> Text {
+  if reply.json_at(path) == "null" { return "null" }
+  differing = reply.int_at("{path}.differing_frames")
+  note = if differing == 0 { "" } else { ", {differing} differing" }
+  "{reply.text_at("{path}.title")} {extent_at(reply, path)}{note}"
+}
+
+// Returns the frames, status and clip of each piece of a pull, and any clip underneath.
+pub fn pieces_in(reply: scenarios.Reply) -> List<Text> {
+  List.filled_by(reply.int_at("pieces.size"), i => {
+    frames = "{reply.int_at("pieces.{i}.frames.start")}..{reply.int_at("pieces.{i}.frames.end")}"
+    piece = "{frames} {reply.text_at("pieces.{i}.status")}: {clip_at(reply, "pieces.{i}.clip")}"
+    underneath = clip_at(reply, "pieces.{i}.underneath")
+    if underneath == "null" { piece } else { "{piece}, over {underneath}" }
+  })
+}

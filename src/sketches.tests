@@ -37,6 +37,10 @@ pub fn add(edit state: State, id: Str, kind: Kind, sketch: Str, width: Size = 10
   state.frames.insert(id, Frozen.of(Frames(listed, size, size)))
 }
 
+pub fn flag(edit state: State, id: Str) {
+  expect state.files.update(id, file => file.is_dub = true)
+}
+
 pub fn new_archive(
   min_run: MinRun = 4,
   max_mismatches: MaxMismatches = 1,
@@ -51,6 +55,7 @@ pub fn stored(archive: Archive) -> State {
   for id, file in archive.files {
     kind: Kind = if file.is_program { :program } else { :source }
     add(edit state, "{id}", kind, file.reel, file.width)
+    if file.is_dub { flag(edit state, "{id}") }
   }
 
   for id, mark in archive.marks {
