@@ -4,7 +4,7 @@ import json
 import random
 import server/scenarios { TestClient, remove_file, write_file }
 import ./model { Archive, Lineup, Shot }
-import ./scenes { extents_at, footage, hire, upload, upload_frames, with_server }
+import ./scenes { extents_at, footage, hire, set_dub, upload, upload_frames, with_server }
 import ./tar
 
 with scenarios
@@ -222,7 +222,7 @@ fn Held.put(edit self, contents: Str) {
 // A source of a passage, by its position among the files, and the bytes that it has for it.
 data Offer { source: Int, bytes: Text }
 
-// A passage, and its sources in the order that they have while all are sound.
+// A passage, and its sources in the order that they have while all are sound originals.
 data Wanted { program: Text, query: Text, offers: List<Offer> }
 
 // A drawn archive, without its marks, as the model has it and as the server does.
@@ -320,11 +320,18 @@ fn Mirror.apply(edit self, event: Event, i: Int) {
   @archive.files[i].is_damaged = is_damaged
 }
 
+fn Mirror.toggle_dub(edit self, i: Int) {
+  edit file = @archive.files[i]
+  file.is_dub = not file.is_dub
+  expect set_dub(@ann, @held[i].id, file.is_dub).json_at("is_dub") == "{file.is_dub}"
+}
+
 fn Mirror.expect_descriptions(self) {
   listed = @ann.get("/files")
   for i, file in @archive.files {
     expect listed.json_at("files.{i}.is_damaged") == "{file.is_damaged}"
     expect listed.json_at("files.{i}.checked_at") == @held[i].checked_at
+    expect listed.json_at("files.{i}.is_dub") == "{file.is_dub}"
   }
 }
 
@@ -347,12 +354,24 @@ fn Mirror.expect_unique_passages(self) {
 
 fn Mirror.expect_downloads(self) {
   for wanted in @passages {
-    sources = wanted.offers.map(it => (@held[it.source].id, @archive.files[it.source].is_damaged))
-    expect sources_in(@ann.get("/files/{wanted.program}/passage?{wanted.query}"))
-      == sources.filter(it => not it.1) + sources.filter(it => it.1)
+    sound = wanted.offers.filter(it => not @archive.files[it.source].is_damaged)
+    usable = sound.filter(it => not @archive.files[it.source].is_dub)
+      + sound.filter(it => @archive.files[it.source].is_dub)
+    offers = usable + wanted.offers.filter(it => @archive.files[it.source].is_damaged)
+    listed = @ann.get("/files/{wanted.program}/passage?{wanted.query}")
+    expect sources_in(listed)
+      == offers.map(it => (@held[it.source].id, @archive.files[it.source].is_damaged))
+    for i, it in offers {
+      expect listed.json_at("sources.{i}.is_dub") == "{@archive.files[it.source].is_dub}"
+    }
 
     video = @ann.get("/files/{wanted.program}/passage/video?{wanted.query}")
-    match wanted.offers.first_where(offer => not @archive.files[offer.source].is_damaged) {
+    if offers.all(it => @archive.files[it.source].is_dub) {
+      expect video.status() == 409 and video.text_at("error") == "no_source"
+      continue
+    }
+
+    match usable.first() {
       some(best) => {
         expect video.status() == 200 and video.body == best.bytes
         expect video.header("x-source-file") == @held[best.source].id
@@ -407,8 +426,7 @@ fn Mirror.traces_and_uses(self) -> List<Text> {
     + @held.map(it => @ann.get("/files/{it.id}/uses").body)
 }
 
-test "whatever happens to the videos, the server says what the model does" (seed: u64) {
-  set_time_limit(120s)
+fn follow_model(seed: u64, has_dubs: Bool) {
   with_server(() => {
     var mirror = Mirror(seed), rng = random.new(~seed)
     reports = mirror.traces_and_uses()
@@ -417,6 +435,11 @@ test "whatever happens to the videos, the server says what the model does" (seed
       // Several things happen to one file in a row, since it's their order that matters.
       if step % 4 == 0 { file = rng.below(mirror.held.size) }
       mirror.apply(Event.all[rng.below(Event.all.size)], file)
+      if has_dubs {
+        sources = mirror.archive.sources()
+        mirror.toggle_dub(sources[rng.below(sources.size)])
+      }
+
       mirror.expect_descriptions()
       mirror.expect_unique_passages()
       mirror.expect_downloads()
@@ -425,4 +448,14 @@ test "whatever happens to the videos, the server says what the model does" (seed
 
     expect mirror.traces_and_uses() == reports
   })
+}
+
+test "whatever happens to the videos, the server says what the model does" (seed: u64) {
+  set_time_limit(120s)
+  follow_model(seed, has_dubs: false)
+}
+
+test "it also says what the model does as sources are flagged as dubs and cleared" (seed: u64) {
+  set_time_limit(120s)
+  follow_model(seed, has_dubs: true)
 }

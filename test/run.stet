@@ -16,7 +16,9 @@ data Totals is Json { traced: Int, ambiguous: Int, untraced: Int }
 data Trace is Json { totals: Totals }
 data Uses is Json { uses: List<json.RawJson> }
 data Survivors is Json { unique_frames: Int }
-data Pull is Json { pieces: List<json.RawJson> }
+data Clip is Json { file: Text }
+data Piece is Json { clip: Clip }
+data Pull is Json { pieces: List<Piece> }
 
 const max_frames = 1_000_000
 const shot_frames = 1_000
@@ -108,6 +110,36 @@ fn check_longest_pull(api: web.Client) {
   }
 }
 
+// This program is one shot of a million frames. Its original has every other 25 of them, and a dub
+// that's bulkier has them all.
+fn check_longest_dub(api: web.Client) {
+  (first, shot_size) = (2 * max_frames, 25)
+  program = upload(api, "program", "q".repeat(max_frames))
+  original = upload(api, "source", "o".repeat(max_frames))
+  dub = upload(api, "source", "d".repeat(2 * max_frames))
+  statuses = [
+    put_frames(api, program, max_frames, 1, frame => source_fingerprint(first + frame)),
+    put_frames(api, dub, max_frames, 2, frame => source_fingerprint(first + frame)),
+    put_frames(api, original, max_frames, 1, frame => {
+      if frame / shot_size % 2 == 0 { source_fingerprint(first + frame) } else { 0 }
+    }),
+    api.send("/files/{dub}/dub", web.Request {
+      method: "PUT",
+      body: :bytes("application/json", `{"is_dub":true}`),
+    }).status(),
+  ]
+
+  check(statuses.all(status => status == some(200)), "dub's frames or flag")
+  pieces = api.get_json<Pull>("/files/{program}/pull?start=0&end={max_frames}").pieces
+  check(pieces.size == max_frames / shot_size, "wrong number of pieces with a dub")
+  for i, piece in pieces {
+    check(piece.clip.file == (if i % 2 == 0 { original } else { dub }), "wrong source with a dub")
+  }
+
+  passage = api.get("/files/{program}/passage/video?start=0&end={shot_size}").text()
+  check(passage == "o".repeat(shot_size), "a passage wasn't from its original")
+}
+
 // The same still in two files is refused after about nine minutes.
 fn check_long_still(api: web.Client) {
   ids = [upload(api, "source", "s".repeat(15_000)), upload(api, "program", "t".repeat(15_000))]
@@ -166,6 +198,7 @@ fn main() {
   checked = api.post("/files/{source}/check", :empty).parse_json<Checked>()
   check(not checked.is_damaged, "a sound video failed its check")
   check_longest_pull(api)
+  check_longest_dub(api)
   check_long_still(api)
   check(exec.stop(server, :term, 10s) is :exited(0), "the server didn't stop cleanly")
 }
