@@ -78,6 +78,23 @@ fn download(_: SignedIn<Text>, edit out: Stream, request: Request, id: Str, sele
       and every source in passage.sources { send(best: source) returned false }
   }
 
+  // A dub is only tried once each original has been.
+  claim before send(_, best) {
+    last read_passage returned passage
+      and passage.sources.has(best)
+      and if passage.dubs.has(best.file) {
+        every source in passage.sources {
+          passage.dubs.has(source.file) or send(best: source) returned false
+        }
+      }
+  }
+
+  // It's never said to have no source while an original holds it.
+  claim before no_source(_) {
+    last read_passage returned passage
+      and every source in passage.sources { passage.dubs.has(source.file) }
+  }
+
   var tried: Passage? = none
   loop {
     passage = read_passage(request, id, selection)

@@ -68,7 +68,14 @@ spec fn is_status_of(status: Status, frame: Int, found: Comparison, damaged: Set
   }
 }
 
-// Whether each of its frames has its status, and its clips are exact and from sound files.
+spec fn is_in_sound_original(frame: Int, found: Comparison, damaged: Set<Text>) -> Bool {
+  any it in found.related {
+    not it.is_dub and not damaged.has(it.id) and is_covered(frame, it.matches)
+  }
+}
+
+// Whether each of its frames has its status, and its clips are exact and from sound files. It has
+// no frame from a dub that a sound original holds.
 pub spec fn Piece.is_exact(
   self,
   id: Str,
@@ -86,7 +93,10 @@ pub spec fn Piece.is_exact(
       shift = clip.frames.start - @frames.start
       not damaged.has(source.id)
         and clip.is_cut_from(source, shift, found.frames, @frames, handles)
-        and every frame in @frames.start..@frames.end { holds_at(source, shift, frame) }
+        and every frame in @frames.start..@frames.end {
+          holds_at(source, shift, frame)
+            and not (source.is_dub and is_in_sound_original(frame, found, damaged))
+        }
     }
     some(clip) => not damaged.has(id)
       and clip.file == id

@@ -15,10 +15,20 @@ pub spec fn is_held(frame: Int, sources: [Related]) -> Bool {
   any source in sources { is_covered(frame, source.matches) }
 }
 
-// Whether the place holds the frame, or else there's no place that does.
+// Whether any of the dubs holds the frame, or else any of the originals.
+spec fn is_held_by(are_dubs: Bool, frame: Int, sources: [Related]) -> Bool {
+  any source in sources {
+    source.is_dub == are_dubs and is_covered(frame, source.matches)
+  }
+}
+
+// Whether the place holds the frame, or else there's no place that does. It's only in a dub if no
+// original holds the frame.
 pub spec fn is_place_of(place: Place?, frame: Int, sources: [Related]) -> Bool {
   match place {
-    some(it) => it.source < sources.size and holds_at(sources[it.source], it.shift, frame)
+    some(it) => it.source < sources.size
+      and holds_at(sources[it.source], it.shift, frame)
+      and not (sources[it.source].is_dub and is_held_by(are_dubs: false, frame, sources))
     none => not is_held(frame, sources)
   }
 }
@@ -26,9 +36,11 @@ pub spec fn is_place_of(place: Place?, frame: Int, sources: [Related]) -> Bool {
 // Frames that a place holds without a break, and the matches that cover them, in order.
 data Hold { place: Place, frames: Span, matches: List<Match> }
 
-spec fn are_true(holds: [Hold], sources: [Related]) -> Bool {
+spec fn are_true(holds: [Hold], sources: [Related], are_dubs: Bool) -> Bool {
   every hold in holds, frame in hold.frames.start..hold.frames.end {
-    is_place_of(hold.place, frame, sources)
+    hold.place.source < sources.size
+      and sources[hold.place.source].is_dub == are_dubs
+      and holds_at(sources[hold.place.source], hold.place.shift, frame)
   }
 }
 
@@ -40,9 +52,32 @@ spec fn is_in_any(frame: Int, holds: [Hold]) -> Bool {
 // positions of those that have the frame that it's at, and the first `opened` have been reached.
 data Sweep { holds: List<Hold>, open: List<Size> = [], opened: Size = 0 }
 
+spec fn are_in_order(holds: [Hold]) -> Bool {
+  every later in 0..holds.size, earlier in 0..later {
+    holds[earlier].frames.start <= holds[later].frames.start
+  }
+}
+
+// Whether it has opened no hold that starts after the frame, and closed none that has it.
+spec fn Sweep.can_move_to(self, frame: Int) -> Bool {
+  @opened <= @holds.size
+    and (every at in @open { at < @opened and @holds[at].frames.start <= frame })
+    and every at in 0..@opened { @holds[at].frames.end <= frame or @open.has(at) }
+}
+
 // Moves on to the first of the frames, and returns as many of them as have just the same holds.
 fn Sweep.move_to(edit self, frames: Span) -> Span {
+  proved require are_in_order(@holds) and @can_move_to(frames.start)
+  claim @holds == old @holds and @can_move_to(frames.start)
+  claim result.start == frames.start and result.end <= frames.end
+  claim every at in @open { result.end <= @holds[at].frames.end }
+  claim if @open.is_empty() {
+    every frame in result.start..result.end { not is_in_any(frame, @holds) }
+  }
+
   while @opened < @holds.size and @holds[@opened].frames.start <= frames.start {
+    invariant @can_move_to(frames.start)
+
     @open.push(@opened)
     @opened += 1
   }
@@ -50,7 +85,13 @@ fn Sweep.move_to(edit self, frames: Span) -> Span {
   @open.retain(at => frames.start < @holds[at].frames.end)
   var end = frames.end
   if @opened < @holds.size { end = min(end, @holds[@opened].frames.start) }
-  for at in @open { end = min(end, @holds[at].frames.end) }
+  for done, at in @open {
+    invariant @opened == @holds.size or end <= @holds[@opened].frames.start
+    invariant every earlier in @open[..done] { end <= @holds[earlier].frames.end }
+
+    end = min(end, @holds[at].frames.end)
+  }
+
   Span { start: frames.start, end }
 }
 
@@ -67,6 +108,10 @@ pub fn choose_places(program: Frames, passage: Span, sources: [Related]) -> List
   var dubs = Sweep { holds: holds_in(passage, sources, are_dubs: true) }
   var places = List<Place?>(), start = passage.start
   while start < passage.end {
+    invariant start == passage.start + places.size and start <= passage.end
+    invariant every i, place in places { is_place_of(place, passage.start + i, sources) }
+    invariant originals.can_move_to(start) and dubs.can_move_to(start)
+
     var stretch = originals.move_to(Span { start, end: passage.end })
     if originals.open.is_empty() { stretch = dubs.move_to(stretch) }
     holders = if originals.open.is_empty() { dubs } else { originals }
@@ -82,18 +127,18 @@ pub fn choose_places(program: Frames, passage: Span, sources: [Related]) -> List
 // Returns the holds of the dubs, or else of the originals, that reach into the passage. They're in
 // the order of their first frames.
 fn holds_in(passage: Span, sources: [Related], are_dubs: Bool) -> List<Hold> {
-  claim are_true(result, sources)
+  claim are_true(result, sources, are_dubs) and are_in_order(result)
   claim every hold in result { passage.start < hold.frames.end }
   claim every frame in passage.start..passage.end {
-    if is_held(frame, sources) { is_in_any(frame, result) }
-  }
-
-  claim every later in 0..result.size, earlier in 0..later {
-    result[earlier].frames.start <= result[later].frames.start
+    if is_held_by(are_dubs, frame, sources) { is_in_any(frame, result) }
   }
 
   var holds = List<Hold>()
   for source, related in sources {
+    invariant every frame in passage.start..passage.end {
+      if is_held_by(are_dubs, frame, sources[..source]) { is_in_any(frame, holds) }
+    }
+
     if related.is_dub != are_dubs { continue }
     var matches = related.matches.filter(found => found.frames.overlaps(passage))
     matches.sort_by(found => (found.shift, found.frames.start))
