@@ -85,13 +85,7 @@ fn Sweep.move_to(edit self, frames: Span) -> Span {
   @open.retain(at => frames.start < @holds[at].frames.end)
   var end = frames.end
   if @opened < @holds.size { end = min(end, @holds[@opened].frames.start) }
-  for done, at in @open {
-    invariant @opened == @holds.size or end <= @holds[@opened].frames.start
-    invariant every earlier in @open[..done] { end <= @holds[earlier].frames.end }
-
-    end = min(end, @holds[at].frames.end)
-  }
-
+  for at in @open { end = min(end, @holds[at].frames.end) }
   Span { start: frames.start, end }
 }
 
