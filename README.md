@@ -60,7 +60,7 @@ A pull gets any passage of a program, across its cuts. Its list has the passage'
 
 | Status | Its frames | Its clip is from |
 |-|-|-|
-| `sourced` | A sound source holds them | The best such source |
+| `sourced` | A sound source holds them | The best such source, which is only a dub if none is an original |
 | `damaged` | Only damaged sources hold them | The program |
 | `filler` | No source holds them, and they're filler | The program |
 | `untraced` | No source holds them | The program |
@@ -81,6 +81,22 @@ archive may have changed since you asked for one. It gets 500 `damaged_video` if
 null. If a video fails or is removed partway, either the right bytes still arrive or **the download
 breaks off short of its `Content-Length`.** It can't be resumed, so ask again. A clip of 8 GiB or
 more has its size in binary, as GNU tar writes it.
+
+## Dubs
+
+A **dub** is a copy of a camera tape. One in a bulkier format would beat its tape, so an archivist
+can flag it, with `PUT /files/:id/dub` and `{"is_dub": true}`. Any other source is an **original**.
+Each description of a file has `is_dub`, and so do a passage's sources. It's false until it's set,
+and then stays until an archivist sets it again.
+
+A passage's download and a pull pass over dubs, even one that differs in fewer frames, and a shot
+isn't cut where a dub begins or ends. A passage's list has the sound originals, then the sound dubs,
+and then the damaged sources. Traces, uses, unique passages, filler and a dub's own video aren't
+affected.
+
+**A dub is still the last resort.** A pull takes from one the frames that no sound original holds,
+and a passage whose originals are all damaged is sent from its best sound dub. A passage that only
+dubs hold gets 409 `no_source`, so pull it instead.
 
 ## Damaged videos
 
@@ -129,13 +145,14 @@ An archivist may do all that a producer may, and an admin all that an archivist 
 | `GET /files/:id/video` | producer | Sends a video, or a `Range` of it |
 | `GET /files/:id/trace` | producer | Splits a program into segments, each with its status and sources |
 | `GET /files/:id/uses` | producer | Lists where programs use a file's footage, and the `common` stretches that are taken for filler |
-| `GET /files/:id/passage?start=&end=` | producer | Lists the sources that hold all those frames, best first, with damaged ones last |
-| `GET /files/:id/passage/video?start=&end=` | producer | Sends the best sound source's bytes, which the `x-source-file`, `-frames` and `-bytes` headers identify |
+| `GET /files/:id/passage?start=&end=` | producer | Lists the sources that hold all those frames, best first, with dubs after the originals and damaged ones last |
+| `GET /files/:id/passage/video?start=&end=` | producer | Sends the best sound original's bytes, or a dub's if every original is damaged. The `x-source-file`, `-frames` and `-bytes` headers identify them |
 | `GET /files/:id/pull?start=&end=&handles=` | producer | Cuts those frames into pieces, and says where to get each |
 | `GET /files/:id/pull/video?start=&end=&handles=` | producer | Sends that list and its clips as a tar file |
 | `GET /policy`, `GET /marks` | producer | Shows what counts as a match and as filler |
 | `POST /files?kind=&title=` | archivist | Uploads the body as a `source` or a `program`, of up to 1 TiB |
 | `PUT /files/:id/frames` | archivist | Sets up to a million `frames`, and optionally the byte at which the last one `end`s |
+| `PUT /files/:id/dub` | archivist | Sets a source's `is_dub` to true or false, and describes the file. A program gets 409 `not_a_source` |
 | `POST /files/:id/check` | archivist | Reads the whole video, compares its size and hash with the recorded ones, and describes the file |
 | `DELETE /files/:id` | archivist | Removes a file and its video for good |
 | `GET /files/:id/unique`, `GET /unique` | archivist | Lists the unique passages of one file, or of each |
@@ -148,6 +165,7 @@ of 15 million frames, a report on a file of a million takes 2 to 4 seconds. A li
 passages also looks up every video on the disk, which adds about 30 ms for 10,000 files on a local
 one. A pull of a million frames in 40,000 pieces is listed in about a second, or two if one of its
 files is damaged. One of a million pieces, which takes a `min_run` of 1, needs 1 to 3 GB of memory.
+A passage's download also takes twice as long to begin if a dub has to stand in.
 
 ## What's proved and what's tested
 
@@ -173,20 +191,21 @@ every archive, but only the reports that are returned. That a valid request gets
 - A passage is offered from each source whose matches cover all of it at one place, and from no
   other. Of several such places, it's one with the fewest differing frames. The sources are ranked
   by fewest differing frames, then most bytes, and then lowest id. The last step, which says which
-  are damaged and moves them to the end, is only tested.
+  are dubs or damaged and moves them toward the end, is only tested.
 - A file's unique passages are exactly the frames that aren't filler, and that no match covers with
   any other file but those that were found to be damaged. Finding those is only tested.
 - A pull has every frame of the passage once and in order, each with the status that's defined
   above. A `sourced` piece is from a place that holds all of it, so no frame comes from the program
-  while a sound source holds it. Handles are as long as was asked, or as the source allows. No clip
-  is from a file that was found to be damaged, and one is null just when it would be from such a
-  program. Finding which files are damaged is only tested.
+  while a sound source holds it. None comes from a dub while a sound original holds it. Handles are
+  as long as was asked, or as the source allows. No clip is from a file that was found to be
+  damaged, and one is null just when it would be from such a program. Finding which files are
+  damaged is only tested.
 
 **Proved of the routes:**
 - All of them need a sign-in, except `POST /login` and `GET /healthz`.
-- Only archivists and admins change files, their checks, frames, marks and the policy. A file's
-  recorded size and hash never change, its video is never listed for deletion, and its frames lie
-  within it. These are also checked on every change. That a new id is unused is only checked, at
+- Only archivists and admins change files, their checks, flags, frames, marks and the policy. A
+  file's recorded size and hash never change, its video is never listed for deletion, and its frames
+  lie within it. These are also checked on every change. That a new id is unused is only checked, at
   each upload.
 - An upload is only acknowledged once its own bytes have been put in place, even if the archive
   already had them. That it's the right file's place is only tested.
@@ -198,7 +217,8 @@ every archive, but only the reports that are returned. That a valid request gets
   has just given its recorded size. Once a passage's download has its source, it asks the disk for
   just that source's range of bytes.
 - A passage's download is only refused for damage after it has tried to open each of its sources.
-  That a sound one does open is only tested.
+  It only tries a dub after each original that holds the passage, and never gets `no_source` while
+  an original does. That a sound one does open, and that the best is tried first, are only tested.
 - What's picked for a pull's download is its list, and then just the ranges that the list names, in
   order. For a range, it asks the disk for just those bytes of that file. That all of them are
   written into the tar, under their names, is only tested.
@@ -211,15 +231,17 @@ every archive, but only the reports that are returned. That a valid request gets
   trace's totals is which, and the count of `unique_frames`. The model also checks all four reports,
   on drawn archives that have marks and common filler. On the simulated server, it says which files
   are damaged, what's unique and what each download sends, as videos are damaged, put back, checked
-  and uploaded again.
-- Against the same model: where a pull is cut and joined, that each piece is from the best place,
-  and when there's a clip underneath.
+  and uploaded again, and as sources are flagged as dubs and cleared.
+- Against the same model, with and without dubs: where a pull is cut and joined, that each piece is
+  from the best place, and when there's a clip underneath.
 - By examples: reading requests and writing replies, saving the frames, marks and policy that were
   sent, that lower ids are earlier uploads, that a download sends its source's bytes, and the pages
-  of `GET /unique`.
+  of `GET /unique`. Also that only a source can be flagged as a dub, and that the flag outlasts
+  restarts, checks, new frames and repeat uploads.
 - On a simulated machine: that videos outlast crashes, power cuts, disk faults and a restore of the
   store, that callers can act at the same time, even during a check, and which roles may call each
   route. A pull arrives right or breaks off there, as its videos are damaged or removed partway.
 - On the built server: test/run.stet has files of a million frames and 200 MB, and unpacks a pull of
-  40,000 pieces with tar. The gate doesn't run slow/check.sh, which checks a video of 40 GiB, or
-  slow/pull.sh, which pulls a clip of over 8 GiB.
+  40,000 pieces with tar. It lists another whose pieces come from an original and a dub in turn. The
+  gate doesn't run slow/check.sh, which checks a video of 40 GiB, or slow/pull.sh, which pulls a
+  clip of over 8 GiB.
