@@ -169,8 +169,11 @@ A passage's download also takes twice as long to begin if a dub has to stand in.
 
 ## What's proved and what's tested
 
-The proofs assume that Stet's store and server libraries work as they say. Those about reports cover
-every archive, but only the reports that are returned. That a valid request gets one is only tested.
+The proofs cover every archive, and assume that Stet's store and server libraries work as they say.
+They share two gaps, and REVIEWS.md has a bug in each:
+- **That a valid request succeeds is only tested.** The proofs say what's true of one that does.
+- **Telling which videos are damaged is only tested.** Below, "sound" and "damaged" mean what the
+  server took a file to be.
 
 **Proved of matching:**
 - A frame is filler just when it's black, a stored mark says so, or it's in at least
@@ -190,41 +193,41 @@ every archive, but only the reports that are returned. That a valid request gets
   have no mark. Its stretches are in order, and no two touch.
 - A passage is offered from each source whose matches cover all of it at one place, and from no
   other. Of several such places, it's one with the fewest differing frames. The sources are ranked
-  by fewest differing frames, then most bytes, and then lowest id. The last step, which says which
-  are dubs or damaged and moves them toward the end, is only tested.
-- A file's unique passages are exactly the frames that aren't filler, and that no match covers with
-  any other file but those that were found to be damaged. Finding those is only tested.
+  by fewest differing frames, then most bytes, and then lowest id. Turning that ranking into the
+  final list, with dubs and damaged sources labeled and moved toward the end, is only tested.
+- A file's unique passages are exactly the frames that aren't filler, and that no match with another
+  sound file covers. Common footage is filler, so it isn't listed even in its last sound copy.
 - A pull has every frame of the passage once and in order, each with the status that's defined
   above. A `sourced` piece is from a place that holds all of it, so no frame comes from the program
   while a sound source holds it. None comes from a dub while a sound original holds it. Handles are
-  as long as was asked, or as the source allows. No clip is from a file that was found to be
-  damaged, and one is null just when it would be from such a program. Finding which files are
-  damaged is only tested.
+  as long as was asked, or as the source allows. No clip is from a damaged file, and one is null
+  just when it would be from a damaged program. That a clip underneath shows the right footage is
+  only tested.
 
 **Proved of the routes:**
 - All of them need a sign-in, except `POST /login` and `GET /healthz`.
 - Only archivists and admins change files, their checks, flags, frames, marks and the policy. A
-  file's recorded size and hash never change, its video is never listed for deletion, and its frames
-  lie within it. These are also checked on every change. That a new id is unused is only checked, at
-  each upload.
+  file's recorded size and hash never change, and its frames lie within its video.
 - An upload is only acknowledged once its own bytes have been put in place, even if the archive
-  already had them. That it's the right file's place is only tested.
-- A video is listed for deletion only as an archivist removes its file, and cleaning up after that
-  deletes only what's listed. Cleaning up after an upload deletes only a `.part` file, or the video
-  of a file that's gone. The compiler checks that an upload's bytes go to a new file, and that only
-  videos.stet and main.stet, which opens the store, write to the disk.
-- A video is only opened for a download if its file has no failed check outstanding, and the disk
-  has just given its recorded size. Once a passage's download has its source, it asks the disk for
-  just that source's range of bytes.
-- A passage's download is only refused for damage after it has tried to open each of its sources.
-  It only tries a dub after each original that holds the passage, and never gets `no_source` while
-  an original does. That a sound one does open, and that the best is tried first, are only tested.
-- What's picked for a pull's download is its list, and then just the ranges that the list names, in
-  order. For a range, it asks the disk for just those bytes of that file. That all of them are
-  written into the tar, under their names, is only tested.
-- An upload only sets a failed check aside once its own bytes are in place. A check can't overturn
-  an upload or another check that was recorded since it last looked at the file's record. That it
-  looks before it reads the video, and that it judges the bytes rightly, are only tested.
+  already had them. That they go to the right file is only tested. That a new file's id is unused is
+  checked at each upload.
+- A video is only deleted once an archivist has removed its file, or while it's still a `.part`.
+  That the right `.part` files are kept after a crash is only tested. The compiler checks that an
+  upload's bytes go to a new file, and that only videos.stet and main.stet write to the disk.
+- A video is only opened for a download if it has its recorded size, and no failed check is
+  outstanding. No proof says that its bytes are still the ones that were uploaded.
+- A passage's download asks the disk for just the chosen source's range of bytes. It only tries a
+  dub after each original that holds the passage, and never gets `no_source` while an original does.
+  That the best source is tried first is only tested.
+- A passage's download only gets `damaged_video` after it has tried each of its sources. But if a
+  video is there and can't be opened, it gets 503, and the next source isn't tried.
+- A pull's download picks its list, and then just the ranges that the list names, in order. It asks
+  the disk for just those bytes. That all of them go into the tar, under their names, is only
+  tested.
+- An upload only clears a failed check once its own bytes are in place. That it does clear it is
+  only tested.
+- A check can't overturn an upload or another check that was recorded after it began. That it notes
+  when it began, and that it judges the bytes rightly, are only tested.
 
 **Only tested:**
 - Against a brute-force model: which of a source's equally close places is offered, which of a
@@ -233,7 +236,7 @@ every archive, but only the reports that are returned. That a valid request gets
   are damaged, what's unique and what each download sends, as videos are damaged, put back, checked
   and uploaded again, and as sources are flagged as dubs and cleared.
 - Against the same model, with and without dubs: where a pull is cut and joined, that each piece is
-  from the best place, and when there's a clip underneath.
+  from the best place, and which clip is underneath, if any.
 - By examples: reading requests and writing replies, saving the frames, marks and policy that were
   sent, that lower ids are earlier uploads, that a download sends its source's bytes, and the pages
   of `GET /unique`. Also that only a source can be flagged as a dub, and that the flag outlasts
