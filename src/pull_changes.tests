@@ -1,7 +1,7 @@
 // What a pull sends while the archive or its disk changes.
 import tasks
 import server/scenarios { Reply, TestClient, remove_file, write_file }
-import ./scenes { footage, hire, open_archive, upload, upload_frames, with_server }
+import ./scenes { download_with_pause, footage, hire, open_archive, upload, upload_frames, with_server }
 import ./tar
 
 with scenarios
@@ -25,22 +25,6 @@ fn Shelf.new() -> Shelf {
 
   news = upload_frames(ann, "program", "News", "n".repeat(120), footage(0, 120))
   Shelf { ann, tapes, path: "/files/{news}/pull/video?start=0&end=120" }
-}
-
-// Downloads the program, and reads nothing until `pause` is over. Returns the
-// length that was declared, and the body that arrived.
-fn Shelf.download_with(self, pause: fn()) -> (Int, List<u8>) {
-  headers = @ann.headers.map(((name, value)) => "{name}: {value}\r\n").join("")
-  request = "GET {@path} HTTP/1.1\r\nhost: localhost\r\nconnection: close\r\n{headers}\r\n"
-  first = scenarios.write_bytes_until("slow", request, 0s, _ => true).bytes()
-  scenarios.wait(1s)
-  pause()
-  arrived = first + scenarios.write_bytes_until("slow", [], 5s, it => it.is_closed()).bytes()
-
-  (head, body) = arrived.cut_bytes("\r\n\r\n")
-  expect head.starts_with("HTTP/1.1 200")
-  length = head.cut_bytes("content-length: ").1?.cut('\r').0.to_int()
-  (length else panic("it has a length"), copy (body else panic("it has a body")))
 }
 
 type Mishap =
@@ -91,7 +75,7 @@ test "whatever happens to a video partway, the right bytes arrive or the downloa
   if mishap is :overwritten and tape == 2 { return }
   with_server(() => {
     shelf = Shelf()
-    (length, body) = shelf.download_with(() => shelf.suffer(mishap, tape))
+    (length, body) = download_with_pause(shelf.ann, shelf.path, () => shelf.suffer(mishap, tape))
     if breaks_off(mishap, tape) {
       expect body.size < length
     } else {
@@ -187,7 +171,7 @@ test "a disk that fails in the first clip breaks the download off" {
 test "other requests go on while a pull waits for its client" {
   with_server(() => {
     shelf = Shelf()
-    (length, body) = shelf.download_with(() => {
+    (length, body) = download_with_pause(shelf.ann, shelf.path, () => {
       expect shelf.ann.get(shelf.path).status() == 200
       _ = upload(shelf.ann, "source", "New", "wxyz")
     })

@@ -1,0 +1,113 @@
+// What a passage or a pull sends if a file is checked while it's on its way.
+import server/scenarios { TestClient, write_file }
+import ./scenes { add, download_with_pause, footage, hire, video_of, with_server }
+import ./tar
+
+with scenarios
+
+data Tape { id: Text, video: List<u8> }
+
+fn Tape.new(ann: TestClient, title: Str, frames: [u64], width: Size) -> Tape {
+  Tape { id: add(ann, "source", title, frames, width), video: video_of(title, frames.size * width) }
+}
+
+fn Tape.overwrite(self, at: Size) {
+  write_file("data/videos/{@id}", concat([@video[..at], "????????", @video[at + 8..]]))
+}
+
+fn Tape.put_back(self) { write_file("data/videos/{@id}", @video) }
+
+// The program Doc is all of Quay and then all of Market, and has nothing of Harbor.
+data Shelf { ann: TestClient, quay: Tape, market: Tape, harbor: Tape, pull: Text, passage: Text }
+
+// By default, Market is much more than the server sends to a client that has stopped reading.
+fn Shelf.new(market_width: Size = 4_000) -> Shelf {
+  ann = hire("ann", "archivist")
+  doc = add(ann, "program", "Doc", footage(0, 200))
+  Shelf {
+    ann,
+    quay: Tape(ann, "Quay", footage(0, 100), width: 4),
+    market: Tape(ann, "Market", footage(100, 200), market_width),
+    harbor: Tape(ann, "Harbor", footage(200, 400), width: 4),
+    pull: "/files/{doc}/pull/video?start=0&end=200",
+    passage: "/files/{doc}/passage/video?start=100&end=200",
+  }
+}
+
+fn Shelf.passes_check(self, tape: Tape) -> Bool {
+  @ann.post("/files/{tape.id}/check", "").json_at("is_damaged") == "false"
+}
+
+fn Shelf.upload_again(self, tape: Tape) {
+  expect @ann.call_with_bytes("POST", "/files?kind=source&title=Again", tape.video).status() == 200
+}
+
+fn Shelf.remove(self, tape: Tape) { expect @ann.delete("/files/{tape.id}").status() == 204 }
+
+// Returns the body, or none if it broke off.
+fn Shelf.download(self, path: Str, pause: fn()) -> List<u8>? {
+  (length, body) = download_with_pause(@ann, path, pause)
+  if body.size < length { none } else { body }
+}
+
+fn clips_in(pull: [u8]) -> List<List<u8>> { tar.unpack(pull)[1..].map(((_, clip)) => copy clip) }
+
+type Ending = nothing | uploaded_again | removed | put_back_and_checked
+
+fn Shelf.fail_check(self, tape: Tape, ending: Ending) {
+  expect not @passes_check(tape)
+  match ending {
+    :nothing => {}
+    :uploaded_again => @upload_again(tape)
+    :removed => @remove(tape)
+    :put_back_and_checked => {
+      tape.put_back()
+      expect @passes_check(tape)
+    }
+  }
+}
+
+test "a pull breaks off if a source fails a check after its clip was sent, whatever follows" {
+  with_server(() => {
+    (shelf, ending) = (Shelf(), each(Ending.all))
+    shelf.quay.overwrite(100)
+    expect shelf.download(shelf.pull, () => shelf.fail_check(shelf.quay, ending)) is none
+    if ending is :uploaded_again | :put_back_and_checked {
+      expect clips_in(shelf.ann.get(shelf.pull).bytes()) == [shelf.quay.video, shelf.market.video]
+    }
+  })
+}
+
+test "a passage breaks off if its source fails a check, whatever follows" {
+  with_server(() => {
+    (shelf, ending) = (Shelf(), each(Ending.all))
+    shelf.market.overwrite(390_000)
+    expect shelf.download(shelf.passage, () => shelf.fail_check(shelf.market, ending)) is none
+  })
+}
+
+test "a passage breaks off if its video is written to while it's being read" {
+  with_server(() => {
+    shelf = Shelf()
+    expect shelf.download(shelf.passage, () => shelf.market.overwrite(390_000)) is none
+  })
+}
+
+test "nothing breaks off for a check that passes, or for one that another file fails" {
+  with_server(() => {
+    shelf = Shelf()
+    for path in [shelf.pull, shelf.passage] {
+      whole = shelf.ann.get(path).bytes()
+      arrived = shelf.download(path, () => {
+        expect shelf.passes_check(shelf.quay) and shelf.passes_check(shelf.market)
+        shelf.harbor.overwrite(0)
+        expect not shelf.passes_check(shelf.harbor)
+      })
+
+      expect arrived == some(whole)
+    }
+
+    expect clips_in(shelf.ann.get(shelf.pull).bytes()) == [shelf.quay.video, shelf.market.video]
+    expect shelf.ann.get(shelf.passage).bytes() == shelf.market.video
+  })
+}
