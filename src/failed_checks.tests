@@ -1,4 +1,5 @@
 // What a passage or a pull sends if a file is checked while it's on its way.
+import random
 import server/scenarios { TestClient, write_file }
 import ./scenes { add, download_with_pause, footage, hire, video_of, with_server }
 import ./tar
@@ -109,5 +110,94 @@ test "nothing breaks off for a check that passes, or for one that another file f
 
     expect clips_in(shelf.ann.get(shelf.pull).bytes()) == [shelf.quay.video, shelf.market.video]
     expect shelf.ann.get(shelf.passage).bytes() == shelf.market.video
+  })
+}
+
+type Event = overwritten | put_back | checked | uploaded_again | removed
+
+// What has become of a tape since the download began.
+data Fate {
+  is_whole: Bool,
+  is_replaced: Bool = false,
+  is_removed: Bool = false,
+  has_failed_check: Bool = false,
+
+  // This is about the copy that was in place when the download began.
+  was_written_to: Bool = false,
+}
+
+fn Shelf.apply(self, event: Event, tape: Tape, edit fate: Fate) {
+  if fate.is_removed { return }
+  match event {
+    :overwritten | :put_back => {
+      fate.is_whole = event is :put_back
+      if fate.is_whole { tape.put_back() } else { tape.overwrite(100) }
+      if not fate.is_replaced { fate.was_written_to = true }
+    }
+    :checked => {
+      expect @passes_check(tape) == fate.is_whole
+      if not fate.is_whole { fate.has_failed_check = true }
+    }
+    :uploaded_again => {
+      @upload_again(tape)
+      (fate.is_whole, fate.is_replaced) = (true, true)
+    }
+    :removed => {
+      @remove(tape)
+      fate.is_removed = true
+    }
+  }
+}
+
+test "a download breaks off just if a file that it takes bytes from went bad meanwhile" (
+  seed: u64,
+) {
+  set_time_limit(120s)
+  with_server(() => {
+    var rng = random.new(seed)
+    (shelf, is_pull) = (Shelf(market_width: 2_000), rng.below(2) == 0)
+    path = if is_pull { shelf.pull } else { shelf.passage }
+    tapes = [shelf.quay, shelf.market, shelf.harbor]
+    var fates = List.filled_by(tapes.size, _ => Fate { is_whole: rng.below(2) == 0 })
+    for i, tape in tapes {
+      // A check that failed before the download began has no bearing on it.
+      if rng.below(2) == 0 {
+        tape.overwrite(100)
+        shelf.fail_check(tape, :uploaded_again)
+      }
+
+      if not fates[i].is_whole { tape.overwrite(100) }
+    }
+
+    undisturbed = shelf.ann.get(path).bytes()
+    arrived = shelf.download(path, () => {
+      for i, tape in tapes {
+        for _ in 0..rng.below(5) {
+          shelf.apply(Event.all[rng.below(Event.all.size)], tape, edit fates[i])
+        }
+      }
+    })
+
+    // Only a pull takes bytes from Quay, and it has read them before the pause.
+    (quay, market) = (fates[0], fates[1])
+    if market.has_failed_check or market.was_written_to or (is_pull and quay.has_failed_check) {
+      expect arrived is none
+    } else {
+      expect arrived == some(undisturbed)
+    }
+  })
+}
+
+// The server may be waiting to send any of its last bytes, even those that follow the last clip.
+test "a failed check breaks a download off however little is left to send" {
+  set_time_limit(120s)
+  (is_pull, unsent) = (each(true, false), each(600, 1_500, 5_000, 20_000, 70_000))
+  with_server(() => {
+    besides_market = if is_pull { 4_096 } else { 0 }
+    shelf = Shelf(market_width: (65_536 + unsent - besides_market) / 100)
+    shelf.market.overwrite(100)
+    path = if is_pull { shelf.pull } else { shelf.passage }
+    expect shelf.ann.get(path).bytes().size > 65_536
+    expect shelf.download(path, () => shelf.fail_check(shelf.market, :nothing)) is none
   })
 }
