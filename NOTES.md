@@ -27,6 +27,8 @@
     that was damaged when it began.
 12. A source's `is_dub` stays as an archivist last set it, through restarts, checks, new frames and
     repeat uploads.
+13. A passage or a pull never arrives whole if a file that it takes bytes from failed a check while
+    it was being sent.
 
 ## Rules that the owner has settled
 - **Black** is the all-zero fingerprint. Archivists mark any other black as filler.
@@ -70,6 +72,10 @@
 - **A pull's download** is one tar file, of its list and then its clips. It gets 500 `damaged_video`
   if a piece would come from a damaged program, whose `clip` is null in the list. If a video fails
   or is removed partway, either the right bytes still arrive or it breaks off short of its length.
+- **A passage or a pull breaks off** short of its length if a file that it takes bytes from fails a
+  check after it began and before its last bytes are sent, whatever then happens to that file. So
+  it does if a video is written to while it's being read. A check that passes breaks nothing off,
+  and no check breaks off a file's own video.
 
 ## Other rules
 - There's one archive, which every member sees. Nobody signs up by themselves, and an admin can't
@@ -105,8 +111,8 @@
   it's a long caption in an original's shot, and a hole between two of them has the dub underneath.
   A frame that only a damaged dub holds is `damaged`.
 - A pull's download never changes its list once it has begun, even if another source could stand in.
-  It also breaks off if a video is written to while its clip is being read, or fails a check before
-  the last clip has been sent. It can't be resumed.
+  It can't be resumed.
+- A passage's download breaks off if the disk fails once its source is open, even in its first bytes.
 - The files in a pull's tar are dated when the program was uploaded.
 - A mark outlasts the file that it was taken from. A filler mark beats a footage mark.
 - Removing a file isn't refused when it holds unique footage.

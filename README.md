@@ -110,6 +110,11 @@ A download from it gets 500 `damaged_video`, so a passage comes from its best so
 only refused for damage if it has none. Traces, uses and filler aren't affected. To mend a file,
 upload its video again. If you put it back on the disk after a failed check, check it again.
 
+**A passage or a pull breaks off short of its `Content-Length`** if a file that it takes bytes from
+fails a check before its last bytes are sent, even if that file is then mended or removed. So it
+does if a video is written to while it's being read. Throw away what arrived, and ask again. A check
+doesn't break off `GET /files/:id/video`, so **compare that download with the file's `sha256`.**
+
 ## Limits
 
 - **Damage that keeps a video's size is only found by a check,** and nothing checks by itself. Until

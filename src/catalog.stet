@@ -149,7 +149,11 @@ fn check(archivist: Archivist, id: Str) -> FileView {
       var current = error.found(state.files.get(id))
       if not current.checks.note_check(file.checks.revision, has_passed, tx.now) { return false }
       state.files.put(id, current)
-      if not has_passed { tx.log_after_commit("damaged video: {id} failed its check") }
+      if not has_passed {
+        state.failed_checks.put(id, (state.failed_checks.get(id) else 0) + 1)
+        tx.log_after_commit("damaged video: {id} failed its check")
+      }
+
       true
     })
 

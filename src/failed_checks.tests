@@ -1,5 +1,6 @@
 // What a passage or a pull sends if a file is checked while it's on its way.
 import random
+import tasks
 import server/scenarios { TestClient, write_file }
 import ./scenes { add, download_with_pause, footage, hire, video_of, with_server }
 import ./tar
@@ -199,5 +200,21 @@ test "a failed check breaks a download off however little is left to send" {
     path = if is_pull { shelf.pull } else { shelf.passage }
     expect shelf.ann.get(path).bytes().size > 65_536
     expect shelf.download(path, () => shelf.fail_check(shelf.market, :nothing)) is none
+  })
+}
+
+test "a passage that races with its best source's failed check is never refused" {
+  set_time_limit(120s)
+  with_server(() => {
+    shelf = Shelf(market_width: 4)
+    proxy = Tape(shelf.ann, "Proxy", footage(100, 200), width: 1)
+    shelf.market.overwrite(100)
+    undisturbed = shelf.ann.get(shelf.passage).bytes()
+    (download, _) = simulate(
+      only: [],
+      () => tasks.all(() => shelf.ann.get(shelf.passage), () => shelf.passes_check(shelf.market)),
+    )
+
+    expect download.end is :truncated or [undisturbed, proxy.video].has(download.bytes())
   })
 }

@@ -7,6 +7,7 @@ import server/http { Request, SignedIn, Stream }
 import server/verbs { Verbs }
 import ./candidates { Candidate, is_ranking }
 import ./comparison { compare, compare_with_sources }
+import ./downloads { Download }
 import ./frames { Span }
 import ./inputs { passage_of }
 import ./state { State, database }
@@ -79,7 +80,7 @@ fn download(_: SignedIn<Text>, edit out: Stream, request: Request, id: Str, sele
   }
 
   // A dub is only tried once each original has been.
-  claim before send(_, best) {
+  claim before send(best: best) {
     last read_passage returned passage
       and passage.sources.has(best)
       and if passage.dubs.has(best.file) {
@@ -95,18 +96,19 @@ fn download(_: SignedIn<Text>, edit out: Stream, request: Request, id: Str, sele
       and every source in passage.sources { passage.dubs.has(source.file) }
   }
 
+  begun = Download.begin()
   var tried: Passage? = none
   loop {
     passage = read_passage(request, id, selection)
     originals = passage.sources.filter(source => not passage.dubs.has(source.file))
     dubs = passage.sources.filter(source => passage.dubs.has(source.file))
     if originals.is_empty() { fail no_source(is_in_dubs: not dubs.is_empty()) }
-    if send_first(edit out, originals) { return }
+    if send_first(edit out, begun, originals) { return }
 
     // Sources may have been removed or added during the comparison, so look again before giving up
     // on the originals. Then a dub stands in, since a sound source rules out a refusal for damage.
     if some(passage) == tried {
-      if send_first(edit out, dubs) { return }
+      if send_first(edit out, begun, dubs) { return }
       fail videos.damaged()
     }
 
@@ -125,18 +127,18 @@ fn no_source(is_in_dubs: Bool) -> error.Error {
 }
 
 // Sends the first of the sources that's sound, and returns whether there was one.
-fn send_first(edit out: Stream, sources: [Candidate]) -> Bool {
+fn send_first(edit out: Stream, begun: Download, sources: [Candidate]) -> Bool {
   for done, source in sources {
     invariant every earlier in sources[..done] { send(best: earlier) returned false }
 
-    if send(edit out, source) { return true }
+    if send(edit out, begun, source) { return true }
   }
 
   false
 }
 
 // Returns false, with nothing sent, if the candidate's file is damaged or has been removed.
-fn send(edit out: Stream, best: Candidate) -> Bool {
+fn send(edit out: Stream, begun: Download, best: Candidate) -> Bool {
   claim if succeeds {
     result == any videos.open(_) returned opened { opened is :sound(_) }
   }
@@ -153,9 +155,18 @@ fn send(edit out: Stream, best: Candidate) -> Bool {
     .header("x-source-frames", "{best.frames.start}..{best.frames.end}")
     .header("x-source-bytes", "{best.bytes.start}..{best.bytes.end}")
 
+  size = best.bytes.size()
   out.send_with(head, to => {
-    to.set_length(best.bytes.size())
-    video.read_with(at: best.bytes.start, max_bytes: best.bytes.size(), chunk => to.add(chunk))
+    to.set_length(size)
+    video.fail_if_changed(() => {
+      // This sends the status, so a video that fails from here on breaks the download off. It
+      // mustn't be refused for damage, since another source may hold the passage.
+      to.add_now([])
+      video.read_with(at: best.bytes.start, max_bytes: size, chunk => {
+        is_last = to.size_so_far + chunk.size == size
+        if is_last { begun.finish(edit to, chunk, [best.file]) } else { to.add(chunk) }
+      })
+    })
   })
 
   true

@@ -1,7 +1,9 @@
 // What a pull sends while the archive or its disk changes.
 import tasks
 import server/scenarios { Reply, TestClient, remove_file, write_file }
-import ./scenes { download_with_pause, footage, hire, open_archive, upload, upload_frames, with_server }
+import ./scenes {
+  download_with_pause, footage, hire, open_archive, upload, upload_frames, with_server,
+}
 import ./tar
 
 with scenarios

@@ -6,6 +6,7 @@ import server/http { BodyWriter, Request, Response, SignedIn, Stream }
 import server/verbs { Verbs }
 import ./alignment { is_covered }
 import ./comparison { compare, compare_with_sources }
+import ./downloads { Download }
 import ./frames { Span }
 import ./inputs { passage_of }
 import ./pieces { Clip, Handles, Piece, fill }
@@ -117,6 +118,7 @@ fn Bundle.tar_size(self) -> Size {
 }
 
 fn download(_: SignedIn<Text>, edit out: Stream, request: Request, id: Str, selection: Selection) {
+  begun = Download.begin()
   plan = read_plan(request, id, selection)
   bundle = request.compute(() => bundle_of(plan.pull)) else {
     Log.line("damaged video: {id} has frames that no sound source holds")
@@ -124,10 +126,10 @@ fn download(_: SignedIn<Text>, edit out: Stream, request: Request, id: Str, sele
   }
 
   head = http.download("{id}-{selection.start}-{selection.end}.tar", [])
-  out.send_with(head, to => write_tar(edit to, bundle, plan.uploaded_at))
+  out.send_with(head, to => write_tar(edit to, begun, bundle, plan.uploaded_at))
 }
 
-fn write_tar(edit to: BodyWriter, bundle: Bundle, modified: Moment) {
+fn write_tar(edit to: BodyWriter, begun: Download, bundle: Bundle, modified: Moment) {
   claim before write_clip(_, _) { BodyWriter.add_now returned _ }
 
   to.set_length(bundle.tar_size())
@@ -144,9 +146,7 @@ fn write_tar(edit to: BodyWriter, bundle: Bundle, modified: Moment) {
     to.add(tar.padding(entry.bytes.size()))
   }
 
-  // A check may have found that a video was wrong while or after its clip was read.
-  if bundle.entries.any(entry => videos.has_failed_check(entry.file)) { fail videos.damaged() }
-  to.add(tar.ending)
+  begun.finish(edit to, tar.ending, bundle.entries.map(entry => entry.file))
 }
 
 // Each video is opened for just one clip, so a pull from thousands of sources has one file open.

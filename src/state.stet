@@ -33,6 +33,9 @@ pub FileIndexes is store.Indexes<Text, File> {
   fn add_keys(edit self, _id: Text, file: File) { @sha256.add_unique(file.video.sha256) }
 }
 
+// How many checks each file has failed since the server started.
+pub type FailureCounts = store.Table<Text, Int, store.Unsaved>
+
 pub type State {
   pub files: store.Table<Text, File, store.InMemory, FileIndexes> = store.Table(),
 
@@ -45,6 +48,9 @@ pub type State {
 
   // The files that were removed, and when, until their videos have been deleted.
   pub loose_videos: store.Table<Text, Moment> = store.Table(),
+
+  // A count outlasts its file's mending or removal, for the downloads that are under way.
+  pub failed_checks: FailureCounts = store.Table(),
 }
 
 pub State is store.Tables
@@ -73,12 +79,13 @@ pub State is saved_state.Stored {
 
   fn rules(before: State, after: State, edit tx: Tx) {
     // A new table won't compile until it's listed here.
-    State { files, frames, marks, policy, loose_videos } = after
+    State { files, frames, marks, policy, loose_videos, failed_checks } = after
 
     is_untouched = files.all_changes(before.files, (_, _, _) => false)
       and frames.all_changes(before.frames, (_, _, _) => false)
       and marks.all_changes(before.marks, (_, _, _) => false)
       and policy == before.policy
+      and failed_checks.all_changes(before.failed_checks, (_, _, _) => false)
     kept_only_archivists = tx.keeps_rule(
       "only archivists change the archive",
       is_untouched or tx.role >= Role.archivist.level,
@@ -113,6 +120,19 @@ pub State is saved_state.Stored {
 
     kept_only_removed = tx.keeps_rule("only a removed file's video is deleted", only_removed)
     proved require kept_only_removed
+
+    all_counted = files.all_changes(before.files, (id, was, now) => {
+      now?.checks.has_failed != some(true)
+        or now?.checks == was?.checks
+        or failed_checks.get(id) != before.failed_checks.get(id)
+    })
+      and failed_checks.all_changes(
+        before.failed_checks,
+        (_, was, now) => now is some(count) and count > (was else 0),
+      )
+
+    kept_all_counted = tx.keeps_rule("a failed check is counted, and stays counted", all_counted)
+    proved require kept_all_counted
 
     frames_fit = files.all_changes(
       before.files,

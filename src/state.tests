@@ -17,9 +17,11 @@ fn new_file(size: Size = 9) -> File {
 }
 
 // Returns whether the rules let this role make the edit, starting with one file, whose id is "a".
+// It's sound, but has failed two checks.
 fn is_allowed(role: Role, make_edit: fn(edit State)) -> Bool {
   var before = State {}
   before.files.insert("a", new_file())
+  before.failed_checks.insert("a", 2)
   var after = copy before, tx = saved_state.fake_tx("ann", Moment.epoch(), role: role.level)
   make_edit(edit after)
   saved_state.run_rules(before, after, edit tx)
@@ -57,6 +59,23 @@ test "only a removed file's video is deleted" {
     state.files.remove("a")
     state.loose_videos.insert("a", Moment.epoch())
   })
+}
+
+fn fail_check(edit state: State) {
+  _ = state.files.update("a", it => {
+    _ = it.checks.note_check(it.checks.revision, has_passed: false, Moment.epoch())
+  })
+}
+
+test "a failed check is counted, and stays counted" {
+  expect not is_allowed(:admin, fail_check)
+  expect is_allowed(:admin, state => {
+    fail_check(edit state)
+    state.failed_checks.put("a", 3)
+  })
+
+  expect not is_allowed(:admin, state => state.failed_checks.put("a", 1))
+  expect not is_allowed(:admin, state => state.failed_checks.remove("a"))
 }
 
 test "a file's frames lie within its video" {

@@ -147,10 +147,6 @@ pub fn is_damaged(id: Str) -> Bool? {
   if database.state().files.has(id) { true } else { none }
 }
 
-pub fn has_failed_check(id: Str) -> Bool {
-  database.state().files.get(id) is some(file) and file.checks.has_failed
-}
-
 // Looks at every file's video, and returns the ids of those that are damaged.
 pub fn damaged_files() -> Set<Text> {
   var ids = Set<Text>()

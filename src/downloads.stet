@@ -1,0 +1,31 @@
+// Keeps a passage or a pull from arriving whole if a file that it's from fails a check meanwhile.
+import server/http { BodyWriter }
+import server/saved_state
+import ./state { FailureCounts, State, database }
+import ./videos
+
+pub type Download { failed_before: FailureCounts }
+
+// Call this before looking at any video.
+pub fn Download.begin() -> Download {
+  Download { failed_before: copy database.state().failed_checks }
+}
+
+// Adds the last bytes of the body, unless any of the files has failed a check since it began.
+pub fn Download.finish(self, edit to: BodyWriter, ending: [u8], files: [Text]) {
+  require not ending.is_empty()
+  claim before BodyWriter.add(_, _) {
+    last saved_state.Database<State>.state returned state
+      and every id in files { state.failed_checks.row(id) == @failed_before.row(id) }
+  }
+
+  // A slow client may hold this up for hours, so the very last byte waits until it's over.
+  last = ending.size - 1
+  to.add_now(ending[..last])
+  state = database.state()
+  if files.any(id => state.failed_checks.get(id) != @failed_before.get(id)) {
+    fail videos.damaged()
+  }
+
+  to.add(ending[last..])
+}
