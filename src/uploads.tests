@@ -1,6 +1,7 @@
 // Which uploads are taken for a whole video, by itself.
 import gzip
 import io
+import random
 import server/scenarios { Reply, TestClient, write_file }
 import ./scenes { hire, video_of, with_server }
 
@@ -49,5 +50,82 @@ test "an upload that's refused mends nothing" {
     write_file("data/videos/{id}", "short")
     expect is_refused(upload_with(ann, [("Content-Range", "bytes 0-99/100")], video))
     expect ann.get("/files/{id}").json_at("is_damaged") == "true"
+  })
+}
+
+const plain_lines: List<List<u8>> = [
+  "Content-Type: video/mp4",
+  "Content-Type: application/json",
+  "Content-Type: application/x-multipart",
+  "Content-Type: multipartial/x",
+  "Content-Type: video/mp4; was=\"a, multipart/mixed\"",
+  "Content-Type:",
+  concat(["Content-Type: video/mp4; name=caf", [0xe9]]),
+  "Content-Encoding: identity",
+  "Content-Encoding: identity, identity",
+  "Content-Encoding:",
+  "Accept-Encoding: gzip",
+  "Content-Ranges: none",
+]
+
+const wrapped_lines: List<List<u8>> = [
+  "Content-Type: multipart/form-data; boundary=x",
+  "Content-Type:   multipart/byteranges",
+  "Content-Type: multipart/x-new;x",
+  "Content-Encoding: gzip",
+  "Content-Encoding: unheard-of",
+  "Content-Encoding: identity, br",
+  "Content-Encoding: zstd,identity",
+  "Content-Range: bytes 0-99/100",
+  "Content-Range: bytes */200",
+  "Content-Range:",
+]
+
+// Sends the header lines just as they are, and returns all of the reply.
+fn upload_lines(ann: TestClient, lines: [List<u8>], body: [u8]) -> Text {
+  request = concat([
+    "POST /files?kind=source&title=New HTTP/1.1\r\nhost: localhost\r\nconnection: close\r\n",
+    ann.headers.map(((name, value)) => "{name}: {value}\r\n").join(""),
+    lines.map(line => line + "\r\n").join([]),
+    "content-length: {body.size}\r\n\r\n",
+    body,
+  ])
+
+  reply = scenarios.write_bytes_until("raw", request, 5s, it => it.is_closed())
+  scenarios.close("raw")
+  reply.bytes().utf8_lossy()
+}
+
+test "an upload is refused just if one of its headers says that it's not plain" (seed: u64) {
+  with_server(() => {
+    var rng = random.new(seed), accepted = 0
+    ann = hire("ann", "archivist")
+    for number in 0..20 {
+      is_plain = rng.below(2) == 0
+      var lines = List.filled_by(rng.below(3), _ => copy plain_lines[rng.below(plain_lines.size)])
+      if not is_plain { lines.push(wrapped_lines[rng.below(wrapped_lines.size)]) }
+      rng.shuffle(edit lines)
+      for edit line in lines {
+        line = line.map(it => if rng.below(2) == 0 { it.upper_ascii() } else { it.lower_ascii() })
+      }
+
+      // The body is never what decides it.
+      reply = upload_lines(ann, lines, gzip.compress("--x\r\n\r\n{number}\r\n--x--\r\n"))
+      if is_plain {
+        expect reply.starts_with("HTTP/1.1 201")
+        accepted += 1
+      } else {
+        expect reply.starts_with("HTTP/1.1 400") and reply.contains(`"not_plain_video"`)
+      }
+
+      expect io.list_names("data/videos").size == accepted
+    }
+  })
+}
+
+test "a form is refused even if its header isn't UTF-8" {
+  with_server(() => {
+    line = concat(["Content-Type: multipart/mixed; boundary=", [0xe9]])
+    expect upload_lines(hire("ann", "archivist"), [line], video).contains(`"not_plain_video"`)
   })
 }
