@@ -76,12 +76,17 @@
   check after it began and before its last bytes are sent, whatever then happens to that file. So
   it does if a video is written to while it's being read. A check that passes breaks nothing off,
   and no check breaks off a file's own video.
+- **An upload has to be a plain video.** It gets 400 `not_plain_video`, and saves and mends nothing,
+  if its `Content-Type` is any `multipart/` type, if it has a `Content-Encoding` other than
+  `identity`, or if it has a `Content-Range`. Letter case doesn't matter, and nor does the body.
 
 ## Other rules
 - There's one archive, which every member sees. Nobody signs up by themselves, and an admin can't
   remove another admin or themselves.
 - Uploading bytes that the archive already has returns 200 and the existing file, with its own kind
   and title. To correct either, remove the file and upload it again. An empty video is refused.
+- Each line of an upload's repeated header counts, and so does each encoding in a list. An empty
+  `Content-Encoding` names none, so it's accepted.
 - Any download from a damaged file gets 500 `damaged_video`, and the log names it. Uploading its
   bytes again mends it, since they replace the archive's copy, and leaves `checked_at` as it was.
 - Damage changes nothing in traces, in uses or in what counts as filler.

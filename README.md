@@ -39,6 +39,12 @@ tar -xOf pull.tar 0002; echo                    # BCDEFGHI
 api /files/$TAPE/unique                         # frames 0 to 2, and 8 to 10
 ```
 
+**Upload the whole video, by itself, as the body,** as `curl --data-binary @video` or
+`curl -X POST -T video` does. An upload gets 400 `not_plain_video` if its `Content-Type` is any
+`multipart/` type, as with `curl -F`, if it has a `Content-Encoding` other than `identity`, or if it
+has a `Content-Range`. The server goes by those headers alone, in any letter case. Any other body is
+saved as it came, so compare the reply's `size` and `sha256` with your video's.
+
 ## How frames are matched
 
 - Two frames agree if their fingerprints, which are 16 hex digits, are equal.

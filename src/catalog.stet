@@ -107,6 +107,12 @@ fn upload(archivist: Archivist, edit out: Stream, request: Request, new: NewFile
     last videos.keep(_, kept) returned _ and kept == cleared
   }
 
+  error.check(
+    is_plain_video(request),
+    "Send the whole video, by itself, as the body.",
+    code: "not_plain_video",
+  )
+
   (id, video) = videos.receive(request, edit out)
   uploader = rules.caller(archivist.caller).ignore_idempotency_key()
   response = database.write(request, uploader, (state, tx) => {
@@ -129,6 +135,24 @@ fn upload(archivist: Archivist, edit out: Stream, request: Request, new: NewFile
   videos.keep(id, holder)
   if holder != id { note_replacement(archivist, holder) }
   out.send(response)
+}
+
+// A video is opaque, so only the headers can show that the body is a form, compressed or a part.
+fn is_plain_video(request: Request) -> Bool {
+  is_form = header_values(request, "content-type").any(it => it.starts_with("multipart/"))
+  is_encoded = header_values(request, "content-encoding")
+    .any(listed => listed.split(',').any(it => it.trim() is not "identity" | ""))
+  not is_form and not is_encoded and header_values(request, "content-range").is_empty()
+}
+
+// Returns each value that was sent for the header, in lowercase.
+fn header_values(request: Request, name: Str) -> List<Text> {
+  value = request.header_bytes(http.HeaderToRead.of(name)) catch _ {
+    // It was sent on several lines.
+    return request.headers_to_forward([name]).map(((_, line)) => line.lower_ascii())
+  }
+
+  if value is some(bytes) { [bytes.utf8_lossy().lower_ascii()] } else { [] }
 }
 
 // The bytes are in place by now, so this is saved even if the archivist has hung up.
