@@ -88,7 +88,8 @@
 - Each line of an upload's repeated header counts, and so does each encoding in a list. An empty
   `Content-Encoding` names none, so it's accepted.
 - Any download from a damaged file gets 500 `damaged_video`, and the log names it. Uploading its
-  bytes again mends it, since they replace the archive's copy, and leaves `checked_at` as it was.
+  bytes again mends it at any size, since they replace the archive's copy, and leaves `checked_at`
+  as it was.
 - Damage changes nothing in traces, in uses or in what counts as filler.
 - If an upload or another check comes while a check is reading, and their outcomes differ, the check
   reads the video again before it replies. So it never overturns what's newer.

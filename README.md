@@ -257,5 +257,5 @@ They share two gaps, and REVIEWS.md has a bug in each:
   route. A pull arrives right or breaks off there, as its videos are damaged or removed partway.
 - On the built server: test/run.stet has files of a million frames and 200 MB, and unpacks a pull of
   40,000 pieces with tar. It lists another whose pieces come from an original and a dub in turn. The
-  gate doesn't run slow/check.sh, which checks a video of 40 GiB, or slow/pull.sh, which pulls a
-  clip of over 8 GiB.
+  gate doesn't run slow/check.sh, which checks a video of 40 GiB, slow/mend.sh, which mends one of
+  12 GiB, or slow/pull.sh, which pulls a clip of over 8 GiB.

@@ -20,15 +20,18 @@ pub fn add_routes(edit router: http.Router<Text>) {
   router.write("PUT /files/:id/dub", set_dub)
   router.write("DELETE /files/:id", remove)
 
-  // Any limit on CPU time would be a limit on a video's size. A check yields after every chunk.
-  router.with(http.Options { time_limit: 48h }, group => {
-    group.any_cpu(unlimited => unlimited.write("POST /files/:id/check", check))
-  })
+  // Any limit on CPU time would be a limit on a video's size. A check yields after every chunk. A
+  // repeat upload frees the old copy in one system call, which takes longer the larger that is.
+  router.any_cpu(unlimited => {
+    unlimited.with(http.Options { time_limit: 48h }, group => {
+      group.write("POST /files/:id/check", check)
+    })
 
-  router.with(
-    http.Options { max_body: videos.max_bytes, stream_body: true, time_limit: 48h },
-    group => { group.write_stream("POST /files", upload) },
-  )
+    unlimited.with(
+      http.Options { max_body: videos.max_bytes, stream_body: true, time_limit: 48h },
+      group => { group.write_stream("POST /files", upload) },
+    )
+  })
 
   router.with(
     http.Options { max_body: 128 << 20, memory: 1 << 30, cpu: 10s, time_limit: 30m },
