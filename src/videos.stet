@@ -136,9 +136,17 @@ pub fn delete_if_loose(id: Str) {
   }
 }
 
+// A shortage of open files says nothing about any video, so no verdict may rest on one.
+spec fn had_enough_open_files() -> Bool {
+  (every io.stat(_) failed e { e.reason is not :too_many })
+    and every io.open(_) failed e { e.reason is not :too_many }
+}
+
 // Whether the file has failed a check, or its video is missing or isn't the size that was uploaded.
 // Returns none if the archive has no such file.
 pub fn is_damaged(id: Str) -> Bool? {
+  claim if succeeds { had_enough_open_files() }
+
   file = try database.state().files.get(id)
   if file.checks.has_failed { return true }
   if find(id, path => look_up(path)) is some(found) and fits(found, file.video) { return false }
@@ -179,6 +187,7 @@ pub type Opened = sound(io.File) | damaged | no_such_file
 // Opens a file's video for a download, unless the file is damaged. The hash isn't checked, since
 // that would read up to a terabyte for each request.
 pub fn open(id: Str) -> Opened {
+  claim if succeeds { had_enough_open_files() }
   claim if succeeds and result is :sound(_) {
     last saved_state.Database<State>.state returned state
       and state.files.get(id) is some(file)
@@ -212,6 +221,8 @@ pub fn open(id: Str) -> Opened {
 // Reads all of the file's video, and returns whether it's the one that was uploaded. This only
 // fails for a reason that says nothing about the video.
 pub fn passes_check(id: Str, uploaded: Video) -> Bool {
+  claim if succeeds { had_enough_open_files() }
+
   is_intact(id, uploaded) catch io.Error(e) {
     if e.reason is :too_many or tasks.is_canceled() { fail e }
     Log.line("couldn't read video {id}: {e}")
