@@ -29,6 +29,7 @@
     repeat uploads.
 13. A passage or a pull never arrives whole if a file that it takes bytes from failed a check while
     it was being sent.
+14. A file is never called damaged because the server is out of open files.
 
 ## Rules that the owner has settled
 - **Black** is the all-zero fingerprint. Archivists mark any other black as filler.
@@ -55,6 +56,8 @@
 - **A file is damaged** while its video is missing, has the wrong size, or can't be looked up by the
   disk. It's also damaged from a failed check until a later check passes, or its bytes are uploaded
   again. Otherwise it's **sound**. Nothing checks by itself.
+- **A shortage of open files** says nothing about any video. While it lasts, a request either gets
+  its usual answer, or gets 503 and changes nothing. A download that has begun may break off.
 - **A long still** that files share, or a very loose policy, makes a report that meets it get 422
   `too_repetitive`, even for a passage elsewhere in the file. No report is ever partial.
 - **A place** is a source, lined up one way against a program. It holds each frame that its matches
@@ -93,8 +96,7 @@
 - Damage changes nothing in traces, in uses or in what counts as filler.
 - If an upload or another check comes while a check is reading, and their outcomes differ, the check
   reads the video again before it replies. So it never overturns what's newer.
-- A check that's cut off by a shutdown, or finds the server out of open files, saves no outcome. A
-  check ignores an idempotency key.
+- A check that's cut off by a shutdown saves no outcome. A check ignores an idempotency key.
 - A file takes no part in matching until it has its frames, and reports on it get 409 `no_frames`.
   Sending frames again replaces them. Without `end`, the last frame runs to the end of the video.
 - Only a program can be traced, and only to sources. Uses and unique passages work on any file, and
@@ -121,6 +123,7 @@
 - A passage's download breaks off if the disk fails once its source is open, even in its first bytes.
 - The files in a pull's tar are dated when the program was uploaded.
 - A mark outlasts the file that it was taken from. A filler mark beats a footage mark.
-- Removing a file isn't refused when it holds unique footage.
+- Removing a file isn't refused when it holds unique footage. If its video can't be deleted, as in a
+  shortage of open files, that waits for the next start.
 - `GET /unique` lists a file whose report gets 422, or that has no frames, with its `problem`.
 - Restoring an old store leaves the videos that were accepted since in `DATA/videos`, without files.

@@ -121,6 +121,10 @@ fails a check before its last bytes are sent, even if that file is then mended o
 does if a video is written to while it's being read. Throw away what arrived, and ask again. A check
 doesn't break off `GET /files/:id/video`, so **compare that download with the file's `sha256`.**
 
+A server that's out of open files calls no video damaged for that. Until it has some again, a
+request either gets its usual answer, or gets 503 and changes nothing, and a download that has begun
+may break off.
+
 ## Limits
 
 - **Damage that keeps a video's size is only found by a check,** and nothing checks by itself. Until

@@ -1,5 +1,6 @@
 // The routes for the archive's files.
 import error
+import io
 import json { Json }
 import server/http { Created, Reply, Request, Response, SignedIn, Stream }
 import server/rules
@@ -29,7 +30,7 @@ pub fn add_routes(edit router: http.Router<Text>) {
 
     unlimited.with(
       http.Options { max_body: videos.max_bytes, stream_body: true, time_limit: 48h },
-      group => { group.write_stream("POST /files", upload) },
+      group => { group.write_stream("POST /files", try_upload) },
     )
   })
 
@@ -93,6 +94,16 @@ fn show(_: SignedIn<Text>, id: Str) -> FileView { error.found(describe(id)) }
 
 data NewFile is http.Query { kind: Kind, title: Title }
 
+// An upload opens files before it changes the archive, but after it has taken an id from the store.
+// So if it runs out of them, the server would call its failure `unsure`, though it's safe to retry.
+fn try_upload(archivist: Archivist, edit out: Stream, request: Request, new: NewFile) {
+  upload(archivist, edit out, request, new) catch io.Error(e) {
+    if e.reason is not :too_many { fail e }
+    Log.line("couldn't take an upload: {e}")
+    out.send(http.coded_errors(request, e.no_effect_error()).header("retry-after", "1"))
+  }
+}
+
 // A video that's already here gets 200 and the file that has it. So an upload is safe to repeat
 // without an idempotency key, and a repeat can't pass for a second copy of the footage. The new
 // bytes replace the old, which mends any damage without reading up to a terabyte to look for it.
@@ -101,13 +112,13 @@ fn upload(archivist: Archivist, edit out: Stream, request: Request, new: NewFile
   // only told once the bytes that they sent are in place, whatever was there before.
   claim before Stream.send(_, _) {
     last videos.receive returned received
-      and last videos.keep(part, _) returned _
+      and last videos.keep(_, part, _) returned _
       and part == received.0
   }
 
   // A failed check is only set aside once a good copy has replaced the one that failed it.
   claim before note_replacement(_, cleared) {
-    last videos.keep(_, kept) returned _ and kept == cleared
+    last videos.keep(_, _, kept) returned _ and kept == cleared
   }
 
   error.check(
@@ -116,7 +127,8 @@ fn upload(archivist: Archivist, edit out: Stream, request: Request, new: NewFile
     code: "not_plain_video",
   )
 
-  (id, video) = videos.receive(request, edit out)
+  place = videos.open_folder()
+  (id, video) = videos.receive(place, request, edit out)
   uploader = rules.caller(archivist.caller).ignore_idempotency_key()
   response = database.write(request, uploader, (state, tx) => {
     check_archivist(tx)
@@ -130,12 +142,12 @@ fn upload(archivist: Archivist, edit out: Stream, request: Request, new: NewFile
     Created(view(state, id, file, is_damaged: false)).respond()
   }) catch e {
     // If the change may have been saved, only the next start can tell whether to keep the video.
-    if e.had_no_effect() { videos.discard(id) }
+    if e.had_no_effect() { videos.discard(place, id) }
     fail e
   }
 
   holder = database.state().files.find(it => it.sha256, video.sha256)?.0 else id
-  videos.keep(id, holder)
+  videos.keep(place, id, holder)
   if holder != id { note_replacement(archivist, holder) }
   out.send(response)
 }
@@ -171,20 +183,23 @@ fn check(archivist: Archivist, id: Str) -> FileView {
   loop {
     file = error.found(database.state().files.get(id))
     has_passed = videos.passes_check(id, file.video)
-    is_noted = database.change(archivist.caller, (state, tx) => {
+
+    // The reply is worked out first, since a request that fails has to have changed nothing.
+    is_damaged = not (has_passed and videos.is_in_place(id, file.video))
+    described = database.change(archivist.caller, (state, tx) => {
       check_archivist(tx)
       var current = error.found(state.files.get(id))
-      if not current.checks.note_check(file.checks.revision, has_passed, tx.now) { return false }
+      if not current.checks.note_check(file.checks.revision, has_passed, tx.now) { return none }
       state.files.put(id, current)
       if not has_passed {
         state.failed_checks.put(id, (state.failed_checks.get(id) else 0) + 1)
         tx.log_after_commit("damaged video: {id} failed its check")
       }
 
-      true
+      some(view(state, id, current, is_damaged))
     })
 
-    if is_noted { return error.found(describe(id)) }
+    return described else continue
   }
 }
 

@@ -134,3 +134,14 @@ test "whatever fails in an upload, a copy that failed its check is only sound on
     if is_sound { expect ann.get("/files/{id}/video").body == "good" }
   })
 }
+
+test "a check that runs out of open files after its reading has no outcome" {
+  with_server(() => {
+    ann = hire("ann", "archivist")
+    uploaded = upload_video(ann)
+    id = uploaded.text_at("id")
+    FileInfo.stat.answer_next(:failed(:too_many))
+    expect check(ann, id).status() == 503
+    expect ann.get("/files/{id}").body == uploaded.body
+  })
+}

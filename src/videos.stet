@@ -20,47 +20,54 @@ fn folder() -> Path { "{database.upload_folder().path}/videos" }
 
 fn path_of(id: Str) -> Path { "{folder()}/{id}" }
 
-fn part_path_of(id: Str) -> Path { "{folder()}/{id}.part" }
+fn part_name_of(id: Str) -> Text { "{id}.part" }
+
+fn part_path_of(id: Str) -> Path { "{folder()}/{part_name_of(id)}" }
+
+// An upload holds this from start to end. So once it has its part, it opens nothing more, and a
+// shortage of open files can't leave it half done.
+pub fn open_folder() -> io.Folder { io.Folder.open_to_edit(folder()) }
 
 // Finishes what the last run left undone. Call this before serving, when no video can be arriving.
 pub fn prepare() {
   io.make_private_folders(folder())
   for id in database.state().loose_videos.all().keys() { delete_if_loose(id) }
-  for name in io.list_names(folder()) {
+  place = open_folder()
+  for name in place.list_names() {
     id = name.strip_suffix(".part") else continue
 
     // A folder that was restored from backups may have an early part beside the finished video.
     if database.state().files.has(id) and not io.exists(path_of(id)) {
-      keep(id, id) catch e { Log.line("couldn't put video {id} in its place: {e}") }
+      keep(place, id, id) catch e { Log.line("couldn't put video {id} in its place: {e}") }
     } else {
-      discard(id)
+      discard(place, id)
     }
   }
 }
 
 // Saves the request's body under a new id, and returns once it's safely on disk. Follow it with
 // `keep` or `discard`.
-pub fn receive(request: Request, edit out: Stream) -> (Text, Video) {
+pub fn receive(place: io.Folder, request: Request, edit out: Stream) -> (Text, Video) {
   id = database.change(rules.no_caller(), (_, tx) => tx.new_id())
-  video = write_body(id, request, edit out) catch e {
-    discard(id)
+  video = write_body(place, id, request, edit out) catch e {
+    discard(place, id)
     fail e
   }
 
   (id, video)
 }
 
-fn write_body(id: Str, request: Request, edit out: Stream) -> Video {
+fn write_body(place: io.Folder, id: Str, request: Request, edit out: Stream) -> Video {
   // It never opens a video that's already there.
   claim never uses files except [
     files.read,
-    io.create_new,
+    io.Folder.create_new,
     io.File.add,
     io.File.sync,
-    io.sync_parent,
+    io.Folder.sync,
   ]
 
-  file = io.create_new(part_path_of(id), none)
+  file = place.create_new(part_name_of(id), none)
   var hash = sha256.Sha256.new()
   out.each_chunk(request, chunk => {
     hash.add(chunk)
@@ -70,46 +77,51 @@ fn write_body(id: Str, request: Request, edit out: Stream) -> Video {
   size = file.size()
   error.check(size > 0, "The video is empty.", code: "empty_video")
   file.sync()
-  io.sync_parent(part_path_of(id))
+  place.sync()
   Video { size, sha256: codec.hex(hash.digest()) }
 }
 
 // Makes the upload `part` the video of the file `id`. Call this once the store has that file, with
 // the upload's hash.
-pub fn keep(part: Str, id: Str) {
-  claim if succeeds { io.rename returned _ }
-  claim before io.rename(from, to, _) {
-    last part_path_of(moved) returned source
-      and last path_of(named) returned target
-      and (moved, named, source, target) == (part, id, from, to)
+pub fn keep(place: io.Folder, part: Str, id: Str) {
+  claim if succeeds { io.Folder.rename returned _ }
+  claim if succeeds {
+    after io.Folder.rename returned _ { io.Folder.sync returned _ }
+  }
+
+  claim before io.Folder.rename(_, from, to, _, into) {
+    from == part_name_of(part) and to == id and into is none
   }
 
   // It only deletes the video of a file that's gone.
-  claim before io.remove(path, _) {
-    last saved_state.Database<State>.state returned state
-      and not state.files.has(id)
-      and last path_of(named) returned made
-      and named == id
-      and made == path
+  claim before io.Folder.remove(_, name, _) {
+    last saved_state.Database<State>.state returned state and not state.files.has(id) and name == id
   }
 
-  claim never uses files except [io.rename, io.remove, saved_state.Store]
+  claim never uses files except [
+    io.Folder.rename,
+    io.Folder.sync,
+    io.Folder.remove,
+    saved_state.Store,
+  ]
 
   as_cleanup(() => {
-    io.rename(part_path_of(part), path_of(id))
+    // The part has been synced, and a durable rename would open it to do that again.
+    place.rename(part_name_of(part), id, durable: false)
+    place.sync()
 
     // An archivist who removed the file just before that found nothing to delete.
-    if not database.state().files.has(id) { io.remove(path_of(id)) }
+    if not database.state().files.has(id) { place.remove(id) }
   })
 }
 
 // Deletes an upload that wasn't accepted. A failure is only logged, since the next start tries
 // again.
-pub fn discard(id: Str) {
-  claim before io.remove(path, _) { last part_path_of(_) returned made and made == path }
-  claim never uses files except [io.remove, saved_state.Store]
+pub fn discard(place: io.Folder, id: Str) {
+  claim before io.Folder.remove(_, name, _) { name == part_name_of(id) }
+  claim never uses files except [io.Folder.remove]
 
-  as_cleanup(() => io.remove(part_path_of(id))) catch e {
+  as_cleanup(() => place.remove(part_name_of(id))) catch e {
     Log.line("couldn't delete an upload that wasn't accepted: {e}")
   }
 }
@@ -149,10 +161,17 @@ pub fn is_damaged(id: Str) -> Bool? {
 
   file = try database.state().files.get(id)
   if file.checks.has_failed { return true }
-  if find(id, path => look_up(path)) is some(found) and fits(found, file.video) { return false }
+  if is_in_place(id, file.video) { return false }
 
   // The file may have been removed since it was looked up.
   if database.state().files.has(id) { true } else { none }
+}
+
+// Whether the file's video is on the disk, with the size that was uploaded.
+pub fn is_in_place(id: Str, uploaded: Video) -> Bool {
+  claim if succeeds { had_enough_open_files() }
+
+  find(id, path => look_up(path)) is some(found) and fits(found, uploaded)
 }
 
 // Looks at every file's video, and returns the ids of those that are damaged.
@@ -252,9 +271,10 @@ fn find<T: Owned, E>(id: Str, try_at: fn(Path) -> T? fails E) -> T? fails E {
 fn fits(found: io.Stat, video: Video) -> Bool { found.kind is :file and found.size == video.size }
 
 // A video that the disk can't even look up is as good as missing. To fail here would let it stop
-// the very lists that should show it.
+// the very lists that should show it. But a lookup takes an open file, and may lack only that.
 fn look_up(path: Path) -> io.Stat? {
   io.stat(path) catch e {
+    if e.reason is :too_many { fail e }
     Log.line("couldn't look up a video: {e}")
     none
   }
@@ -262,6 +282,7 @@ fn look_up(path: Path) -> io.Stat? {
 
 fn open_if_there(path: Path) -> io.File? {
   io.open(path) catch e {
+    if e.reason is :too_many { fail e }
     if e.reason is :missing or look_up(path) is none { return none }
     fail e
   }
