@@ -261,19 +261,23 @@ test "the best sound dub stands in once every original of a passage is damaged" 
   })
 }
 
-test "a passage that only dubs hold is listed, but its download points to the pull" {
+test "a passage that only dubs hold comes from the first sound one in its list" {
   with_server(() => {
     shelf = Shelf()
-    shelf.flag(shelf.bulky)
+    spare = add(shelf.ann, "source", "Spare", harbor_frames[40..140], width: 2)
+    for id in [shelf.bulky, spare] { shelf.flag(id) }
     expect shelf.ann.delete("/files/{shelf.harbor}").status() == 204
-    expect shelf.sources(shelf.news, middle) == ["Copy, dub"]
-    expect shelf.sent(shelf.news, middle) == "409 no_source"
-    message = shelf.get(shelf.news, "passage/video?{middle}").text_at("message")
-    expect message.contains("only dubs") and message.contains("GET /files/:id/pull")
+    expect shelf.sources(shelf.news, middle) == ["Copy, dub", "Spare, dub"]
+    expect shelf.sent(shelf.news, middle) == "Copy 10..40 at 100..400"
     expect shelf.pieces(shelf.news, middle) == ["30..60 sourced: Copy 10..40 at 100..400"]
+    expect shelf.sent(shelf.news, "start=0&end=60") == "409 no_source"
 
-    lose_video(shelf.bulky)
-    expect shelf.sent(shelf.news, middle) == "409 no_source"
+    for (lost, sent) in [(shelf.bulky, "Spare 10..40 at 20..80"), (spare, "500 damaged_video")] {
+      lose_video(lost)
+      expect shelf.sent(shelf.news, middle) == sent
+      expect shelf.sent(shelf.news, "start=0&end=60") == "409 no_source"
+    }
+
     expect shelf.pieces(shelf.news, middle) == ["30..60 damaged: News 30..60 at 30..60"]
   })
 }
