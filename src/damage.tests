@@ -366,11 +366,6 @@ fn Mirror.expect_downloads(self) {
     }
 
     video = @ann.get("/files/{wanted.program}/passage/video?{wanted.query}")
-    if offers.all(it => @archive.files[it.source].is_dub) {
-      expect video.status() == 409 and video.text_at("error") == "no_source"
-      continue
-    }
-
     match usable.first() {
       some(best) => {
         expect video.status() == 200 and video.body == best.bytes

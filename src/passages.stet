@@ -90,11 +90,8 @@ fn download(_: SignedIn<Text>, edit out: Stream, request: Request, id: Str, sele
       }
   }
 
-  // It's never said to have no source while an original holds it.
-  claim before no_source(_) {
-    last read_passage returned passage
-      and every source in passage.sources { passage.dubs.has(source.file) }
-  }
+  // It's never said to have no source while any source holds it.
+  claim before no_source() { last read_passage returned passage and passage.sources.is_empty() }
 
   begun = Download.begin()
   var tried: Passage? = none
