@@ -1,12 +1,7 @@
 # Notes
 
 ## Open questions about the spec
-1. **Should a dub stand in when no sound original has the footage?** The ticket for dubs says that
-   downloads and pulls pass over them. There, that would break rules 8 and 10, which it doesn't
-   name. So the rules are kept: a sound dub is sent for a passage whose originals are all damaged,
-   and a pull takes from one the frames that no sound original holds.
-2. **Should a passage that only dubs hold be downloadable?** No rule says so, so it follows the
-   ticket and gets 409 `no_source`, though its list shows the dubs and a pull takes it from them.
+None.
 
 ## Rules that must always hold
 1. Two files are said to share footage only if a long enough run of frames agrees, with no more than
@@ -30,6 +25,8 @@
 13. A passage or a pull never arrives whole if a file that it takes bytes from failed a check while
     it was being sent.
 14. A file is never called damaged because the server is out of open files.
+15. If a passage's list has a sound source, its download is never refused for damage or for having
+    no source.
 
 ## Rules that the owner has settled
 - **Black** is the all-zero fingerprint. Archivists mark any other black as filler.
@@ -53,6 +50,10 @@
 - **The best source,** of the sound originals that hold the whole passage, differs from it in the
   fewest frames. Next it's the one that spends the most bytes on it, and then the first uploaded.
   The list goes on with the sound dubs, and then all the damaged sources, each in that same order.
+- **A dub stands in** when no sound original has the footage. A passage is then sent from the first
+  sound dub in its list, and a pull takes from one the frames that no sound original holds. A
+  passage gets 500 `damaged_video` if all of its list is damaged, and 409 `no_source` only if that's
+  empty.
 - **A file is damaged** while its video is missing, has the wrong size, or can't be looked up by the
   disk. It's also damaged from a failed check until a later check passes, or its bytes are uploaded
   again. Otherwise it's **sound**. Nothing checks by itself.
@@ -112,8 +113,6 @@
 - A passage that spans a cut, or has an untraced frame, has no source, and its download gets 409
   `no_source`, whose message points to the pull list. A download or a clip is the video's bytes as
   they are, with no container around them.
-- A passage whose originals are all damaged is sent from the first sound dub in its list. One that
-  only dubs hold, sound or not, gets 409 `no_source`.
 - In a pull, each run of frames that no sound original holds is cut and chosen among the sound dubs,
   by the same rules. Such a piece is `sourced` like any other. So it has nothing underneath, even if
   it's a long caption in an original's shot, and a hole between two of them has the dub underneath.

@@ -101,8 +101,8 @@ and then the damaged sources. Traces, uses, unique passages, filler and a dub's 
 affected.
 
 **A dub is still the last resort.** A pull takes from one the frames that no sound original holds,
-and a passage whose originals are all damaged is sent from its best sound dub. A passage that only
-dubs hold gets 409 `no_source`, so pull it instead.
+and a passage that no sound original holds is sent from the first sound dub in its list. Only a
+passage whose list is empty gets 409 `no_source`.
 
 ## Damaged videos
 
@@ -161,7 +161,7 @@ An archivist may do all that a producer may, and an admin all that an archivist 
 | `GET /files/:id/trace` | producer | Splits a program into segments, each with its status and sources |
 | `GET /files/:id/uses` | producer | Lists where programs use a file's footage, and the `common` stretches that are taken for filler |
 | `GET /files/:id/passage?start=&end=` | producer | Lists the sources that hold all those frames, best first, with dubs after the originals and damaged ones last |
-| `GET /files/:id/passage/video?start=&end=` | producer | Sends the best sound original's bytes, or a dub's if every original is damaged. The `x-source-file`, `-frames` and `-bytes` headers identify them |
+| `GET /files/:id/passage/video?start=&end=` | producer | Sends the best sound original's bytes, or a dub's if no sound original holds them. The `x-source-file`, `-frames` and `-bytes` headers identify them |
 | `GET /files/:id/pull?start=&end=&handles=` | producer | Cuts those frames into pieces, and says where to get each |
 | `GET /files/:id/pull/video?start=&end=&handles=` | producer | Sends that list and its clips as a tar file |
 | `GET /policy`, `GET /marks` | producer | Shows what counts as a match and as filler |
@@ -232,7 +232,7 @@ They share two gaps, and REVIEWS.md has a bug in each:
 - A video is only opened for a download if it has its recorded size, and no failed check is
   outstanding. No proof says that its bytes are still the ones that were uploaded.
 - A passage's download asks the disk for just the chosen source's range of bytes. It only tries a
-  dub after each original that holds the passage, and never gets `no_source` while an original does.
+  dub after each original that holds the passage, and never gets `no_source` while any source does.
   That the best source is tried first is only tested.
 - A passage's download only gets `damaged_video` after it has tried each of its sources. But if a
   video is there and can't be opened, it gets 503, and the next source isn't tried.

@@ -91,15 +91,17 @@ fn download(_: SignedIn<Text>, edit out: Stream, request: Request, id: Str, sele
   }
 
   // It's never said to have no source while any source holds it.
-  claim before no_source() { last read_passage returned passage and passage.sources.is_empty() }
+  claim before no_source() {
+    last read_passage returned passage and passage.sources.is_empty()
+  }
 
   begun = Download.begin()
   var tried: Passage? = none
   loop {
     passage = read_passage(request, id, selection)
+    if passage.sources.is_empty() { fail no_source() }
     originals = passage.sources.filter(source => not passage.dubs.has(source.file))
     dubs = passage.sources.filter(source => passage.dubs.has(source.file))
-    if originals.is_empty() { fail no_source(is_in_dubs: not dubs.is_empty()) }
     if send_first(edit out, begun, originals) { return }
 
     // Sources may have been removed or added during the comparison, so look again before giving up
@@ -113,14 +115,11 @@ fn download(_: SignedIn<Text>, edit out: Stream, request: Request, id: Str, sele
   }
 }
 
-fn no_source(is_in_dubs: Bool) -> error.Error {
-  reason: error.Sentence = if is_in_dubs {
-    "No original holds all of this passage, only dubs. GET /files/:id/pull lists the pieces that make it up."
-  } else {
-    "No source holds all of this passage. GET /files/:id/pull lists the pieces that make it up."
-  }
-
-  error.conflict(reason, code: "no_source")
+fn no_source() -> error.Error {
+  error.conflict(
+    "No source holds all of this passage. GET /files/:id/pull lists the pieces that make it up.",
+    code: "no_source",
+  )
 }
 
 // Sends the first of the sources that's sound, and returns whether there was one.
