@@ -1,8 +1,8 @@
 // Keeps a passage or a pull from arriving whole if a file that it's from fails a check meanwhile.
+import error
 import server/http { BodyWriter }
 import server/saved_state
 import ./state { FailureCounts, State, database }
-import ./videos
 
 pub type Download { failed_before: FailureCounts }
 
@@ -23,8 +23,8 @@ pub fn Download.finish(self, edit to: BodyWriter, ending: [u8], files: [Text]) {
   last = ending.size - 1
   to.add_now(ending[..last])
   state = database.state()
-  if files.any(id => state.failed_checks.get(id) != @failed_before.get(id)) {
-    fail videos.damaged()
+  if files.first_where(id => state.failed_checks.get(id) != @failed_before.get(id)) is some(id) {
+    fail error.other("video {id} failed a check during the download")
   }
 
   to.add(ending[last..])

@@ -139,6 +139,9 @@ fn send(edit out: Stream, begun: Download, best: Candidate) -> Bool {
     result == any videos.open(_) returned opened { opened is :sound(_) }
   }
 
+  // It's the candidate's file whose checks are looked at.
+  claim before Download.finish(_, _, _, files) { files.has(best.file) }
+
   // It asks the disk for just the candidate's bytes.
   claim before videos.open(file) { file == best.file }
   claim before io.File.read_with(_, at, max_bytes, _) {

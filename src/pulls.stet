@@ -132,6 +132,12 @@ fn download(_: SignedIn<Text>, edit out: Stream, request: Request, id: Str, sele
 fn write_tar(edit to: BodyWriter, begun: Download, bundle: Bundle, modified: Moment) {
   claim before write_clip(_, _) { BodyWriter.add_now returned _ }
 
+  // It only ends once the checks of every clip's file have been looked at.
+  claim if succeeds { Download.finish returned _ }
+  claim before Download.finish(_, _, _, files) {
+    every entry in bundle.entries { files.has(entry.file) }
+  }
+
   to.set_length(bundle.tar_size())
 
   // This sends the status, so a video that fails from here on breaks the download off. It mustn't
