@@ -119,7 +119,7 @@ None.
   A frame that only a damaged dub holds is `damaged`.
 - A pull's download never changes its list once it has begun, even if another source could stand in.
   It can't be resumed.
-- A passage's download breaks off if the disk fails once its source is open, even in its first bytes.
+- A passage's download breaks off if the disk fails once its source is open, even at the start.
 - The files in a pull's tar are dated when the program was uploaded.
 - A mark outlasts the file that it was taken from. A filler mark beats a footage mark.
 - Removing a file isn't refused when it holds unique footage. If its video can't be deleted, as in a

@@ -149,8 +149,9 @@ may break off.
 ## Routes
 
 Frames and bytes count from 0, and a range runs from `start` up to but not including `end`. Lists
-take `limit`, and `from` with the last page's `next`. An error is `{"error": code, "message": …}`.
-An archivist may do all that a producer may, and an admin all that an archivist may.
+take `limit`, and `from` with the last page's `next`, except for `GET /members`. An error is
+`{"error": code, "message": …}`. An archivist may do all that a producer may, and an admin
+all that an archivist may.
 
 | Route | Who | What it does |
 |-|-|-|
@@ -185,10 +186,10 @@ A passage's download also takes twice as long to begin if a dub has to stand in.
 ## What's proved and what's tested
 
 The proofs cover every archive, and assume that Stet's store and server libraries work as they say.
-They share two gaps, and REVIEWS.md has a bug in each:
+They share two gaps:
 - **That a valid request succeeds is only tested.** The proofs say what's true of one that does.
-- **Telling which videos are damaged is only tested.** Below, "sound" and "damaged" mean what the
-  server took a file to be.
+- **Telling which videos are damaged is only tested,** but for the line on open files. Below,
+  "sound" and "damaged" mean what the server took a file to be.
 
 **Proved of matching:**
 - A frame is filler just when it's black, a stored mark says so, or it's in at least
@@ -224,8 +225,8 @@ They share two gaps, and REVIEWS.md has a bug in each:
 - Only archivists and admins change files, their checks, flags, frames, marks and the policy. A
   file's recorded size and hash never change, and its frames lie within its video.
 - An upload is only acknowledged once its own bytes have been put in place, even if the archive
-  already had them. That they go to the right file is only tested. That a new file's id is unused is
-  checked at each upload.
+  already had them. That they go to the right file is only tested, and so is its 503 in a shortage
+  of open files. That a new file's id is unused is checked at each upload.
 - A video is only deleted once an archivist has removed its file, or while it's still a `.part`.
   That the right `.part` files are kept after a crash is only tested. The compiler checks that an
   upload's bytes go to a new file, and that only videos.stet and main.stet write to the disk.
@@ -239,6 +240,12 @@ They share two gaps, and REVIEWS.md has a bug in each:
 - A pull's download picks its list, and then just the ranges that the list names, in order. It asks
   the disk for just those bytes. That all of them go into the tar, under their names, is only
   tested.
+- Each failed check that's saved raises its file's count of them, which no mend or removal lowers. A
+  pull only ends after it has found the count of each clip's file to be as it was. That the counts
+  are taken as a download begins and compared at its very end, and that a passage ends in the same
+  way, are only tested.
+- No video is judged, as sound or as damaged, by a lookup or an open that found the server out of
+  open files. That the request then gets 503, and changes nothing, is only tested.
 - An upload only clears a failed check once its own bytes are in place. That it does clear it is
   only tested.
 - A check can't overturn an upload or another check that was recorded after it began. That it notes
@@ -255,11 +262,14 @@ They share two gaps, and REVIEWS.md has a bug in each:
 - By examples: reading requests and writing replies, saving the frames, marks and policy that were
   sent, that lower ids are earlier uploads, that a download sends its source's bytes, and the pages
   of `GET /unique`. Also that only a source can be flagged as a dub, and that the flag outlasts
-  restarts, checks, new frames and repeat uploads.
+  restarts, checks, new frames and repeat uploads. Drawn headers test which uploads are plain
+  videos.
 - On a simulated machine: that videos outlast crashes, power cuts, disk faults and a restore of the
   store, that callers can act at the same time, even during a check, and which roles may call each
   route. A pull arrives right or breaks off there, as its videos are damaged or removed partway.
+  Drawn runs of writes, checks, mends and removals test just when a paused download breaks off.
 - On the built server: test/run.stet has files of a million frames and 200 MB, and unpacks a pull of
-  40,000 pieces with tar. It lists another whose pieces come from an original and a dub in turn. The
-  gate doesn't run slow/check.sh, which checks a video of 40 GiB, slow/mend.sh, which mends one of
-  12 GiB, or slow/pull.sh, which pulls a clip of over 8 GiB.
+  40,000 pieces with tar. It lists another whose pieces come from an original and a dub in turn.
+  test/open_files.py makes requests with few or no open files to spare. The gate doesn't run
+  slow/check.sh, which checks a video of 40 GiB, slow/mend.sh, which mends one of 12 GiB, or
+  slow/pull.sh, which pulls a clip of over 8 GiB.

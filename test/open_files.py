@@ -10,7 +10,7 @@ headers = {}
 
 
 def connect():
-    """Returns a connection that the server has already accepted."""
+    """Returns a connection that the server has already accepted, as it can't in a shortage."""
     connection = http.client.HTTPConnection("127.0.0.1", int(os.environ["PORT"]), timeout=30)
     connection.request("GET", "/healthz")
     connection.getresponse().read()
@@ -55,7 +55,7 @@ def add(kind, frames, width):
 
 @contextlib.contextmanager
 def shortage(spare=0):
-    """Lets the server open only `spare` more files, and none even if it closes some, at 0."""
+    """Lets the server open only `spare` more files. At 0, closing others doesn't help it."""
     global connection
     usual = resource.prlimit(server.pid, resource.RLIMIT_NOFILE)
     used = {int(name) for name in os.listdir(f"/proc/{server.pid}/fd")}
@@ -167,13 +167,15 @@ def check_writes(spare):
     ask("POST", "/files?kind=source&title=Any", video)
     check_write(200, lambda: check_into_shortage(spare, long))
     mark = {"label": "Bars", "treat_as": "filler", "file": id, "frames": {"start": 0, "end": 1}}
+    policy = {"min_run": 25, "max_mismatches": 5, "common_in_files": 20 + spare}
+    member = {"name": f"pat{spare}", "password": "p4t's own", "role": "producer"}
     for status, *request in [
         (200, "POST", f"/files/{id}/check"),
         (200, "PUT", f"/files/{id}/dub", {"is_dub": True}),
         (200, "PUT", f"/files/{id}/frames", {"frames": [{"fingerprint": "f" * 16, "offset": 0}]}),
         (201, "POST", "/marks", mark),
-        (200, "PUT", "/policy", {"min_run": 25, "max_mismatches": 5, "common_in_files": 20 + spare}),
-        (201, "POST", "/members", {"name": f"pat{spare}", "password": "p4t's own", "role": "producer"}),
+        (200, "PUT", "/policy", policy),
+        (201, "POST", "/members", member),
         (200, "POST", "/login", ADMIN),
         (204, "DELETE", f"/files/{id}"),
     ]:
