@@ -1,4 +1,5 @@
 import server/scenarios { kill, start }
+import ./replies { extent_at }
 import ./scenes { hire, mark, open_archive, upload, with_server }
 
 with scenarios
@@ -44,7 +45,7 @@ test "a footage mark has just its frames traced again, until it's removed" {
     id = mark(ann, "footage", programs[1], 2, 7).text_at("id")
     report = ann.get(path)
     expect report.int_at("totals.traced") == 5
-    expect scenes.extent_at(report, "segments.1.sources.0") == "2..7 at 6..11"
+    expect extent_at(report, "segments.1.sources.0") == "2..7 at 6..11"
 
     expect ann.delete("/marks/{id}").status() == 204
     expect ann.get(path).int_at("totals.traced") == 0

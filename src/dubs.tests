@@ -1,7 +1,8 @@
 // What flagging a source as a dub changes, and what it leaves alone.
 import tasks
 import server/scenarios { Reply, TestClient, anonymous, remove_file }
-import ./scenes { add, extents_at, footage, hire, pieces_in, set_dub, video_of, with_server }
+import ./replies { extents_at, pieces_in }
+import ./scenes { add, footage, hire, set_dub, video_of, with_server }
 import ./tar
 
 with scenarios

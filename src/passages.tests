@@ -2,7 +2,8 @@ import json
 import tasks
 import server/scenarios
 import ./frames { Fingerprint, Frame }
-import ./scenes { extent_at, hire, open_archive, set_dub, upload, with_server }
+import ./replies { extent_at }
+import ./scenes { hire, open_archive, set_dub, upload, with_server }
 import ./model { Archive }
 import ./sketches { bytes_of, stored }
 

@@ -1,5 +1,6 @@
 import server/scenarios
-import ./scenes { extent_at, hire, open_archive, upload, with_server }
+import ./replies { extent_at }
+import ./scenes { hire, open_archive, upload, with_server }
 import ./model { Archive }
 import ./sketches { bytes_of, stored }
 

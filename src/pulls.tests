@@ -1,5 +1,6 @@
 import server/scenarios { Reply, TestClient, anonymous, remove_file }
-import ./scenes { add, extent_at, extents_at, footage, hire, pieces_in, with_server }
+import ./replies { extent_at, extents_at, pieces_in }
+import ./scenes { add, footage, hire, with_server }
 import ./tar
 
 with scenarios

@@ -1,7 +1,6 @@
 import server/scenarios { TestClient }
-import ./scenes {
-  extent_at, extents_at, footage, hire, mark, open_archive, upload, upload_frames, with_server,
-}
+import ./replies { extent_at, extents_at }
+import ./scenes { footage, hire, mark, open_archive, upload, upload_frames, with_server }
 import ./frames { Extent }
 import ./model { Archive, Ruling }
 import ./sketches { bytes_of, stored }

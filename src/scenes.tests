@@ -107,32 +107,3 @@ pub fn download_with_pause(client: TestClient, path: Str, pause: fn()) -> (Int, 
   length = head.cut_bytes("content-length: ").1?.cut('\r').0.to_int()
   (length else panic("it has a length"), copy (body else panic("it has a body")))
 }
-
-// Returns the frames and the bytes at `path` in a reply, as in "2..7 at 8..13".
-pub fn extent_at(reply: scenarios.Reply, path: Str) -> Text {
-  ["frames", "bytes"]
-    .map(unit => "{reply.int_at("{path}.{unit}.start")}..{reply.int_at("{path}.{unit}.end")}")
-    .join(" at ")
-}
-
-// The same, for each item of the list at `path`.
-pub fn extents_at(reply: scenarios.Reply, path: Str) -> List<Text> {
-  List.filled_by(reply.int_at("{path}.size"), i => extent_at(reply, "{path}.{i}"))
-}
-
-fn clip_at(reply: scenarios.Reply, path: Str) -> Text {
-  if reply.json_at(path) == "null" { return "null" }
-  differing = reply.int_at("{path}.differing_frames")
-  note = if differing == 0 { "" } else { ", {differing} differing" }
-  "{reply.text_at("{path}.title")} {extent_at(reply, path)}{note}"
-}
-
-// Returns the frames, status and clip of each piece of a pull, and any clip underneath.
-pub fn pieces_in(reply: scenarios.Reply) -> List<Text> {
-  List.filled_by(reply.int_at("pieces.size"), i => {
-    frames = "{reply.int_at("pieces.{i}.frames.start")}..{reply.int_at("pieces.{i}.frames.end")}"
-    piece = "{frames} {reply.text_at("pieces.{i}.status")}: {clip_at(reply, "pieces.{i}.clip")}"
-    underneath = clip_at(reply, "pieces.{i}.underneath")
-    if underneath == "null" { piece } else { "{piece}, over {underneath}" }
-  })
-}
