@@ -6,18 +6,18 @@ import ./scenes { footage, hire, upload_frames, with_server }
 
 with scenarios
 
-// A tape, a dub of it at half the size, and a program that has their frames 10 to 90.
-data Shelf { ann: TestClient, tape: Text, dub: Text, news: Text }
+// A tape, a proxy of it at half the size, and a program that has their frames 10 to 90.
+data Shelf { ann: TestClient, tape: Text, proxy: Text, news: Text }
 
 const tape_video: List<u8> = List.filled_by(200, i => u8(i))
-const dub_video: List<u8> = List.filled_by(100, i => u8(255 - i))
+const proxy_video: List<u8> = List.filled_by(100, i => u8(255 - i))
 
 fn Shelf.new() -> Shelf {
   ann = hire("ann", "archivist")
   tape = upload_frames(ann, "source", "Tape", tape_video, footage(0, 100), width: 2)
-  dub = upload_frames(ann, "source", "Dub", dub_video, footage(0, 100))
+  proxy = upload_frames(ann, "source", "Proxy", proxy_video, footage(0, 100))
   news = upload_frames(ann, "program", "News", "n".repeat(80), footage(10, 90))
-  Shelf { ann, tape, dub, news }
+  Shelf { ann, tape, proxy, news }
 }
 
 fn path_of(id: Str) -> Text { "data/videos/{id}" }
@@ -37,7 +37,7 @@ fn Shelf.upload_tape(self) -> scenarios.Reply {
 }
 
 fn Shelf.damaged_ids(self) -> List<Text> {
-  [@tape, @dub, @news].filter(id => @ann.get("/files/{id}").json_at("is_damaged") == "true")
+  [@tape, @proxy, @news].filter(id => @ann.get("/files/{id}").json_at("is_damaged") == "true")
 }
 
 // Lists the sources of the program's first 40 frames, and whether each is damaged.
@@ -52,16 +52,16 @@ fn Shelf.download(self) -> scenarios.Reply {
 
 fn Shelf.expect_all_sound(self) {
   expect @download().bytes() == tape_video[20..100]
-  expect @sources() == [(@tape, false), (@dub, false)]
+  expect @sources() == [(@tape, false), (@proxy, false)]
   expect @damaged_ids() == []
-  for id in [@tape, @dub, @news] { expect @unique(id) == [] }
+  for id in [@tape, @proxy, @news] { expect @unique(id) == [] }
 }
 
 fn Shelf.expect_tape_damaged(self) {
-  expect @download().status() == 200 and @download().bytes() == dub_video[10..50]
-  expect @sources() == [(@dub, false), (@tape, true)]
+  expect @download().status() == 200 and @download().bytes() == proxy_video[10..50]
+  expect @sources() == [(@proxy, false), (@tape, true)]
   expect @damaged_ids() == [@tape]
-  expect @unique(@dub) == ["0..10 at 0..10", "90..100 at 90..100"]
+  expect @unique(@proxy) == ["0..10 at 0..10", "90..100 at 90..100"]
   expect @unique(@tape) == [] and @unique(@news) == []
   for client in [@ann, @ann.with_header("range", "bytes=0-1")] {
     expect is_refused_as_damaged(client.get("/files/{@tape}/video"))
@@ -70,13 +70,13 @@ fn Shelf.expect_tape_damaged(self) {
   expect @ann.get("/files/{@news}/trace").int_at("totals.ambiguous") == 80
 }
 
-test "a dub takes the place of its tape for as long as the tape is cut short" {
+test "a proxy takes the place of its tape for as long as the tape is cut short" {
   with_server(() => {
     shelf = Shelf()
     shelf.expect_all_sound()
     write_file(path_of(shelf.tape), tape_video[..25])
     shelf.expect_tape_damaged()
-    for id in [shelf.tape, shelf.dub, shelf.news] { expect shelf.checked_at(id) == "null" }
+    for id in [shelf.tape, shelf.proxy, shelf.news] { expect shelf.checked_at(id) == "null" }
     write_file(path_of(shelf.tape), tape_video)
     shelf.expect_all_sound()
   })
@@ -85,11 +85,11 @@ test "a dub takes the place of its tape for as long as the tape is cut short" {
 test "a program is the only copy once its sources' videos are gone" {
   with_server(() => {
     shelf = Shelf()
-    for id in [shelf.tape, shelf.dub] { remove_file(path_of(id)) }
+    for id in [shelf.tape, shelf.proxy] { remove_file(path_of(id)) }
     expect shelf.unique(shelf.news) == ["0..80 at 0..80"]
     expect shelf.unique(shelf.tape) == ["0..10 at 0..20", "90..100 at 180..200"]
-    expect shelf.unique(shelf.dub) == ["0..10 at 0..10", "90..100 at 90..100"]
-    expect shelf.sources() == [(shelf.tape, true), (shelf.dub, true)]
+    expect shelf.unique(shelf.proxy) == ["0..10 at 0..10", "90..100 at 90..100"]
+    expect shelf.sources() == [(shelf.tape, true), (shelf.proxy, true)]
     expect is_refused_as_damaged(shelf.download())
   })
 }
@@ -166,7 +166,7 @@ test "a damaged file can be given frames, and the reply says that it's damaged" 
     remove_file(path_of(shelf.tape))
     frames = `{"frames":[{"fingerprint":"0000000000000001","offset":0}]}`
     expect shelf.ann.put("/files/{shelf.tape}/frames", frames).json_at("is_damaged") == "true"
-    expect shelf.ann.put("/files/{shelf.dub}/frames", frames).json_at("is_damaged") == "false"
+    expect shelf.ann.put("/files/{shelf.proxy}/frames", frames).json_at("is_damaged") == "false"
   })
 }
 

@@ -135,18 +135,18 @@ test "a download that races with its best source's removal is sent from that or 
   })
 }
 
-test "a download isn't refused if a dub is added, and then its only other source is damaged" {
+test "a download isn't refused if a source is added, and then its only other source is damaged" {
   with_server(() => {
     (ann, pat) = (open_archive(), hire("pat", "producer"))
     camera = upload(ann, "source", "Camera", "abcd", width: 2)
     news = upload(ann, "program", "News", "abcd")
-    dub = ann.call_with_bytes("POST", "/files?kind=source&title=Dub", "Dubabcd").text_at("id")
+    proxy = ann.call_with_bytes("POST", "/files?kind=source&title=Proxy", "Proxyabcd").text_at("id")
     (video, _) = simulate(
       only: [],
       () => tasks.all(
         () => pat.get("/files/{news}/passage/video?start=1&end=3"),
         () => {
-          expect upload(ann, "source", "Dub", "abcd") == dub
+          expect upload(ann, "source", "Proxy", "abcd") == proxy
           scenarios.remove_file("data/videos/{camera}")
         },
       ),
@@ -156,7 +156,7 @@ test "a download isn't refused if a dub is added, and then its only other source
   })
 }
 
-test "a download isn't from a flagged dub if one original is added, and then the other is lost" {
+test "a download isn't from a dub if one original is added, and then the other is lost" {
   set_time_limit(120s)
   with_server(() => {
     (ann, pat) = (open_archive(), hire("pat", "producer"))

@@ -19,7 +19,7 @@ fn shots(state: State) -> List<Text> {
 test "each stretch comes from its own best source, and a poorer one makes no cut" {
   var state = new_archive()
   add(edit state, "news", :program, "abcdefghQwxyz")
-  add(edit state, "dub", :source, "cdef", width: 1)
+  add(edit state, "proxy", :source, "cdef", width: 1)
   add(edit state, "tape", :source, "abcdefgh", width: 2)
   add(edit state, "market", :source, "vwxyz")
   expect shots(state) == ["tape 0..8", "-", "market 1..5"]
@@ -31,7 +31,7 @@ test "each stretch comes from its own best source, and a poorer one makes no cut
 test "a shot with many overlays is one stretch, though it has several matches" {
   var state = new_archive()
   add(edit state, "news", :program, "abXdefXhijXlmn")
-  add(edit state, "dub", :source, "abXdefghijklmn", width: 3)
+  add(edit state, "proxy", :source, "abXdefghijklmn", width: 3)
   add(edit state, "tape", :source, "abcdefXhijXlmn", width: 2)
   expect shots(state) == ["tape 0..14"]
 }
@@ -43,7 +43,7 @@ test "a stretch stays at its place, though a longer match begins elsewhere in th
   expect shots(state) == ["tape 0..5", "tape 9..14"]
 }
 
-test "a flagged dub only fills the originals' gaps, and is chosen for each gap by itself" {
+test "a dub only fills the originals' gaps, and is chosen for each gap by itself" {
   var state = new_archive()
   add(edit state, "news", :program, "abcdefghijklmnop")
   add(edit state, "tape", :source, "abcdZZZZijkl", width: 1)

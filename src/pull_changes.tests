@@ -106,7 +106,7 @@ test "a pull takes nothing from a file that has failed its check, though its siz
   })
 }
 
-test "a pull isn't from the program if a dub is added, and then its only other source is lost" {
+test "a pull isn't from the program if a source is added, and then its only other source is lost" {
   set_time_limit(120s)
   with_server(() => {
     (ann, pat) = (open_archive(), hire("pat", "producer"))
@@ -118,7 +118,7 @@ test "a pull isn't from the program if a dub is added, and then its only other s
       () => tasks.all(
         () => pat.get("/files/{news}/pull?start=1&end=3"),
         () => {
-          _ = upload(ann, "source", "Dub", "abcd")
+          _ = upload(ann, "source", "Proxy", "abcd")
           if is_removed {
             expect ann.delete("/files/{camera}").status() == 204
           } else {
@@ -128,7 +128,7 @@ test "a pull isn't from the program if a dub is added, and then its only other s
       ),
     )
 
-    expect listed.text_at("pieces.0.clip.title") is "Camera" | "Dub"
+    expect listed.text_at("pieces.0.clip.title") is "Camera" | "Proxy"
   })
 }
 

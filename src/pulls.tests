@@ -139,7 +139,7 @@ test "each shot comes from its best source, though a poorer one holds them all" 
   with_server(() => {
     shelf = Shelf()
     reel = shelf.add_reel()
-    _ = add(shelf.ann, "source", "Dub", harbor_frames[20..50])
+    _ = add(shelf.ann, "source", "Proxy", harbor_frames[20..50])
     expect pieces_in(shelf.list(shelf.news, "start=10&end=100")) == news_pieces[1..3]
     expect shelf.pat.get("/files/{shelf.news}/passage?start=10&end=100").text_at("sources.0.file")
       == reel

@@ -11,7 +11,8 @@ test "a trace accounts for every frame, with the offsets on both sides" {
   with_server(() => {
     ann = open_archive()
     harbor = upload(ann, "source", "Harbor", "abcdefghij", width: 10)
-    (market, dub) = (upload(ann, "source", "Market", "wxyz"), upload(ann, "source", "Dub", "vwxyz"))
+    (market, proxy) =
+      (upload(ann, "source", "Market", "wxyz"), upload(ann, "source", "Proxy", "vwxyz"))
     news = upload(ann, "program", "News", "..cdXfgQQwxyz", width: 2)
 
     report = hire("pat", "producer").get("/files/{news}/trace")
@@ -27,8 +28,8 @@ test "a trace accounts for every frame, with the offsets on both sides" {
     expect report.int_at("segments.1.sources.0.differing_frames") == 1
 
     expect report.text_at("segments.3.status") == "ambiguous"
-    expect [0, 1].all(i => report.text_at("segments.3.sources.{i}.file") == [market, dub][i])
-    expect extent_at(report, "segments.3.sources.1") == "1..5 at 4..8"
+    expect [0, 1].all(i => report.text_at("segments.3.sources.{i}.file") == [market, proxy][i])
+    expect extent_at(report, "segments.3.sources.1") == "1..5 at 6..10"
   })
 }
 
@@ -64,7 +65,7 @@ test "a source lists each use of its footage" {
   with_server(() => {
     ann = open_archive()
     harbor = upload(ann, "source", "Harbor", "abcdefghij", width: 10)
-    _ = upload(ann, "source", "Dub", "ghij")
+    _ = upload(ann, "source", "Proxy", "ghij")
     news = upload(ann, "program", "News", "bcde..abcXef")
     review = upload(ann, "program", "Review", "QQghij")
 
