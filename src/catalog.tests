@@ -1,17 +1,14 @@
 import tasks
-import server/scenarios { TestClient, anonymous, kill, power_loss, read_file, start }
+import server/scenarios { anonymous, kill, power_loss, read_file, start }
 import ./scenes { hire, with_server }
+import ./tapes { post_video }
 
 with scenarios
-
-fn upload_video(client: TestClient, video: Str) -> scenarios.Reply {
-  client.call_with_bytes("POST", "/files?kind=source&title=Harbor", video)
-}
 
 test "a video survives a power failure, and can be read whole or in part" {
   with_server(() => {
     (ann, pat) = (hire("ann", "archivist"), hire("pat", "producer"))
-    id = upload_video(ann, "abc").text_at("id")
+    id = post_video(ann, "abc").text_at("id")
     power_loss()
     start([])
 
@@ -27,10 +24,10 @@ test "a video survives a power failure, and can be read whole or in part" {
 test "an upload needs an archivist, a kind, a title and some bytes" {
   with_server(() => {
     ann = hire("ann", "archivist")
-    expect upload_video(hire("pat", "producer"), "abc").status() == 403
-    expect upload_video(ann, "").text_at("error") == "empty_video"
-    expect ann.call_with_bytes("POST", "/files?kind=reel&title=Harbor", "abc").status() == 400
-    expect ann.call_with_bytes("POST", "/files?kind=source&title=", "abc").status() == 400
+    expect post_video(hire("pat", "producer"), "abc").status() == 403
+    expect post_video(ann, "").text_at("error") == "empty_video"
+    expect post_video(ann, "abc", kind: "reel").status() == 400
+    expect post_video(ann, "abc", title: "").status() == 400
     expect ann.get("/files").int_at("files.size") == 0
   })
 }
@@ -41,7 +38,7 @@ test "when two archivists upload the same video at once, it's kept once" {
       hire("ann", "archivist"),
       hire("bo", "archivist").with_header("idempotency-key", "k"),
     ]
-    replies = simulate(only: [], () => tasks.map_index(2, i => upload_video(archivists[i], "abc")))
+    replies = simulate(only: [], () => tasks.map_index(2, i => post_video(archivists[i], "abc")))
     expect replies.map(reply => reply.status()).sorted() == [200, 201]
     expect replies[0].body == replies[1].body
   })
@@ -50,7 +47,7 @@ test "when two archivists upload the same video at once, it's kept once" {
 test "when two archivists remove a file at once, one succeeds and the video is deleted" {
   with_server(() => {
     archivists = [hire("ann", "archivist"), hire("bo", "archivist")]
-    id = upload_video(archivists[0], "abc").text_at("id")
+    id = post_video(archivists[0], "abc").text_at("id")
     expect read_file("data/videos/{id}") == some("abc")
     statuses = simulate(
       only: [],
@@ -66,13 +63,13 @@ test "whatever fails, an acknowledged video is kept, and a retry doesn't save it
   set_time_limit(120s)
   with_server(() => {
     ann = hire("ann", "archivist")
-    replies = simulate(() => tasks.map_index(2, i => upload_video(ann, "video {i}")))
+    replies = simulate(() => tasks.map_index(2, i => post_video(ann, "video {i}")))
     for i, reply in replies {
       if reply.end is :status(201) {
         expect ann.get("/files/{reply.text_at("id")}/video").body == "video {i}"
       }
 
-      id = upload_video(ann, "video {i}").text_at("id")
+      id = post_video(ann, "video {i}").text_at("id")
       expect ann.get("/files/{id}/video").body == "video {i}"
     }
 
@@ -104,7 +101,7 @@ fn frame_list(offsets: [Int]) -> Text {
 test "a list of frames is kept, can be corrected, and goes with its file" {
   with_server(() => {
     ann = hire("ann", "archivist")
-    uploaded = upload_video(ann, "abcdef")
+    uploaded = post_video(ann, "abcdef")
     expect uploaded.json_at("frame_count") == "null"
     path = "/files/{uploaded.text_at("id")}"
     expect ann.put("{path}/frames", frame_list([0, 2])).int_at("frame_count") == 2
@@ -120,7 +117,7 @@ test "a list of frames is kept, can be corrected, and goes with its file" {
 test "frames that don't fit the video are refused" {
   with_server(() => {
     ann = hire("ann", "archivist")
-    path = "/files/{upload_video(ann, "abcdef").text_at("id")}/frames"
+    path = "/files/{post_video(ann, "abcdef").text_at("id")}/frames"
     expect ann.put(path, frame_list([0, 3, 3])).text_at("message")
       == "Frame 1 has to end after it starts."
     expect ann.put(path, frame_list([0, 6])).text_at("error") == "bad_frames"

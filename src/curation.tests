@@ -1,6 +1,7 @@
 import server/scenarios { kill, start }
 import ./replies { extent_at }
-import ./scenes { hire, mark, open_archive, upload, with_server }
+import ./scenes { hire, mark, open_archive, with_server }
+import ./tapes { upload }
 
 with scenarios
 
@@ -21,7 +22,7 @@ test "the policy is checked and kept" {
 test "a mark is taken from a file's frames, and outlasts the file" {
   with_server(() => {
     ann = hire("ann", "archivist")
-    file = upload(ann, "program", "News", "TUUVabcd")
+    file = upload(ann, "program", "News", "TUUVabcd").id
     id = mark(ann, "filler", file, 0, 4).text_at("id")
     expect mark(ann, "filler", file, 0, 9).text_at("error") == "bad_span"
     expect mark(ann, "filler", file, 4, 4).status() == 400
@@ -38,7 +39,8 @@ test "a footage mark has just its frames traced again, until it's removed" {
   with_server(() => {
     ann = open_archive()
     _ = upload(ann, "source", "Moon", "abcdefgh")
-    programs = ["News", "Review", "Special"].map(title => upload(ann, "program", title, "abcdefgh"))
+    programs =
+      ["News", "Review", "Special"].map(title => upload(ann, "program", title, "abcdefgh").id)
     path = "/files/{programs[0]}/trace"
     expect ann.get(path).int_at("totals.traced") == 0
 

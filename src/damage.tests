@@ -2,7 +2,8 @@
 import file_details
 import server/scenarios { TestClient, remove_file, write_file }
 import ./replies { extents_at, is_refused_as_damaged, sources_in }
-import ./scenes { footage, hire, upload_frames, with_server }
+import ./scenes { hire, with_server }
+import ./tapes { footage, upload_frames }
 
 with scenarios
 
@@ -14,9 +15,9 @@ const proxy_video: List<u8> = List.filled_by(100, i => u8(255 - i))
 
 fn Shelf.new() -> Shelf {
   ann = hire("ann", "archivist")
-  tape = upload_frames(ann, "source", "Tape", tape_video, footage(0, 100), width: 2)
-  proxy = upload_frames(ann, "source", "Proxy", proxy_video, footage(0, 100))
-  news = upload_frames(ann, "program", "News", "n".repeat(80), footage(10, 90))
+  tape = upload_frames(ann, "source", "Tape", tape_video, footage(0, 100), width: 2).id
+  proxy = upload_frames(ann, "source", "Proxy", proxy_video, footage(0, 100)).id
+  news = upload_frames(ann, "program", "News", "n".repeat(80), footage(10, 90)).id
   Shelf { ann, tape, proxy, news }
 }
 

@@ -2,7 +2,8 @@
 import tasks
 import server/scenarios { Reply, TestClient, anonymous, remove_file }
 import ./replies { extents_at, pieces_in }
-import ./scenes { add, footage, hire, set_dub, video_of, with_server }
+import ./scenes { hire, set_dub, with_server }
+import ./tapes { add, footage, video_of }
 import ./tar
 
 with scenarios
@@ -15,16 +16,16 @@ const harbor_video: List<u8> = video_of("Harbor", 800)
 const copy_video: List<u8> = video_of("Copy", 1_000)
 
 fn add_copy(ann: TestClient) -> Text {
-  add(ann, "source", "Copy", harbor_frames[40..140], width: 10)
+  add(ann, "source", "Copy", harbor_frames[40..140], width: 10).id
 }
 
 fn Shelf.new() -> Shelf {
   ann = hire("ann", "archivist")
   Shelf {
     ann,
-    harbor: add(ann, "source", "Harbor", harbor_frames, width: 4),
+    harbor: add(ann, "source", "Harbor", harbor_frames, width: 4).id,
     bulky: add_copy(ann),
-    news: add(ann, "program", "News", harbor_frames[20..170]),
+    news: add(ann, "program", "News", harbor_frames[20..170]).id,
   }
 }
 
@@ -152,13 +153,13 @@ test "a flag that's set during a check and a repeat upload is kept, and so is th
   set_time_limit(120s)
   with_server(() => {
     (ann, wanted) = (hire("ann", "archivist"), each(true, false))
-    id = add(ann, "source", "Tape", footage(0, 2))
+    id = add(ann, "source", "Tape", footage(0, 2)).id
     expect set_dub(ann, id, not wanted).status() == 200
     _ = simulate(
       only: [],
       () => tasks.all(
         () => ann.post("/files/{id}/check", ""),
-        () => add(ann, "source", "Tape", footage(0, 2)),
+        () => add(ann, "source", "Tape", footage(0, 2)).id,
         () => set_dub(ann, id, wanted),
       ),
     )
@@ -222,8 +223,8 @@ test "an original wins even if a dub differs in fewer frames" {
   with_server(() => {
     (shelf, whole) = (Shelf(), "start=0&end=60")
     frames = harbor_frames[..30] + footage(3000, 3003) + harbor_frames[33..60]
-    talk = add(shelf.ann, "program", "Talk", frames)
-    air = add(shelf.ann, "source", "Air", frames, width: 2)
+    talk = add(shelf.ann, "program", "Talk", frames).id
+    air = add(shelf.ann, "source", "Air", frames, width: 2).id
     expect shelf.sent(talk, whole) == "Air 0..60 at 0..120"
     expect shelf.get(talk, "passage?{whole}").int_at("sources.0.differing_frames") == 0
     expect shelf.pieces(talk, whole) == ["0..60 sourced: Air 0..60 at 0..120"]
@@ -239,8 +240,8 @@ test "an original wins even if a dub differs in fewer frames" {
 test "the best sound dub stands in once every original of a passage is damaged" {
   with_server(() => {
     shelf = Shelf()
-    proxy = add(shelf.ann, "source", "Proxy", harbor_frames)
-    spare = add(shelf.ann, "source", "Spare", harbor_frames, width: 2)
+    proxy = add(shelf.ann, "source", "Proxy", harbor_frames).id
+    spare = add(shelf.ann, "source", "Spare", harbor_frames, width: 2).id
     for id in [shelf.bulky, spare] { shelf.flag(id) }
     expect shelf.sources(shelf.news, middle) == ["Harbor", "Proxy", "Copy, dub", "Spare, dub"]
     for (lost, sent) in [
@@ -265,7 +266,7 @@ test "the best sound dub stands in once every original of a passage is damaged" 
 test "a passage that only dubs hold comes from the first sound one in its list" {
   with_server(() => {
     shelf = Shelf()
-    spare = add(shelf.ann, "source", "Spare", harbor_frames[40..140], width: 2)
+    spare = add(shelf.ann, "source", "Spare", harbor_frames[40..140], width: 2).id
     for id in [shelf.bulky, spare] { shelf.flag(id) }
     expect shelf.ann.delete("/files/{shelf.harbor}").status() == 204
     expect shelf.sources(shelf.news, middle) == ["Copy, dub", "Spare, dub"]
@@ -313,9 +314,9 @@ test "a long caption that a dub holds comes from the dub, with nothing underneat
   with_server(() => {
     shelf = Shelf()
     frames = harbor_frames[..30] + footage(3000, 3010) + harbor_frames[40..70]
-    talk = add(shelf.ann, "program", "Talk", frames)
+    talk = add(shelf.ann, "program", "Talk", frames).id
     shelf.flag(shelf.bulky)
-    shelf.flag(add(shelf.ann, "source", "Air", frames, width: 20))
+    shelf.flag(add(shelf.ann, "source", "Air", frames, width: 20).id)
     expect shelf.pieces(talk, "start=0&end=70") == [
       "0..30 sourced: Harbor 0..30 at 0..120",
       "30..40 sourced: Air 30..40 at 600..800",

@@ -2,7 +2,8 @@
 import random
 import tasks
 import server/scenarios { TestClient, write_file }
-import ./scenes { add, download_with_pause, footage, hire, video_of, with_server }
+import ./scenes { download_with_pause, hire, with_server }
+import ./tapes { add, footage, video_of }
 import ./tar
 
 with scenarios
@@ -10,7 +11,10 @@ with scenarios
 data Tape { id: Text, video: List<u8> }
 
 fn Tape.new(ann: TestClient, title: Str, frames: [u64], width: Size) -> Tape {
-  Tape { id: add(ann, "source", title, frames, width), video: video_of(title, frames.size * width) }
+  Tape {
+    id: add(ann, "source", title, frames, width).id,
+    video: video_of(title, frames.size * width),
+  }
 }
 
 fn Tape.overwrite(self, at: Size) {
@@ -25,7 +29,7 @@ data Shelf { ann: TestClient, quay: Tape, market: Tape, harbor: Tape, pull: Text
 // By default, Market is much more than the server sends to a client that has stopped reading.
 fn Shelf.new(market_width: Size = 4_000) -> Shelf {
   ann = hire("ann", "archivist")
-  doc = add(ann, "program", "Doc", footage(0, 200))
+  doc = add(ann, "program", "Doc", footage(0, 200)).id
   Shelf {
     ann,
     quay: Tape(ann, "Quay", footage(0, 100), width: 4),

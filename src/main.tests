@@ -3,7 +3,8 @@ import json
 import server/access_test { Customer }
 import server/request_search
 import server/scenarios { anonymous }
-import ./scenes { hire, log_in, mark, set_dub, upload, with_server }
+import ./scenes { hire, log_in, mark, set_dub, with_server }
+import ./tapes { upload }
 
 with scenarios
 
@@ -20,8 +21,8 @@ fn set_up(name: Str) -> Customer {
     (hire("{name}-archivist", "archivist"), hire("{name}-producer", "producer"))
   _ = archivist.put("/policy", `{"min_run":4,"max_mismatches":1,"common_in_files":9}`)
   _ = upload(archivist, "source", "{name}-tape", "abcdef")
-  _ = set_dub(archivist, upload(archivist, "source", "{name}-dub", "abcde"), true)
-  program = upload(archivist, "program", "{name}-news", "abcdTU")
+  _ = set_dub(archivist, upload(archivist, "source", "{name}-dub", "abcde").id, true)
+  program = upload(archivist, "program", "{name}-news", "abcdTU").id
   _ = mark(archivist, "filler", program, 4, 6)
   _ = producer.get("/files/{program}/passage?start=0&end=4")
   _ = producer.get("/files/{program}/passage/video?start=0&end=4")

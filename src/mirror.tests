@@ -5,7 +5,8 @@ import random
 import server/scenarios { TestClient, remove_file, write_file }
 import ./model { Archive, Lineup, Shot }
 import ./replies { is_refused_as_damaged, sources_in }
-import ./scenes { hire, set_dub, upload, with_server }
+import ./scenes { hire, set_dub, with_server }
+import ./tapes { upload }
 import ./tar
 
 with scenarios
@@ -72,7 +73,7 @@ fn Mirror.new(seed: u64) -> Mirror {
       "{i}",
       file.reel,
       file.width,
-    )
+    ).id
     video = ann.get("/files/{id}/video").body
     Held { id, video, on_disk: video }
   })

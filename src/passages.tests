@@ -3,7 +3,8 @@ import tasks
 import server/scenarios
 import ./frames { Fingerprint, Frame }
 import ./replies { extent_at }
-import ./scenes { hire, open_archive, set_dub, upload, with_server }
+import ./scenes { hire, open_archive, set_dub, with_server }
+import ./tapes { upload }
 import ./model { Archive }
 import ./sketches { bytes_of, stored }
 
@@ -12,9 +13,9 @@ with scenarios
 test "a producer downloads exactly the passage's bytes, from the best source" {
   with_server(() => {
     (ann, pat) = (open_archive(), hire("pat", "producer"))
-    proxy = upload(ann, "source", "Proxy", "abcdefgh", width: 1)
-    camera = upload(ann, "source", "Camera", "zabcdefgh", width: 3)
-    path = "/files/{upload(ann, "program", "News", "..cdXfgh")}/passage"
+    proxy = upload(ann, "source", "Proxy", "abcdefgh", width: 1).id
+    camera = upload(ann, "source", "Camera", "zabcdefgh", width: 3).id
+    path = "/files/{upload(ann, "program", "News", "..cdXfgh").id}/passage"
 
     listed = pat.get("{path}?start=3&end=6")
     expect listed.text_at("sources.0.file") == camera and listed.text_at("sources.1.file") == proxy
@@ -41,7 +42,7 @@ test "a download follows uneven offsets, and stops where the last frame ends" {
 
     listed = json.object().put("frames", frames).put("end", 11).finish()
     expect ann.put("/files/{tape}/frames", listed).status() == 200
-    path = "/files/{upload(ann, "program", "News", "abcd")}/passage/video"
+    path = "/files/{upload(ann, "program", "News", "abcd").id}/passage/video"
     expect ann.get("{path}?start=0&end=2").body == "abbb"
     expect ann.get("{path}?start=2&end=4").body == "ccdddd"
   })
@@ -52,10 +53,10 @@ test "equally good sources are offered in the order of their uploads, even if th
     ann = open_archive()
     expect ann.put("/policy", `{"min_run":4,"max_mismatches":1,"common_in_files":9}`).status()
       == 200
-    first = upload(ann, "source", "Z", "abcd")
+    first = upload(ann, "source", "Z", "abcd").id
     scenarios.move_clock(-10m)
-    sources = [first, upload(ann, "source", "A", "abcd"), upload(ann, "source", "M", "abcd")]
-    listed = ann.get("/files/{upload(ann, "program", "News", "abcd")}/passage?start=0&end=4")
+    sources = [first, upload(ann, "source", "A", "abcd").id, upload(ann, "source", "M", "abcd").id]
+    listed = ann.get("/files/{upload(ann, "program", "News", "abcd").id}/passage?start=0&end=4")
     for i, source in sources { expect listed.text_at("sources.{i}.file") == source }
   })
 }
@@ -64,7 +65,7 @@ test "a passage that no source holds whole is refused, and never cut short" {
   with_server(() => {
     ann = open_archive()
     _ = upload(ann, "source", "Camera", "abcd")
-    path = "/files/{upload(ann, "program", "News", "abcdQ")}/passage"
+    path = "/files/{upload(ann, "program", "News", "abcdQ").id}/passage"
     expect ann.get("{path}?start=0&end=5").json_at("sources") == "[]"
     expect ann.get("{path}/video?start=0&end=5").text_at("error") == "no_source"
     expect ann.get("{path}/video?start=0&end=5").text_at("message").contains("GET /files/:id/pull")
@@ -86,9 +87,9 @@ test "a download that races with a change gets the reply from before it, or the 
   set_time_limit(120s)
   with_server(() => {
     (ann, pat) = (open_archive(), hire("pat", "producer"))
-    camera = upload(ann, "source", "Camera", "abcd", width: 2)
+    camera = upload(ann, "source", "Camera", "abcd", width: 2).id
     if each(false, true) { _ = upload(ann, "source", "Proxy", "abcd") }
-    news = upload(ann, "program", "News", "abcd")
+    news = upload(ann, "program", "News", "abcd").id
     path = "/files/{news}/passage/video?start=1&end=3"
     change = each(Change.all)
 
@@ -120,9 +121,9 @@ test "a download that races with a change gets the reply from before it, or the 
 test "a download that races with its best source's removal is sent from that or the next best" {
   with_server(() => {
     (ann, pat) = (open_archive(), hire("pat", "producer"))
-    camera = upload(ann, "source", "Camera", "abcd", width: 2)
+    camera = upload(ann, "source", "Camera", "abcd", width: 2).id
     _ = upload(ann, "source", "Proxy", "abcd")
-    news = upload(ann, "program", "News", "abcd")
+    news = upload(ann, "program", "News", "abcd").id
     (video, _) = simulate(
       only: [],
       () => tasks.all(
@@ -138,15 +139,15 @@ test "a download that races with its best source's removal is sent from that or 
 test "a download isn't refused if a source is added, and then its only other source is damaged" {
   with_server(() => {
     (ann, pat) = (open_archive(), hire("pat", "producer"))
-    camera = upload(ann, "source", "Camera", "abcd", width: 2)
-    news = upload(ann, "program", "News", "abcd")
+    camera = upload(ann, "source", "Camera", "abcd", width: 2).id
+    news = upload(ann, "program", "News", "abcd").id
     proxy = ann.call_with_bytes("POST", "/files?kind=source&title=Proxy", "Proxyabcd").text_at("id")
     (video, _) = simulate(
       only: [],
       () => tasks.all(
         () => pat.get("/files/{news}/passage/video?start=1&end=3"),
         () => {
-          expect upload(ann, "source", "Proxy", "abcd") == proxy
+          expect upload(ann, "source", "Proxy", "abcd").id == proxy
           scenarios.remove_file("data/videos/{camera}")
         },
       ),
@@ -162,9 +163,9 @@ test "a download isn't from a dub if one original is added, and then the other i
     (ann, pat) = (open_archive(), hire("pat", "producer"))
     expect ann.put("/policy", `{"min_run":4,"max_mismatches":1,"common_in_files":9}`).status()
       == 200
-    camera = upload(ann, "source", "Camera", "abcd", width: 2)
-    expect set_dub(ann, upload(ann, "source", "Dub", "abcd", width: 3), true).status() == 200
-    news = upload(ann, "program", "News", "abcd")
+    camera = upload(ann, "source", "Camera", "abcd", width: 2).id
+    expect set_dub(ann, upload(ann, "source", "Dub", "abcd", width: 3).id, true).status() == 200
+    news = upload(ann, "program", "News", "abcd").id
     (video, _) = simulate(
       only: [],
       () => tasks.all(
@@ -223,7 +224,7 @@ test "a download is the passage itself if the source has it, and not what a long
 
     // An interview goes on under a cutaway, which was shot later on the same tape.
     _ = upload(ann, "source", "Tape", "abcdefghijkl..WXYZ")
-    news = upload(ann, "program", "News", "abcdWXYZijkl")
+    news = upload(ann, "program", "News", "abcdWXYZijkl").id
     expect ann.get("/files/{news}/passage/video?start=4&end=8").body == "WXYZ"
   })
 }

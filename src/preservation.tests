@@ -1,6 +1,7 @@
 import server/scenarios
 import ./replies { extent_at }
-import ./scenes { hire, open_archive, upload, with_server }
+import ./scenes { hire, open_archive, with_server }
+import ./tapes { upload, upload_bare }
 import ./model { Archive }
 import ./sketches { bytes_of, stored }
 
@@ -9,8 +10,8 @@ with scenarios
 test "a program's passage becomes unique when its source is removed" {
   with_server(() => {
     ann = open_archive()
-    harbor = upload(ann, "source", "Harbor", "abcdef")
-    path = "/files/{upload(ann, "program", "News", "..abcdQR", width: 2)}/unique"
+    harbor = upload(ann, "source", "Harbor", "abcdef").id
+    path = "/files/{upload(ann, "program", "News", "..abcdQR", width: 2).id}/unique"
     before = ann.get(path)
     expect before.int_at("unique_frames") == 2
       and extent_at(before, "passages.0") == "6..8 at 16..20"
@@ -25,7 +26,7 @@ test "a program's passage becomes unique when its source is removed" {
 test "the archive's list has every file, even one that can't be compared" {
   with_server(() => {
     ann = open_archive()
-    _ = ann.call_with_bytes("POST", "/files?kind=source&title=Bare", "abcd")
+    _ = upload_bare(ann, "abcd")
     _ = upload(ann, "source", "Harbor", "abcdef")
     _ = upload(ann, "program", "News", "abcd")
 

@@ -1,9 +1,8 @@
 // What a pull sends while the archive or its disk changes.
 import tasks
 import server/scenarios { Reply, TestClient, remove_file, write_file }
-import ./scenes {
-  download_with_pause, footage, hire, open_archive, upload, upload_frames, with_server,
-}
+import ./scenes { download_with_pause, hire, open_archive, with_server }
+import ./tapes { footage, upload, upload_frames }
 import ./tar
 
 with scenarios
@@ -20,13 +19,13 @@ data Shelf { ann: TestClient, tapes: List<Text>, path: Text }
 
 fn Shelf.new() -> Shelf {
   ann = hire("ann", "archivist")
-  tapes = List.filled_by(3, i => {
+  ids = List.filled_by(3, i => {
     (video, frames) = (video_of(titles[i]), footage(40 * i, 40 * (i + 1)))
-    upload_frames(ann, "source", titles[i], video, frames, width: video.size / 40)
+    upload_frames(ann, "source", titles[i], video, frames, width: video.size / 40).id
   })
 
-  news = upload_frames(ann, "program", "News", "n".repeat(120), footage(0, 120))
-  Shelf { ann, tapes, path: "/files/{news}/pull/video?start=0&end=120" }
+  news = upload_frames(ann, "program", "News", "n".repeat(120), footage(0, 120)).id
+  Shelf { ann, tapes: ids, path: "/files/{news}/pull/video?start=0&end=120" }
 }
 
 type Mishap =
@@ -95,9 +94,9 @@ fn clips_in(download: Reply) -> List<Text> {
 test "a pull takes nothing from a file that has failed its check, though its size is right" {
   with_server(() => {
     ann = open_archive()
-    camera = upload(ann, "source", "Camera", "abcd", width: 2)
+    camera = upload(ann, "source", "Camera", "abcd", width: 2).id
     _ = upload(ann, "source", "Proxy", "abcd")
-    path = "/files/{upload(ann, "program", "News", "abcdQ")}/pull/video?start=1&end=5"
+    path = "/files/{upload(ann, "program", "News", "abcdQ").id}/pull/video?start=1&end=5"
     expect clips_in(ann.get(path)) == ["bbccdd", "Q"]
 
     write_file("data/videos/{camera}", "Camera????????")
@@ -110,8 +109,8 @@ test "a pull isn't from the program if a source is added, and then its only othe
   set_time_limit(120s)
   with_server(() => {
     (ann, pat) = (open_archive(), hire("pat", "producer"))
-    camera = upload(ann, "source", "Camera", "abcd", width: 2)
-    news = upload(ann, "program", "News", "abcd")
+    camera = upload(ann, "source", "Camera", "abcd", width: 2).id
+    news = upload(ann, "program", "News", "abcd").id
     is_removed = each(false, true)
     (listed, _) = simulate(
       only: [],
@@ -136,9 +135,9 @@ test "downloads that race with their best source's removal are never refused or 
   set_time_limit(120s)
   with_server(() => {
     (ann, pat) = (open_archive(), hire("pat", "producer"))
-    camera = upload(ann, "source", "Camera", "abcd", width: 2)
+    camera = upload(ann, "source", "Camera", "abcd", width: 2).id
     _ = upload(ann, "source", "Proxy", "abcd")
-    path = "/files/{upload(ann, "program", "News", "abcdQ")}/pull/video?start=1&end=5"
+    path = "/files/{upload(ann, "program", "News", "abcdQ").id}/pull/video?start=1&end=5"
     before = pat.get(path).bytes()
     (downloads, _) = simulate(
       only: [],
@@ -164,7 +163,7 @@ test "a disk that fails in the first clip breaks the download off" {
   with_server(() => {
     ann = open_archive()
     _ = upload(ann, "source", "Camera", "abcd")
-    path = "/files/{upload(ann, "program", "News", "abcd")}/pull/video?start=0&end=4"
+    path = "/files/{upload(ann, "program", "News", "abcd").id}/pull/video?start=0&end=4"
     Disk.read_at_yielding.answer_next(:failed(:other))
     expect ann.get(path).end is :truncated
   })

@@ -1,6 +1,7 @@
 import server/scenarios { Reply, TestClient, anonymous, remove_file }
 import ./replies { extent_at, extents_at, pieces_in }
-import ./scenes { add, footage, hire, with_server }
+import ./scenes { hire, with_server }
+import ./tapes { add, footage }
 import ./tar
 
 with scenarios
@@ -19,13 +20,15 @@ fn Shelf.new() -> Shelf {
   Shelf {
     ann,
     pat: hire("pat", "producer"),
-    harbor: add(ann, "source", "Harbor", harbor_frames, width: 4),
-    market: add(ann, "source", "Market", market_frames, width: 3),
-    news: add(ann, "program", "News", news_frames),
+    harbor: add(ann, "source", "Harbor", harbor_frames, width: 4).id,
+    market: add(ann, "source", "Market", market_frames, width: 3).id,
+    news: add(ann, "program", "News", news_frames).id,
   }
 }
 
-fn Shelf.add_reel(self) -> Text { add(@ann, "source", "Reel", news_frames[10..100], width: 2) }
+fn Shelf.add_reel(self) -> Text {
+  add(@ann, "source", "Reel", news_frames[10..100], width: 2).id
+}
 
 fn Shelf.list(self, id: Str, query: Str) -> Reply { @pat.get("/files/{id}/pull?{query}") }
 
@@ -106,7 +109,7 @@ test "the clean pictures are underneath a long caption, if the list has the shot
     own = footage(3000, 3063)
     frames =
       harbor_frames[..30] + own[..3] + harbor_frames[33..60] + own[3..] + harbor_frames[120..160]
-    talk = add(shelf.ann, "program", "Talk", frames)
+    talk = add(shelf.ann, "program", "Talk", frames).id
     expect pieces_in(shelf.list(talk, "start=0&end=160")) == [
       "0..60 sourced: Harbor 0..60 at 0..240, 3 differing",
       "60..120 untraced: Talk 60..120 at 60..120, over Harbor 60..120 at 240..480, 60 differing",
@@ -176,7 +179,7 @@ test "a cutaway from the same tape is pulled, though the trace takes it for an o
     policy = `{"min_run":4,"max_mismatches":5,"common_in_files":10}`
     expect shelf.ann.put("/policy", policy).status() == 200
     frames = harbor_frames[100..110] + harbor_frames[170..175] + harbor_frames[115..130]
-    id = add(shelf.ann, "program", "Cutaway", frames)
+    id = add(shelf.ann, "program", "Cutaway", frames).id
 
     report = shelf.pat.get("/files/{id}/trace")
     expect report.int_at("segments.size") == 1
@@ -194,7 +197,7 @@ test "a still that's held for longer than its source has it takes two pieces" {
     shelf = Shelf()
     still = List.filled(60, u64(5000))
     _ = add(shelf.ann, "source", "Slide", footage(3000, 3010) + still[..40] + footage(3010, 3020))
-    expect pieces_in(shelf.list(add(shelf.ann, "program", "Held", still), "start=0&end=60"))
+    expect pieces_in(shelf.list(add(shelf.ann, "program", "Held", still).id, "start=0&end=60"))
       == ["0..40 sourced: Slide 10..50 at 10..50", "40..60 sourced: Slide 30..50 at 30..50"]
   })
 }

@@ -1,6 +1,7 @@
 import server/scenarios { TestClient }
 import ./replies { extent_at, extents_at }
-import ./scenes { footage, hire, mark, open_archive, upload, upload_frames, with_server }
+import ./scenes { hire, mark, open_archive, with_server }
+import ./tapes { footage, upload, upload_bare, upload_frames }
 import ./frames { Extent }
 import ./model { Archive, Ruling }
 import ./sketches { bytes_of, stored }
@@ -10,10 +11,10 @@ with scenarios
 test "a trace accounts for every frame, with the offsets on both sides" {
   with_server(() => {
     ann = open_archive()
-    harbor = upload(ann, "source", "Harbor", "abcdefghij", width: 10)
+    harbor = upload(ann, "source", "Harbor", "abcdefghij", width: 10).id
     (market, proxy) =
-      (upload(ann, "source", "Market", "wxyz"), upload(ann, "source", "Proxy", "vwxyz"))
-    news = upload(ann, "program", "News", "..cdXfgQQwxyz", width: 2)
+      (upload(ann, "source", "Market", "wxyz").id, upload(ann, "source", "Proxy", "vwxyz").id)
+    news = upload(ann, "program", "News", "..cdXfgQQwxyz", width: 2).id
 
     report = hire("pat", "producer").get("/files/{news}/trace")
     expect report.json_at("totals") == `{"traced":5,"ambiguous":4,"untraced":4}`
@@ -36,12 +37,12 @@ test "a trace accounts for every frame, with the offsets on both sides" {
 test "a trace follows the archive as it changes" {
   with_server(() => {
     ann = open_archive()
-    news = upload(ann, "program", "News", "TUVWabcd")
+    news = upload(ann, "program", "News", "TUVWabcd").id
     path = "/files/{news}/trace"
     expect ann.get(path).int_at("totals.traced") == 0
 
     _ = upload(ann, "source", "Titles", "TUVW")
-    harbor = upload(ann, "source", "Harbor", "abcd")
+    harbor = upload(ann, "source", "Harbor", "abcd").id
     expect ann.get(path).int_at("totals.traced") == 8
     expect mark(ann, "filler", news, 0, 4).status() == 201
     expect ann.get(path).int_at("totals.traced") == 4
@@ -53,9 +54,9 @@ test "a trace follows the archive as it changes" {
 test "only a program that has its frames can be traced" {
   with_server(() => {
     ann = open_archive()
-    bare = ann.call_with_bytes("POST", "/files?kind=program&title=Bare", "abcd").text_at("id")
+    bare = upload_bare(ann, "abcd", kind: "program").id
     expect ann.get("/files/{bare}/trace").text_at("error") == "no_frames"
-    expect ann.get("/files/{upload(ann, "source", "Harbor", "abcd")}/trace").text_at("error")
+    expect ann.get("/files/{upload(ann, "source", "Harbor", "abcd").id}/trace").text_at("error")
       == "not_a_program"
     expect ann.get("/files/unknown/trace").status() == 404
   })
@@ -64,10 +65,10 @@ test "only a program that has its frames can be traced" {
 test "a source lists each use of its footage" {
   with_server(() => {
     ann = open_archive()
-    harbor = upload(ann, "source", "Harbor", "abcdefghij", width: 10)
+    harbor = upload(ann, "source", "Harbor", "abcdefghij", width: 10).id
     _ = upload(ann, "source", "Proxy", "ghij")
-    news = upload(ann, "program", "News", "bcde..abcXef")
-    review = upload(ann, "program", "Review", "QQghij")
+    news = upload(ann, "program", "News", "bcde..abcXef").id
+    review = upload(ann, "program", "Review", "QQghij").id
 
     report = hire("pat", "producer").get("/files/{harbor}/uses")
     expect List.filled_by(
@@ -214,7 +215,7 @@ fn uses_and_common(ann: TestClient, id: Str) -> (Int, List<Text>) {
 test "a shot that a ninth program takes for filler is listed as common, until it's marked" {
   with_server(() => {
     (ann, source) = (hire("ann", "archivist"), footage(0, 200))
-    tape = upload_frames(ann, "source", "Tape", "t".repeat(200), source)
+    tape = upload_frames(ann, "source", "Tape", "t".repeat(200), source).id
     for number in 1..=8 { use_shot(ann, source, number) }
     expect uses_and_common(ann, tape) == (8, [])
 
@@ -232,7 +233,7 @@ test "what's listed as common leaves out black and marked frames, however little
     ann = hire("ann", "archivist")
     var source = footage(0, 200)
     source[100] = 0
-    tape = upload_frames(ann, "source", "Tape", "t".repeat(200), source)
+    tape = upload_frames(ann, "source", "Tape", "t".repeat(200), source).id
     for number in 1..=9 { use_shot(ann, source, number) }
     expect uses_and_common(ann, tape) == (0, ["50..100 at 50..100", "101..150 at 101..150"])
 

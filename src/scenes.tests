@@ -1,10 +1,7 @@
 // Helpers for the tests that run the real server on a simulated network, disk and clock.
 import json
-import random
 import server/scenarios { TestClient, anonymous, as_user }
-import ./frames { Fingerprint, Frame }
 import ./main
-import ./sketches
 
 pub fn with_server(scene: fn()) {
   scenarios.run(main.main, settings: ["ADMIN_NAME=root", "ADMIN_PASSWORD=root password"], scene)
@@ -20,39 +17,6 @@ pub fn hire(name: Str, role: Str) -> TestClient {
   member = json.object().put("name", name).put("password", "{name} password").put("role", role)
   expect log_in("root").post("/members", member.finish()).status() == 201
   log_in(name)
-}
-
-// Uploads a sketch with its frames, and returns its id. The video is the title, and then each of
-// the sketch's letters `width` times.
-pub fn upload(archivist: TestClient, kind: Str, title: Str, sketch: Str, width: Size = 1) -> Text {
-  video = title + sketch.char_list().map(letter => "{letter}".repeat(width)).join("")
-  upload_frames(archivist, kind, title, video, sketches.fingerprints(sketch), width, title.size)
-}
-
-// Uploads a video whose frames take `width` bytes each from byte `first`, and returns its id.
-pub fn upload_frames(
-  archivist: TestClient,
-  kind: Str,
-  title: Str,
-  video: [u8],
-  fingerprints: [u64],
-  width: Size = 1,
-  first: Size = 0,
-) -> Text {
-  id = archivist.call_with_bytes("POST", "/files?kind={kind}&title={title}", video).text_at("id")
-  frames = List.filled_by(fingerprints.size, i => Frame {
-    fingerprint: Fingerprint { bits: fingerprints[i] },
-    offset: first + i * width,
-  })
-
-  expect archivist.put("/files/{id}/frames", json.object().put("frames", frames).finish()).status()
-    == 200
-  id
-}
-
-// Returns different fingerprints for the frames from `start` to `end` of a recording.
-pub fn footage(start: Int, end: Int) -> List<u64> {
-  List.filled_by(end - start, i => u64(1 + start + i))
 }
 
 pub fn mark(
@@ -71,17 +35,6 @@ pub fn mark(
 
 pub fn set_dub(archivist: TestClient, file: Str, is_dub: Bool) -> scenarios.Reply {
   archivist.put("/files/{file}/dub", json.object().put("is_dub", is_dub).finish())
-}
-
-// Returns bytes that don't repeat at any short distance. Each title gets its own.
-pub fn video_of(title: Str, size: Size) -> List<u8> {
-  var rng = random.new(u64(title.bytes.sum(letter => Int(letter))))
-  List.filled_by(size, _ => u8(rng.below(256)))
-}
-
-// Uploads the title's video, with frames of `width` bytes from byte 0, and returns its id.
-pub fn add(ann: TestClient, kind: Str, title: Str, frames: [u64], width: Size = 1) -> Text {
-  upload_frames(ann, kind, title, video_of(title, frames.size * width), frames, width)
 }
 
 // Hires an archivist, who sets a policy that suits short sketches.

@@ -3,7 +3,8 @@ import gzip
 import io
 import random
 import server/scenarios { Reply, TestClient, write_file }
-import ./scenes { hire, video_of, with_server }
+import ./scenes { hire, with_server }
+import ./tapes { video_of }
 
 with scenarios
 

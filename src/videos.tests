@@ -1,6 +1,7 @@
 import tasks
 import server/scenarios { checkpoint, kill, read_file, remove_file, start, wait, write_file }
-import ./scenes { open_archive, upload, with_server }
+import ./scenes { open_archive, with_server }
+import ./tapes { upload }
 
 with scenarios
 
@@ -20,7 +21,8 @@ fn damage(id: Str, how: Damage) {
 test "no part of a video is sent while its size is wrong" {
   with_server(() => {
     ann = open_archive()
-    (tape, news) = (upload(ann, "source", "Tape", "abcd"), upload(ann, "program", "News", "abcd"))
+    (tape, news) =
+      (upload(ann, "source", "Tape", "abcd").id, upload(ann, "program", "News", "abcd").id)
     damage(tape, each(:cut_short, :lengthened, :missing))
 
     since = checkpoint()
@@ -44,7 +46,7 @@ test "no part of a video is sent while its size is wrong" {
 test "uploading a video again mends it, and its file stays as it was" {
   with_server(() => {
     ann = open_archive()
-    tape = upload(ann, "source", "Tape", "abcd")
+    tape = upload(ann, "source", "Tape", "abcd").id
     file = ann.get("/files/{tape}").body
     damage(tape, each(Damage.all))
     again = ann.call_with_bytes("POST", "/files?kind=program&title=Copy", "Tapeabcd")
@@ -58,7 +60,7 @@ test "whatever fails, uploading a video again doesn't harm the archive's copy" {
   set_time_limit(120s)
   with_server(() => {
     ann = open_archive()
-    tape = upload(ann, "source", "Tape", "abcd")
+    tape = upload(ann, "source", "Tape", "abcd").id
     _ = simulate(() => ann.call_with_bytes("POST", "/files?kind=source&title=Tape", "Tapeabcd"))
     expect ann.get("/files/{tape}/video").body == "Tapeabcd"
   })
@@ -67,7 +69,7 @@ test "whatever fails, uploading a video again doesn't harm the archive's copy" {
 test "an upload that races with the same video's removal leaves a video just if it leaves a file" {
   with_server(() => {
     ann = open_archive()
-    tape = upload(ann, "source", "Tape", "abcd")
+    tape = upload(ann, "source", "Tape", "abcd").id
     (again, removed) = simulate(
       only: [],
       () => tasks.all(
@@ -116,7 +118,7 @@ test "a video outlasts a restore of the store, from a backup that was made as it
 test "a video that a crash kept from its place is served, and is put there at the next start" {
   with_server(() => {
     ann = open_archive()
-    tape = upload(ann, "source", "Tape", "abcd")
+    tape = upload(ann, "source", "Tape", "abcd").id
     remove_file("data/videos/{tape}")
     write_file("data/videos/{tape}.part", "Tapeabcd")
     write_file("data/videos/unfinished.part", "Ta")
@@ -132,7 +134,7 @@ test "a video that a crash kept from its place is served, and is put there at th
 test "an early part from a backup doesn't replace the finished video" {
   with_server(() => {
     ann = open_archive()
-    tape = upload(ann, "source", "Tape", "abcd")
+    tape = upload(ann, "source", "Tape", "abcd").id
     write_file("data/videos/{tape}.part", "Ta")
     expect ann.get("/files/{tape}/video").body == "Tapeabcd"
 

@@ -1,0 +1,88 @@
+// The files that a scene uploads, and the requests that it makes about them.
+import json
+import random
+import server/scenarios { Reply, TestClient }
+import ./frames { Fingerprint, Frame }
+import ./sketches
+
+// A source or a program on the server. `video` is what was uploaded, and `client` makes the calls.
+pub data Tape { client: TestClient, id: Text, video: List<u8> }
+
+// Returns bytes that don't repeat at any short distance. Each title gets its own.
+pub fn video_of(title: Str, size: Size) -> List<u8> {
+  var rng = random.new(u64(title.bytes.sum(letter => Int(letter))))
+  List.filled_by(size, _ => u8(rng.below(256)))
+}
+
+// Returns different fingerprints for the frames from `start` to `end` of a recording.
+pub fn footage(start: Int, end: Int) -> List<u64> {
+  List.filled_by(end - start, i => u64(1 + start + i))
+}
+
+pub fn post_video(
+  client: TestClient,
+  video: [u8],
+  kind: Str = "source",
+  title: Str = "Tape",
+) -> Reply {
+  client.call_with_bytes("POST", "/files?kind={kind}&title={title}", video)
+}
+
+// Uploads a video, and no frames.
+pub fn upload_bare(
+  client: TestClient,
+  video: [u8],
+  kind: Str = "source",
+  title: Str = "Tape",
+) -> Tape {
+  Tape { client, id: post_video(client, video, kind, title).text_at("id"), video }
+}
+
+// Uploads a video whose frames take `width` bytes each from byte `first`.
+pub fn upload_frames(
+  client: TestClient,
+  kind: Str,
+  title: Str,
+  video: [u8],
+  fingerprints: [u64],
+  width: Size = 1,
+  first: Size = 0,
+) -> Tape {
+  tape = upload_bare(client, video, kind, title)
+  expect tape.put_frames(fingerprints, width, first).status() == 200
+  tape
+}
+
+// Uploads the title's video, with frames of `width` bytes from byte 0.
+pub fn add(client: TestClient, kind: Str, title: Str, frames: [u64], width: Size = 1) -> Tape {
+  upload_frames(client, kind, title, video_of(title, frames.size * width), frames, width)
+}
+
+// Uploads a sketch with its frames. The video is the title, and then each of the sketch's letters
+// `width` times.
+pub fn upload(client: TestClient, kind: Str, title: Str, sketch: Str, width: Size = 1) -> Tape {
+  video = title + sketch.char_list().map(letter => "{letter}".repeat(width)).join("")
+  upload_frames(client, kind, title, video, sketches.fingerprints(sketch), width, title.size)
+}
+
+// Returns the same file, with another client to make the calls.
+pub fn Tape.via(self, client: TestClient) -> Tape { Tape { ..self, client } }
+
+pub fn Tape.describe(self) -> Reply { @client.get("/files/{@id}") }
+
+pub fn Tape.get(self, route: Str) -> Reply { @client.get("/files/{@id}/{route}") }
+
+pub fn Tape.put_frames(self, fingerprints: [u64], width: Size = 1, first: Size = 0) -> Reply {
+  frames = List.filled_by(fingerprints.size, i => Frame {
+    fingerprint: Fingerprint { bits: fingerprints[i] },
+    offset: first + i * width,
+  })
+
+  @client.put("/files/{@id}/frames", json.object().put("frames", frames).finish())
+}
+
+pub fn Tape.check(self) -> Reply { @client.post("/files/{@id}/check", "") }
+
+pub fn Tape.upload_again(self) -> Reply { post_video(@client, @video, title: "Again") }
+
+pub fn Tape.remove(self) -> Reply { @client.delete("/files/{@id}") }
