@@ -1,43 +1,35 @@
 import tasks
-import server/scenarios { TestClient, read_file, write_file }
+import server/scenarios
+import ./replies { is_damaged }
 import ./scenes { hire, with_server }
+import ./tapes { Tape, post_video, upload_bare, video_path }
 
 with scenarios
 
 // It takes several reads, between which other requests can run.
 const video: Text = "v".repeat(300_000)
 
-fn upload_video(client: TestClient) -> scenarios.Reply {
-  client.call_with_bytes("POST", "/files?kind=source&title=Tape", video)
-}
-
-fn check(client: TestClient, id: Str) -> scenarios.Reply { client.post("/files/{id}/check", "") }
-
-fn overwrite(id: Str) { write_file("data/videos/{id}", "?" + video[1..]) }
-
-fn is_damaged(reply: scenarios.Reply) -> Bool { reply.json_at("is_damaged") == "true" }
-
 test "a check of the old copy never condemns the one that's uploaded meanwhile" {
   set_time_limit(120s)
   with_server(() => {
     ann = hire("ann", "archivist")
-    id = upload_video(ann).text_at("id")
-    overwrite(id)
+    tape = upload_bare(ann, video)
+    tape.undergo(:overwritten)
     delay = each(0ms, 10ms, 20ms)
     (again, checked) = simulate(
       only: [],
       () => tasks.all(
-        () => upload_video(ann),
+        () => tape.upload_again(),
         () => {
           scenarios.wait(delay)
-          check(ann, id)
+          tape.check()
         },
       ),
     )
 
     expect again.status() == 200 and checked.status() == 200
     expect checked.json_at("checked_at") != "null"
-    expect not is_damaged(ann.get("/files/{id}"))
+    expect not is_damaged(tape.describe())
   })
 }
 
@@ -57,10 +49,10 @@ test "when several archivists check a video at once, they all get its outcome" {
   set_time_limit(120s)
   with_server(() => {
     archivists = [hire("ann", "archivist"), hire("bo", "archivist")]
-    id = upload_video(archivists[0]).text_at("id")
+    tape = upload_bare(archivists[0], video)
     is_overwritten = each(false, true)
-    if is_overwritten { overwrite(id) }
-    replies = simulate(only: [], () => tasks.map_index(2, i => check(archivists[i], id)))
+    if is_overwritten { tape.undergo(:overwritten) }
+    replies = simulate(only: [], () => tasks.map_index(2, i => tape.via(archivists[i]).check()))
     for reply in replies { expect is_damaged(reply) == is_overwritten }
   })
 }
@@ -69,9 +61,8 @@ test "a check that races with its file's removal neither condemns it nor brings 
   set_time_limit(120s)
   with_server(() => {
     ann = hire("ann", "archivist")
-    id = upload_video(ann).text_at("id")
-    (checked, _) =
-      simulate(only: [], () => tasks.all(() => check(ann, id), () => ann.delete("/files/{id}")))
+    tape = upload_bare(ann, video)
+    (checked, _) = simulate(only: [], () => tasks.all(() => tape.check(), () => tape.remove()))
     expect checked.status() == 404 or not is_damaged(checked)
     expect ann.get("/files").int_at("files.size") == 0
   })
@@ -80,32 +71,34 @@ test "a check that races with its file's removal neither condemns it nor brings 
 test "a video that can't be read to its end fails its check" {
   with_server(() => {
     ann = hire("ann", "archivist")
-    id = upload_video(ann).text_at("id")
+    tape = upload_bare(ann, video)
     Disk.read_at_yielding.answer_next(:failed(:other))
-    expect is_damaged(check(ann, id))
-    expect not is_damaged(check(ann, id))
+    expect is_damaged(tape.check())
+    expect not is_damaged(tape.check())
   })
 }
 
 test "a check that finds the server out of open files has no outcome" {
   with_server(() => {
     ann = hire("ann", "archivist")
-    uploaded = upload_video(ann)
-    id = uploaded.text_at("id")
+    uploaded = post_video(ann, video)
+    tape = Tape { client: ann, id: uploaded.text_at("id"), video: video.bytes }
     Disk.open.answer_next(:failed(:too_many))
-    expect check(ann, id).status() == 503
-    expect ann.get("/files/{id}").body == uploaded.body
+    expect tape.check().status() == 503
+    expect tape.describe().body == uploaded.body
   })
 }
 
+// A hung disk holds up the core that opens the video. This scene's request for the policy
+// reaches another core, but one more request before the check would put them on the same one.
 test "other requests go on during a check, and a shutdown leaves it with no outcome" {
   with_server(() => {
     ann = hire("ann", "archivist")
-    uploaded = upload_video(ann)
-    id = uploaded.text_at("id")
-    scenarios.set_disk_fault(:stalled("data/videos/{id}"))
+    uploaded = post_video(ann, video)
+    tape = Tape { client: ann, id: uploaded.text_at("id"), video: video.bytes }
+    scenarios.set_disk_fault(:stalled(video_path(tape.id)))
     _ = tasks.all(
-      () => check(ann.with_timeout(1h), id),
+      () => tape.via(ann.with_timeout(1h)).check(),
       () => {
         scenarios.wait(1m)
         expect ann.get("/policy").status() == 200
@@ -115,7 +108,7 @@ test "other requests go on during a check, and a shutdown leaves it with no outc
 
     scenarios.set_disk_fault(:ok)
     scenarios.start([])
-    expect ann.get("/files/{id}").body == uploaded.body
+    expect tape.describe().body == uploaded.body
   })
 }
 
@@ -123,25 +116,24 @@ test "whatever fails in an upload, a copy that failed its check is only sound on
   set_time_limit(120s)
   with_server(() => {
     ann = hire("ann", "archivist")
-    path = "/files?kind=source&title=Tape"
-    id = ann.call_with_bytes("POST", path, "good").text_at("id")
-    write_file("data/videos/{id}", "evil")
-    expect is_damaged(check(ann, id))
+    tape = upload_bare(ann, "good")
+    tape.write("evil")
+    expect is_damaged(tape.check())
 
-    again = simulate(() => ann.call_with_bytes("POST", path, "good"))
-    is_sound = not is_damaged(ann.get("/files/{id}"))
+    again = simulate(() => tape.upload_again())
+    is_sound = not is_damaged(tape.describe())
     if again.end is :status(200) { expect is_sound }
-    if is_sound { expect ann.get("/files/{id}/video").body == "good" }
+    if is_sound { expect tape.get("video").body == "good" }
   })
 }
 
 test "a check that runs out of open files after its reading has no outcome" {
   with_server(() => {
     ann = hire("ann", "archivist")
-    uploaded = upload_video(ann)
-    id = uploaded.text_at("id")
+    uploaded = post_video(ann, video)
+    tape = Tape { client: ann, id: uploaded.text_at("id"), video: video.bytes }
     FileInfo.stat.answer_next(:failed(:too_many))
-    expect check(ann, id).status() == 503
-    expect ann.get("/files/{id}").body == uploaded.body
+    expect tape.check().status() == 503
+    expect tape.describe().body == uploaded.body
   })
 }

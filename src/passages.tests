@@ -4,7 +4,7 @@ import server/scenarios
 import ./frames { Fingerprint, Frame }
 import ./replies { extent_at }
 import ./scenes { hire, open_archive, set_dub, with_server }
-import ./tapes { upload }
+import ./tapes { upload, upload_bare }
 import ./model { Archive }
 import ./sketches { bytes_of, stored }
 
@@ -33,8 +33,7 @@ test "a producer downloads exactly the passage's bytes, from the best source" {
 test "a download follows uneven offsets, and stops where the last frame ends" {
   with_server(() => {
     ann = open_archive()
-    tape =
-      ann.call_with_bytes("POST", "/files?kind=source&title=Tape", "<abbbccdddd>").text_at("id")
+    tape = upload_bare(ann, "<abbbccdddd>").id
     frames = List.filled_by(4, i => Frame {
       fingerprint: Fingerprint { bits: sketches.fingerprints("abcd")[i] },
       offset: [1, 2, 5, 7][i],
@@ -87,7 +86,7 @@ test "a download that races with a change gets the reply from before it, or the 
   set_time_limit(120s)
   with_server(() => {
     (ann, pat) = (open_archive(), hire("pat", "producer"))
-    camera = upload(ann, "source", "Camera", "abcd", width: 2).id
+    camera = upload(ann, "source", "Camera", "abcd", width: 2)
     if each(false, true) { _ = upload(ann, "source", "Proxy", "abcd") }
     news = upload(ann, "program", "News", "abcd").id
     path = "/files/{news}/passage/video?start=1&end=3"
@@ -100,14 +99,14 @@ test "a download that races with a change gets the reply from before it, or the 
       () => tasks.all(
         () => pat.get(path),
         () => match change {
-          :remove_best => { expect ann.delete("/files/{camera}").status() == 204 }
+          :remove_best => camera.undergo(:removed)
           :remove_program => { expect ann.delete("/files/{news}").status() == 204 }
           :add_better => { _ = upload(ann, "source", "Master", "abcd", width: 3) }
           :mark_as_filler => {
             expect scenes.mark(ann, "filler", news, 0, 4).status() == 201
           }
           :upload_best_again => { _ = upload(ann, "source", "Camera", "abcd", width: 2) }
-          :flag_best => { expect set_dub(ann, camera, true).status() == 200 }
+          :flag_best => { expect set_dub(ann, camera.id, true).status() == 200 }
         },
       ),
     )
@@ -121,14 +120,14 @@ test "a download that races with a change gets the reply from before it, or the 
 test "a download that races with its best source's removal is sent from that or the next best" {
   with_server(() => {
     (ann, pat) = (open_archive(), hire("pat", "producer"))
-    camera = upload(ann, "source", "Camera", "abcd", width: 2).id
+    camera = upload(ann, "source", "Camera", "abcd", width: 2)
     _ = upload(ann, "source", "Proxy", "abcd")
     news = upload(ann, "program", "News", "abcd").id
     (video, _) = simulate(
       only: [],
       () => tasks.all(
         () => pat.get("/files/{news}/passage/video?start=1&end=3"),
-        () => ann.delete("/files/{camera}"),
+        () => camera.remove(),
       ),
     )
 
@@ -139,16 +138,16 @@ test "a download that races with its best source's removal is sent from that or 
 test "a download isn't refused if a source is added, and then its only other source is damaged" {
   with_server(() => {
     (ann, pat) = (open_archive(), hire("pat", "producer"))
-    camera = upload(ann, "source", "Camera", "abcd", width: 2).id
+    camera = upload(ann, "source", "Camera", "abcd", width: 2)
     news = upload(ann, "program", "News", "abcd").id
-    proxy = ann.call_with_bytes("POST", "/files?kind=source&title=Proxy", "Proxyabcd").text_at("id")
+    proxy = upload_bare(ann, "Proxyabcd").id
     (video, _) = simulate(
       only: [],
       () => tasks.all(
         () => pat.get("/files/{news}/passage/video?start=1&end=3"),
         () => {
           expect upload(ann, "source", "Proxy", "abcd").id == proxy
-          scenarios.remove_file("data/videos/{camera}")
+          camera.undergo(:lost)
         },
       ),
     )
@@ -163,7 +162,7 @@ test "a download isn't from a dub if one original is added, and then the other i
     (ann, pat) = (open_archive(), hire("pat", "producer"))
     expect ann.put("/policy", `{"min_run":4,"max_mismatches":1,"common_in_files":9}`).status()
       == 200
-    camera = upload(ann, "source", "Camera", "abcd", width: 2).id
+    camera = upload(ann, "source", "Camera", "abcd", width: 2)
     expect set_dub(ann, upload(ann, "source", "Dub", "abcd", width: 3).id, true).status() == 200
     news = upload(ann, "program", "News", "abcd").id
     (video, _) = simulate(
@@ -172,7 +171,7 @@ test "a download isn't from a dub if one original is added, and then the other i
         () => pat.get("/files/{news}/passage/video?start=1&end=3"),
         () => {
           _ = upload(ann, "source", "Proxy", "abcd")
-          scenarios.remove_file("data/videos/{camera}")
+          camera.undergo(:lost)
         },
       ),
     )

@@ -1,6 +1,9 @@
 // Helpers that read the server's replies, in forms that are short enough to compare.
 import server/scenarios { Reply }
 
+// Whether a file's description says so.
+pub fn is_damaged(described: Reply) -> Bool { described.json_at("is_damaged") == "true" }
+
 pub fn is_refused_as_damaged(reply: Reply) -> Bool {
   reply.status() == 500 and reply.text_at("error") == "damaged_video"
 }

@@ -1,4 +1,6 @@
-// The files that a scene uploads, and the requests that it makes about them.
+// The files that a scene uploads, the requests that it makes about them, and all that can happen to
+// their videos.
+import io
 import json
 import random
 import server/scenarios { Reply, TestClient }
@@ -86,3 +88,57 @@ pub fn Tape.check(self) -> Reply { @client.post("/files/{@id}/check", "") }
 pub fn Tape.upload_again(self) -> Reply { post_video(@client, @video, title: "Again") }
 
 pub fn Tape.remove(self) -> Reply { @client.delete("/files/{@id}") }
+
+const video_folder: Path = "data/videos"
+
+// `name` is a file's id, or that of anything else in the folder.
+pub fn video_path(name: Str) -> Text { "{video_folder.display()}/{name}" }
+
+pub fn video_names() -> List<Text> { io.list_names(video_folder) }
+
+pub fn Tape.on_disk(self) -> List<u8>? { scenarios.read_file_bytes(video_path(@id)) }
+
+pub fn Tape.write(self, contents: [u8]) { scenarios.write_file(video_path(@id), contents) }
+
+// Leaves a video of the right size on the disk, with one wrong byte.
+pub fn Tape.overwrite(self, at: Size) {
+  @write(concat([@video[..at], [@video[at] ^ 1], @video[at + 1..]]))
+}
+
+// The first five are done on the disk, behind the server's back.
+pub type Event =
+  | cut_short
+  | lengthened
+  | overwritten
+  | lost
+  | put_back
+  | checked
+  | uploaded_again
+  | removed
+  | restarted
+
+// Makes the event happen, and expects the answer that it has to get in any scene.
+pub fn Tape.undergo(self, event: Event) {
+  match event {
+    :cut_short => @write(@video[..@video.size - 1])
+    :lengthened => @write(@video + "!")
+    :overwritten => @overwrite(at: 0)
+    :lost => if @on_disk() is not none { scenarios.remove_file(video_path(@id)) }
+    :put_back => @write(@video)
+    :checked => {
+      is_whole = @on_disk() == some(@video)
+      checked = @check()
+      expect checked.status() == 200 and checked.json_at("is_damaged") == "{not is_whole}"
+    }
+    :uploaded_again => {
+      again = @upload_again()
+      expect again.status() == 200 and again.text_at("id") == @id
+      expect again.json_at("is_damaged") == "false" and @on_disk() == some(@video)
+    }
+    :removed => { expect @remove().status() == 204 }
+    :restarted => {
+      scenarios.kill()
+      scenarios.start([])
+    }
+  }
+}

@@ -1,10 +1,10 @@
 // Which uploads are taken for a whole video, by itself.
 import gzip
-import io
 import random
-import server/scenarios { Reply, TestClient, write_file }
+import server/scenarios { Reply, TestClient }
+import ./replies { is_damaged }
 import ./scenes { hire, with_server }
-import ./tapes { video_of }
+import ./tapes { post_video, upload_bare, video_names, video_of }
 
 with scenarios
 
@@ -13,7 +13,7 @@ const video: List<u8> = video_of("New", 100)
 fn upload_with(ann: TestClient, headers: [(Str, Str)], body: [u8]) -> Reply {
   var client = copy ann
   for (name, value) in headers { client.headers.push((name, value)) }
-  client.call_with_bytes("POST", "/files?kind=source&title=New", body)
+  post_video(client, body)
 }
 
 fn is_refused(reply: Reply) -> Bool {
@@ -35,7 +35,7 @@ test "a form, a compressed body or a part of a video is refused, and leaves noth
       expect reply.text_at("message") == "Send the whole video, by itself, as the body."
     }
 
-    expect ann.get("/files").int_at("files.size") == 0 and io.list_names("data/videos") == []
+    expect ann.get("/files").int_at("files.size") == 0 and video_names() == []
 
     first = upload_with(ann, [("Content-Type", "application/x-www-form-urlencoded")], video)
     expect first.status() == 201 and first.int_at("size") == 100
@@ -47,10 +47,10 @@ test "a form, a compressed body or a part of a video is refused, and leaves noth
 test "an upload that's refused mends nothing" {
   with_server(() => {
     ann = hire("ann", "archivist")
-    id = upload_with(ann, [], video).text_at("id")
-    write_file("data/videos/{id}", "short")
+    tape = upload_bare(ann, video)
+    tape.undergo(:cut_short)
     expect is_refused(upload_with(ann, [("Content-Range", "bytes 0-99/100")], video))
-    expect ann.get("/files/{id}").json_at("is_damaged") == "true"
+    expect is_damaged(tape.describe())
   })
 }
 
@@ -119,7 +119,7 @@ test "an upload is refused just if one of its headers says that it's not plain" 
         expect reply.starts_with("HTTP/1.1 400") and reply.contains(`"not_plain_video"`)
       }
 
-      expect io.list_names("data/videos").size == accepted
+      expect video_names().size == accepted
     }
   })
 }
