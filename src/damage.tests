@@ -1,161 +1,140 @@
 // What the archive says and sends while some of its videos are damaged.
 import file_details
-import server/scenarios { TestClient, remove_file, write_file }
-import ./replies { extents_at, is_refused_as_damaged, sources_in }
+import server/scenarios { Reply }
+import ./replies { is_damaged, is_refused_as_damaged, sources_in }
 import ./scenes { hire, with_server }
-import ./tapes { footage, upload_frames }
+import ./tapes { Tape, add, footage, upload_bare, video_folder }
 
 with scenarios
 
 // A tape, a proxy of it at half the size, and a program that has their frames 10 to 90.
-data Shelf { ann: TestClient, tape: Text, proxy: Text, news: Text }
+data Copies { tape: Tape, proxy: Tape, news: Tape }
 
-const tape_video: List<u8> = List.filled_by(200, i => u8(i))
-const proxy_video: List<u8> = List.filled_by(100, i => u8(255 - i))
-
-fn Shelf.new() -> Shelf {
+fn Copies.new() -> Copies {
   ann = hire("ann", "archivist")
-  tape = upload_frames(ann, "source", "Tape", tape_video, footage(0, 100), width: 2).id
-  proxy = upload_frames(ann, "source", "Proxy", proxy_video, footage(0, 100)).id
-  news = upload_frames(ann, "program", "News", "n".repeat(80), footage(10, 90)).id
-  Shelf { ann, tape, proxy, news }
+  Copies {
+    tape: add(ann, "source", "Tape", footage(0, 100), width: 2),
+    proxy: add(ann, "source", "Proxy", footage(0, 100)),
+    news: add(ann, "program", "News", footage(10, 90)),
+  }
 }
 
-fn path_of(id: Str) -> Text { "data/videos/{id}" }
+fn Copies.all(self) -> List<Tape> { [@tape, @proxy, @news] }
 
-fn Shelf.unique(self, id: Str) -> List<Text> {
-  extents_at(@ann.get("/files/{id}/unique"), "passages")
-}
-
-fn Shelf.check(self, id: Str) -> scenarios.Reply { @ann.post("/files/{id}/check", "") }
-
-fn Shelf.checked_at(self, id: Str) -> Text { @ann.get("/files/{id}").json_at("checked_at") }
-
-fn Shelf.overwrite_tape(self) { write_file(path_of(@tape), concat([tape_video[..199], "?"])) }
-
-fn Shelf.upload_tape(self) -> scenarios.Reply {
-  @ann.call_with_bytes("POST", "/files?kind=source&title=Tape", tape_video)
-}
-
-fn Shelf.damaged_ids(self) -> List<Text> {
-  [@tape, @proxy, @news].filter(id => @ann.get("/files/{id}").json_at("is_damaged") == "true")
+fn Copies.damaged_ids(self) -> List<Text> {
+  @all().filter(it => is_damaged(it.describe())).map(it => copy it.id)
 }
 
 // Lists the sources of the program's first 40 frames, and whether each is damaged.
-fn Shelf.sources(self) -> List<(Text, Bool)> {
-  sources_in(@ann.get("/files/{@news}/passage?start=0&end=40"))
-}
+fn Copies.sources(self) -> List<(Text, Bool)> { sources_in(@news.get("passage?start=0&end=40")) }
 
 // Downloads those frames.
-fn Shelf.download(self) -> scenarios.Reply {
-  @ann.get("/files/{@news}/passage/video?start=0&end=40")
-}
+fn Copies.download(self) -> Reply { @news.get("passage/video?start=0&end=40") }
 
-fn Shelf.expect_all_sound(self) {
-  expect @download().bytes() == tape_video[20..100]
-  expect @sources() == [(@tape, false), (@proxy, false)]
+fn Copies.expect_all_sound(self) {
+  expect @download().bytes() == @tape.video[20..100]
+  expect @sources() == [(@tape.id, false), (@proxy.id, false)]
   expect @damaged_ids() == []
-  for id in [@tape, @proxy, @news] { expect @unique(id) == [] }
+  for it in @all() { expect it.unique() == [] }
 }
 
-fn Shelf.expect_tape_damaged(self) {
-  expect @download().status() == 200 and @download().bytes() == proxy_video[10..50]
-  expect @sources() == [(@proxy, false), (@tape, true)]
-  expect @damaged_ids() == [@tape]
-  expect @unique(@proxy) == ["0..10 at 0..10", "90..100 at 90..100"]
-  expect @unique(@tape) == [] and @unique(@news) == []
-  for client in [@ann, @ann.with_header("range", "bytes=0-1")] {
-    expect is_refused_as_damaged(client.get("/files/{@tape}/video"))
+fn Copies.expect_tape_damaged(self) {
+  expect @download().status() == 200 and @download().bytes() == @proxy.video[10..50]
+  expect @sources() == [(@proxy.id, false), (@tape.id, true)]
+  expect @damaged_ids() == [@tape.id]
+  expect @proxy.unique() == ["0..10 at 0..10", "90..100 at 90..100"]
+  expect @tape.unique() == [] and @news.unique() == []
+  for client in [@tape.client, @tape.client.with_header("range", "bytes=0-1")] {
+    expect is_refused_as_damaged(@tape.via(client).get("video"))
   }
 
-  expect @ann.get("/files/{@news}/trace").int_at("totals.ambiguous") == 80
+  expect @news.get("trace").int_at("totals.ambiguous") == 80
 }
 
 test "a proxy takes the place of its tape for as long as the tape is cut short" {
   with_server(() => {
-    shelf = Shelf()
-    shelf.expect_all_sound()
-    write_file(path_of(shelf.tape), tape_video[..25])
-    shelf.expect_tape_damaged()
-    for id in [shelf.tape, shelf.proxy, shelf.news] { expect shelf.checked_at(id) == "null" }
-    write_file(path_of(shelf.tape), tape_video)
-    shelf.expect_all_sound()
+    copies = Copies()
+    copies.expect_all_sound()
+    copies.tape.write(copies.tape.video[..25])
+    copies.expect_tape_damaged()
+    for it in copies.all() { expect it.describe().json_at("checked_at") == "null" }
+    copies.tape.undergo(:put_back)
+    copies.expect_all_sound()
   })
 }
 
 test "a program is the only copy once its sources' videos are gone" {
   with_server(() => {
-    shelf = Shelf()
-    for id in [shelf.tape, shelf.proxy] { remove_file(path_of(id)) }
-    expect shelf.unique(shelf.news) == ["0..80 at 0..80"]
-    expect shelf.unique(shelf.tape) == ["0..10 at 0..20", "90..100 at 180..200"]
-    expect shelf.unique(shelf.proxy) == ["0..10 at 0..10", "90..100 at 90..100"]
-    expect shelf.sources() == [(shelf.tape, true), (shelf.proxy, true)]
-    expect is_refused_as_damaged(shelf.download())
+    copies = Copies()
+    for it in [copies.tape, copies.proxy] { it.undergo(:lost) }
+    expect copies.news.unique() == ["0..80 at 0..80"]
+    expect copies.tape.unique() == ["0..10 at 0..20", "90..100 at 180..200"]
+    expect copies.proxy.unique() == ["0..10 at 0..10", "90..100 at 90..100"]
+    expect copies.sources() == [(copies.tape.id, true), (copies.proxy.id, true)]
+    expect is_refused_as_damaged(copies.download())
   })
 }
 
 test "a check finds damage that kept the size, and that outlasts a power failure" {
   with_server(() => {
-    shelf = Shelf()
-    shelf.overwrite_tape()
-    shelf.expect_all_sound()
+    copies = Copies()
+    copies.tape.overwrite(at: 199)
+    copies.expect_all_sound()
 
-    checked = shelf.check(shelf.tape)
-    expect checked.status() == 200 and checked.json_at("is_damaged") == "true"
+    checked = copies.tape.check()
+    expect checked.status() == 200 and is_damaged(checked)
     expect checked.is_time_near("checked_at", 0s)
-    shelf.expect_tape_damaged()
+    copies.expect_tape_damaged()
 
     scenarios.power_loss()
     scenarios.start([])
-    expect shelf.ann.get("/files/{shelf.tape}").body == checked.body
-    shelf.expect_tape_damaged()
+    expect copies.tape.describe().body == checked.body
+    copies.expect_tape_damaged()
   })
 }
 
 test "uploading a file's bytes again makes up for a failed check" {
   with_server(() => {
-    shelf = Shelf()
-    shelf.overwrite_tape()
-    checked_at = shelf.check(shelf.tape).json_at("checked_at")
+    copies = Copies()
+    copies.tape.overwrite(at: 199)
+    checked_at = copies.tape.check().json_at("checked_at")
     scenarios.wait(1m)
 
-    again = shelf.upload_tape()
-    expect again.status() == 200 and again.text_at("id") == shelf.tape
+    again = copies.tape.upload_again()
+    expect again.status() == 200 and again.text_at("id") == copies.tape.id
     expect again.json_at("is_damaged") == "false" and again.json_at("checked_at") == checked_at
-    expect shelf.ann.get("/files/{shelf.tape}").body == again.body
-    shelf.expect_all_sound()
+    expect copies.tape.describe().body == again.body
+    copies.expect_all_sound()
   })
 }
 
 test "a video that's put back after a failed check is damaged until it's checked again" {
   with_server(() => {
-    shelf = Shelf()
-    shelf.overwrite_tape()
+    copies = Copies()
+    copies.tape.overwrite(at: 199)
 
     // A check reads the video each time, even if it repeats a key.
-    keyed = Shelf { ..shelf, ann: shelf.ann.with_header("idempotency-key", "k") }
-    first = keyed.check(shelf.tape)
-    write_file(path_of(shelf.tape), tape_video)
-    shelf.expect_tape_damaged()
+    keyed = copies.tape.via(copies.tape.client.with_header("idempotency-key", "k"))
+    first = keyed.check()
+    copies.tape.undergo(:put_back)
+    copies.expect_tape_damaged()
 
-    second = keyed.check(shelf.tape)
+    second = keyed.check()
     expect second.json_at("is_damaged") == "false"
     expect second.text_at("checked_at") > first.text_at("checked_at")
-    shelf.expect_all_sound()
+    copies.expect_all_sound()
   })
 }
 
 test "a check needs an archivist and a file, but no frames" {
   with_server(() => {
     ann = hire("ann", "archivist")
-    bare = ann.call_with_bytes("POST", "/files?kind=source&title=Bare", "abcd").text_at("id")
-    path = "/files/{bare}/check"
-    expect scenarios.anonymous().post(path, "").status() == 401
-    expect hire("pat", "producer").post(path, "").status() == 403
+    bare = upload_bare(ann, "abcd")
+    expect bare.via(scenarios.anonymous()).check().status() == 401
+    expect bare.via(hire("pat", "producer")).check().status() == 403
     expect ann.post("/files/unknown/check", "").status() == 404
 
-    checked = ann.post(path, "")
+    checked = bare.check()
     expect checked.status() == 200 and checked.json_at("is_damaged") == "false"
     expect checked.is_time_near("checked_at", 0s)
   })
@@ -163,22 +142,23 @@ test "a check needs an archivist and a file, but no frames" {
 
 test "a damaged file can be given frames, and the reply says that it's damaged" {
   with_server(() => {
-    shelf = Shelf()
-    remove_file(path_of(shelf.tape))
-    frames = `{"frames":[{"fingerprint":"0000000000000001","offset":0}]}`
-    expect shelf.ann.put("/files/{shelf.tape}/frames", frames).json_at("is_damaged") == "true"
-    expect shelf.ann.put("/files/{shelf.proxy}/frames", frames).json_at("is_damaged") == "false"
+    copies = Copies()
+    copies.tape.undergo(:lost)
+    expect copies.tape.put_frames([1]).json_at("is_damaged") == "true"
+    expect copies.proxy.put_frames([1]).json_at("is_damaged") == "false"
   })
 }
 
 test "a video that the disk can't look up is damaged, and stops no report" {
   with_server(() => {
-    shelf = Shelf()
-    remove_file(path_of(shelf.tape))
-    file_details.make_symlink("loop", "data/videos/loop")
-    file_details.make_symlink("loop", "data/videos/{shelf.tape}")
+    copies = Copies()
+    copies.tape.undergo(:lost)
+    for name in ["loop", copies.tape.id] {
+      file_details.make_symlink("loop", "{video_folder}/{name}")
+    }
+
     since = scenarios.checkpoint()
-    shelf.expect_tape_damaged()
+    copies.expect_tape_damaged()
     expect since.was_logged("couldn't look up a video")
   })
 }

@@ -2,46 +2,28 @@
 // and sources are flagged. The two have to agree on descriptions, unique lists, passages and pulls.
 import json
 import random
-import server/scenarios { TestClient, remove_file, write_file }
+import server/scenarios { TestClient }
 import ./model { Archive, Lineup, Shot }
 import ./replies { is_refused_as_damaged, sources_in }
 import ./scenes { hire, set_dub, with_server }
-import ./tapes { upload }
+import ./tapes { Event, Tape, upload }
 import ./tar
 
 with scenarios
 
-fn path_of(id: Str) -> Text { "data/videos/{id}" }
-
-type Event =
-  | cut_short
-  | lengthened
-  | overwritten
-  | deleted
-  | put_back
-  | checked
-  | uploaded
-  | restarted
-
-// A file on the server, and what has become of its video.
+// A file on the server, and what the model says has become of its video.
 data Held {
-  id: Text,
-  video: Text,
-  on_disk: Text?,
+  tape: Tape,
+  on_disk: List<u8>?,
   checked_at: Text = "null",
   has_failed_check: Bool = false,
 }
 
-fn Held.put(edit self, contents: Str) {
-  write_file(path_of(@id), contents)
-  @on_disk = contents
-}
-
 // A source of a passage, by its position among the files, and the bytes that it has for it.
-data Offer { source: Int, bytes: Text }
+data Holder { source: Int, bytes: List<u8> }
 
 // A passage, and its sources in the order that they have while all are sound originals.
-data Wanted { program: Text, query: Text, offers: List<Offer> }
+data Wanted { program: Tape, query: Text, holders: List<Holder> }
 
 // A drawn archive, without its marks, as the model has it and as the server does.
 data Mirror { ann: TestClient, archive: Archive, held: List<Held>, passages: List<Wanted> }
@@ -67,81 +49,61 @@ fn Mirror.new(seed: u64) -> Mirror {
 
   held = archive.ids().map(i => {
     file = archive.files[i]
-    id = upload(
-      ann,
-      if file.is_program { "program" } else { "source" },
-      "{i}",
-      file.reel,
-      file.width,
-    ).id
-    video = ann.get("/files/{id}/video").body
-    Held { id, video, on_disk: video }
+    kind = if file.is_program { "program" } else { "source" }
+    tape = upload(ann, kind, "{i}", file.reel, file.width)
+    Held { tape, on_disk: tape.video }
   })
 
-  passages = archive.programs().flat_map(i => first_frames_of_segments(ann, held, held[i].id))
-  most_offered = passages.sorted_by(wanted => -wanted.offers.size).first_items(3)
-  Mirror { ann, archive, held, passages: most_offered }
+  passages = archive.programs().flat_map(i => first_frames_of_segments(held, held[i].tape))
+  most_held = passages.sorted_by(wanted => -wanted.holders.size).first_items(3)
+  Mirror { ann, archive, held, passages: most_held }
 }
 
 // Returns a passage of one frame from each segment of the program that has a source.
-fn first_frames_of_segments(ann: TestClient, held: [Held], program: Str) -> List<Wanted> {
-  report = ann.get("/files/{program}/trace")
+fn first_frames_of_segments(held: [Held], program: Tape) -> List<Wanted> {
+  report = program.get("trace")
   List
     .filled_by(report.int_at("segments.size"), segment => {
       start = report.int_at("segments.{segment}.frames.start")
       query = "start={start}&end={start + 1}"
-      listed = ann.get("/files/{program}/passage?{query}")
-      offers = List.filled_by(listed.int_at("sources.size"), i => {
+      listed = program.get("passage?{query}")
+      holders = List.filled_by(listed.int_at("sources.size"), i => {
         id = listed.text_at("sources.{i}.file")
-        source = held.find_where(it => it.id == id) else panic("it was uploaded")
+        source = held.find_where(it => it.tape.id == id) else panic("it was uploaded")
         bytes = "sources.{i}.bytes"
         (from, to) = (listed.int_at("{bytes}.start"), listed.int_at("{bytes}.end"))
-        Offer { source, bytes: held[source].video[from..to] }
+        Holder { source, bytes: held[source].tape.video[from..to] }
       })
 
-      Wanted { program, query, offers }
+      Wanted { program, query, holders }
     })
-    .filter(wanted => not wanted.offers.is_empty())
+    .filter(wanted => not wanted.holders.is_empty())
 }
 
 fn Mirror.apply(edit self, event: Event, i: Int) {
-  video = copy @held[i].video
   edit it = @held[i]
-  match event {
-    :cut_short => it.put(video[..video.size - 1])
-    :lengthened => it.put(video + "!")
-    :overwritten => it.put("?" + video[1..])
-    :put_back => it.put(video)
-    :deleted => {
-      if it.on_disk is not none { remove_file(path_of(it.id)) }
-      it.on_disk = none
-    }
-    :checked => {
-      reply = @ann.post("/files/{it.id}/check", "")
-      it.has_failed_check = it.on_disk != some(video)
-      expect reply.status() == 200 and reply.json_at("is_damaged") == "{it.has_failed_check}"
-      expect reply.json_at("checked_at") != it.checked_at
-      it.checked_at = reply.json_at("checked_at")
-    }
-    :uploaded => {
-      reply = @ann.call_with_bytes("POST", "/files?kind=source&title=Again", video)
-      expect reply.text_at("id") == it.id and reply.json_at("is_damaged") == "false"
-      (it.on_disk, it.has_failed_check) = (video, false)
-    }
-    :restarted => {
-      scenarios.kill()
-      scenarios.start([])
-    }
+  if event is :checked {
+    reply = it.tape.check()
+    it.has_failed_check = it.on_disk != some(it.tape.video)
+    expect reply.status() == 200 and reply.json_at("is_damaged") == "{it.has_failed_check}"
+    expect reply.json_at("checked_at") != it.checked_at
+    it.checked_at = reply.json_at("checked_at")
+  } else {
+    it.tape.undergo(event)
+
+    // Neither a check nor a restart may change a video, so the disk isn't read after them.
+    if event is not :restarted { it.on_disk = it.tape.on_disk() }
+    if event is :uploaded_again { it.has_failed_check = false }
   }
 
-  is_damaged = it.has_failed_check or it.on_disk?.size != some(video.size)
+  is_damaged = it.has_failed_check or it.on_disk?.size != some(it.tape.video.size)
   @archive.files[i].is_damaged = is_damaged
 }
 
 fn Mirror.toggle_dub(edit self, i: Int) {
   edit file = @archive.files[i]
   file.is_dub = not file.is_dub
-  expect set_dub(@ann, @held[i].id, file.is_dub).json_at("is_dub") == "{file.is_dub}"
+  expect set_dub(@ann, @held[i].tape.id, file.is_dub).json_at("is_dub") == "{file.is_dub}"
 }
 
 fn Mirror.expect_descriptions(self) {
@@ -172,82 +134,83 @@ fn Mirror.expect_unique_passages(self) {
 
 fn Mirror.expect_downloads(self) {
   for wanted in @passages {
-    sound = wanted.offers.filter(it => not @archive.files[it.source].is_damaged)
+    sound = wanted.holders.filter(it => not @archive.files[it.source].is_damaged)
     usable = sound.filter(it => not @archive.files[it.source].is_dub)
       + sound.filter(it => @archive.files[it.source].is_dub)
-    offers = usable + wanted.offers.filter(it => @archive.files[it.source].is_damaged)
-    listed = @ann.get("/files/{wanted.program}/passage?{wanted.query}")
+    holders = usable + wanted.holders.filter(it => @archive.files[it.source].is_damaged)
+    listed = wanted.program.get("passage?{wanted.query}")
     expect sources_in(listed)
-      == offers.map(it => (@held[it.source].id, @archive.files[it.source].is_damaged))
-    for i, it in offers {
+      == holders.map(it => (@held[it.source].tape.id, @archive.files[it.source].is_damaged))
+    for i, it in holders {
       expect listed.json_at("sources.{i}.is_dub") == "{@archive.files[it.source].is_dub}"
     }
 
-    video = @ann.get("/files/{wanted.program}/passage/video?{wanted.query}")
+    video = wanted.program.get("passage/video?{wanted.query}")
     match usable.first() {
       some(best) => {
-        expect video.status() == 200 and video.body == best.bytes
-        expect video.header("x-source-file") == @held[best.source].id
+        expect video.status() == 200 and video.bytes() == best.bytes
+        expect video.header("x-source-file") == @held[best.source].tape.id
       }
       none => { expect is_refused_as_damaged(video) }
     }
   }
 
   for i, it in @held {
-    video = @ann.get("/files/{it.id}/video")
+    video = it.tape.get("video")
     expect if @archive.files[i].is_damaged {
       is_refused_as_damaged(video)
     } else {
-      some(video.body) == it.on_disk
+      some(video.bytes()) == it.on_disk
     }
   }
 }
 
-// Pulls all of the program that has the most offers.
+// Pulls all of the program that has the most holders.
 fn Mirror.expect_pull(self) {
-  id = @held.find_where(it => it.id == @passages[0].program) else panic("it was uploaded")
+  id = @held.find_where(it => it.tape.id == @passages[0].program.id) else panic("it was uploaded")
   size = @archive.files[id].reel.size
-  listed = @ann.get("/files/{@held[id].id}/pull?start=0&end={size}")
+  listed = @held[id].tape.get("pull?start=0&end={size}")
   shots = @archive.pull(id, 0, size)
   expect List.filled_by(listed.int_at("pieces.size"), i => listed.text_at("pieces.{i}.status"))
     == shots.map(shot => copy shot.status)
 
-  download = @ann.get("/files/{@held[id].id}/pull/video?start=0&end={size}")
+  download = @held[id].tape.get("pull/video?start=0&end={size}")
   if @archive.files[id].is_damaged and shots.any(shot => shot.place is none) {
     expect is_refused_as_damaged(download)
     return
   }
 
-  var expected: List<Text> = [listed.body]
+  var expected: List<List<u8>> = [listed.bytes()]
   for shot in shots {
     expected.push(@on_disk(shot, shot.place else Lineup { source: id, shift: 0 }))
     if shot.underneath is some(place) { expected.push(@on_disk(shot, place)) }
   }
 
-  expect tar.unpack(download.bytes()).map(((_, contents)) => contents.utf8_lossy()) == expected
+  expect tar.unpack(download.bytes()).map(((_, contents)) => copy contents) == expected
 }
 
 // A video's frames follow its title, which is one digit.
-fn Mirror.on_disk(self, shot: Shot, place: Lineup) -> Text {
+fn Mirror.on_disk(self, shot: Shot, place: Lineup) -> List<u8> {
   video = @held[place.source].on_disk else panic("a sound file has a video")
   width = @archive.files[place.source].width
-  video[1 + (shot.start + place.shift) * width..1 + (shot.end + place.shift) * width]
+  copy video[1 + (shot.start + place.shift) * width..1 + (shot.end + place.shift) * width]
 }
 
 fn Mirror.traces_and_uses(self) -> List<Text> {
-  @archive.programs().map(i => @ann.get("/files/{@held[i].id}/trace").body)
-    + @held.map(it => @ann.get("/files/{it.id}/uses").body)
+  @archive.programs().map(i => @held[i].tape.get("trace").body)
+    + @held.map(it => it.tape.get("uses").body)
 }
 
 fn follow_model(seed: u64, has_dubs: Bool) {
   with_server(() => {
     var mirror = Mirror(seed), rng = random.new(~seed)
     reports = mirror.traces_and_uses()
+    events = Event.all.filter(event => event is not :removed)
     var file = 0
     for step in 0..16 {
       // Several things happen to one file in a row, since it's their order that matters.
       if step % 4 == 0 { file = rng.below(mirror.held.size) }
-      mirror.apply(Event.all[rng.below(Event.all.size)], file)
+      mirror.apply(events[rng.below(events.size)], file)
       if has_dubs {
         sources = mirror.archive.sources()
         mirror.toggle_dub(sources[rng.below(sources.size)])

@@ -5,6 +5,7 @@ import json
 import random
 import server/scenarios { Reply, TestClient }
 import ./frames { Fingerprint, Frame }
+import ./replies { extents_at }
 import ./sketches
 
 // A source or a program on the server. `video` is what was uploaded, and `client` makes the calls.
@@ -74,6 +75,9 @@ pub fn Tape.describe(self) -> Reply { @client.get("/files/{@id}") }
 
 pub fn Tape.get(self, route: Str) -> Reply { @client.get("/files/{@id}/{route}") }
 
+// Returns the frames and the bytes of each of its unique passages.
+pub fn Tape.unique(self) -> List<Text> { extents_at(@get("unique"), "passages") }
+
 pub fn Tape.put_frames(self, fingerprints: [u64], width: Size = 1, first: Size = 0) -> Reply {
   frames = List.filled_by(fingerprints.size, i => Frame {
     fingerprint: Fingerprint { bits: fingerprints[i] },
@@ -89,7 +93,7 @@ pub fn Tape.upload_again(self) -> Reply { post_video(@client, @video, title: "Ag
 
 pub fn Tape.remove(self) -> Reply { @client.delete("/files/{@id}") }
 
-const video_folder: Path = "data/videos"
+pub const video_folder: Path = "data/videos"
 
 // `name` is a file's id, or that of anything else in the folder.
 pub fn video_path(name: Str) -> Text { "{video_folder.display()}/{name}" }
