@@ -1,5 +1,6 @@
 // Helpers that read the server's replies, in forms that are short enough to compare.
 import server/scenarios { Reply }
+import ./tar
 
 // Whether a file's description says so.
 pub fn is_damaged(described: Reply) -> Bool { described.json_at("is_damaged") == "true" }
@@ -42,4 +43,9 @@ pub fn pieces_in(reply: Reply) -> List<Text> {
     underneath = clip_at(reply, "pieces.{i}.underneath")
     if underneath == "null" { piece } else { "{piece}, over {underneath}" }
   })
+}
+
+// Returns the clips that follow the list in a pull's download.
+pub fn clips_in(pull: [u8]) -> List<List<u8>> {
+  tar.unpack(pull)[1..].map(((_, clip)) => copy clip)
 }

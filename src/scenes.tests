@@ -43,20 +43,3 @@ pub fn open_archive() -> TestClient {
   expect ann.put("/policy", `{"min_run":4,"max_mismatches":1,"common_in_files":4}`).status() == 200
   ann
 }
-
-// Begins a download, and reads nothing until `pause` is over. Returns the length that was declared,
-// and the body that arrived. The server can send 64 KiB meanwhile.
-pub fn download_with_pause(client: TestClient, path: Str, pause: fn()) -> (Int, List<u8>) {
-  headers = client.headers.map(((name, value)) => "{name}: {value}\r\n").join("")
-  request = "GET {path} HTTP/1.1\r\nhost: localhost\r\nconnection: close\r\n{headers}\r\n"
-  first = scenarios.write_bytes_until("slow", request, 0s, _ => true).bytes()
-  scenarios.wait(1s)
-  pause()
-  arrived = first + scenarios.write_bytes_until("slow", [], 5s, it => it.is_closed()).bytes()
-  scenarios.close("slow")
-
-  (head, body) = arrived.cut_bytes("\r\n\r\n")
-  expect head.starts_with("HTTP/1.1 200")
-  length = head.cut_bytes("content-length: ").1?.cut('\r').0.to_int()
-  (length else panic("it has a length"), copy (body else panic("it has a body")))
-}

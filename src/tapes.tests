@@ -146,3 +146,7 @@ pub fn Tape.undergo(self, event: Event) {
     }
   }
 }
+
+pub fn Tape.undergo_all(self, events: [Event]) {
+  for event in events { @undergo(event) }
+}
