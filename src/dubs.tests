@@ -1,79 +1,52 @@
 // What flagging a source as a dub changes, and what it leaves alone.
 import tasks
-import server/scenarios { Reply, TestClient, anonymous, remove_file }
-import ./replies { extents_at, pieces_in }
-import ./scenes { hire, set_dub, with_server }
-import ./tapes { add, footage, video_of }
-import ./tar
+import server/scenarios { Reply, TestClient, anonymous }
+import ./replies { extents_at }
+import ./scenes { hire, with_server }
+import ./tapes { Tape, add, add_harbor, add_news, footage, harbor_frames, post_video }
 
 with scenarios
 
-// A tape, a bulkier copy of its middle, and a program that has more of the tape than the copy does.
-data Shelf { ann: TestClient, harbor: Text, bulky: Text, news: Text }
-
-const harbor_frames: List<u64> = footage(0, 200)
-const harbor_video: List<u8> = video_of("Harbor", 800)
-const copy_video: List<u8> = video_of("Copy", 1_000)
-
-fn add_copy(ann: TestClient) -> Text {
-  add(ann, "source", "Copy", harbor_frames[40..140], width: 10).id
+fn add_copy(ann: TestClient) -> Tape {
+  add(ann, "source", "Copy", harbor_frames[40..140], width: 10)
 }
 
-fn Shelf.new() -> Shelf {
+// Returns a tape, a bulkier copy of its middle, and a program that has more of the tape than the
+// copy does.
+fn harbor_copy_and_news() -> (Tape, Tape, Tape) {
   ann = hire("ann", "archivist")
-  Shelf {
-    ann,
-    harbor: add(ann, "source", "Harbor", harbor_frames, width: 4).id,
-    bulky: add_copy(ann),
-    news: add(ann, "program", "News", harbor_frames[20..170]).id,
-  }
+  (add_harbor(ann), add_copy(ann), add_news(ann))
 }
-
-fn Shelf.flag(self, id: Str) { expect is_dub(set_dub(@ann, id, true)) }
-
-fn Shelf.get(self, id: Str, route: Str) -> Reply { @ann.get("/files/{id}/{route}") }
 
 fn is_dub(described: Reply) -> Bool { described.json_at("is_dub") == "true" }
 
 // Returns `is_dub` as `GET /files` has it, for each file.
-fn Shelf.flags(self) -> List<Text> {
-  listed = @ann.get("/files")
+fn flags(client: TestClient) -> List<Text> {
+  listed = client.get("/files")
   List.filled_by(listed.int_at("files.size"), i => listed.json_at("files.{i}.is_dub"))
 }
 
-fn lose_video(id: Str) { remove_file("data/videos/{id}") }
-
-fn Shelf.title(self, id: Str) -> Text { @ann.get("/files/{id}").text_at("title") }
+fn title_of(client: TestClient, id: Str) -> Text { client.get("/files/{id}").text_at("title") }
 
 // Lists the sources of a passage, each with its title and what's wrong with it.
-fn Shelf.sources(self, program: Str, query: Str) -> List<Text> {
-  listed = @get(program, "passage?{query}")
+fn sources(program: Tape, query: Str) -> List<Text> {
+  listed = program.get("passage?{query}")
   List.filled_by(listed.int_at("sources.size"), i => {
+    title = title_of(program.client, listed.text_at("sources.{i}.file"))
     notes = ["dub", "damaged"].filter(note => listed.json_at("sources.{i}.is_{note}") == "true")
-    ([@title(listed.text_at("sources.{i}.file"))] + notes.map(note => "{note}")).join(", ")
+    ([title] + notes.map(note => "{note}")).join(", ")
   })
 }
 
 // Downloads a passage, and expects just the bytes that its headers name. Returns those headers, or
 // else the refusal.
-fn Shelf.sent(self, program: Str, query: Str) -> Text {
-  video = @get(program, "passage/video?{query}")
+fn sent(program: Tape, query: Str) -> Text {
+  video = program.get("passage/video?{query}")
   if video.status() != 200 { return "{video.status()} {video.text_at("error")}" }
   (file, bytes) = (video.header("x-source-file"), video.header("x-source-bytes"))
   [start, end] = bytes.split_text("..").filter_map(it => it.to_int()) else panic("it's a range")
-  expect video.bytes() == @get(file, "video").bytes()[start..end]
-  "{@title(file)} {video.header("x-source-frames")} at {bytes}"
-}
-
-fn Shelf.pieces(self, program: Str, query: Str) -> List<Text> {
-  pieces_in(@get(program, "pull?{query}"))
-}
-
-// Returns the clips in a pull's download, and expects its list before them.
-fn Shelf.clips(self, program: Str, query: Str) -> List<(Text, List<u8>)> {
-  files = tar.unpack(@get(program, "pull/video?{query}").bytes())
-  expect files[0] == ("pull.json", @get(program, "pull?{query}").bytes())
-  copy files[1..]
+  expect video.bytes() == program.client.get("/files/{file}/video").bytes()[start..end]
+  "{title_of(program.client, file)} {video.header("x-source-frames")} at {bytes}"
 }
 
 const all_news = "start=0&end=150"
@@ -81,10 +54,10 @@ const all_news = "start=0&end=150"
 // These frames of News are in both Harbor and Copy.
 const middle = "start=30&end=60"
 
-fn Shelf.expect_unflagged_answers(self) {
-  expect @sources(@news, middle) == ["Copy", "Harbor"]
-  expect @sent(@news, middle) == "Copy 10..40 at 100..400"
-  expect @pieces(@news, all_news) == [
+fn expect_unflagged_answers(news: Tape) {
+  expect sources(news, middle) == ["Copy", "Harbor"]
+  expect sent(news, middle) == "Copy 10..40 at 100..400"
+  expect news.pieces(all_news) == [
     "0..20 sourced: Harbor 20..40 at 80..160",
     "20..120 sourced: Copy 0..100 at 0..1000",
     "120..150 sourced: Harbor 140..170 at 560..680",
@@ -93,59 +66,53 @@ fn Shelf.expect_unflagged_answers(self) {
 
 test "no file is a dub until it's flagged, and then each description says so" {
   with_server(() => {
-    shelf = Shelf()
-    expect shelf.flags() == ["false", "false", "false"]
-    flagged = set_dub(shelf.ann, shelf.bulky, true)
+    (_, bulky, news) = harbor_copy_and_news()
+    expect flags(news.client) == ["false", "false", "false"]
+    flagged = bulky.set_dub(true)
     expect flagged.status() == 200 and is_dub(flagged)
-    expect shelf.ann.get("/files/{shelf.bulky}").body == flagged.body
-    expect shelf.flags() == ["false", "true", "false"]
+    expect bulky.describe().body == flagged.body
+    expect flags(news.client) == ["false", "true", "false"]
   })
 }
 
 test "a flag changes nothing in traces, uses, unique lists or the dub's own video" {
   with_server(() => {
-    shelf = Shelf()
-    paths = [shelf.harbor, shelf.bulky, shelf.news].flat_map(
-      id => ["uses", "unique"].map(route => "/files/{id}/{route}")
-    ) + ["/files/{shelf.news}/trace", "/unique"]
-    before = paths.map(path => shelf.ann.get(path).body)
-    shelf.flag(shelf.bulky)
-    expect paths.map(path => shelf.ann.get(path).body) == before
+    (harbor, bulky, news) = harbor_copy_and_news()
+    paths = [harbor, bulky, news].flat_map(
+      it => ["uses", "unique"].map(route => "/files/{it.id}/{route}")
+    ) + ["/files/{news.id}/trace", "/unique"]
+    before = paths.map(path => news.client.get(path).body)
+    bulky.flag()
+    expect paths.map(path => news.client.get(path).body) == before
 
-    traced = shelf.get(shelf.news, "trace")
+    traced = news.get("trace")
     expect extents_at(traced, "segments")
       == ["0..20 at 0..20", "20..120 at 20..120", "120..150 at 120..150"]
     for i, status in ["traced", "ambiguous", "traced"] {
       expect traced.text_at("segments.{i}.status") == status
     }
 
-    expect extents_at(shelf.get(shelf.bulky, "uses"), "uses") == ["0..100 at 0..1000"]
-    expect extents_at(shelf.get(shelf.harbor, "unique"), "passages")
-      == ["0..20 at 0..80", "170..200 at 680..800"]
-    expect shelf.get(shelf.bulky, "video").bytes() == copy_video
+    expect extents_at(bulky.get("uses"), "uses") == ["0..100 at 0..1000"]
+    expect harbor.unique() == ["0..20 at 0..80", "170..200 at 680..800"]
+    expect bulky.get("video").bytes() == bulky.video
   })
 }
 
 test "a flag outlasts a check, new frames, a repeat upload and a restart, until it's cleared" {
   with_server(() => {
-    shelf = Shelf()
-    path = "/files/{shelf.bulky}"
-    for _ in 0..2 { shelf.flag(shelf.bulky) }
-    expect is_dub(shelf.ann.post("{path}/check", "")) and is_dub(shelf.ann.get(path))
-    expect is_dub(
-      shelf.ann.put("{path}/frames", `{"frames":[{"fingerprint":"0000000000000001","offset":0}]}`)
-    )
-    expect is_dub(shelf.ann.get(path))
-    expect is_dub(shelf.ann.call_with_bytes("POST", "/files?kind=source&title=Again", copy_video))
-    expect is_dub(shelf.ann.get(path))
-    expect add_copy(shelf.ann) == shelf.bulky and is_dub(shelf.ann.get(path))
+    (_, bulky, news) = harbor_copy_and_news()
+    for _ in 0..2 { bulky.flag() }
+    expect is_dub(bulky.check()) and is_dub(bulky.describe())
+    expect is_dub(bulky.put_frames([1])) and is_dub(bulky.describe())
+    expect is_dub(bulky.upload_again()) and is_dub(bulky.describe())
+    expect add_copy(bulky.client).id == bulky.id and is_dub(bulky.describe())
     scenarios.power_loss()
     scenarios.start([])
-    expect is_dub(shelf.ann.get(path))
+    expect is_dub(bulky.describe())
 
-    expect set_dub(shelf.ann, shelf.bulky, false).json_at("is_dub") == "false"
-    expect shelf.flags() == ["false", "false", "false"]
-    shelf.expect_unflagged_answers()
+    expect bulky.set_dub(false).json_at("is_dub") == "false"
+    expect flags(news.client) == ["false", "false", "false"]
+    expect_unflagged_answers(news)
   })
 }
 
@@ -153,33 +120,33 @@ test "a flag that's set during a check and a repeat upload is kept, and so is th
   set_time_limit(120s)
   with_server(() => {
     (ann, wanted) = (hire("ann", "archivist"), each(true, false))
-    id = add(ann, "source", "Tape", footage(0, 2)).id
-    expect set_dub(ann, id, not wanted).status() == 200
+    tape = add(ann, "source", "Tape", footage(0, 2))
+    expect tape.set_dub(not wanted).status() == 200
     _ = simulate(
       only: [],
       () => tasks.all(
-        () => ann.post("/files/{id}/check", ""),
-        () => add(ann, "source", "Tape", footage(0, 2)).id,
-        () => set_dub(ann, id, wanted),
+        () => tape.check(),
+        () => add(ann, "source", "Tape", footage(0, 2)),
+        () => tape.set_dub(wanted),
       ),
     )
 
-    described = ann.get("/files/{id}")
+    described = tape.describe()
     expect is_dub(described) == wanted and described.json_at("checked_at") != "null"
   })
 }
 
 test "a flag needs an archivist, a source, and true or false" {
   with_server(() => {
-    shelf = Shelf()
+    (_, bulky, news) = harbor_copy_and_news()
     was_dub = each(false, true)
-    expect set_dub(shelf.ann, shelf.bulky, was_dub).status() == 200
-    before = shelf.ann.get("/files").body
+    expect bulky.set_dub(was_dub).status() == 200
+    before = news.client.get("/files").body
 
-    expect set_dub(anonymous(), shelf.bulky, not was_dub).status() == 401
-    expect set_dub(hire("pat", "producer"), shelf.bulky, not was_dub).status() == 403
-    expect set_dub(shelf.ann, "unknown", not was_dub).status() == 404
-    refused = set_dub(shelf.ann, shelf.news, not was_dub)
+    expect bulky.via(anonymous()).set_dub(not was_dub).status() == 401
+    expect bulky.via(hire("pat", "producer")).set_dub(not was_dub).status() == 403
+    expect Tape { ..bulky, id: "unknown" }.set_dub(not was_dub).status() == 404
+    refused = news.set_dub(not was_dub)
     expect refused.status() == 409 and refused.text_at("error") == "not_a_source"
     for body in [
       `{}`,
@@ -189,20 +156,21 @@ test "a flag needs an archivist, a source, and true or false" {
       `{"is_dub":null}`,
       "",
     ] {
-      expect shelf.ann.put("/files/{shelf.bulky}/dub", body).status() == 400
+      expect news.client.put("/files/{bulky.id}/dub", body).status() == 400
     }
 
-    expect shelf.ann.get("/files").body == before
+    expect news.client.get("/files").body == before
   })
 }
 
 test "a source can be flagged without its frames or its video" {
   with_server(() => {
     ann = hire("ann", "archivist")
-    bare = ann.call_with_bytes("POST", "/files?kind=source&title=Bare", "abcd")
-    expect bare.json_at("is_dub") == "false"
-    lose_video(bare.text_at("id"))
-    flagged = set_dub(ann, bare.text_at("id"), true)
+    uploaded = post_video(ann, "abcd")
+    expect uploaded.json_at("is_dub") == "false"
+    bare = Tape { client: ann, id: uploaded.text_at("id"), video: "abcd" }
+    bare.undergo(:lost)
+    flagged = bare.set_dub(true)
     expect flagged.status() == 200 and is_dub(flagged)
     expect flagged.json_at("frame_count") == "null" and flagged.json_at("is_damaged") == "true"
   })
@@ -210,114 +178,113 @@ test "a source can be flagged without its frames or its video" {
 
 test "a passage comes from its original once the bulkier copy is flagged" {
   with_server(() => {
-    shelf = Shelf()
-    shelf.expect_unflagged_answers()
-    shelf.flag(shelf.bulky)
-    expect shelf.sources(shelf.news, middle) == ["Harbor", "Copy, dub"]
-    expect shelf.get(shelf.news, "passage?{middle}").json_at("sources.0.is_dub") == "false"
-    expect shelf.sent(shelf.news, middle) == "Harbor 50..80 at 200..320"
+    (_, bulky, news) = harbor_copy_and_news()
+    expect_unflagged_answers(news)
+    bulky.flag()
+    expect sources(news, middle) == ["Harbor", "Copy, dub"]
+    expect news.get("passage?{middle}").json_at("sources.0.is_dub") == "false"
+    expect sent(news, middle) == "Harbor 50..80 at 200..320"
   })
 }
 
 test "an original wins even if a dub differs in fewer frames" {
   with_server(() => {
-    (shelf, whole) = (Shelf(), "start=0&end=60")
+    (harbor, _, news) = harbor_copy_and_news()
+    whole = "start=0&end=60"
     frames = harbor_frames[..30] + footage(3000, 3003) + harbor_frames[33..60]
-    talk = add(shelf.ann, "program", "Talk", frames).id
-    air = add(shelf.ann, "source", "Air", frames, width: 2).id
-    expect shelf.sent(talk, whole) == "Air 0..60 at 0..120"
-    expect shelf.get(talk, "passage?{whole}").int_at("sources.0.differing_frames") == 0
-    expect shelf.pieces(talk, whole) == ["0..60 sourced: Air 0..60 at 0..120"]
+    talk = add(news.client, "program", "Talk", frames)
+    air = add(news.client, "source", "Air", frames, width: 2)
+    expect sent(talk, whole) == "Air 0..60 at 0..120"
+    expect talk.get("passage?{whole}").int_at("sources.0.differing_frames") == 0
+    expect talk.pieces(whole) == ["0..60 sourced: Air 0..60 at 0..120"]
 
-    shelf.flag(air)
-    expect shelf.sent(talk, whole) == "Harbor 0..60 at 0..240"
-    expect shelf.get(talk, "passage?{whole}").int_at("sources.0.differing_frames") == 3
-    expect shelf.pieces(talk, whole) == ["0..60 sourced: Harbor 0..60 at 0..240, 3 differing"]
-    expect shelf.clips(talk, whole) == [("0001", harbor_video[..240])]
+    air.flag()
+    expect sent(talk, whole) == "Harbor 0..60 at 0..240"
+    expect talk.get("passage?{whole}").int_at("sources.0.differing_frames") == 3
+    expect talk.pieces(whole) == ["0..60 sourced: Harbor 0..60 at 0..240, 3 differing"]
+    expect talk.pull(whole) == [("0001", harbor.video[..240])]
   })
 }
 
 test "the best sound dub stands in once every original of a passage is damaged" {
   with_server(() => {
-    shelf = Shelf()
-    proxy = add(shelf.ann, "source", "Proxy", harbor_frames).id
-    spare = add(shelf.ann, "source", "Spare", harbor_frames, width: 2).id
-    for id in [shelf.bulky, spare] { shelf.flag(id) }
-    expect shelf.sources(shelf.news, middle) == ["Harbor", "Proxy", "Copy, dub", "Spare, dub"]
-    for (lost, sent) in [
-      (shelf.harbor, "Proxy 50..80 at 50..80"),
+    (harbor, bulky, news) = harbor_copy_and_news()
+    proxy = add(news.client, "source", "Proxy", harbor_frames)
+    spare = add(news.client, "source", "Spare", harbor_frames, width: 2)
+    for dub in [bulky, spare] { dub.flag() }
+    expect sources(news, middle) == ["Harbor", "Proxy", "Copy, dub", "Spare, dub"]
+    for (lost, next) in [
+      (harbor, "Proxy 50..80 at 50..80"),
       (proxy, "Copy 10..40 at 100..400"),
-      (shelf.bulky, "Spare 50..80 at 100..160"),
+      (bulky, "Spare 50..80 at 100..160"),
       (spare, "500 damaged_video"),
     ] {
-      lose_video(lost)
-      expect shelf.sent(shelf.news, middle) == sent
-      if lost != spare {
-        expect sent.starts_with(shelf.sources(shelf.news, middle)[0].cut(',').0)
-      }
+      lost.undergo(:lost)
+      expect sent(news, middle) == next
+      if lost.id != spare.id { expect next.starts_with(sources(news, middle)[0].cut(',').0) }
     }
 
     // A flag doesn't change the order of the damaged ones.
-    expect shelf.sources(shelf.news, middle)
+    expect sources(news, middle)
       == ["Copy, dub, damaged", "Harbor, damaged", "Spare, dub, damaged", "Proxy, damaged"]
   })
 }
 
 test "a passage that only dubs hold comes from the first sound one in its list" {
   with_server(() => {
-    shelf = Shelf()
-    spare = add(shelf.ann, "source", "Spare", harbor_frames[40..140], width: 2).id
-    for id in [shelf.bulky, spare] { shelf.flag(id) }
-    expect shelf.ann.delete("/files/{shelf.harbor}").status() == 204
-    expect shelf.sources(shelf.news, middle) == ["Copy, dub", "Spare, dub"]
-    expect shelf.sent(shelf.news, middle) == "Copy 10..40 at 100..400"
-    expect shelf.pieces(shelf.news, middle) == ["30..60 sourced: Copy 10..40 at 100..400"]
-    expect shelf.sent(shelf.news, "start=0&end=60") == "409 no_source"
+    (harbor, bulky, news) = harbor_copy_and_news()
+    spare = add(news.client, "source", "Spare", harbor_frames[40..140], width: 2)
+    for dub in [bulky, spare] { dub.flag() }
+    expect harbor.remove().status() == 204
+    expect sources(news, middle) == ["Copy, dub", "Spare, dub"]
+    expect sent(news, middle) == "Copy 10..40 at 100..400"
+    expect news.pieces(middle) == ["30..60 sourced: Copy 10..40 at 100..400"]
+    expect sent(news, "start=0&end=60") == "409 no_source"
 
-    for (lost, sent) in [(shelf.bulky, "Spare 10..40 at 20..80"), (spare, "500 damaged_video")] {
-      lose_video(lost)
-      expect shelf.sent(shelf.news, middle) == sent
-      expect shelf.sent(shelf.news, "start=0&end=60") == "409 no_source"
+    for (lost, next) in [(bulky, "Spare 10..40 at 20..80"), (spare, "500 damaged_video")] {
+      lost.undergo(:lost)
+      expect sent(news, middle) == next
+      expect sent(news, "start=0&end=60") == "409 no_source"
     }
 
-    expect shelf.pieces(shelf.news, middle) == ["30..60 damaged: News 30..60 at 30..60"]
+    expect news.pieces(middle) == ["30..60 damaged: News 30..60 at 30..60"]
   })
 }
 
 test "a shot isn't cut where a dub begins or ends" {
   with_server(() => {
-    shelf = Shelf()
-    shelf.flag(shelf.bulky)
-    expect shelf.pieces(shelf.news, all_news) == ["0..150 sourced: Harbor 20..170 at 80..680"]
-    expect shelf.clips(shelf.news, "{all_news}&handles=10") == [("0001", harbor_video[40..720])]
+    (harbor, bulky, news) = harbor_copy_and_news()
+    bulky.flag()
+    expect news.pieces(all_news) == ["0..150 sourced: Harbor 20..170 at 80..680"]
+    expect news.pull("{all_news}&handles=10") == [("0001", harbor.video[40..720])]
   })
 }
 
 test "a pull takes a damaged original's frames from a dub, and only the rest from the program" {
   with_server(() => {
-    shelf = Shelf()
-    shelf.flag(shelf.bulky)
-    lose_video(shelf.harbor)
-    expect shelf.pieces(shelf.news, all_news) == [
+    (harbor, bulky, news) = harbor_copy_and_news()
+    bulky.flag()
+    harbor.undergo(:lost)
+    expect news.pieces(all_news) == [
       "0..20 damaged: News 0..20 at 0..20",
       "20..120 sourced: Copy 0..100 at 0..1000",
       "120..150 damaged: News 120..150 at 120..150",
     ]
 
     // Nor is it refused if the program is damaged too.
-    lose_video(shelf.news)
-    expect shelf.clips(shelf.news, middle) == [("0001", copy_video[100..400])]
+    news.undergo(:lost)
+    expect news.pull(middle) == [("0001", bulky.video[100..400])]
   })
 }
 
 test "a long caption that a dub holds comes from the dub, with nothing underneath" {
   with_server(() => {
-    shelf = Shelf()
+    (_, bulky, news) = harbor_copy_and_news()
     frames = harbor_frames[..30] + footage(3000, 3010) + harbor_frames[40..70]
-    talk = add(shelf.ann, "program", "Talk", frames).id
-    shelf.flag(shelf.bulky)
-    shelf.flag(add(shelf.ann, "source", "Air", frames, width: 20).id)
-    expect shelf.pieces(talk, "start=0&end=70") == [
+    talk = add(news.client, "program", "Talk", frames)
+    bulky.flag()
+    add(news.client, "source", "Air", frames, width: 20).flag()
+    expect talk.pieces("start=0&end=70") == [
       "0..30 sourced: Harbor 0..30 at 0..120",
       "30..40 sourced: Air 30..40 at 600..800",
       "40..70 sourced: Harbor 40..70 at 160..280",

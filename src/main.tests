@@ -3,7 +3,7 @@ import json
 import server/access_test { Customer }
 import server/request_search
 import server/scenarios { anonymous }
-import ./scenes { hire, log_in, mark, set_dub, with_server }
+import ./scenes { hire, log_in, mark, with_server }
 import ./tapes { upload }
 
 with scenarios
@@ -21,7 +21,7 @@ fn set_up(name: Str) -> Customer {
     (hire("{name}-archivist", "archivist"), hire("{name}-producer", "producer"))
   _ = archivist.put("/policy", `{"min_run":4,"max_mismatches":1,"common_in_files":9}`)
   _ = upload(archivist, "source", "{name}-tape", "abcdef")
-  _ = set_dub(archivist, upload(archivist, "source", "{name}-dub", "abcde").id, true)
+  _ = upload(archivist, "source", "{name}-dub", "abcde").set_dub(true)
   program = upload(archivist, "program", "{name}-news", "abcdTU").id
   _ = mark(archivist, "filler", program, 4, 6)
   _ = producer.get("/files/{program}/passage?start=0&end=4")

@@ -5,7 +5,7 @@ import random
 import server/scenarios { TestClient }
 import ./model { Archive, Lineup, Shot }
 import ./replies { is_refused_as_damaged, sources_in }
-import ./scenes { hire, set_dub, with_server }
+import ./scenes { hire, with_server }
 import ./tapes { Event, Tape, upload }
 import ./tar
 
@@ -103,7 +103,7 @@ fn Mirror.apply(edit self, event: Event, i: Int) {
 fn Mirror.toggle_dub(edit self, i: Int) {
   edit file = @archive.files[i]
   file.is_dub = not file.is_dub
-  expect set_dub(@ann, @held[i].tape.id, file.is_dub).json_at("is_dub") == "{file.is_dub}"
+  expect @held[i].tape.set_dub(file.is_dub).json_at("is_dub") == "{file.is_dub}"
 }
 
 fn Mirror.expect_descriptions(self) {

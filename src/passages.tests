@@ -3,7 +3,7 @@ import tasks
 import server/scenarios
 import ./frames { Fingerprint, Frame }
 import ./replies { extent_at }
-import ./scenes { hire, open_archive, set_dub, with_server }
+import ./scenes { hire, open_archive, with_server }
 import ./tapes { upload, upload_bare }
 import ./model { Archive }
 import ./sketches { bytes_of, stored }
@@ -106,7 +106,7 @@ test "a download that races with a change gets the reply from before it, or the 
             expect scenes.mark(ann, "filler", news, 0, 4).status() == 201
           }
           :upload_best_again => { _ = upload(ann, "source", "Camera", "abcd", width: 2) }
-          :flag_best => { expect set_dub(ann, camera.id, true).status() == 200 }
+          :flag_best => { expect camera.set_dub(true).status() == 200 }
         },
       ),
     )
@@ -163,7 +163,7 @@ test "a download isn't from a dub if one original is added, and then the other i
     expect ann.put("/policy", `{"min_run":4,"max_mismatches":1,"common_in_files":9}`).status()
       == 200
     camera = upload(ann, "source", "Camera", "abcd", width: 2)
-    expect set_dub(ann, upload(ann, "source", "Dub", "abcd", width: 3).id, true).status() == 200
+    upload(ann, "source", "Dub", "abcd", width: 3).flag()
     news = upload(ann, "program", "News", "abcd").id
     (video, _) = simulate(
       only: [],

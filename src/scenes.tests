@@ -33,10 +33,6 @@ pub fn mark(
   )
 }
 
-pub fn set_dub(archivist: TestClient, file: Str, is_dub: Bool) -> scenarios.Reply {
-  archivist.put("/files/{file}/dub", json.object().put("is_dub", is_dub).finish())
-}
-
 // Hires an archivist, who sets a policy that suits short sketches.
 pub fn open_archive() -> TestClient {
   ann = hire("ann", "archivist")

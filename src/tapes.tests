@@ -5,8 +5,9 @@ import json
 import random
 import server/scenarios { Reply, TestClient }
 import ./frames { Fingerprint, Frame }
-import ./replies { extents_at }
+import ./replies { extents_at, pieces_in }
 import ./sketches
+import ./tar
 
 // A source or a program on the server. `video` is what was uploaded, and `client` makes the calls.
 pub data Tape { client: TestClient, id: Text, video: List<u8> }
@@ -68,6 +69,17 @@ pub fn upload(client: TestClient, kind: Str, title: Str, sketch: Str, width: Siz
   upload_frames(client, kind, title, video, sketches.fingerprints(sketch), width, title.size)
 }
 
+pub const harbor_frames: List<u64> = footage(0, 200)
+
+pub fn add_harbor(client: TestClient) -> Tape {
+  add(client, "source", "Harbor", harbor_frames, width: 4)
+}
+
+// This program has Harbor's frames 20 to 170.
+pub fn add_news(client: TestClient) -> Tape {
+  add(client, "program", "News", harbor_frames[20..170])
+}
+
 // Returns the same file, with another client to make the calls.
 pub fn Tape.via(self, client: TestClient) -> Tape { Tape { ..self, client } }
 
@@ -78,6 +90,30 @@ pub fn Tape.get(self, route: Str) -> Reply { @client.get("/files/{@id}/{route}")
 // Returns the frames and the bytes of each of its unique passages.
 pub fn Tape.unique(self) -> List<Text> { extents_at(@get("unique"), "passages") }
 
+pub fn Tape.pieces(self, query: Str) -> List<Text> { pieces_in(@get("pull?{query}")) }
+
+// Expects a whole download of a pull's list and the bytes that it names. Returns each clip's name
+// and bytes.
+pub fn Tape.pull(self, query: Str) -> List<(Text, List<u8>)> {
+  (listed, reply) = (@get("pull?{query}"), @get("pull/video?{query}"))
+  expect reply.status() == 200 and reply.header("content-length") == "{reply.bytes().size}"
+  files = tar.unpack(reply.bytes())
+  expect files[0] == ("pull.json", listed.bytes())
+
+  var named = List<List<u8>>()
+  for i in 0..listed.int_at("pieces.size") {
+    for clip in ["pieces.{i}.clip", "pieces.{i}.underneath"] {
+      if listed.json_at(clip) == "null" { continue }
+      video = @client.get("/files/{listed.text_at("{clip}.file")}/video").bytes()
+      bytes = "{clip}.with_handles.bytes"
+      named.push(copy video[listed.int_at("{bytes}.start")..listed.int_at("{bytes}.end")])
+    }
+  }
+
+  expect files[1..].map(((_, contents)) => copy contents) == named
+  copy files[1..]
+}
+
 pub fn Tape.put_frames(self, fingerprints: [u64], width: Size = 1, first: Size = 0) -> Reply {
   frames = List.filled_by(fingerprints.size, i => Frame {
     fingerprint: Fingerprint { bits: fingerprints[i] },
@@ -86,6 +122,13 @@ pub fn Tape.put_frames(self, fingerprints: [u64], width: Size = 1, first: Size =
 
   @client.put("/files/{@id}/frames", json.object().put("frames", frames).finish())
 }
+
+pub fn Tape.set_dub(self, is_dub: Bool) -> Reply {
+  @client.put("/files/{@id}/dub", json.object().put("is_dub", is_dub).finish())
+}
+
+// Flags it as a dub.
+pub fn Tape.flag(self) { expect @set_dub(true).json_at("is_dub") == "true" }
 
 pub fn Tape.check(self) -> Reply { @client.post("/files/{@id}/check", "") }
 
