@@ -2,7 +2,7 @@
 import tasks
 import server/scenarios { Reply, TestClient, anonymous }
 import ./replies { extents_at }
-import ./scenes { hire, with_server }
+import ./scenes { hire, mark, with_server }
 import ./tapes { Tape, add, add_harbor, add_news, footage, harbor_frames, post_video }
 
 with scenarios
@@ -289,5 +289,47 @@ test "a long caption that a dub holds comes from the dub, with nothing underneat
       "30..40 sourced: Air 30..40 at 600..800",
       "40..70 sourced: Harbor 40..70 at 160..280",
     ]
+  })
+}
+
+test "dubs and damaged files make footage common, even in its last copy, until it's marked" {
+  with_server(() => {
+    ann = hire("ann", "archivist")
+    (harbor, news) = (add_harbor(ann), add_news(ann))
+    dubs = List.filled_by(8, i => add(ann, "source", "Dub{i}", harbor_frames))
+    for dub in dubs { dub.flag() }
+    expect news.pieces(all_news) == ["0..150 filler: News 0..150 at 0..150"]
+
+    for tape in dubs + [news] { tape.undergo(:lost) }
+    expect harbor.unique() == ["0..20 at 0..80", "170..200 at 680..800"]
+
+    expect mark(ann, "footage", harbor.id, 20, 170).status() == 201
+    expect harbor.unique() == ["0..200 at 0..800"]
+    expect news.pieces(all_news) == ["0..150 sourced: Harbor 20..170 at 80..680"]
+  })
+}
+
+test "a long still in a dub stops a pull that doesn't need the dub, until it's marked" {
+  set_time_limit(5m)
+  with_server(() => {
+    ann = hire("ann", "archivist")
+    _ = add_harbor(ann)
+    frames = harbor_frames + List.filled(15_000, u64(5000))
+    talk = add(ann, "program", "Talk", frames)
+    add(ann, "source", "Air", frames).flag()
+
+    refused = talk.get("pull?start=0&end=200")
+    expect refused.status() == 422 and refused.text_at("error") == "too_repetitive"
+    listed = ann.get("/unique")
+    expect listed.status() == 200 and listed.int_at("files.0.unique.unique_frames") == 0
+    for i in 1..3 {
+      expect listed.text_at("files.{i}.problem") == "too_repetitive"
+      expect not listed.json_at("files.{i}").contains(`"unique"`)
+    }
+
+    expect mark(ann, "filler", talk.id, 200, 201).status() == 201
+    expect talk.pieces("start=0&end=200") == ["0..200 sourced: Harbor 0..200 at 0..800"]
+    marked = ann.get("/unique")
+    for i in 0..3 { expect marked.int_at("files.{i}.unique.unique_frames") == 0 }
   })
 }

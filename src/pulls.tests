@@ -93,6 +93,22 @@ test "the clean pictures are underneath a long caption, if the list has the shot
   })
 }
 
+test "nothing is underneath a long caption that's too near a cut for the shot to match before it" {
+  with_server(() => {
+    ann = hire("ann", "archivist")
+    _ = add_harbor(ann)
+    frames = harbor_frames[..25] + footage(3000, 3040) + harbor_frames[65..]
+    expect add(ann, "program", "Talk", frames).pieces("start=0&end=200") == [
+      "0..25 sourced: Harbor 0..25 at 0..100",
+      "25..65 untraced: Talk 25..65 at 25..65, over Harbor 25..65 at 100..260, 40 differing",
+      "65..200 sourced: Harbor 65..200 at 260..800",
+    ]
+
+    expect add(ann, "program", "Late", frames[1..]).pieces("start=0&end=199")
+      == ["0..64 untraced: Late 0..64 at 0..64", "64..199 sourced: Harbor 65..200 at 260..800"]
+  })
+}
+
 test "a pull crosses a cut that leaves a passage with no source" {
   with_server(() => {
     (_, _, news) = harbor_market_and_news()

@@ -6,12 +6,21 @@ fn size_in(block: [u8]) -> Int {
   Int(block[124..135].parse_digits(8) else panic("it's octal"))
 }
 
-// Returns each file's name and contents, and expects the tar to end right after its empty blocks.
+// `modified` is in seconds since 1970.
+pub data Unpacked { name: Text, modified: Int, contents: List<u8> }
+
+// Returns each file's name and contents.
 pub fn unpack(tar: [u8]) -> List<(Text, List<u8>)> {
-  var files = List<(Text, List<u8>)>(), at = 0
+  unpack_dated(tar).map(file => (copy file.name, copy file.contents))
+}
+
+// Expects the tar to end right after its empty blocks.
+pub fn unpack_dated(tar: [u8]) -> List<Unpacked> {
+  var files = List<Unpacked>(), at = 0
   while tar[at] != 0 {
     (name, size) = (tar[at..at + 100].cut(0).0.utf8_lossy(), size_in(tar[at..at + 512]))
-    files.push((name, copy tar[at + 512..at + 512 + size]))
+    modified = Int(tar[at + 136..at + 147].parse_digits(8) else panic("it's octal"))
+    files.push(Unpacked { name, modified, contents: tar[at + 512..at + 512 + size] })
     at += 512 + size
     while at % 512 != 0 {
       expect tar[at] == 0
