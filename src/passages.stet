@@ -20,54 +20,56 @@ pub fn add_routes(edit router: http.Router<Text>) {
 
 data Selection is http.Query { start: Size, end: Size }
 
-// `frames` and `bytes` are the program's. The sources are ranked as if none were damaged or a dub,
-// and `dubs` has the ids of those that are dubs.
-data Passage { frames: Span, bytes: Span, sources: List<Candidate>, dubs: Set<Text> }
+// A source that holds all of a passage.
+data Source is Json { candidate: format.Flat<Candidate>, is_damaged: Bool, is_dub: Bool }
 
+// `frames` and `bytes` are the program's.
+data Passage is Json { frames: Span, bytes: Span, sources: List<Source> }
+
+// Only the disk can show damage, so this takes each source for sound. They're ranked as if none
+// were a dub.
 fn find_passage(state: State, id: Str, selection: Selection) -> Passage {
   claim if succeeds {
+    ranking = result.sources.map(source => source.candidate.value)
     result.frames.start == selection.start
       and result.frames.end == selection.end
       and compare(state, id, [:source]) returns found
       and found.frames.are_at(result.frames, result.bytes)
-      and is_ranking(result.sources, found.frames, result.frames, found.related)
-      and every source in found.related, offered in result.sources {
-        if offered.file == source.id { result.dubs.has(source.id) == source.is_dub }
+      and is_ranking(ranking, found.frames, result.frames, found.related)
+      and every related in found.related, source in result.sources {
+        if source.candidate.value.file == related.id { source.is_dub == related.is_dub }
       }
   }
 
   frames = passage_of(state, id, selection.start, selection.end)
   found = compare_with_sources(state, id)
-  Passage {
-    frames,
-    bytes: found.frames.extent(frames).bytes,
-    sources: candidates.ranked(found.frames, frames, found.related),
-    dubs: Set.of(found.related.filter(source => source.is_dub).map(source => source.id)),
-  }
+  sources = candidates.ranked(found.frames, frames, found.related).map(candidate => Source {
+    candidate: format.Flat { value: candidate },
+    is_damaged: false,
+    is_dub: state.files.get(candidate.file)?.is_dub else panic("frames belong to a file"),
+  })
+
+  Passage { frames, bytes: found.frames.extent(frames).bytes, sources }
 }
 
 fn read_passage(request: Request, id: Str, selection: Selection) -> Passage {
   database.read(request, state => find_passage(state, id, selection))
 }
 
-data SourceView is Json { candidate: format.Flat<Candidate>, is_damaged: Bool, is_dub: Bool }
-data PassageView is Json { frames: Span, bytes: Span, sources: List<SourceView> }
+// Returns the sound originals, then the sound dubs, and then the damaged sources. The sort is
+// stable, so each group stays as it was ranked.
+fn in_order_of_use(sources: [Source]) -> List<Source> {
+  sources.sorted_by(source => (source.is_damaged, source.is_dub and not source.is_damaged))
+}
 
-fn show(_: SignedIn<Text>, request: Request, id: Str, selection: Selection) -> PassageView {
-  Passage { frames, bytes, sources, dubs } = read_passage(request, id, selection)
-  views = sources.filter_map(source => SourceView {
-    candidate: format.Flat { value: source },
-    is_damaged: try videos.is_damaged(source.file),
-    is_dub: dubs.has(source.file),
+fn show(_: SignedIn<Text>, request: Request, id: Str, selection: Selection) -> Passage {
+  Passage { frames, bytes, sources } = read_passage(request, id, selection)
+  judged = sources.filter_map(source => Source {
+    ..source,
+    is_damaged: try videos.is_damaged(source.candidate.value.file),
   })
 
-  // The sort is stable, so the sound originals, the sound dubs and the damaged sources each keep
-  // their order.
-  PassageView {
-    frames,
-    bytes,
-    sources: views.sorted_by(view => (view.is_damaged, view.is_dub and not view.is_damaged)),
-  }
+  Passage { frames, bytes, sources: in_order_of_use(judged) }
 }
 
 // The best source can change between requests, so this never serves part of a passage. To resume,
@@ -76,18 +78,17 @@ fn download(_: SignedIn<Text>, edit out: Stream, request: Request, id: Str, sele
   // It's only refused for damage once each source that holds the passage has been tried.
   claim before videos.damaged() {
     last read_passage returned passage
-      and every source in passage.sources { send(best: source) returned false }
+      and every source in passage.sources { was_passed_over(source) }
   }
 
   // A dub is only tried once each original has been.
-  claim before send(best: best) {
-    last read_passage returned passage
-      and passage.sources.has(best)
-      and if passage.dubs.has(best.file) {
-        every source in passage.sources {
-          passage.dubs.has(source.file) or send(best: source) returned false
+  claim before send(source: tried) {
+    last read_passage returned passage and any source in passage.sources {
+      source.candidate.value == tried
+        and if source.is_dub {
+          every other in passage.sources { other.is_dub or was_passed_over(other) }
         }
-      }
+    }
   }
 
   // It's never said to have no source while any source holds it.
@@ -96,23 +97,24 @@ fn download(_: SignedIn<Text>, edit out: Stream, request: Request, id: Str, sele
   }
 
   begun = Download.begin()
-  var tried: Passage? = none
+  var passage = read_passage(request, id, selection)
   loop {
-    passage = read_passage(request, id, selection)
     if passage.sources.is_empty() { fail no_source() }
-    originals = passage.sources.filter(source => not passage.dubs.has(source.file))
-    dubs = passage.sources.filter(source => passage.dubs.has(source.file))
-    if send_first(edit out, begun, originals) { return }
+    if send_first(edit out, begun, passage.sources.filter(source => not source.is_dub)) { return }
 
-    // Sources may have been removed or added during the comparison, so look again before giving up
-    // on the originals. Then a dub stands in, since a sound source rules out a refusal for damage.
-    if some(passage) == tried {
-      if send_first(edit out, begun, dubs) { return }
-      fail videos.damaged()
-    }
-
-    tried = passage
+    // No original is sound, but one may have been added since the comparison began.
+    latest = read_passage(request, id, selection)
+    if latest == passage { break }
+    passage = latest
   }
+
+  // Now a dub may stand in, unless an original has just been mended.
+  if not send_first(edit out, begun, in_order_of_use(passage.sources)) { fail videos.damaged() }
+}
+
+// Whether the source has been tried, and was damaged or had been removed.
+spec fn was_passed_over(source: Source) -> Bool {
+  send(source: source.candidate.value) returned false
 }
 
 fn no_source() -> error.Error {
@@ -123,47 +125,47 @@ fn no_source() -> error.Error {
 }
 
 // Sends the first of the sources that's sound, and returns whether there was one.
-fn send_first(edit out: Stream, begun: Download, sources: [Candidate]) -> Bool {
+fn send_first(edit out: Stream, begun: Download, sources: [Source]) -> Bool {
   for done, source in sources {
-    invariant every earlier in sources[..done] { send(best: earlier) returned false }
+    invariant every earlier in sources[..done] { was_passed_over(earlier) }
 
-    if send(edit out, begun, source) { return true }
+    if send(edit out, begun, source.candidate.value) { return true }
   }
 
   false
 }
 
-// Returns false, with nothing sent, if the candidate's file is damaged or has been removed.
-fn send(edit out: Stream, begun: Download, best: Candidate) -> Bool {
+// Returns false, with nothing sent, if the source's file is damaged or has been removed.
+fn send(edit out: Stream, begun: Download, source: Candidate) -> Bool {
   claim if succeeds {
     result == any videos.open(_) returned opened { opened is :sound(_) }
   }
 
-  // It's the candidate's file whose checks are looked at.
-  claim before Download.finish(_, _, _, files) { files.has(best.file) }
+  // It's the source's file whose checks are looked at.
+  claim before Download.finish(_, _, _, files) { files.has(source.file) }
 
-  // It asks the disk for just the candidate's bytes.
-  claim before videos.open(file) { file == best.file }
+  // It asks the disk for just the source's bytes.
+  claim before videos.open(file) { file == source.file }
   claim before io.File.read_with(_, at, max_bytes, _) {
-    at == best.bytes.start and at + max_bytes == best.bytes.end
+    at == source.bytes.start and at + max_bytes == source.bytes.end
   }
 
-  :sound(video) = videos.open(best.file) else return false
-  head = http.download("{best.file}-{best.frames.start}-{best.frames.end}", [])
-    .header("x-source-file", best.file)
-    .header("x-source-frames", "{best.frames.start}..{best.frames.end}")
-    .header("x-source-bytes", "{best.bytes.start}..{best.bytes.end}")
+  :sound(video) = videos.open(source.file) else return false
+  head = http.download("{source.file}-{source.frames.start}-{source.frames.end}", [])
+    .header("x-source-file", source.file)
+    .header("x-source-frames", "{source.frames.start}..{source.frames.end}")
+    .header("x-source-bytes", "{source.bytes.start}..{source.bytes.end}")
 
-  size = best.bytes.size()
+  size = source.bytes.size()
   out.send_with(head, to => {
     to.set_length(size)
     video.fail_if_changed(() => {
       // This sends the status, so a video that fails from here on breaks the download off. It
       // mustn't be refused for damage, since another source may hold the passage.
       to.add_now([])
-      video.read_with(at: best.bytes.start, max_bytes: size, chunk => {
+      video.read_with(at: source.bytes.start, max_bytes: size, chunk => {
         is_last = to.size_so_far + chunk.size == size
-        if is_last { begun.finish(edit to, chunk, [best.file]) } else { to.add(chunk) }
+        if is_last { begun.finish(edit to, chunk, [source.file]) } else { to.add(chunk) }
       })
     })
   })

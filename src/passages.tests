@@ -191,6 +191,7 @@ test "a passage's sources are the model's, in its order" (seed: u64, from: u8, l
     expect passage.frames == Span { start, end }
     expect passage.bytes == bytes_of(archive.files[id], passage.frames)
 
+    ranking = passage.sources.map(source => source.candidate.value)
     var ranks = List<(Int, Int, Int)>()
     for source in archive.sources() {
       runs = archive.matches(id, source)
@@ -199,7 +200,7 @@ test "a passage's sources are the model's, in its order" (seed: u64, from: u8, l
       })
 
       if shifts.is_empty() { continue }
-      offered = passage.sources.first_where(it => it.file == "{source}") else panic("it's left out")
+      offered = ranking.first_where(it => it.file == "{source}") else panic("it's left out")
       shift = offered.frames.start - start
       expect shifts.has(shift) and offered.frames.end == end + shift
       expect offered.bytes == bytes_of(archive.files[source], offered.frames)
@@ -211,7 +212,7 @@ test "a passage's sources are the model's, in its order" (seed: u64, from: u8, l
       ranks.push((offered.differing_frames, -archive.files[source].width, source))
     }
 
-    expect passage.sources.map(it => it.file) == ranks.sorted().map(rank => "{rank.2}")
+    expect ranking.map(it => it.file) == ranks.sorted().map(rank => "{rank.2}")
   }
 }
 
