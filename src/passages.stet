@@ -7,10 +7,10 @@ import server/http { Request, SignedIn, Stream }
 import server/verbs { Verbs }
 import ./candidates { Candidate, is_ranking }
 import ./comparison { compare, compare_with_sources }
-import ./downloads { Download }
+import ./downloads
 import ./frames { Span }
 import ./inputs { passage_of }
-import ./state { State, database }
+import ./state { FailureCounts, State, database }
 import ./videos
 
 pub fn add_routes(edit router: http.Router<Text>) {
@@ -96,11 +96,13 @@ fn download(_: SignedIn<Text>, edit out: Stream, request: Request, id: Str, sele
     last read_passage returned passage and passage.sources.is_empty()
   }
 
-  begun = Download.begin()
+  failed_before = downloads.failure_counts()
   var passage = read_passage(request, id, selection)
   loop {
     if passage.sources.is_empty() { fail no_source() }
-    if send_first(edit out, begun, passage.sources.filter(source => not source.is_dub)) { return }
+    if send_first(edit out, failed_before, passage.sources.filter(source => not source.is_dub)) {
+      return
+    }
 
     // No original is sound, but one may have been added since the comparison began.
     latest = read_passage(request, id, selection)
@@ -109,7 +111,9 @@ fn download(_: SignedIn<Text>, edit out: Stream, request: Request, id: Str, sele
   }
 
   // Now a dub may stand in, unless an original has just been mended.
-  if not send_first(edit out, begun, in_order_of_use(passage.sources)) { fail videos.damaged() }
+  if not send_first(edit out, failed_before, in_order_of_use(passage.sources)) {
+    fail videos.damaged()
+  }
 }
 
 // Whether the source has been tried, and was damaged or had been removed.
@@ -125,24 +129,24 @@ fn no_source() -> error.Error {
 }
 
 // Sends the first of the sources that's sound, and returns whether there was one.
-fn send_first(edit out: Stream, begun: Download, sources: [Source]) -> Bool {
+fn send_first(edit out: Stream, failed_before: FailureCounts, sources: [Source]) -> Bool {
   for done, source in sources {
     invariant every earlier in sources[..done] { was_passed_over(earlier) }
 
-    if send(edit out, begun, source.candidate.value) { return true }
+    if send(edit out, failed_before, source.candidate.value) { return true }
   }
 
   false
 }
 
 // Returns false, with nothing sent, if the source's file is damaged or has been removed.
-fn send(edit out: Stream, begun: Download, source: Candidate) -> Bool {
+fn send(edit out: Stream, failed_before: FailureCounts, source: Candidate) -> Bool {
   claim if succeeds {
     result == any videos.open(_) returned opened { opened is :sound(_) }
   }
 
   // It's the source's file whose checks are looked at.
-  claim before Download.finish(_, _, _, files) { files.has(source.file) }
+  claim before downloads.finish(_, _, files, _) { files.has(source.file) }
 
   // It asks the disk for just the source's bytes.
   claim before videos.open(file) { file == source.file }
@@ -159,14 +163,12 @@ fn send(edit out: Stream, begun: Download, source: Candidate) -> Bool {
   size = source.bytes.size()
   out.send_with(head, to => {
     to.set_length(size)
-    video.fail_if_changed(() => {
-      // This sends the status, so a video that fails from here on breaks the download off. It
-      // mustn't be refused for damage, since another source may hold the passage.
-      to.add_now([])
-      video.read_with(at: source.bytes.start, max_bytes: size, chunk => {
-        is_last = to.size_so_far + chunk.size == size
-        if is_last { begun.finish(edit to, chunk, [source.file]) } else { to.add(chunk) }
-      })
+    downloads.write_range(edit to, video, source.bytes, (body, chunk) => {
+      if body.size_so_far + chunk.size == size {
+        downloads.finish(edit body, chunk, [source.file], failed_before)
+      } else {
+        body.add(chunk)
+      }
     })
   })
 

@@ -6,11 +6,11 @@ import server/http { BodyWriter, Request, Response, SignedIn, Stream }
 import server/verbs { Verbs }
 import ./alignment { is_covered }
 import ./comparison { compare, compare_with_sources }
-import ./downloads { Download }
+import ./downloads
 import ./frames { Span }
 import ./inputs { passage_of }
 import ./pieces { Clip, Handles, Piece, fill }
-import ./state { State, database }
+import ./state { FailureCounts, State, database }
 import ./tar
 import ./videos
 
@@ -118,7 +118,7 @@ fn Bundle.tar_size(self) -> Size {
 }
 
 fn download(_: SignedIn<Text>, edit out: Stream, request: Request, id: Str, selection: Selection) {
-  begun = Download.begin()
+  failed_before = downloads.failure_counts()
   plan = read_plan(request, id, selection)
   bundle = request.compute(() => bundle_of(plan.pull)) else {
     Log.line("damaged video: {id} has frames that no sound source holds")
@@ -126,23 +126,21 @@ fn download(_: SignedIn<Text>, edit out: Stream, request: Request, id: Str, sele
   }
 
   head = http.download("{id}-{selection.start}-{selection.end}.tar", [])
-  out.send_with(head, to => write_tar(edit to, begun, bundle, plan.uploaded_at))
+  out.send_with(head, to => write_tar(edit to, failed_before, bundle, plan.uploaded_at))
 }
 
-fn write_tar(edit to: BodyWriter, begun: Download, bundle: Bundle, modified: Moment) {
+fn write_tar(edit to: BodyWriter, failed_before: FailureCounts, bundle: Bundle, modified: Moment) {
   claim before write_clip(_, _) { BodyWriter.add_now returned _ }
 
   // It only ends once the checks of every clip's file have been looked at.
-  claim if succeeds { Download.finish returned _ }
-  claim before Download.finish(_, _, _, files) {
+  claim if succeeds { downloads.finish returned _ }
+  claim before downloads.finish(_, _, files, _) {
     every entry in bundle.entries { files.has(entry.file) }
   }
 
   to.set_length(bundle.tar_size())
-
-  // This sends the status, so a video that fails from here on breaks the download off. It mustn't
-  // be refused for damage, since another source may hold the piece.
-  to.add_now(tar.header("pull.json", bundle.list.size, modified))
+  downloads.send_status(edit to)
+  to.add(tar.header("pull.json", bundle.list.size, modified))
   for chunk in bundle.list.bytes.chunks(1 << 16) { to.add(chunk) }
   to.add(tar.padding(bundle.list.size))
 
@@ -152,7 +150,7 @@ fn write_tar(edit to: BodyWriter, begun: Download, bundle: Bundle, modified: Mom
     to.add(tar.padding(entry.bytes.size()))
   }
 
-  begun.finish(edit to, tar.ending, bundle.entries.map(entry => entry.file))
+  downloads.finish(edit to, tar.ending, bundle.entries.map(entry => entry.file), failed_before)
 }
 
 // Each video is opened for just one clip, so a pull from thousands of sources has one file open.
@@ -165,7 +163,5 @@ fn write_clip(edit to: BodyWriter, entry: Entry) {
   }
 
   :sound(video) = videos.open(entry.file) else fail videos.damaged()
-  video.fail_if_changed(() => {
-    video.read_with(at: entry.bytes.start, max_bytes: entry.bytes.size(), chunk => to.add(chunk))
-  })
+  downloads.write_range(edit to, video, entry.bytes, (body, chunk) => body.add(chunk))
 }
