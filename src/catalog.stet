@@ -6,6 +6,7 @@ import server/http { Created, Reply, Request, Response, SignedIn, Stream }
 import server/rules
 import server/verbs { Verbs }
 import ./access { Archivist, check_archivist }
+import ./damage { Outcome }
 import ./frames { BadFrames, Frame, Frames }
 import ./inputs { Paging }
 import ./state { File, Kind, State, Title, database }
@@ -74,7 +75,7 @@ fn view(state: State, id: Str, file: File, is_damaged: Bool) -> FileView {
 
 // Returns none if the archive has no such file.
 fn describe(id: Str) -> FileView? {
-  is_damaged = try videos.is_damaged(id)
+  is_damaged = try damage.is_damaged(id)
   state = database.state()
   view(state, id, try state.files.get(id), is_damaged)
 }
@@ -182,10 +183,7 @@ fn note_replacement(archivist: Archivist, id: Str) {
 fn check(archivist: Archivist, id: Str) -> FileView {
   loop {
     file = error.found(database.state().files.get(id))
-    has_passed = videos.passes_check(id, file.video)
-
-    // The reply is worked out first, since a request that fails has to have changed nothing.
-    is_damaged = not (has_passed and videos.is_in_place(id, file.video))
+    Outcome { has_passed, is_damaged } = damage.examine(id, file.video)
     described = database.change(archivist.caller, (state, tx) => {
       check_archivist(tx)
       var current = error.found(state.files.get(id))
@@ -211,7 +209,7 @@ data FrameList is Json { frames: ListedFrames, end: Size? }
 fn set_frames(archivist: Archivist, request: Request, id: Str, listed: FrameList) -> Response {
   size = error.found(database.state().files.get(id)).video.size
   frames = Frozen.of(Frames(listed.frames, listed.end else size, size)) catch e { fail refusal(e) }
-  is_damaged = error.found(videos.is_damaged(id))
+  is_damaged = error.found(damage.is_damaged(id))
   database.write(request, archivist.caller, (state, tx) => {
     check_archivist(tx)
     file = error.found(state.files.get(id))
@@ -234,7 +232,7 @@ fn refusal(problem: BadFrames) -> error.Error {
 data DubFlag is Json { is_dub: Bool }
 
 fn set_dub(archivist: Archivist, request: Request, id: Str, flag: DubFlag) -> Response {
-  is_damaged = error.found(videos.is_damaged(id))
+  is_damaged = error.found(damage.is_damaged(id))
   database.write(request, archivist.caller, (state, tx) => {
     check_archivist(tx)
     file = File { ..error.found(state.files.get(id)), is_dub: flag.is_dub }
@@ -250,9 +248,9 @@ fn set_dub(archivist: Archivist, request: Request, id: Str, flag: DubFlag) -> Re
 // A video never changes, so this serves any range that's asked for, as a player needs.
 fn download(_: SignedIn<Text>, edit out: Stream, request: Request, id: Str) {
   file = error.found(database.state().files.get(id))
-  video = match videos.open(id) {
+  video = match damage.open_if_sound(id) {
     :sound(video) => video
-    :damaged => fail videos.damaged()
+    :damaged => fail damage.refusal()
     :no_such_file => fail error.not_found()
   }
 

@@ -1,6 +1,6 @@
 import tasks
 import server/scenarios
-import ./replies { is_damaged }
+import ./replies { says_damaged }
 import ./scenes { hire, with_server }
 import ./tapes { Tape, post_video, upload_bare, video_path }
 
@@ -29,7 +29,7 @@ test "a check of the old copy never condemns the one that's uploaded meanwhile" 
 
     expect again.status() == 200 and checked.status() == 200
     expect checked.json_at("checked_at") != "null"
-    expect not is_damaged(tape.describe())
+    expect not says_damaged(tape.describe())
   })
 }
 
@@ -53,7 +53,7 @@ test "when several archivists check a video at once, they all get its outcome" {
     is_overwritten = each(false, true)
     if is_overwritten { tape.undergo(:overwritten) }
     replies = simulate(only: [], () => tasks.map_index(2, i => tape.via(archivists[i]).check()))
-    for reply in replies { expect is_damaged(reply) == is_overwritten }
+    for reply in replies { expect says_damaged(reply) == is_overwritten }
   })
 }
 
@@ -63,7 +63,7 @@ test "a check that races with its file's removal neither condemns it nor brings 
     ann = hire("ann", "archivist")
     tape = upload_bare(ann, video)
     (checked, _) = simulate(only: [], () => tasks.all(() => tape.check(), () => tape.remove()))
-    expect checked.status() == 404 or not is_damaged(checked)
+    expect checked.status() == 404 or not says_damaged(checked)
     expect ann.get("/files").int_at("files.size") == 0
   })
 }
@@ -73,8 +73,8 @@ test "a video that can't be read to its end fails its check" {
     ann = hire("ann", "archivist")
     tape = upload_bare(ann, video)
     Disk.read_at_yielding.answer_next(:failed(:other))
-    expect is_damaged(tape.check())
-    expect not is_damaged(tape.check())
+    expect says_damaged(tape.check())
+    expect not says_damaged(tape.check())
   })
 }
 
@@ -118,10 +118,10 @@ test "whatever fails in an upload, a copy that failed its check is only sound on
     ann = hire("ann", "archivist")
     tape = upload_bare(ann, "good")
     tape.write("evil")
-    expect is_damaged(tape.check())
+    expect says_damaged(tape.check())
 
     again = simulate(() => tape.upload_again())
-    is_sound = not is_damaged(tape.describe())
+    is_sound = not says_damaged(tape.describe())
     if again.end is :status(200) { expect is_sound }
     if is_sound { expect tape.get("video").body == "good" }
   })

@@ -1,7 +1,7 @@
 // What the archive says and sends while some of its videos are damaged.
 import file_details
 import server/scenarios { Reply }
-import ./replies { is_damaged, is_refused_as_damaged, sources_in }
+import ./replies { is_refused_as_damaged, says_damaged, sources_in }
 import ./scenes { hire, with_server }
 import ./tapes { Tape, add, footage, upload_bare, video_folder }
 
@@ -22,7 +22,7 @@ fn Copies.new() -> Copies {
 fn Copies.all(self) -> List<Tape> { [@tape, @proxy, @news] }
 
 fn Copies.damaged_ids(self) -> List<Text> {
-  @all().filter(it => is_damaged(it.describe())).map(it => copy it.id)
+  @all().filter(it => says_damaged(it.describe())).map(it => copy it.id)
 }
 
 // Lists the sources of the program's first 40 frames, and whether each is damaged.
@@ -82,7 +82,7 @@ test "a check finds damage that kept the size, and that outlasts a power failure
     copies.expect_all_sound()
 
     checked = copies.tape.check()
-    expect checked.status() == 200 and is_damaged(checked)
+    expect checked.status() == 200 and says_damaged(checked)
     expect checked.is_time_near("checked_at", 0s)
     copies.expect_tape_damaged()
 

@@ -1,6 +1,6 @@
 import time
 import server/scenarios
-import ./replies { clips_in, is_damaged, is_refused_as_damaged }
+import ./replies { clips_in, is_refused_as_damaged, says_damaged }
 import ./scenes { hire, with_server }
 import ./tapes { add_harbor, add_news }
 import ./tar
@@ -45,7 +45,7 @@ test "a video's etag is its hash, which a damaged one isn't sent for and a mende
     expect harbor.get("video").header("etag") == etag and cached.get("video").status() == 304
 
     harbor.undergo(:overwritten)
-    expect is_damaged(harbor.check()) and is_refused_as_damaged(cached.get("video"))
+    expect says_damaged(harbor.check()) and is_refused_as_damaged(cached.get("video"))
 
     harbor.undergo(:uploaded_again)
     expect harbor.get("video").header("etag") == etag and cached.get("video").status() == 304

@@ -7,11 +7,11 @@ import server/http { Request, SignedIn, Stream }
 import server/verbs { Verbs }
 import ./candidates { Candidate, is_ranking }
 import ./comparison { compare, compare_with_sources }
+import ./damage
 import ./downloads
 import ./frames { Span }
 import ./inputs { passage_of }
 import ./state { FailureCounts, State, database }
-import ./videos
 
 pub fn add_routes(edit router: http.Router<Text>) {
   router.read("GET /files/:id/passage", show)
@@ -66,7 +66,7 @@ fn show(_: SignedIn<Text>, request: Request, id: Str, selection: Selection) -> P
   Passage { frames, bytes, sources } = read_passage(request, id, selection)
   judged = sources.filter_map(source => Source {
     ..source,
-    is_damaged: try videos.is_damaged(source.candidate.value.file),
+    is_damaged: try damage.is_damaged(source.candidate.value.file),
   })
 
   Passage { frames, bytes, sources: in_order_of_use(judged) }
@@ -76,7 +76,7 @@ fn show(_: SignedIn<Text>, request: Request, id: Str, selection: Selection) -> P
 // ask the source's own video for the rest of the range that the headers name.
 fn download(_: SignedIn<Text>, edit out: Stream, request: Request, id: Str, selection: Selection) {
   // It's only refused for damage once each source that holds the passage has been tried.
-  claim before videos.damaged() {
+  claim before damage.refusal() {
     last read_passage returned passage
       and every source in passage.sources { was_passed_over(source) }
   }
@@ -112,7 +112,7 @@ fn download(_: SignedIn<Text>, edit out: Stream, request: Request, id: Str, sele
 
   // Now a dub may stand in, unless an original has just been mended.
   if not send_first(edit out, failed_before, in_order_of_use(passage.sources)) {
-    fail videos.damaged()
+    fail damage.refusal()
   }
 }
 
@@ -142,19 +142,19 @@ fn send_first(edit out: Stream, failed_before: FailureCounts, sources: [Source])
 // Returns false, with nothing sent, if the source's file is damaged or has been removed.
 fn send(edit out: Stream, failed_before: FailureCounts, source: Candidate) -> Bool {
   claim if succeeds {
-    result == any videos.open(_) returned opened { opened is :sound(_) }
+    result == any damage.open_if_sound(_) returned opened { opened is :sound(_) }
   }
 
   // It's the source's file whose checks are looked at.
   claim before downloads.finish(_, _, files, _) { files.has(source.file) }
 
   // It asks the disk for just the source's bytes.
-  claim before videos.open(file) { file == source.file }
+  claim before damage.open_if_sound(file) { file == source.file }
   claim before io.File.read_with(_, at, max_bytes, _) {
     at == source.bytes.start and at + max_bytes == source.bytes.end
   }
 
-  :sound(video) = videos.open(source.file) else return false
+  :sound(video) = damage.open_if_sound(source.file) else return false
   head = http.download("{source.file}-{source.frames.start}-{source.frames.end}", [])
     .header("x-source-file", source.file)
     .header("x-source-frames", "{source.frames.start}..{source.frames.end}")

@@ -5,10 +5,10 @@ import server/verbs { Verbs }
 import ./access { Archivist }
 import ./alignment { Alignment, Match, MatchRule, Picture, is_covered }
 import ./comparison { Related, are_exact, compare, miss_no_file, rule_of }
+import ./damage
 import ./frames { Extent }
 import ./state { Kind, State, database }
 import ./survival { unique_passages }
-import ./videos
 
 pub fn add_routes(edit router: http.Router<Text>) {
   router.read("GET /files/:id/unique", show)
@@ -121,7 +121,7 @@ fn survivors(state: State, damaged: Set<Text>, id: Str) -> Survivors {
 }
 
 fn show(_: Archivist, request: Request, id: Str) -> Survivors {
-  damaged = videos.damaged_files()
+  damaged = damage.unsound_files()
   database.read(request, state => survivors(state, damaged, id))
 }
 
@@ -144,7 +144,7 @@ data EntryPage { files: List<Entry>, next: Text? }
 EntryPage is Json { writes_null = true }
 
 fn list(_: Archivist, request: Request, paging: Paging) -> EntryPage {
-  damaged = videos.damaged_files()
+  damaged = damage.unsound_files()
   database.read(request, state => {
     page = state.files.all().page(paging.from, paging.limit, (id, file) => Entry {
       file: id,

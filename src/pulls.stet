@@ -6,13 +6,13 @@ import server/http { BodyWriter, Request, Response, SignedIn, Stream }
 import server/verbs { Verbs }
 import ./alignment { is_covered }
 import ./comparison { compare, compare_with_sources }
+import ./damage
 import ./downloads
 import ./frames { Span }
 import ./inputs { passage_of }
 import ./pieces { Clip, Handles, Piece, fill }
 import ./state { FailureCounts, State, database }
 import ./tar
-import ./videos
 
 pub fn add_routes(edit router: http.Router<Text>) {
   router.read("GET /files/:id/pull", show)
@@ -68,7 +68,7 @@ fn read_plan(request: Request, id: Str, selection: Selection) -> Frozen<Plan> {
   var damaged = Set<Text>()
   loop {
     plan = database.read(request, state => Frozen.of(plan_pull(state, damaged, id, selection)))
-    unsound = videos.unsound_among(plan.depends_on)
+    unsound = damage.unsound_among(plan.depends_on)
     if plan.depends_on.all(file => unsound.has(file) == damaged.has(file)) { return plan }
     damaged = unsound
   }
@@ -122,7 +122,7 @@ fn download(_: SignedIn<Text>, edit out: Stream, request: Request, id: Str, sele
   plan = read_plan(request, id, selection)
   bundle = request.compute(() => bundle_of(plan.pull)) else {
     Log.line("damaged video: {id} has frames that no sound source holds")
-    fail videos.damaged()
+    fail damage.refusal()
   }
 
   head = http.download("{id}-{selection.start}-{selection.end}.tar", [])
@@ -157,11 +157,11 @@ fn write_tar(edit to: BodyWriter, failed_before: FailureCounts, bundle: Bundle, 
 fn write_clip(edit to: BodyWriter, entry: Entry) {
   // It asks the disk for just the entry's bytes.
   claim if succeeds { io.File.read_with returned _ }
-  claim before videos.open(file) { file == entry.file }
+  claim before damage.open_if_sound(file) { file == entry.file }
   claim before io.File.read_with(_, at, max_bytes, _) {
     at == entry.bytes.start and at + max_bytes == entry.bytes.end
   }
 
-  :sound(video) = videos.open(entry.file) else fail videos.damaged()
+  :sound(video) = damage.open_if_sound(entry.file) else fail damage.refusal()
   downloads.write_range(edit to, video, entry.bytes, (body, chunk) => body.add(chunk))
 }

@@ -2,8 +2,7 @@
 import server/scenarios { Reply }
 import ./tar
 
-// Whether a file's description says so.
-pub fn is_damaged(described: Reply) -> Bool { described.json_at("is_damaged") == "true" }
+pub fn says_damaged(described: Reply) -> Bool { described.json_at("is_damaged") == "true" }
 
 pub fn is_refused_as_damaged(reply: Reply) -> Bool {
   reply.status() == 500 and reply.text_at("error") == "damaged_video"

@@ -2,7 +2,7 @@
 import gzip
 import random
 import server/scenarios { Reply, TestClient }
-import ./replies { is_damaged }
+import ./replies { says_damaged }
 import ./scenes { hire, with_server }
 import ./tapes { post_video, upload_bare, video_names, video_of }
 
@@ -50,7 +50,7 @@ test "an upload that's refused mends nothing" {
     tape = upload_bare(ann, video)
     tape.undergo(:cut_short)
     expect is_refused(upload_with(ann, [("Content-Range", "bytes 0-99/100")], video))
-    expect is_damaged(tape.describe())
+    expect says_damaged(tape.describe())
   })
 }
 

@@ -8,7 +8,6 @@ import codec
 import error
 import io
 import sha256
-import tasks
 import server/http { Request, Stream }
 import server/rules
 import server/saved_state
@@ -148,119 +147,11 @@ pub fn delete_if_loose(id: Str) {
   }
 }
 
-// A shortage of open files says nothing about any video, so no verdict may rest on one.
-spec fn had_enough_open_files() -> Bool {
-  (every io.stat(_) failed e { e.reason is not :too_many })
-    and every io.open(_) failed e { e.reason is not :too_many }
-}
+// Returns none if the file's video is missing, or the disk can't look it up.
+pub fn look_up(id: Str) -> io.Stat? { find(id, path => look_up_path(path)) }
 
-// Whether the file has failed a check, or its video is missing or isn't the size that was uploaded.
-// Returns none if the archive has no such file.
-pub fn is_damaged(id: Str) -> Bool? {
-  claim if succeeds { had_enough_open_files() }
-
-  file = try database.state().files.get(id)
-  if file.checks.has_failed { return true }
-  if is_in_place(id, file.video) { return false }
-
-  // The file may have been removed since it was looked up.
-  if database.state().files.has(id) { true } else { none }
-}
-
-// Whether the file's video is on the disk, with the size that was uploaded.
-pub fn is_in_place(id: Str, uploaded: Video) -> Bool {
-  claim if succeeds { had_enough_open_files() }
-
-  find(id, path => look_up(path)) is some(found) and fits(found, uploaded)
-}
-
-// Looks at every file's video, and returns the ids of those that are damaged.
-pub fn damaged_files() -> Set<Text> {
-  var ids = Set<Text>()
-  for id in database.state().files.all().keys() {
-    take_turns()
-    if is_damaged(id) == some(true) { ids.add(id) }
-  }
-
-  ids
-}
-
-// Returns those of the files that are damaged or have been removed.
-pub fn unsound_among(ids: [Text]) -> Set<Text> {
-  var unsound = Set<Text>()
-  for id in ids {
-    take_turns()
-    if is_damaged(id) != some(false) { unsound.add(id) }
-  }
-
-  unsound
-}
-
-// Lets other requests run during long work, and fails if this one has been canceled.
-fn take_turns() {
-  if not tasks.yield_now() { fail error.stopped("The request was stopped.") }
-}
-
-pub type Opened = sound(io.File) | damaged | no_such_file
-
-// Opens a file's video for a download, unless the file is damaged. The hash isn't checked, since
-// that would read up to a terabyte for each request.
-pub fn open(id: Str) -> Opened {
-  claim if succeeds { had_enough_open_files() }
-  claim if succeeds and result is :sound(_) {
-    last saved_state.Database<State>.state returned state
-      and state.files.get(id) is some(file)
-      and not file.checks.has_failed
-      and last io.File.stat returned on_disk
-      and on_disk.size == file.video.size
-  }
-
-  file = database.state().files.get(id) else return :no_such_file
-  if file.checks.has_failed {
-    Log.line("damaged video: {id} failed its last check")
-    return :damaged
-  }
-
-  video = find(id, path => open_if_there(path)) else {
-    // The file may have been removed since it was looked up.
-    if not database.state().files.has(id) { return :no_such_file }
-    Log.line("damaged video: {id} is missing")
-    return :damaged
-  }
-
-  found = video.stat()
-  if not fits(found, file.video) {
-    Log.line("damaged video: {id} has {found.size} bytes, and should have {file.video.size}")
-    return :damaged
-  }
-
-  :sound(video)
-}
-
-// Reads all of the file's video, and returns whether it's the one that was uploaded. This only
-// fails for a reason that says nothing about the video.
-pub fn passes_check(id: Str, uploaded: Video) -> Bool {
-  claim if succeeds { had_enough_open_files() }
-
-  is_intact(id, uploaded) catch io.Error(e) {
-    if e.reason is :too_many or tasks.is_canceled() { fail e }
-    Log.line("couldn't read video {id}: {e}")
-    false
-  }
-}
-
-fn is_intact(id: Str, uploaded: Video) -> Bool {
-  video = find(id, path => open_if_there(path)) else return false
-  if not fits(video.stat(), uploaded) { return false }
-
-  var hash = sha256.Sha256.new()
-  video.read_with(chunk => {
-    hash.add(chunk)
-    take_turns()
-  })
-
-  codec.hex(hash.digest()) == uploaded.sha256
-}
+// The same, but opens it.
+pub fn open(id: Str) -> io.File? { find(id, path => open_path(path)) }
 
 // A video is still a part if `keep` hasn't finished, and may be moved between the first two tries.
 fn find<T: Owned, E>(id: Str, try_at: fn(Path) -> T? fails E) -> T? fails E {
@@ -268,11 +159,9 @@ fn find<T: Owned, E>(id: Str, try_at: fn(Path) -> T? fails E) -> T? fails E {
   try_at(path) else try_at(part_path_of(id)) else try_at(path)
 }
 
-fn fits(found: io.Stat, video: Video) -> Bool { found.kind is :file and found.size == video.size }
-
 // A video that the disk can't even look up is as good as missing. To fail here would let it stop
 // the very lists that should show it. But a lookup takes an open file, and may lack only that.
-fn look_up(path: Path) -> io.Stat? {
+fn look_up_path(path: Path) -> io.Stat? {
   io.stat(path) catch e {
     if e.reason is :too_many { fail e }
     Log.line("couldn't look up a video: {e}")
@@ -280,17 +169,10 @@ fn look_up(path: Path) -> io.Stat? {
   }
 }
 
-fn open_if_there(path: Path) -> io.File? {
+fn open_path(path: Path) -> io.File? {
   io.open(path) catch e {
     if e.reason is :too_many { fail e }
-    if e.reason is :missing or look_up(path) is none { return none }
+    if e.reason is :missing or look_up_path(path) is none { return none }
     fail e
   }
-}
-
-pub fn damaged() -> error.Error {
-  error.with_client_message(
-    error.new(500, code: "damaged_video"),
-    "The archive's copy of this video is damaged, and has to be restored or uploaded again.",
-  )
 }
