@@ -6,6 +6,6 @@ limits src/main.stet
   may read $BACKUP_SENT
   // `including` lets an operator link a subfolder to another disk, which they name in MORE_DATA.
   may edit ($DATA or data) including $MORE_DATA
-  // main opens the store, and nothing else but videos.stet writes to the disk.
-  only src/main, src/videos may use files except files.read
+  // main opens the store, and nothing else but parts.stet and videos.stet writes to the disk.
+  only src/main, src/parts, src/videos may use files except files.read
   nobody may use saved_state.Tx.skip_proof

@@ -9,8 +9,11 @@ import ./access { Archivist, check_archivist }
 import ./damage { Outcome }
 import ./frames { BadFrames, Frame, Frames }
 import ./inputs { Paging }
+import ./parts { Part }
 import ./state { File, Kind, State, Title, database }
 import ./videos
+
+const max_video_bytes = 1 << 40
 
 // This is 11 hours at 25 frames a second.
 const max_frames = 1_000_000
@@ -30,7 +33,7 @@ pub fn add_routes(edit router: http.Router<Text>) {
     })
 
     unlimited.with(
-      http.Options { max_body: videos.max_bytes, stream_body: true, time_limit: 48h },
+      http.Options { max_body: max_video_bytes, stream_body: true, time_limit: 48h },
       group => { group.write_stream("POST /files", try_upload) },
     )
   })
@@ -112,14 +115,16 @@ fn upload(archivist: Archivist, edit out: Stream, request: Request, new: NewFile
   // An archivist who is told that the archive has a video may throw their own copy away. So they're
   // only told once the bytes that they sent are in place, whatever was there before.
   claim before Stream.send(_, _) {
-    last videos.receive returned received
-      and last videos.keep(_, part, _) returned _
-      and part == received.0
+    any parts.receive returned received {
+      any Part.keep(kept, _) returned _ { kept.id == received.0.id }
+    }
   }
+
+  claim parts.receive.calls.size <= 1 and Part.keep.calls.size <= 1
 
   // A failed check is only set aside once a good copy has replaced the one that failed it.
   claim before note_replacement(_, cleared) {
-    last videos.keep(_, _, kept) returned _ and kept == cleared
+    last Part.keep(_, kept) returned _ and kept == cleared
   }
 
   error.check(
@@ -128,8 +133,8 @@ fn upload(archivist: Archivist, edit out: Stream, request: Request, new: NewFile
     code: "not_plain_video",
   )
 
-  place = videos.open_folder()
-  (id, video) = videos.receive(place, request, edit out)
+  (part, video) = parts.receive(request, edit out)
+  id = part.id
   uploader = rules.caller(archivist.caller).ignore_idempotency_key()
   response = database.write(request, uploader, (state, tx) => {
     check_archivist(tx)
@@ -143,12 +148,12 @@ fn upload(archivist: Archivist, edit out: Stream, request: Request, new: NewFile
     Created(view(state, id, file, is_damaged: false)).respond()
   }) catch e {
     // If the change may have been saved, only the next start can tell whether to keep the video.
-    if e.had_no_effect() { videos.discard(place, id) }
+    if e.had_no_effect() { part.discard() }
     fail e
   }
 
   holder = database.state().files.find(it => it.sha256, video.sha256)?.0 else id
-  videos.keep(place, id, holder)
+  part.keep(holder)
   if holder != id { note_replacement(archivist, holder) }
   out.send(response)
 }

@@ -13,6 +13,7 @@ import ./access { Role }
 import ./accounts
 import ./catalog
 import ./curation
+import ./parts
 import ./passages
 import ./preservation
 import ./pulls
@@ -64,6 +65,7 @@ fn main() {
   with saved_state.Store = database.open() {
     members.add_admin_from_env("ADMIN_NAME", "ADMIN_PASSWORD", database, role: Role.admin.level)
     videos.prepare()
+    parts.settle_leftovers()
     cores.each(config.core_count(port), _ => {
       http.serve(
         host,
