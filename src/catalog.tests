@@ -21,29 +21,6 @@ test "a video survives a power failure, and can be read whole or in part" {
   })
 }
 
-test "an upload needs an archivist, a kind, a title and some bytes" {
-  with_server(() => {
-    ann = hire("ann", "archivist")
-    expect post_video(hire("pat", "producer"), "abc").status() == 403
-    expect post_video(ann, "").text_at("error") == "empty_video"
-    expect post_video(ann, "abc", kind: "reel").status() == 400
-    expect post_video(ann, "abc", title: "").status() == 400
-    expect ann.get("/files").int_at("files.size") == 0
-  })
-}
-
-test "when two archivists upload the same video at once, it's kept once" {
-  with_server(() => {
-    archivists = [
-      hire("ann", "archivist"),
-      hire("bo", "archivist").with_header("idempotency-key", "k"),
-    ]
-    replies = simulate(only: [], () => tasks.map_index(2, i => post_video(archivists[i], "abc")))
-    expect replies.map(reply => reply.status()).sorted() == [200, 201]
-    expect replies[0].body == replies[1].body
-  })
-}
-
 test "when two archivists remove a file at once, one succeeds and the video is deleted" {
   with_server(() => {
     archivists = [hire("ann", "archivist"), hire("bo", "archivist")]
@@ -55,31 +32,6 @@ test "when two archivists remove a file at once, one succeeds and the video is d
     )
     expect statuses.has(204) and statuses.has(404)
     expect read_file(video_path(id)) is none
-  })
-}
-
-// This runs many times, with a crash, a power loss or a disk fault at each write and sync in turn.
-test "whatever fails, an acknowledged video is kept, and a retry doesn't save it twice" {
-  set_time_limit(120s)
-  with_server(() => {
-    ann = hire("ann", "archivist")
-    replies = simulate(() => tasks.map_index(2, i => post_video(ann, "video {i}")))
-    for i, reply in replies {
-      if reply.end is :status(201) {
-        expect ann.get("/files/{reply.text_at("id")}/video").body == "video {i}"
-      }
-
-      id = post_video(ann, "video {i}").text_at("id")
-      expect ann.get("/files/{id}/video").body == "video {i}"
-    }
-
-    expect ann.get("/files").int_at("files.size") == 2
-
-    // The next start deletes whatever the failed uploads left.
-    kill()
-    start([])
-    expect scenarios.stored_rows("loose_videos").is_empty()
-    for i in 0..2 { expect scenarios.count_files_containing("video {i}") == 1 }
   })
 }
 

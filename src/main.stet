@@ -19,6 +19,7 @@ import ./preservation
 import ./pulls
 import ./reports
 import ./state { database }
+import ./uploads
 import ./videos
 
 // For routes that compare a file with the whole archive. The time limit includes a download.
@@ -34,6 +35,7 @@ fn add_routes(edit router: http.Router<Text>) {
 
   accounts.add_routes(edit router)
   catalog.add_routes(edit router)
+  uploads.add_routes(edit router)
   curation.add_routes(edit router)
 
   router.with(comparing, group => {

@@ -1,22 +1,70 @@
-// Which uploads are taken for a whole video, by itself.
 import gzip
 import random
-import server/scenarios { Reply, TestClient }
+import tasks
+import server/scenarios { TestClient, kill, start }
 import ./replies { says_damaged }
 import ./scenes { hire, with_server }
 import ./tapes { post_video, upload_bare, video_names, video_of }
 
 with scenarios
 
+test "an upload needs an archivist, a kind, a title and some bytes" {
+  with_server(() => {
+    ann = hire("ann", "archivist")
+    expect post_video(hire("pat", "producer"), "abc").status() == 403
+    expect post_video(ann, "").text_at("error") == "empty_video"
+    expect post_video(ann, "abc", kind: "reel").status() == 400
+    expect post_video(ann, "abc", title: "").status() == 400
+    expect ann.get("/files").int_at("files.size") == 0
+  })
+}
+
+test "when two archivists upload the same video at once, it's kept once" {
+  with_server(() => {
+    archivists = [
+      hire("ann", "archivist"),
+      hire("bo", "archivist").with_header("idempotency-key", "k"),
+    ]
+    replies = simulate(only: [], () => tasks.map_index(2, i => post_video(archivists[i], "abc")))
+    expect replies.map(reply => reply.status()).sorted() == [200, 201]
+    expect replies[0].body == replies[1].body
+  })
+}
+
+// This runs many times, with a crash, a power loss or a disk fault at each write and sync in turn.
+test "whatever fails, an acknowledged video is kept, and a retry doesn't save it twice" {
+  set_time_limit(120s)
+  with_server(() => {
+    ann = hire("ann", "archivist")
+    replies = simulate(() => tasks.map_index(2, i => post_video(ann, "video {i}")))
+    for i, reply in replies {
+      if reply.end is :status(201) {
+        expect ann.get("/files/{reply.text_at("id")}/video").body == "video {i}"
+      }
+
+      id = post_video(ann, "video {i}").text_at("id")
+      expect ann.get("/files/{id}/video").body == "video {i}"
+    }
+
+    expect ann.get("/files").int_at("files.size") == 2
+
+    // The next start deletes whatever the failed uploads left.
+    kill()
+    start([])
+    expect scenarios.stored_rows("loose_videos").is_empty()
+    for i in 0..2 { expect scenarios.count_files_containing("video {i}") == 1 }
+  })
+}
+
 const video: List<u8> = video_of("New", 100)
 
-fn upload_with(ann: TestClient, headers: [(Str, Str)], body: [u8]) -> Reply {
+fn upload_with(ann: TestClient, headers: [(Str, Str)], body: [u8]) -> scenarios.Reply {
   var client = copy ann
   for (name, value) in headers { client.headers.push((name, value)) }
   post_video(client, body)
 }
 
-fn is_refused(reply: Reply) -> Bool {
+fn is_refused(reply: scenarios.Reply) -> Bool {
   reply.status() == 400 and reply.text_at("error") == "not_plain_video"
 }
 
