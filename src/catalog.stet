@@ -4,7 +4,7 @@ import json { Json }
 import server/http { Request, Response, SignedIn, Stream }
 import server/verbs { Verbs }
 import ./access { Archivist, check_archivist }
-import ./damage { Outcome }
+import ./damage
 import ./frames { BadFrames, Frame, Frames }
 import ./inputs { Paging }
 import ./state { File, Kind, State, database }
@@ -19,13 +19,6 @@ pub fn add_routes(edit router: http.Router<Text>) {
   router.stream("GET /files/:id/video", download)
   router.write("PUT /files/:id/dub", set_dub)
   router.write("DELETE /files/:id", remove)
-
-  // A check yields after every chunk, and any limit on its CPU time would limit a video's size.
-  router.any_cpu(unlimited => {
-    unlimited.with(http.Options { time_limit: 48h }, group => {
-      group.write("POST /files/:id/check", check)
-    })
-  })
 
   router.with(
     http.Options { max_body: 128 << 20, memory: 1 << 30, cpu: 10s, time_limit: 30m },
@@ -84,28 +77,6 @@ fn list(_: SignedIn<Text>, request: Request, paging: Paging) -> FilePage {
 }
 
 fn show(_: SignedIn<Text>, id: Str) -> FileView { error.found(describe(id)) }
-
-// It reads the video each time, even if the request repeats an idempotency key.
-fn check(archivist: Archivist, id: Str) -> FileView {
-  loop {
-    file = error.found(database.state().files.get(id))
-    Outcome { has_passed, is_damaged } = damage.examine(id, file.video)
-    described = database.change(archivist.caller, (state, tx) => {
-      check_archivist(tx)
-      var current = error.found(state.files.get(id))
-      if not current.checks.note_check(file.checks.revision, has_passed, tx.now) { return none }
-      state.files.put(id, current)
-      if not has_passed {
-        state.failed_checks.put(id, (state.failed_checks.get(id) else 0) + 1)
-        tx.log_after_commit("damaged video: {id} failed its check")
-      }
-
-      some(view(state, id, current, is_damaged))
-    })
-
-    return described else continue
-  }
-}
 
 type ListedFrames = List<Frame> where it.size <= max_frames
 

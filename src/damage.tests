@@ -3,7 +3,7 @@ import file_details
 import server/scenarios { Reply }
 import ./replies { is_refused_as_damaged, says_damaged, sources_in }
 import ./scenes { hire, with_server }
-import ./tapes { Tape, add, footage, upload_bare, video_folder }
+import ./tapes { Tape, add, footage, video_folder }
 
 with scenarios
 
@@ -123,20 +123,6 @@ test "a video that's put back after a failed check is damaged until it's checked
     expect second.json_at("is_damaged") == "false"
     expect second.text_at("checked_at") > first.text_at("checked_at")
     copies.expect_all_sound()
-  })
-}
-
-test "a check needs an archivist and a file, but no frames" {
-  with_server(() => {
-    ann = hire("ann", "archivist")
-    bare = upload_bare(ann, "abcd")
-    expect bare.via(scenarios.anonymous()).check().status() == 401
-    expect bare.via(hire("pat", "producer")).check().status() == 403
-    expect ann.post("/files/unknown/check", "").status() == 404
-
-    checked = bare.check()
-    expect checked.status() == 200 and checked.json_at("is_damaged") == "false"
-    expect checked.is_time_near("checked_at", 0s)
   })
 }
 

@@ -12,6 +12,7 @@ import server/saved_state
 import ./access { Role }
 import ./accounts
 import ./catalog
+import ./checking
 import ./curation
 import ./parts
 import ./passages
@@ -36,6 +37,7 @@ fn add_routes(edit router: http.Router<Text>) {
   accounts.add_routes(edit router)
   catalog.add_routes(edit router)
   uploads.add_routes(edit router)
+  checking.add_routes(edit router)
   curation.add_routes(edit router)
 
   router.with(comparing, group => {
