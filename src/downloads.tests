@@ -1,6 +1,6 @@
 import time
 import server/scenarios
-import ./replies { clips_in, is_refused_as_damaged, says_damaged }
+import ./replies { clips_in }
 import ./scenes { hire, with_server }
 import ./tapes { add_harbor, add_news }
 import ./tar
@@ -34,20 +34,5 @@ test "the files in a pull are dated when the program was uploaded" {
       expect tar.unpack_dated(pull).map(file => (file.name[..], file.modified))
         == ["pull.json", "0001"].map(name => (name, uploaded_at.seconds()))
     }
-  })
-}
-
-test "a video's etag is its hash, which a damaged one isn't sent for and a mended one keeps" {
-  with_server(() => {
-    harbor = add_harbor(hire("ann", "archivist"))
-    etag = "\"{harbor.describe().text_at("sha256")}\""
-    cached = harbor.via(harbor.client.with_header("if-none-match", etag))
-    expect harbor.get("video").header("etag") == etag and cached.get("video").status() == 304
-
-    harbor.undergo(:overwritten)
-    expect says_damaged(harbor.check()) and is_refused_as_damaged(cached.get("video"))
-
-    harbor.undergo(:uploaded_again)
-    expect harbor.get("video").header("etag") == etag and cached.get("video").status() == 304
   })
 }

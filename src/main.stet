@@ -14,8 +14,11 @@ import ./accounts
 import ./catalog
 import ./checking
 import ./curation
+import ./dubs
+import ./frame_lists
 import ./parts
 import ./passages
+import ./playback
 import ./preservation
 import ./pulls
 import ./reports
@@ -37,7 +40,10 @@ fn add_routes(edit router: http.Router<Text>) {
   accounts.add_routes(edit router)
   catalog.add_routes(edit router)
   uploads.add_routes(edit router)
+  frame_lists.add_routes(edit router)
+  dubs.add_routes(edit router)
   checking.add_routes(edit router)
+  playback.add_routes(edit router)
   curation.add_routes(edit router)
 
   router.with(comparing, group => {
