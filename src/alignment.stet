@@ -1,11 +1,10 @@
 // What a match is, and how to find the matches between two files once they're lined up.
-import json { Json }
 import ./frames { Span }
 
 pub type MinRun = Int where 1 <= it <= 1_000_000
 pub type MaxMismatches = Int where 0 <= it <= 1_000_000
 
-pub data MatchRule is Json { min_run: MinRun, max_mismatches: MaxMismatches }
+pub data MatchRule { min_run: MinRun, max_mismatches: MaxMismatches }
 
 // A frame of the file that's being asked about. Whether it's filler depends only on its
 // fingerprint, so a frame of another file that equals it is filler too. `is_common` is set if it's

@@ -18,7 +18,7 @@ pub fn add_routes(edit router: http.Router<Text>) {
   router.stream("GET /files/:id/passage/video", download)
 }
 
-data Selection is http.Query { start: Size, end: Size }
+data PassageQuery is http.Query { start: Size, end: Size }
 
 // A source that holds all of a passage.
 data Source is Json { candidate: format.Flat<Candidate>, is_damaged: Bool, is_dub: Bool }
@@ -28,11 +28,11 @@ data Passage is Json { frames: Span, bytes: Span, sources: List<Source> }
 
 // Only the disk can show damage, so this takes each source for sound. They're ranked as if none
 // were a dub.
-fn find_passage(state: State, id: Str, selection: Selection) -> Passage {
+fn find_passage(state: State, id: Str, query: PassageQuery) -> Passage {
   claim if succeeds {
     ranking = result.sources.map(source => source.candidate.value)
-    result.frames.start == selection.start
-      and result.frames.end == selection.end
+    result.frames.start == query.start
+      and result.frames.end == query.end
       and compare(state, id, [:source]) returns found
       and found.frames.are_at(result.frames, result.bytes)
       and is_ranking(ranking, found.frames, result.frames, found.related)
@@ -41,7 +41,7 @@ fn find_passage(state: State, id: Str, selection: Selection) -> Passage {
       }
   }
 
-  frames = passage_of(state, id, selection.start, selection.end)
+  frames = passage_of(state, id, query.start, query.end)
   found = compare_with_sources(state, id)
   sources = candidates.ranked(found.frames, frames, found.related).map(candidate => Source {
     candidate: format.Flat { value: candidate },
@@ -52,8 +52,8 @@ fn find_passage(state: State, id: Str, selection: Selection) -> Passage {
   Passage { frames, bytes: found.frames.extent(frames).bytes, sources }
 }
 
-fn read_passage(request: Request, id: Str, selection: Selection) -> Passage {
-  database.read(request, state => find_passage(state, id, selection))
+fn read_passage(request: Request, id: Str, query: PassageQuery) -> Passage {
+  database.read(request, state => find_passage(state, id, query))
 }
 
 // Returns the sound originals, then the sound dubs, and then the damaged sources. The sort is
@@ -62,8 +62,8 @@ fn in_order_of_use(sources: [Source]) -> List<Source> {
   sources.sorted_by(source => (source.is_damaged, source.is_dub and not source.is_damaged))
 }
 
-fn show(_: SignedIn<Text>, request: Request, id: Str, selection: Selection) -> Passage {
-  Passage { frames, bytes, sources } = read_passage(request, id, selection)
+fn show(_: SignedIn<Text>, request: Request, id: Str, query: PassageQuery) -> Passage {
+  Passage { frames, bytes, sources } = read_passage(request, id, query)
   judged = sources.filter_map(source => Source {
     ..source,
     is_damaged: try damage.is_damaged(source.candidate.value.file),
@@ -74,7 +74,7 @@ fn show(_: SignedIn<Text>, request: Request, id: Str, selection: Selection) -> P
 
 // The best source can change between requests, so this never serves part of a passage. To resume,
 // ask the source's own video for the rest of the range that the headers name.
-fn download(_: SignedIn<Text>, edit out: Stream, request: Request, id: Str, selection: Selection) {
+fn download(_: SignedIn<Text>, edit out: Stream, request: Request, id: Str, query: PassageQuery) {
   // It's only refused for damage once each source that holds the passage has been tried.
   claim before damage.refusal() {
     last read_passage returned passage
@@ -97,7 +97,7 @@ fn download(_: SignedIn<Text>, edit out: Stream, request: Request, id: Str, sele
   }
 
   failed_before = downloads.failure_counts()
-  var passage = read_passage(request, id, selection)
+  var passage = read_passage(request, id, query)
   loop {
     if passage.sources.is_empty() { fail no_source() }
     if send_first(edit out, failed_before, passage.sources.filter(source => not source.is_dub)) {
@@ -105,7 +105,7 @@ fn download(_: SignedIn<Text>, edit out: Stream, request: Request, id: Str, sele
     }
 
     // No original is sound, but one may have been added since the comparison began.
-    latest = read_passage(request, id, selection)
+    latest = read_passage(request, id, query)
     if latest == passage { break }
     passage = latest
   }

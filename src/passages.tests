@@ -187,7 +187,7 @@ test "a passage's sources are the model's, in its order" (seed: u64, from: u8, l
     size = archive.files[id].reel.size
     start = Int(from) % size
     end = start + 1 + Int(length) % (size - start)
-    passage = find_passage(state, "{id}", Selection { start, end })
+    passage = find_passage(state, "{id}", PassageQuery { start, end })
     expect passage.frames == Span { start, end }
     expect passage.bytes == bytes_of(archive.files[id], passage.frames)
 

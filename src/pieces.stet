@@ -20,12 +20,12 @@ pub data Clip is Json {
   with_handles: Extent,
 }
 
-pub type Status = sourced | damaged | filler | untraced
-pub Status is Json
+pub type PieceStatus = sourced | damaged | filler | untraced
+pub PieceStatus is Json
 
 // `frames` and `bytes` are in the program. It has no clip if that would come from a damaged
 // program.
-pub data Piece { frames: Span, bytes: Span, status: Status, clip: Clip?, underneath: Clip? }
+pub data Piece { frames: Span, bytes: Span, status: PieceStatus, clip: Clip?, underneath: Clip? }
 pub Piece is Json { writes_null = true }
 
 // Whether it has the source's own offsets for a piece that's `shift` frames on, and for its
@@ -56,7 +56,12 @@ pub spec fn fill(spans: [Span], passage: Span) -> Bool {
   }
 }
 
-spec fn is_status_of(status: Status, frame: Int, found: Comparison, damaged: Set<Text>) -> Bool {
+spec fn is_status_of(
+  status: PieceStatus,
+  frame: Int,
+  found: Comparison,
+  damaged: Set<Text>,
+) -> Bool {
   if any it in found.related { not damaged.has(it.id) and is_covered(frame, it.matches) } {
     status is :sourced
   } else if is_held(frame, found.related) {
@@ -150,7 +155,7 @@ pub fn cut(
 }
 
 // A piece, before it has its clips. Its place is among the sound sources.
-data Shot { frames: Span, status: Status, place: Place? }
+data Shot { frames: Span, status: PieceStatus, place: Place? }
 
 fn find_shots(found: Comparison, passage: Span, sound: [Related], lost: [Related]) -> List<Shot> {
   claim fill(result.map(shot => shot.frames), passage)
@@ -175,7 +180,11 @@ fn find_shots(found: Comparison, passage: Span, sound: [Related], lost: [Related
   })
 }
 
-table status_of(is_in_sound_source: Bool, is_in_damaged_source: Bool, is_filler: Bool) -> Status {
+table status_of(
+  is_in_sound_source: Bool,
+  is_in_damaged_source: Bool,
+  is_filler: Bool,
+) -> PieceStatus {
   true  | _     | _     => :sourced
   false | true  | _     => :damaged
   false | false | true  => :filler

@@ -29,7 +29,7 @@ fn model_pieces(archive: Archive, id: Int, passage: Span, handles: Int) -> List<
     Piece {
       frames,
       bytes: bytes_of(archive.files[id], frames),
-      status: Status.from_name(shot.status) else panic("it's a status"),
+      status: PieceStatus.from_name(shot.status) else panic("it's a status"),
       clip: if archive.files[place.source].is_damaged {
         none
       } else {
@@ -96,7 +96,7 @@ test "the drawn archives have pieces of every kind" {
     })
   })
 
-  for status in Status.all { expect pieces.count(piece => piece.status == status) >= 20 }
+  for status in PieceStatus.all { expect pieces.count(piece => piece.status == status) >= 20 }
   expect pieces.count(piece => piece.clip is none) >= 20
   expect pieces.count(piece => piece.underneath is not none) >= 20
 }

@@ -127,7 +127,7 @@ fn show(_: Archivist, request: Request, id: Str) -> Survivors {
 
 // Each file on a page is compared with the whole archive, so pages are short.
 type FilesPerPage = Int where 1 <= it <= 50
-data Paging is http.Query { from: Text = "", limit: FilesPerPage = 10 }
+data ShortPaging is http.Query { from: Text = "", limit: FilesPerPage = 10 }
 
 // A file that can't be compared has the code of its `problem` in place of `unique`. It isn't left
 // out, since that would look as if all of it were safe.
@@ -143,7 +143,7 @@ data Entry is Json {
 data EntryPage { files: List<Entry>, next: Text? }
 EntryPage is Json { writes_null = true }
 
-fn list(_: Archivist, request: Request, paging: Paging) -> EntryPage {
+fn list(_: Archivist, request: Request, paging: ShortPaging) -> EntryPage {
   damaged = damage.unsound_files()
   database.read(request, state => {
     page = state.files.all().page(paging.from, paging.limit, (id, file) => Entry {

@@ -19,7 +19,7 @@ pub fn add_routes(edit router: http.Router<Text>) {
   router.stream("GET /files/:id/pull/video", download)
 }
 
-data Selection is http.Query { start: Size, end: Size, handles: Handles = 0 }
+data PullQuery is http.Query { start: Size, end: Size, handles: Handles = 0 }
 
 // `frames` and `bytes` are the program's.
 data Pull is Json { frames: Span, bytes: Span, pieces: List<Piece> }
@@ -27,34 +27,34 @@ data Pull is Json { frames: Span, bytes: Span, pieces: List<Piece> }
 // A pull, the files whose damage could change it, and when its program was uploaded.
 data Plan { pull: Pull, depends_on: List<Text>, uploaded_at: Moment }
 
-fn plan_pull(state: State, damaged: Set<Text>, id: Str, selection: Selection) -> Plan {
+fn plan_pull(state: State, damaged: Set<Text>, id: Str, query: PullQuery) -> Plan {
   claim if succeeds {
     pull = result.pull
-    pull.frames.start == selection.start
-      and pull.frames.end == selection.end
+    pull.frames.start == query.start
+      and pull.frames.end == query.end
       and fill(pull.pieces.map(piece => piece.frames), pull.frames)
       and compare(state, id, [:source]) returns found
       and found.frames.are_at(pull.frames, pull.bytes)
-      and every piece in pull.pieces { piece.is_exact(id, found, damaged, selection.handles) }
+      and every piece in pull.pieces { piece.is_exact(id, found, damaged, query.handles) }
   }
 
   // It names the program, and each source that holds any of the passage.
   claim if succeeds {
     result.depends_on.any(file => file == id)
       and compare(state, id, [:source]) returns found
-      and every source in found.related, frame in selection.start..selection.end {
+      and every source in found.related, frame in query.start..query.end {
         if is_covered(frame, source.matches) { result.depends_on.has(source.id) }
       }
   }
 
-  frames = passage_of(state, id, selection.start, selection.end)
+  frames = passage_of(state, id, query.start, query.end)
   found = compare_with_sources(state, id)
   holders = found.related.filter(source => source.matches.any(it => it.frames.overlaps(frames)))
   Plan {
     pull: Pull {
       frames,
       bytes: found.frames.extent(frames).bytes,
-      pieces: pieces.cut(state, damaged, id, found, frames, selection.handles),
+      pieces: pieces.cut(state, damaged, id, found, frames, query.handles),
     },
     depends_on: holders.map(source => source.id) + [id],
     uploaded_at: error.found(state.files.get(id)).uploaded_at,
@@ -64,18 +64,18 @@ fn plan_pull(state: State, damaged: Set<Text>, id: Str, selection: Selection) ->
 // Only a comparison shows which videos matter, and they may change while it runs. So this takes
 // them for sound, looks afterward, and plans again if it was wrong. To only choose again would miss
 // a source that was added meanwhile.
-fn read_plan(request: Request, id: Str, selection: Selection) -> Frozen<Plan> {
+fn read_plan(request: Request, id: Str, query: PullQuery) -> Frozen<Plan> {
   var damaged = Set<Text>()
   loop {
-    plan = database.read(request, state => Frozen.of(plan_pull(state, damaged, id, selection)))
+    plan = database.read(request, state => Frozen.of(plan_pull(state, damaged, id, query)))
     unsound = damage.unsound_among(plan.depends_on)
     if plan.depends_on.all(file => unsound.has(file) == damaged.has(file)) { return plan }
     damaged = unsound
   }
 }
 
-fn show(_: SignedIn<Text>, request: Request, id: Str, selection: Selection) -> Response {
-  plan = read_plan(request, id, selection)
+fn show(_: SignedIn<Text>, request: Request, id: Str, query: PullQuery) -> Response {
+  plan = read_plan(request, id, query)
   request.compute(() => http.json_of(200, plan.pull))
 }
 
@@ -117,15 +117,15 @@ fn Bundle.tar_size(self) -> Size {
   tar.entry_size(@list.size) + clips + tar.ending.size
 }
 
-fn download(_: SignedIn<Text>, edit out: Stream, request: Request, id: Str, selection: Selection) {
+fn download(_: SignedIn<Text>, edit out: Stream, request: Request, id: Str, query: PullQuery) {
   failed_before = downloads.failure_counts()
-  plan = read_plan(request, id, selection)
+  plan = read_plan(request, id, query)
   bundle = request.compute(() => bundle_of(plan.pull)) else {
     Log.line("damaged video: {id} has frames that no sound source holds")
     fail damage.refusal()
   }
 
-  head = http.download("{id}-{selection.start}-{selection.end}.tar", [])
+  head = http.download("{id}-{query.start}-{query.end}.tar", [])
   out.send_with(head, to => write_tar(edit to, failed_before, bundle, plan.uploaded_at))
 }
 

@@ -8,7 +8,7 @@ import ./census { counts_as_common }
 import ./comparison { Comparison, compare, compare_with_sources }
 import ./frames { Extent, Span, tiles }
 import ./state { State, database }
-import ./tracing { Origin, Segment, Status, trace_frames }
+import ./tracing { Origin, Segment, TraceStatus, trace_frames }
 import ./uses { Use, common_stretches, uses_in }
 
 pub fn add_routes(edit router: http.Router<Text>) {
@@ -26,7 +26,7 @@ data OriginView is Json { candidate: format.Flat<Candidate>, is_repeated: Bool }
 data SegmentView is Json {
   frames: Span,
   bytes: Span,
-  status: Status,
+  status: TraceStatus,
   is_filler: Bool,
   sources: List<OriginView>,
 }
@@ -84,7 +84,7 @@ fn trace_report(state: State, id: Str) -> TraceReport {
   TraceReport { frame_count: found.frames.count(), totals, segments }
 }
 
-spec fn frames_that_are(status: Status, segments: [SegmentView]) -> Int {
+spec fn frames_that_are(status: TraceStatus, segments: [SegmentView]) -> Int {
   segments.sum(segment => if segment.status == status {
     segment.frames.end - segment.frames.start
   } else {
@@ -104,7 +104,7 @@ proof fn totals_add_up(segments: [SegmentView], frame_count: Int) {
   }
 }
 
-fn total(segments: [SegmentView], status: Status) -> Size {
+fn total(segments: [SegmentView], status: TraceStatus) -> Size {
   claim result == frames_that_are(status, segments)
 
   segments.sum(segment => if segment.status == status { segment.frames.size() } else { 0 })

@@ -103,7 +103,7 @@ test "each program's trace is the model's" (seed: u64) {
   for id in archive.programs() {
     report = trace_report(state, "{id}")
     runs = archive.sources().map(source => (source, archive.matches(id, source)))
-    var statuses = List<Status>()
+    var statuses = List<TraceStatus>()
     for segment in report.segments {
       Span { start, end } = segment.frames
       expect start == statuses.size and segment.bytes == bytes_of(archive.files[id], segment.frames)
@@ -118,7 +118,7 @@ test "each program's trace is the model's" (seed: u64) {
             (Candidate { file: "{source}", frames, bytes, differing_frames }, its.size > 1)
           })
 
-        status: Status = match places.sum(((_, its)) => its.size) {
+        status: TraceStatus = match places.sum(((_, its)) => its.size) {
           0 => :untraced
           1 => :traced
           else => :ambiguous
@@ -132,7 +132,7 @@ test "each program's trace is the model's" (seed: u64) {
 
     expect report.frame_count == statuses.size and statuses.size == archive.files[id].reel.size
     expect [report.totals.traced, report.totals.ambiguous, report.totals.untraced][..]
-      == Status.all.map(status => statuses.count(it => it == status))
+      == TraceStatus.all.map(status => statuses.count(it => it == status))
   }
 }
 

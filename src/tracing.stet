@@ -8,13 +8,13 @@ import ./frames { Span, stretches, tiles }
 // matches itself a frame early or late. If several tie, it's the first, and `is_repeated` is set.
 pub data Origin { source: Size, shift: Int, is_repeated: Bool }
 
-pub type Status = traced | ambiguous | untraced
-pub Status is Json
+pub type TraceStatus = traced | ambiguous | untraced
+pub TraceStatus is Json
 
 // Neighboring frames that have the same origins. `is_filler` is only set on untraced ones.
 pub data Segment { frames: Span, origins: List<Origin>, is_filler: Bool }
 
-pub fn Segment.status(self) -> Status {
+pub fn Segment.status(self) -> TraceStatus {
   claim (result is :untraced) == (@origins.size == 0)
   claim (result is :traced) == (@origins.size == 1 and not @origins[0].is_repeated)
 
