@@ -152,9 +152,8 @@ fn covering_shifts(matches: [Match], passage: Span) -> List<Int> {
     result.has(shift) == covers(matches, shift, passage.start, passage.end)
   }
 
-  overlapping = matches
-    .filter(found => found.frames.start < passage.end and passage.start < found.frames.end)
-    .sorted_by(found => found.frames.start)
+  overlapping =
+    matches.filter(found => found.frames.overlaps(passage)).sorted_by(found => found.frames.start)
   var chains = Map<Int, Chain>()
   for done, found in overlapping {
     invariant every shift, chain in chains {

@@ -100,11 +100,11 @@ pub fn Frames.differences(self, frames: Span, other: Frames, shift: Int) -> Size
   count
 }
 
-// Whether the spans follow one another from 0 to `size`, with no gap and no overlap.
-pub spec fn tiles(spans: [Span], size: Int) -> Bool {
+// Whether the spans follow one another from `start` to `end`, with no gap and no overlap.
+pub spec fn tiles(spans: [Span], start: Int, end: Int) -> Bool {
   (every i, span in spans {
-    span.start == (if i == 0 { 0 } else { spans[i - 1].end }) and span.end <= size
-  }) and size == (if spans.size == 0 { 0 } else { spans[spans.size - 1].end })
+    span.start == (if i == 0 { start } else { spans[i - 1].end }) and span.end <= end
+  }) and end == (if spans.size == 0 { start } else { spans[spans.size - 1].end })
 }
 
 // Whether the spans are in order, and any two that touch begin with different items.
@@ -118,7 +118,7 @@ pub spec fn are_apart<T: Exact + Equal>(spans: [Span], items: [T]) -> Bool {
 
 // Splits a list that has an item for each frame, wherever one item differs from the next.
 pub fn stretches<T: Equal>(items: [T]) -> List<Span> {
-  claim tiles(result, items.size)
+  claim tiles(result, 0, items.size)
   claim every frame in 0..items.size {
     any span in result { span.has(frame) }
   }

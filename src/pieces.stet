@@ -3,7 +3,7 @@ import json { Json }
 import ./alignment { is_covered }
 import ./candidates { Candidate }
 import ./comparison { Comparison, Related }
-import ./frames { Extent, Frames, Span, differing, stretches }
+import ./frames { Extent, Frames, Span, differing, stretches, tiles }
 import ./places { Place, choose_places, holds_at, is_held, is_place_of }
 import ./state { State }
 
@@ -47,13 +47,6 @@ spec fn Clip.is_cut_from(
     and wider.start == max(@frames.start - handles, 0)
     and wider.end == min(@frames.end + handles, source.frames.count())
     and source.frames.are_at(wider, @with_handles.bytes)
-}
-
-// Whether the spans have each frame of the passage, once and in order.
-pub spec fn fill(spans: [Span], passage: Span) -> Bool {
-  spans.size > 0 and spans[spans.size - 1].end == passage.end and every i, span in spans {
-    span.start == (if i == 0 { passage.start } else { spans[i - 1].end })
-  }
 }
 
 spec fn is_status_of(
@@ -130,7 +123,7 @@ pub fn cut(
   passage: Span,
   handles: Handles,
 ) -> List<Piece> {
-  claim fill(result.map(piece => piece.frames), passage)
+  claim tiles(result.map(piece => piece.frames), passage.start, passage.end)
   claim every piece in result { piece.is_exact(id, found, damaged, handles) }
 
   sound = found.related.filter(source => not damaged.has(source.id))
@@ -158,7 +151,7 @@ pub fn cut(
 data Shot { frames: Span, status: PieceStatus, place: Place? }
 
 fn find_shots(found: Comparison, passage: Span, sound: [Related], lost: [Related]) -> List<Shot> {
-  claim fill(result.map(shot => shot.frames), passage)
+  claim tiles(result.map(shot => shot.frames), passage.start, passage.end)
   claim every shot in result { (shot.status is :sourced) == (shot.place is not none) }
   claim every shot in result, frame in shot.frames.start..shot.frames.end {
     frame < found.pictures.size

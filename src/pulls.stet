@@ -8,9 +8,9 @@ import ./alignment { is_covered }
 import ./comparison { compare, compare_with_sources }
 import ./damage
 import ./downloads
-import ./frames { Span }
+import ./frames { Span, tiles }
 import ./inputs { passage_of }
-import ./pieces { Clip, Handles, Piece, fill }
+import ./pieces { Clip, Handles, Piece }
 import ./state { FailureCounts, State, database }
 import ./tar
 
@@ -32,7 +32,7 @@ fn plan_pull(state: State, damaged: Set<Text>, id: Str, query: PullQuery) -> Pla
     pull = result.pull
     pull.frames.start == query.start
       and pull.frames.end == query.end
-      and fill(pull.pieces.map(piece => piece.frames), pull.frames)
+      and tiles(pull.pieces.map(piece => piece.frames), query.start, query.end)
       and compare(state, id, [:source]) returns found
       and found.frames.are_at(pull.frames, pull.bytes)
       and every piece in pull.pieces { piece.is_exact(id, found, damaged, query.handles) }

@@ -59,7 +59,7 @@ fn trace_report(state: State, id: Str) -> TraceReport {
   // Each of the program's frames is reported once, and counted once.
   claim if succeeds {
     state.frames.get(id)?.count() == some(result.frame_count)
-      and tiles(result.segments.map(segment => segment.frames), result.frame_count)
+      and tiles(result.segments.map(segment => segment.frames), 0, result.frame_count)
       and result.totals.traced + result.totals.ambiguous + result.totals.untraced
         == result.frame_count
   }
@@ -93,7 +93,7 @@ spec fn frames_that_are(status: TraceStatus, segments: [SegmentView]) -> Int {
 }
 
 proof fn totals_add_up(segments: [SegmentView], frame_count: Int) {
-  require tiles(segments.map(segment => segment.frames), frame_count)
+  require tiles(segments.map(segment => segment.frames), 0, frame_count)
   claim frames_that_are(:traced, segments)
       + frames_that_are(:ambiguous, segments)
       + frames_that_are(:untraced, segments)

@@ -67,7 +67,7 @@ pub spec fn are_origins_of(origins: [Origin], frame: Int, sources: [List<Match>]
 
 // `sources` has each source's matches with the program.
 pub fn trace_frames(pictures: [Picture], sources: [List<Match>]) -> List<Segment> {
-  claim tiles(result.map(segment => segment.frames), pictures.size)
+  claim tiles(result.map(segment => segment.frames), 0, pictures.size)
   claim every segment in result, frame in segment.frames.start..segment.frames.end {
     frame < pictures.size
       and are_origins_of(segment.origins, frame, sources)
