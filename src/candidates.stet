@@ -1,8 +1,9 @@
-// The places where a passage of a program can be had, and which of them is best.
+// The places where a passage of a program can be had.
 import json { Json }
 import ./alignment { Match }
 import ./comparison { Related, is_in_upload_order }
 import ./frames { Frames, Span, differing }
+import ./offers { Offer, Place, best_of_each_source }
 
 // A passage of a program, as a source holds it. `differing_frames` counts the frames that the
 // program shows differently, as under a caption.
@@ -35,28 +36,14 @@ pub fn Candidate.new(program: Frames, passage: Span, source: Related, shift: Int
   }
 }
 
-// Returns a candidate for each source that holds all of the passage, with the best first. More
-// bytes for the same frames is the only sign of quality that an opaque file gives.
+// Returns a candidate for each source that holds all of the passage, with the best first.
 pub fn ranked(program: Frames, passage: Span, sources: [Related]) -> List<Candidate> {
   proved require is_in_upload_order(sources)
   claim is_ranking(result, program, passage, sources)
 
-  var offered = List<Candidate>()
-  for done, source in sources {
-    invariant offers_each_holder(offered, program, passage, sources[..done])
-    invariant every later in 0..offered.size, earlier in 0..later {
-      offered[earlier].file < offered[later].file
-    }
-
-    invariant every candidate in offered, later in done..sources.size {
-      candidate.file < sources[later].id
-    }
-
-    shift = best_shift(program, passage, source) else continue
-    offered.push(Candidate(program, passage, source, shift))
-  }
-
-  offered.sorted_by(candidate => (candidate.differing_frames, -candidate.bytes.size()))
+  best_of_each_source(offers_for(program, passage, sources))
+    .sorted_by(offer => offer.rank())
+    .map(offer => Candidate(program, passage, sources[offer.place.source], offer.place.shift))
 }
 
 // Whether these are just the sources that hold the passage, each once, from the best to the worst.
@@ -129,27 +116,46 @@ spec fn reach(chains: Map<Int, Chain>, shift: Int, passage: Span) -> Int {
   chains.get(shift)?.end else passage.start
 }
 
-// Returns the shift at which the source holds the passage with the fewest differing frames. A
-// longer match may only bridge those frames, as it would an overlay.
-fn best_shift(program: Frames, passage: Span, source: Related) -> Int? {
-  claim if result is some(best) { covers(source.matches, best, passage.start, passage.end) }
-  claim every shift: Int {
-    if covers(source.matches, shift, passage.start, passage.end) {
-      result is some(best)
-        and differing(program, passage, source.frames, best)
-          <= differing(program, passage, source.frames, shift)
+// Whether its place holds the passage, with as many differing frames and bytes as it says.
+spec fn is_true_offer(offer: Offer, program: Frames, passage: Span, sources: [Related]) -> Bool {
+  shift = offer.place.shift
+  sources.get(offer.place.source) is some(source)
+    and covers(source.matches, shift, passage.start, passage.end)
+    and offer.differing_frames == differing(program, passage, source.frames, shift)
+    and source.frames.offsets.get(passage.start + shift) is some(first)
+    and source.frames.offsets.get(passage.end + shift) == some(first + offer.byte_count)
+}
+
+// Returns an offer from each place that holds all of the passage.
+fn offers_for(program: Frames, passage: Span, sources: [Related]) -> List<Offer> {
+  claim every offer in result { is_true_offer(offer, program, passage, sources) }
+  claim every source, related in sources, shift: Int {
+    if covers(related.matches, shift, passage.start, passage.end) {
+      any offer in result { offer.place == Place { source, shift } }
     }
   }
 
-  covering_shifts(source.matches, passage)
-    .min_by(shift => program.differences(passage, source.frames, shift))
+  var offers = List<Offer>()
+  for source, related in sources {
+    invariant every offer in offers { is_true_offer(offer, program, passage, sources) }
+    invariant every earlier in 0..source, shift: Int {
+      if covers(sources[earlier].matches, shift, passage.start, passage.end) {
+        any offer in offers { offer.place == Place { source: earlier, shift } }
+      }
+    }
+
+    offers.append(covering_shifts(related.matches, passage).map(((shift, longest_match)) => {
+      Offer(program, passage, sources, Place { source, shift }, longest_match)
+    }))
+  }
+
+  offers
 }
 
-// Returns the shifts at which the matches cover the whole passage. They're in the order that a
-// trace prefers, by the longest match and then the earliest place.
-fn covering_shifts(matches: [Match], passage: Span) -> List<Int> {
+// Returns each shift at which the matches cover the whole passage, and its longest match there.
+fn covering_shifts(matches: [Match], passage: Span) -> List<(Int, Size)> {
   claim every shift: Int {
-    result.has(shift) == covers(matches, shift, passage.start, passage.end)
+    result.any(it => it.0 == shift) == covers(matches, shift, passage.start, passage.end)
   }
 
   overlapping =
@@ -186,5 +192,5 @@ fn covering_shifts(matches: [Match], passage: Span) -> List<Int> {
   }
 
   whole = chains.entry_list().filter(entry => entry.value.end >= passage.end)
-  whole.sorted_by(entry => (-entry.value.longest, entry.key)).map(entry => entry.key)
+  whole.map(entry => (entry.key, entry.value.longest))
 }

@@ -78,17 +78,16 @@ fn download(_: SignedIn<Text>, edit out: Stream, request: Request, id: Str, quer
   // It's only refused for damage once each source that holds the passage has been tried.
   claim before damage.refusal() {
     last read_passage returned passage
-      and every source in passage.sources { was_passed_over(source) }
+      and every source in passage.sources { send(source: source) returned false }
   }
 
   // A dub is only tried once each original has been.
   claim before send(source: tried) {
-    last read_passage returned passage and any source in passage.sources {
-      source.candidate.value == tried
-        and if source.is_dub {
-          every other in passage.sources { other.is_dub or was_passed_over(other) }
-        }
-    }
+    last read_passage returned passage
+      and passage.sources.has(tried)
+      and if tried.is_dub {
+        every source in passage.sources { source.is_dub or send(source: source) returned false }
+      }
   }
 
   // It's never said to have no source while any source holds it.
@@ -99,6 +98,8 @@ fn download(_: SignedIn<Text>, edit out: Stream, request: Request, id: Str, quer
   failed_before = downloads.failure_counts()
   var passage = read_passage(request, id, query)
   loop {
+    invariant last read_passage returned found and found == passage
+
     if passage.sources.is_empty() { fail no_source() }
     if send_first(edit out, failed_before, passage.sources.filter(source => not source.is_dub)) {
       return
@@ -116,11 +117,6 @@ fn download(_: SignedIn<Text>, edit out: Stream, request: Request, id: Str, quer
   }
 }
 
-// Whether the source has been tried, and was damaged or had been removed.
-spec fn was_passed_over(source: Source) -> Bool {
-  send(source: source.candidate.value) returned false
-}
-
 fn no_source() -> error.Error {
   error.conflict(
     "No source holds all of this passage. GET /files/:id/pull lists the pieces that make it up.",
@@ -131,41 +127,43 @@ fn no_source() -> error.Error {
 // Sends the first of the sources that's sound, and returns whether there was one.
 fn send_first(edit out: Stream, failed_before: FailureCounts, sources: [Source]) -> Bool {
   for done, source in sources {
-    invariant every earlier in sources[..done] { was_passed_over(earlier) }
+    invariant every earlier in sources[..done] { send(source: earlier) returned false }
 
-    if send(edit out, failed_before, source.candidate.value) { return true }
+    if send(edit out, failed_before, source) { return true }
   }
 
   false
 }
 
 // Returns false, with nothing sent, if the source's file is damaged or has been removed.
-fn send(edit out: Stream, failed_before: FailureCounts, source: Candidate) -> Bool {
+fn send(edit out: Stream, failed_before: FailureCounts, source: Source) -> Bool {
   claim if succeeds {
     result == any damage.open_if_sound(_) returned opened { opened is :sound(_) }
   }
 
   // It's the source's file whose checks are looked at.
-  claim before downloads.finish(_, _, files, _) { files.has(source.file) }
+  spec wanted = source.candidate.value
+  claim before downloads.finish(_, _, files, _) { files.has(wanted.file) }
 
   // It asks the disk for just the source's bytes.
-  claim before damage.open_if_sound(file) { file == source.file }
+  claim before damage.open_if_sound(opened) { opened == wanted.file }
   claim before io.File.read_with(_, at, max_bytes, _) {
-    at == source.bytes.start and at + max_bytes == source.bytes.end
+    at == wanted.bytes.start and at + max_bytes == wanted.bytes.end
   }
 
-  :sound(video) = damage.open_if_sound(source.file) else return false
-  head = http.download("{source.file}-{source.frames.start}-{source.frames.end}", [])
-    .header("x-source-file", source.file)
-    .header("x-source-frames", "{source.frames.start}..{source.frames.end}")
-    .header("x-source-bytes", "{source.bytes.start}..{source.bytes.end}")
+  Candidate { file, frames, bytes, .. } = source.candidate.value
+  :sound(video) = damage.open_if_sound(file) else return false
+  head = http.download("{file}-{frames.start}-{frames.end}", [])
+    .header("x-source-file", file)
+    .header("x-source-frames", "{frames.start}..{frames.end}")
+    .header("x-source-bytes", "{bytes.start}..{bytes.end}")
 
-  size = source.bytes.size()
+  size = bytes.size()
   out.send_with(head, to => {
     to.set_length(size)
-    downloads.write_range(edit to, video, source.bytes, (body, chunk) => {
+    downloads.write_range(edit to, video, bytes, (body, chunk) => {
       if body.size_so_far + chunk.size == size {
-        downloads.finish(edit body, chunk, [source.file], failed_before)
+        downloads.finish(edit body, chunk, [file], failed_before)
       } else {
         body.add(chunk)
       }

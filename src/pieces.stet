@@ -4,7 +4,8 @@ import ./alignment { is_covered }
 import ./candidates { Candidate }
 import ./comparison { Comparison, Related }
 import ./frames { Extent, Frames, Span, differing, stretches, tiles }
-import ./places { Place, choose_places, holds_at, is_held, is_place_of }
+import ./offers { Place }
+import ./places { choose_places, holds_at, is_held, is_place_of }
 import ./state { State }
 
 // How many spare frames an editor wants at each end of a clip.

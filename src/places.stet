@@ -2,10 +2,7 @@
 import ./alignment { Match, is_covered }
 import ./comparison { Related }
 import ./frames { Frames, Span }
-
-// A source, lined up so that it has the program's frames `shift` frames on. `source` is a position
-// in the list of sources.
-pub data Place { source: Size, shift: Int }
+import ./offers { Offer, Place, best_of_each_source }
 
 pub spec fn holds_at(source: Related, shift: Int, frame: Int) -> Bool {
   any found in source.matches { found.shift == shift and found.frames.has(frame) }
@@ -109,7 +106,11 @@ pub fn choose_places(program: Frames, passage: Span, sources: [Related]) -> List
     var stretch = originals.move_to(Span { start, end: passage.end })
     if originals.open.is_empty() { stretch = dubs.move_to(stretch) }
     holders = if originals.open.is_empty() { dubs } else { originals }
-    offers = holders.open.map(at => Offer(program, stretch, sources, holders.holds[at]))
+    offers = holders.open.map(at => {
+      hold = holders.holds[at]
+      Offer(program, stretch, sources, hold.place, hold.longest_match(stretch))
+    })
+
     chosen = choose(offers, before: places.last() else none)
     places.grow_by(stretch.size(), chosen)
     start = stretch.end
@@ -173,19 +174,6 @@ fn Hold.longest_match(self, stretch: Span) -> Size {
   longest
 }
 
-// What one place has for a stretch.
-data Offer { place: Place, differing_frames: Size, longest_match: Size, byte_count: Size }
-
-fn Offer.new(program: Frames, stretch: Span, sources: [Related], hold: Hold) -> Offer {
-  (theirs, shift) = (sources[hold.place.source].frames, hold.place.shift)
-  Offer {
-    place: hold.place,
-    differing_frames: program.differences(stretch, theirs, shift),
-    longest_match: hold.longest_match(stretch),
-    byte_count: theirs.extent(stretch.shifted(shift)).bytes.size(),
-  }
-}
-
 // `before` is the place of the stretch just before. To stay there saves a cut that a viewer of the
 // program wouldn't see.
 fn choose(offers: [Offer], before: Place?) -> Place? {
@@ -194,7 +182,7 @@ fn choose(offers: [Offer], before: Place?) -> Place? {
     none => offers.is_empty()
   }
 
-  best = try best_offer(offers)
+  best = try best_of_each_source(offers).min_by(offer => offer.rank())
   stays = offers.any(offer => {
     some(offer.place) == before
       and offer.place.source == best.place.source
@@ -202,20 +190,4 @@ fn choose(offers: [Offer], before: Place?) -> Place? {
   })
 
   if stays { before } else { best.place }
-}
-
-// This is the order of `candidates.ranked`: each source offers its closest place, and then the
-// sources are compared.
-fn best_offer(offers: [Offer]) -> Offer? {
-  var closest = Map<Size, Offer>()
-  for offer in offers {
-    edit held = closest.get_or_insert(offer.place.source, offer)
-    if offer.rank_in_source() < held.rank_in_source() { held = offer }
-  }
-
-  closest.values().min_by(offer => (offer.differing_frames, -offer.byte_count, offer.place.source))
-}
-
-fn Offer.rank_in_source(self) -> (Int, Int, Int) {
-  (@differing_frames, -@longest_match, @place.shift)
 }
