@@ -24,6 +24,10 @@ pub fn add_routes(edit router: http.Router<Text>) {
 
 data NewFile is http.Query { kind: Kind, title: Title }
 
+spec fn ran_out_of_open_files() -> Bool {
+  any parts.receive failed problem { problem is io.Error(e) and e.reason is :too_many }
+}
+
 // A video that's already here gets 200 and the file that has it. So an upload is safe to repeat
 // without an idempotency key, and a repeat can't pass for a second copy of the footage. The new
 // bytes replace the old, which mends any damage without reading up to a terabyte to look for it.
@@ -31,7 +35,7 @@ fn upload(archivist: Archivist, edit out: Stream, request: Request, new: NewFile
   // An archivist who is told that the archive has a video may throw their own copy away. So they're
   // only told once the bytes that they sent are in place, whatever was there before.
   claim before Stream.send(_, _) {
-    parts.receive failed _ or any parts.receive returned received {
+    ran_out_of_open_files() or any parts.receive returned received {
       any Part.keep(kept, _) returned _ { kept.id == received.0.id }
     }
   }
