@@ -58,6 +58,14 @@ fn start() -> exec.Child {
   server
 }
 
+fn sign_in() -> web.Client {
+  url = settings.url("URL") else panic("URL isn't set")
+  var api = web.Client { site: web.site(url), timeout: 5m }
+  token = api.post_json<Session>("/login", json.encode(admin)).token
+  api.auth = web.bearer_from_secret(copy token, url)
+  api
+}
+
 fn check(holds: Bool, what: Literal) {
   if not holds { panic(what) }
 }
@@ -84,8 +92,49 @@ fn put_frames(
   }).status()
 }
 
-// This program has the whole source in reverse order, in shots that are just long enough to match.
-fn check_longest_pull(api: web.Client) {
+// Each has as many frames as a file may.
+data Longest { source: Text, program: Text }
+
+fn upload_longest(api: web.Client) -> Longest {
+  source = upload(api, "source", source_bytes(0, max_frames))
+  program = upload(api, "program", "p".repeat(max_frames + 1))
+  check(upload(api, "program", "p".repeat(max_frames + 1)) == program, "a repeat made a new file")
+  check(
+    put_frames(api, source, max_frames, 200, source_fingerprint) == some(200),
+    "source's frames",
+  )
+  check(
+    put_frames(api, program, max_frames, 1, program_fingerprint) == some(200),
+    "program's frames",
+  )
+  check(
+    put_frames(api, program, max_frames + 1, 1, source_fingerprint) == some(400),
+    "too many frames",
+  )
+  check(io.list_names("data/videos").size == 2, "a repeat's video was left behind")
+  Longest { source, program }
+}
+
+fn check_longest_reports(api: web.Client, longest: Longest) {
+  Longest { source, program } = longest
+  totals = api.get_json<Trace>("/files/{program}/trace").totals
+  check(totals == Totals { traced: 999_000, ambiguous: 0, untraced: 1_000 }, "wrong trace")
+  check(api.get_json<Uses>("/files/{source}/uses").uses.size == 999, "wrong uses")
+  for id in [source, program] {
+    check(api.get_json<Survivors>("/files/{id}/unique").unique_frames == 1_000, "wrong survivors")
+  }
+}
+
+fn check_longest_videos(api: web.Client, longest: Longest) {
+  passage = api.get("/files/{longest.program}/passage/video?start=1050&end=2000").text()
+  check(passage == source_bytes(998_050, 999_000), "wrong passage")
+  checked = api.post("/files/{longest.source}/check", :empty).parse_json<Checked>()
+  check(not checked.is_damaged, "a sound video failed its check")
+}
+
+// This program has all of the longest source in reverse order, in shots that are just long enough
+// to match.
+fn check_longest_pull(api: web.Client, source: Str) {
   (shot_size, shots) = (25, max_frames / 25)
   id = upload(api, "program", "m".repeat(max_frames))
   status = put_frames(api, id, max_frames, 1, frame => {
@@ -94,7 +143,9 @@ fn check_longest_pull(api: web.Client) {
 
   check(status == some(200), "montage's frames")
   listed = api.get("/files/{id}/pull?start=0&end={max_frames}&handles=1").text()
-  check(json.decode<Pull>(listed).pieces.size == shots, "wrong number of pieces")
+  pieces = json.decode<Pull>(listed).pieces
+  check(pieces.size == shots, "wrong number of pieces")
+  check(pieces.all(piece => piece.clip.file == source), "a piece wasn't from the source")
 
   tar = api.request("/files/{id}/pull/video?start=0&end={max_frames}&handles=1", web.Request {
     max_body: 1 << 30,
@@ -160,44 +211,17 @@ fn check_long_still(api: web.Client) {
 }
 
 fn main() {
-  url = settings.url("URL") else panic("URL isn't set")
-  var api = web.Client { site: web.site(url), timeout: 5m }, server = start()
-  token = api.post_json<Session>("/login", json.encode(admin)).token
-  api.auth = web.bearer_from_secret(copy token, url)
-
-  source = upload(api, "source", source_bytes(0, max_frames))
-  program = upload(api, "program", "p".repeat(max_frames + 1))
-  check(upload(api, "program", "p".repeat(max_frames + 1)) == program, "a repeat made a new file")
-  check(
-    put_frames(api, source, max_frames, 200, source_fingerprint) == some(200),
-    "source's frames",
-  )
-  check(
-    put_frames(api, program, max_frames, 1, program_fingerprint) == some(200),
-    "program's frames",
-  )
-  check(
-    put_frames(api, program, max_frames + 1, 1, source_fingerprint) == some(400),
-    "too many frames",
-  )
-  check(io.list_names("data/videos").size == 2, "a repeat's video was left behind")
+  var server = start()
+  api = sign_in()
+  longest = upload_longest(api)
 
   // It's all really on the disk.
   _ = exec.stop(server, :kill, 0s)
   server = start()
 
-  totals = api.get_json<Trace>("/files/{program}/trace").totals
-  check(totals == Totals { traced: 999_000, ambiguous: 0, untraced: 1_000 }, "wrong trace")
-  check(api.get_json<Uses>("/files/{source}/uses").uses.size == 999, "wrong uses")
-  for id in [source, program] {
-    check(api.get_json<Survivors>("/files/{id}/unique").unique_frames == 1_000, "wrong survivors")
-  }
-
-  passage = api.get("/files/{program}/passage/video?start=1050&end=2000").text()
-  check(passage == source_bytes(998_050, 999_000), "wrong passage")
-  checked = api.post("/files/{source}/check", :empty).parse_json<Checked>()
-  check(not checked.is_damaged, "a sound video failed its check")
-  check_longest_pull(api)
+  check_longest_reports(api, longest)
+  check_longest_videos(api, longest)
+  check_longest_pull(api, longest.source)
   check_longest_dub(api)
   check_long_still(api)
   check(exec.stop(server, :term, 10s) is :exited(0), "the server didn't stop cleanly")
