@@ -9,8 +9,8 @@ import server/saved_state
 import ./state { State, Video, database }
 import ./videos { part_name_of }
 
-// It holds the folder open, and does everything through that. So once an upload has its bytes, it
-// opens nothing more, and a shortage of open files can't leave it half done.
+// It holds the folder open, and does everything through that. So an upload that has its bytes opens
+// nothing more to put them in place, and a shortage of open files can't leave it half done.
 pub type Part { folder: io.Folder, pub readonly id: Text }
 
 fn open_folder() -> io.Folder { io.Folder.open_to_edit(videos.folder()) }

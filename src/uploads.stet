@@ -1,13 +1,13 @@
 // The route by which an archivist adds a video to the archive, or mends one that it has.
 import error
 import io
-import server/http { Created, Reply, Request, Stream }
+import server/http { Created, Reply, Request, Response, Stream }
 import server/rules
 import server/verbs { Verbs }
 import ./access { Archivist, check_archivist }
 import ./catalog { view }
 import ./parts { Part }
-import ./state { File, Kind, Title, database }
+import ./state { File, Kind, Title, Video, database }
 
 const max_video_bytes = 1 << 40
 
@@ -25,7 +25,8 @@ pub fn add_routes(edit router: http.Router<Text>) {
 data NewFile is http.Query { kind: Kind, title: Title }
 
 spec fn ran_out_of_open_files() -> Bool {
-  any parts.receive failed problem { problem is io.Error(e) and e.reason is :too_many }
+  (any parts.receive failed problem { problem is io.Error(e) and e.reason is :too_many })
+    or any Part.keep failed e { e.reason is :too_many }
 }
 
 // A video that's already here gets 200 and the file that has it. So an upload is safe to repeat
@@ -53,17 +54,39 @@ fn upload(archivist: Archivist, edit out: Stream, request: Request, new: NewFile
     code: "not_plain_video",
   )
 
-  // This alone opens files. It may have taken an id from the store by then, so the server would
-  // call its failure `unsure`, though the archive is unchanged and it's safe to retry.
-  (part, video) = parts.receive(request, edit out) catch io.Error(e) {
+  response = {
+    (part, video) = parts.receive(request, edit out)
+    described = find_or_add_file(archivist, request, new, part.id, video) catch e {
+      // If the change may have been saved, only the next start can tell whether to keep the video.
+      if e.had_no_effect() { part.discard() }
+      fail e
+    }
+
+    holder = database.state().files.find(it => it.sha256, video.sha256)?.0 else part.id
+    part.keep(holder)
+    if holder != part.id { note_replacement(archivist, holder) }
+    described
+  } catch io.Error(e) {
+    // It may have taken an id from the store by now, so the server would call this failure
+    // `unsure`, though it's safe to retry.
     if e.reason is not :too_many { fail e }
     Log.line("couldn't take an upload: {e}")
-    return out.send(http.coded_errors(request, e.no_effect_error()).header("retry-after", "1"))
+    http.coded_errors(request, e.no_effect_error()).header("retry-after", "1")
   }
 
-  id = part.id
+  out.send(response)
+}
+
+// Describes the file that has this video, and adds it under `id` if there's none.
+fn find_or_add_file(
+  archivist: Archivist,
+  request: Request,
+  new: NewFile,
+  id: Str,
+  video: Video,
+) -> Response {
   uploader = rules.caller(archivist.caller).ignore_idempotency_key()
-  response = database.write(request, uploader, (state, tx) => {
+  database.write(request, uploader, (state, tx) => {
     check_archivist(tx)
     if state.files.find(it => it.sha256, video.sha256) is some((first_id, first)) {
       return http.json_of(200, view(state, first_id, first, is_damaged: false))
@@ -73,16 +96,7 @@ fn upload(archivist: Archivist, edit out: Stream, request: Request, new: NewFile
     file = File { kind: new.kind, title: new.title, video, uploaded_at: tx.now }
     state.files.insert(id, file)
     Created(view(state, id, file, is_damaged: false)).respond()
-  }) catch e {
-    // If the change may have been saved, only the next start can tell whether to keep the video.
-    if e.had_no_effect() { part.discard() }
-    fail e
-  }
-
-  holder = database.state().files.find(it => it.sha256, video.sha256)?.0 else id
-  part.keep(holder)
-  if holder != id { note_replacement(archivist, holder) }
-  out.send(response)
+  })
 }
 
 // A video is opaque, so only the headers can show that the body is a form, compressed or a part.
