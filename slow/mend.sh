@@ -4,24 +4,14 @@
 #
 #     stet build && slow/mend.sh
 set -eu
+. "$(dirname "$0")/server.sh"
 size=$((12 << 30))
-url=127.0.0.1:${PORT:=18080}
-folder=$(mktemp -d)
-export PORT DATA="$folder/data" ADMIN_NAME=root ADMIN_PASSWORD='a long password'
-"${PROGRAM:-tmp/main}" > "$folder/log" 2>&1 &
-server=$!
-trap 'kill $server; wait $server || true; rm -rf "$folder"' EXIT
-
-field() { python3 -c "import json, sys; print(json.load(sys.stdin)['$1'])"; }
-token=$(curl -s --retry 5 --retry-connrefused "$url/login" \
-  --json '{"name":"root","password":"a long password"}' | field token)
-api() { path=$1; shift; curl -s -H "Authorization: Bearer $token" "$url$path" "$@"; }
 
 # Expects this status, and leaves the reply in a file. The video comes from a pipe, since a file
 # would push the old copy out of the page cache, and so make it cheap to free.
 upload() {
   status=$({ printf 'the head'; head -c $((size - 8)) /dev/zero; } |
-    api '/files?kind=source&title=Long' -X POST -T - -o "$folder/reply" -w '%{http_code}')
+    api '/files?kind=source&title=Long' -X POST -T - -o "$folder/reply" -w '%{http_code}') || true
   [ "$status" = "$1" ] || { echo "$status $(cat "$folder/reply")"; exit 1; }
 }
 

@@ -4,18 +4,9 @@
 #
 #     stet build && slow/pull.sh
 set -eu
+. "$(dirname "$0")/server.sh"
 size=$(((8 << 30) + 5))
-url=127.0.0.1:${PORT:=18080}
-folder=$(mktemp -d)
-export PORT DATA="$folder/data" ADMIN_NAME=root ADMIN_PASSWORD='a long password'
-"${PROGRAM:-tmp/main}" > "$folder/log" 2>&1 &
-server=$!
-trap 'kill $server; wait $server || true; rm -rf "$folder"' EXIT
 
-field() { python3 -c "import json, sys; print(json.load(sys.stdin)['$1'])"; }
-token=$(curl -s --retry 5 --retry-connrefused "$url/login" \
-  --json '{"name":"root","password":"a long password"}' | field token)
-api() { path=$1; shift; curl -sSf -H "Authorization: Bearer $token" "$url$path" "$@"; }
 put_frames() {
   python3 -c "import json; print(json.dumps({'frames':
     [{'fingerprint': '%016x' % (i + 1), 'offset': i} for i in range($2)]}))" |
