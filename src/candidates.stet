@@ -138,6 +138,8 @@ fn offers_for(program: Frames, passage: Span, sources: [Related]) -> List<Offer>
   var offers = List<Offer>()
   for source, related in sources {
     invariant every offer in offers { is_true_offer(offer, program, passage, sources) }
+
+    // No place of an earlier source has been missed.
     invariant every earlier in 0..source, shift: Int {
       if covers(sources[earlier].matches, shift, passage.start, passage.end) {
         any offer in offers { offer.place == Place { source: earlier, shift } }

@@ -73,8 +73,6 @@ fn Sweep.move_to(edit self, frames: Span) -> Span {
   }
 
   while @opened < @holds.size and @holds[@opened].frames.start <= frames.start {
-    invariant @can_move_to(frames.start)
-
     @open.push(@opened)
     @opened += 1
   }
@@ -100,6 +98,8 @@ pub fn choose_places(program: Frames, passage: Span, sources: [Related]) -> List
   var places = List<Place?>(), start = passage.start
   while start < passage.end {
     invariant start == passage.start + places.size and start <= passage.end
+
+    // Each frame before `start` has its place.
     invariant every i, place in places { is_place_of(place, passage.start + i, sources) }
     invariant originals.can_move_to(start) and dubs.can_move_to(start)
 
